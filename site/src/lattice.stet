@@ -45,7 +45,10 @@ pub fn Lattice.is_inside(self, cell: Int) -> Bool {
 
 // The cell under a point, or one on the edge if the point is outside.
 pub fn Lattice.cell_at(self, point: Vec2) -> Size {
-  row = (point.y / row_height + 0.5).to_int_clamped(0, @rows - 1)
-  column = (point.x + 0.5 - F32(row % 2) / 2).to_int_clamped(0, @columns - 1)
+  @cell_in_row((point.y / row_height + 0.5).to_int_clamped(0, @rows - 1), point.x)
+}
+
+pub fn Lattice.cell_in_row(self, row: Size, x: F32) -> Size {
+  column = (x + 0.5 - F32(row % 2) / 2).to_int_clamped(0, @columns - 1)
   (row * (2 * @columns + 1) + 1) / 2 + column
 }

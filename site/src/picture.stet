@@ -1,0 +1,78 @@
+// A picture as the painter made it: her brushstrokes, and her habits in each layer.
+import shading { Vec2, saturate }
+import ./lattice { Lattice }
+import ./paints { Mixture }
+import ./strata { Coat, Level, Strata, micron }
+import ./support
+
+pub table Wait | label: Str    | days: F64 {
+  no_time      | "Not at all"  | 0.0
+  day          | "A day"       | 1.0
+  week         | "A week"      | 7.0
+  month        | "A month"     | 30.0
+  half_year    | "Half a year" | 182.0
+  two_years    | "Two years"   | 730.0
+}
+
+// The share of the paint that's oil, in percent.
+pub type Richness = Int where 15 <= it <= 70
+pub type Microns = Int where 15 <= it <= 180
+
+// `wait` is how long the layer may dry before the next one covers it.
+pub data Habit { oil: Richness, thickness: Microns, wait: Wait = :month }
+
+// A short, straight piece of a brushstroke. `load` scales its layer's thickness. `travel` is how
+// far the brush had come by `from`, and `seed` is the same for all of one stroke.
+pub data Dab {
+  from: Vec2,
+  to: Vec2,
+  radius: F32,
+  mixture: Mixture,
+  load: F32 = 1.0,
+  travel: F32 = 0.0,
+  seed: F32 = 0.0,
+}
+
+pub fn Dab.distance_to(self, place: Vec2) -> F32 {
+  span = @to - @from
+  along = saturate((place - @from).dot(span) / max(span.length_squared(), 0.0001))
+  (place - @from.mix(@to, along)).length()
+}
+
+pub data Layer { habit: Habit, dabs: List<Dab> = [] }
+
+// For each cell, the last dab that touched it.
+pub fn Layer.cover(self, lattice: Lattice) -> List<Dab?> {
+  places = List.filled_by(lattice.size(), cell => support.from_lattice(lattice.center(cell)))
+  var cover = List<Dab?>.filled(lattice.size(), none)
+  for dab in @dabs {
+    for cell in dab.cells_near(lattice) {
+      if lattice.is_inside(cell) and dab.distance_to(places[cell]) <= dab.radius {
+        cover[cell] = dab
+      }
+    }
+  }
+
+  cover
+}
+
+// The cells in a box round the dab, which is wide enough to allow for the bends in the lattice.
+fn Dab.cells_near(self, lattice: Lattice) -> List<Size> {
+  (start, end) = (support.to_lattice(@from), support.to_lattice(@to))
+  reach = @radius + min(@radius, 3) + 1.5
+  (low, high) = (start.min(end) - reach, start.max(end) + reach)
+  var cells = List<Size>()
+  for row in lattice.row_of(lattice.cell_at(low))..=lattice.row_of(lattice.cell_at(high)) {
+    (left, right) = (lattice.cell_in_row(row, low.x), lattice.cell_in_row(row, high.x))
+    for cell in left..=right { cells.push(cell) }
+  }
+
+  cells
+}
+
+// Puts one cell's worth of a dab on the canvas.
+pub fn Habit.lay(self, edit strata: Strata, level: Level, cell: Size, dab: Dab) {
+  volume = (F32(@thickness * micron) * dab.load).to_int_clamped(micron, 1000 * micron)
+  oil = volume * @oil / 100
+  strata.lay(level, cell, Coat { pigment: volume - oil, drying: dab.mixture.drying }, oil)
+}

@@ -1,0 +1,36 @@
+import shading { vec2 }
+import ./paints { Pigment }
+
+const habit = Habit { oil: 25, thickness: 40 }
+
+fn dab(from: Vec2, to: Vec2, radius: F32, pigment: Pigment = :umber) -> Dab {
+  Dab { from, to, radius, mixture: pigment.pure() }
+}
+
+test "a dab covers just the inner cells that it touches" {
+  one = dab(vec2(each(-2.0, 61.0), 40), vec2(67, 43), each(1.0, 4.0, 12.0))
+  cover = Layer { habit, dabs: [one] }.cover(support.cells)
+  for cell, found in cover {
+    is_touched = one.distance_to(support.from_lattice(support.cells.center(cell))) <= one.radius
+    expect (found is not none) == (is_touched and support.cells.is_inside(cell))
+  }
+}
+
+test "a later dab covers an earlier one" {
+  (under, over) = (dab(vec2(9, 9), vec2(20, 9), 3), dab(vec2(9, 9), vec2(9, 9), 2, :madder))
+  cover = Layer { habit, dabs: [under, over] }.cover(support.cells)
+  expect cover[support.cells.cell_at(support.to_lattice(vec2(9, 9)))] == over
+  expect cover[support.cells.cell_at(support.to_lattice(vec2(18, 9)))] == under
+}
+
+test "a habit says how much of the paint is oil" {
+  var strata = Strata.new(Lattice { columns: 7, rows: 7 })
+  habit.lay(edit strata, 2, 26, Dab { ..dab(vec2(0, 0), vec2(0, 0), 1), load: 1.5 })
+  expect strata.pool(2, 26).wet == 15_000 and strata.coat(2, 26).pigment == 45_000
+}
+
+test "yellow and blue make green, and white makes bitumen dry sooner" {
+  green = Pigment.tin_yellow.mixed(:ultramarine, 0.4).color
+  expect green.g > green.r and green.g > green.b
+  expect Pigment.bitumen.mixed(:lead_white, 0.5).drying > 1
+}
