@@ -25,9 +25,9 @@ const days_to_spread = 80.0
 // A thin film in the open air is half hard in this many days.
 const days_to_harden = 2.5
 
-// Hardening gives off one part in this many of the oil, and the rest wastes away over centuries.
+// Hardening gives off one part in this many of the oil. The rest wastes away, ever more slowly.
 const fumes_ratio = 10
-const days_to_waste = 1100.0 * 365.0
+const days_to_waste = 200.0 * 365.0
 
 // `lost` is how much oil each cell has given to the air, from all of its levels.
 pub type Strata {
@@ -35,6 +35,7 @@ pub type Strata {
   pub readonly oil: Ledger,
   pub readonly lost: List<Size>,
   coats: List<Coat>,
+  days_old: F64 = 0.0,
 }
 
 pub fn Strata.new(lattice: Lattice) -> Strata {
@@ -73,6 +74,8 @@ pub fn Strata.wait(edit self, days: F64) {
     @sink(cell, days)
     @breathe(cell, days)
   }
+
+  @days_old += days
 }
 
 // ## Seeping
@@ -118,6 +121,7 @@ fn Strata.seep(edit self, from: Size, to: Size, share: F64) {
 
 // Air has to get through all the paint above a coat, and through that coat's own skin.
 fn Strata.breathe(edit self, cell: Size, days: F64) {
+  wasting = progress(days, days_to_waste + 10.0 * @days_old)
   var depth = 0.0
   for level in reverse 0..=top_level {
     at = @index(level, cell)
@@ -127,7 +131,7 @@ fn Strata.breathe(edit self, cell: Size, days: F64) {
     skin = 1.0 + F64(pool.hard) / F64(4 * micron)
     hardening = progress(days * air * @coats[at].drying, days_to_harden * skin)
     hardened = whole(F64(pool.wet) * hardening, pool.wet)
-    wasted = whole(F64(pool.hard) * progress(days, days_to_waste), pool.hard)
+    wasted = whole(F64(pool.hard) * wasting, pool.hard)
     @oil.harden(at, hardened)
     @oil.lose(at, wasted + hardened / fumes_ratio)
     @lost[cell] += wasted + hardened / fumes_ratio

@@ -1,0 +1,69 @@
+// A finished picture as it ages. Each step moves the oil, works out what that does to each cell,
+// and lets the film slide and split.
+import ./calendar { Step }
+import ./film { Film }
+import ./lattice { Lattice }
+import ./picture { Layer }
+import ./splitting
+import ./strata { Strata }
+import ./wear { Core, Wear }
+
+pub type Painting {
+  pub readonly strata: Strata,
+  pub readonly film: Film,
+  pub readonly wear: List<Wear>,
+  pub readonly step: Step = 0,
+}
+
+// Lays the layers in order, and lets each dry for its time before the next one covers it.
+pub fn Painting.new(lattice: Lattice, layers: [Layer]) -> Painting {
+  var strata = Strata.new(lattice), days_owed = 0.0
+  for index, layer in layers {
+    if layer.dabs.is_empty() { continue }
+    dry(edit strata, days_owed)
+    for cell, found in layer.cover(lattice) {
+      if found is some(dab) { layer.habit.lay(edit strata, index + 1, cell, dab) }
+    }
+
+    days_owed = layer.habit.wait.days
+  }
+
+  cores = List.filled_by(lattice.size(), cell => Core.of(strata, cell))
+  Painting {
+    strata,
+    film: Film.new(lattice, cores.map(core => core.top > 0)),
+    wear: cores.map(core => Wear { skin: core.skin, lost: core.lost }),
+  }
+}
+
+// Each wait is twice as long as the one before, since fresh paint changes fastest.
+pub fn dry(edit strata: Strata, days: F64) {
+  var passed = 0.0
+  while passed < days {
+    wait = min(max(passed, 0.5), days - passed)
+    strata.wait(wait)
+    passed += wait
+  }
+}
+
+pub fn Painting.day(self) -> F64 { calendar.day_of(@step) }
+
+pub fn Painting.advance(edit self) {
+  if @step == calendar.last_step { return }
+  yesterday = @day()
+  @step += 1
+  @strata.wait(@day() - yesterday)
+  @wear_cells()
+  for _ in 0..2 { @film.settle() }
+  splitting.split(edit @film)
+}
+
+fn Painting.wear_cells(edit self) {
+  years = @day() / calendar.days_a_year
+  for cell in 0..@wear.size {
+    core = Core.of(@strata, cell)
+    if core.top == 0 { continue }
+    @wear[cell].follow(core, years)
+    @film.set_paint(cell, @wear[cell].paint(core, years, wear.soundness(cell)))
+  }
+}

@@ -1,0 +1,46 @@
+import ./picture { Habit }
+import ./swatches { aged, lean, medium, middle_cell, rich, swatch }
+
+fn cracks_after(habits: [Habit], years: F64) -> Int { aged(swatch(habits), years).film.cracks.size }
+
+fn wear_after(habits: [Habit], years: F64) -> Wear { aged(swatch(habits), years).wear[middle_cell] }
+
+test "lean paint over wet, rich paint cracks within a year" {
+  expect cracks_after([rich, lean], 1.0) > 100
+}
+
+test "it doesn't if the rich paint had time to dry, or if the lean paint is underneath" {
+  expect cracks_after([Habit { ..rich, wait: :two_years }, lean], 1.0) == 0
+  expect cracks_after([lean, rich], 1.0) == 0
+}
+
+test "sound paint lasts for decades, but not for three centuries" {
+  set_time_limit(2m)
+  young = aged(swatch([lean, medium]), 15.0)
+  expect young.film.cracks.is_empty()
+
+  ancient = aged(young, 300.0)
+  expect ancient.film.cracks.size > 200
+  expect ancient.film.cracks.all(crack => crack.strain > crack.strength)
+  expect ancient.strata.oil.poured == swatch([lean, medium]).strata.oil.poured
+}
+
+test "thick, rich paint wrinkles and yellows more than thin, lean paint" {
+  (fat, thin) = (wear_after([rich], 10.0), wear_after([lean], 10.0))
+  expect fat.wrinkles > 0.5 and thin.wrinkles == 0.0
+  expect fat.yellowing > 1.5 * thin.yellowing > 0.0
+}
+
+test "a bare canvas has nothing to crack, and time stops at the last step" {
+  var bare = aged(swatch([]), 300.0)
+  bare.advance()
+  expect bare.film.cracks.is_empty() and bare.step == calendar.last_step
+}
+
+test "a layer with nothing in it takes no time to dry" {
+  wash = swatches.wash
+  skipped = Layer { habit: Habit { ..lean, wait: :two_years } }
+  layers = [Layer { habit: rich, dabs: [wash] }, skipped, Layer { habit: lean, dabs: [wash] }]
+  painting = Painting.new(swatches.swatch_cells, layers)
+  expect painting.strata.oil.tally() == swatch([rich, lean]).strata.oil.tally()
+}
