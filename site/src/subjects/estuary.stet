@@ -82,10 +82,11 @@ fn sky(at: Vec2) -> Mixture {
   blue = smoothstep(0.12, 1.1, height) * (1 - glow(at)) * 0.52 + noise(at * 0.3) * 0.03
   Pigment.lead_white
     .mixed(:ultramarine, blue)
-    .mixed(:verdigris, blue * 0.2)
+    .mixed(:verdigris, blue * 0.15)
+    .mixed(:umber, 0.04 * (1 - glow(at)))
     .mixed(
       :tin_yellow,
-      saturate(glow(at) * 0.6 + 0.25 - height * 0.6) * smoothstep(1, 0.55, glow(at)),
+      saturate(glow(at) * 0.5 + 0.17 - height * 0.5) * smoothstep(1, 0.55, glow(at)),
     )
     .mixed(:vermilion, smoothstep(0.34, 0, height) * (0.3 - glow(at) * 0.28))
 }
@@ -104,7 +105,7 @@ fn cloud(at: Vec2) -> Touch {
   depth = cloud_depth(at)
   lit = saturate(0.45 + (depth - cloud_depth(at + vec2(0, 4))) * 0.13 - depth * 0.025)
   mixture = Pigment.lead_white
-    .mixed(:tin_yellow, lit * 0.3)
+    .mixed(:tin_yellow, lit * 0.14)
     .mixed(:vermilion, 0.04 + lit * (1 - lit) * 0.5)
     .mixed(:ultramarine, (1 - lit).powi(2) * 0.24)
   Touch {
@@ -122,9 +123,10 @@ fn water(at: Vec2) -> Mixture {
   swell = noise(at * vec2(0.05, 0.55))
   path = exp(-((at.x - sun.x) / (9 + nearness * 16)).powi(2))
   sky(vec2(at.x, horizon - (at.y - horizon) * 1.3 - swell * 8))
-    .mixed(:verdigris, (0.1 + nearness * 0.36 + swell * 0.1) * (1 - path * 0.85))
+    .mixed(:verdigris, (0.03 + nearness * 0.2 + swell * 0.08) * (1 - path))
+    .mixed(:ultramarine, (0.04 + swell * 0.12) * (1 - path))
     .mixed(:umber, (0.08 + nearness * 0.14) * (1 - path))
-    .mixed(:tin_yellow, path * 0.35)
+    .mixed(:ochre, path * 0.2)
 }
 
 fn far_shore(at: Vec2) -> Touch {
@@ -132,8 +134,8 @@ fn far_shore(at: Vec2) -> Touch {
   Touch {
     depth: min(horizon + 1 - at.y, at.y - horizon + rise),
     mixture: Pigment.lead_white
-      .mixed(:ultramarine, 0.34)
-      .mixed(:madder, 0.17)
+      .mixed(:ultramarine, 0.27)
+      .mixed(:umber, 0.25)
       .mixed(:ochre, glow(at)),
   }
 }

@@ -1,0 +1,106 @@
+// The picture as it was painted, in far finer detail than its cells have.
+import gpu
+import graphics as g
+import shading { Camera2d, Quad, Rgba, Vec2, clamp, noise, smoothstep, srgb, vec2 }
+import ../picture { Dab, Layer }
+import ../support
+
+pub const ground_color = srgb(0xe6dcc6)
+
+// `relief` has the paint's height in millimeters in red, and how much it hides the weave in green.
+pub type Brushwork { pub readonly colors: g.Texture, pub readonly relief: g.Texture }
+
+pub fn Brushwork.new(width: g.Extent) -> Brushwork {
+  height = max(width * 3 / 4, 1)
+  sampler = g.Sampler { repeats: false, mipmaps: true, most_mipmaps: 2 }
+  Brushwork {
+    colors: g.create_texture_by_drawing(
+      width,
+      height,
+      ground_color.opaque(),
+      (edit _) => {},
+      sampler: sampler,
+    ),
+    relief: g.create_texture_by_drawing(
+      width,
+      height,
+      shading.transparent,
+      (edit _) => {},
+      sampler: sampler,
+    ),
+  }
+}
+
+// Paints these layers on a clean canvas.
+pub fn Brushwork.repaint(self, layers: [Layer]) {
+  @colors.redraw(ground_color.opaque(), (edit _) => {})
+  @relief.redraw(shading.transparent, (edit _) => {})
+  for index, layer in layers { @add(layer.dabs, index, layer.habit.thickness) }
+}
+
+// Paints these dabs over whatever is there.
+pub fn Brushwork.add(self, dabs: [Dab], layers_below: Int, microns: Int) {
+  if dabs.is_empty() { return }
+  items = gpu.Buffer.of(dabs)
+  camera = Camera2d { top_left: Vec2.zero(), size: support.size }
+  (base, thickness) = (F32(layers_below) * 0.012, F32(microns) / 1000)
+  @colors.redraw(none, (edit pass) => {
+    pass.camera = camera
+    pass.draw_quads(items, :alpha, outline, (pixel, dab) => color(dab, pixel.position_2d()))
+  })
+
+  @relief.redraw(none, (edit pass) => {
+    pass.camera = camera
+    pass.draw_quads(
+      items,
+      :alpha,
+      outline,
+      (pixel, dab) => relief(dab, pixel.position_2d(), base, thickness),
+    )
+  })
+}
+
+fn heading(dab: Dab) -> Vec2 { (dab.to - dab.from + vec2(0.001, 0)).normalize_or_zero() }
+
+fn outline(dab: Dab) -> Quad {
+  (forward, reach) = (heading(dab), dab.radius * 1.2 + 0.2)
+  Quad {
+    center: dab.from.mix(dab.to, 0.5),
+    across: forward * ((dab.to - dab.from).length() / 2 + reach),
+    down: forward.perpendicular() * reach,
+  }
+}
+
+// What a dab leaves at one place. `bristles` runs in streaks from 0.0 to 1.0, and `off_center` is
+// 1.0 at either side of the stroke.
+data Mark { bristles: F32, off_center: F32, coverage: F32 }
+
+fn mark(dab: Dab, at: Vec2) -> Mark {
+  forward = heading(dab)
+  along = dab.travel + (at - dab.from).dot(forward) + dab.seed * 300
+  across = forward.cross(at - dab.from) + (noise(vec2(along * 0.2, 0.5)) - 0.5) * dab.radius * 0.22
+  bristles = noise(vec2(across * 1.3 + dab.seed * 90, along * 0.07)) * 0.6
+    + noise(vec2(across * 3.6 + dab.seed * 70, along * 0.14)) * 0.4
+  edge = dab.radius * (0.9 + bristles * 0.3) - dab.distance_to(at)
+  Mark {
+    bristles,
+    off_center: across.abs() / dab.radius,
+    coverage: smoothstep(0, clamp(dab.radius * 0.2, 0.15, 0.5), edge),
+  }
+}
+
+fn color(dab: Dab, at: Vec2) -> Rgba {
+  here = mark(dab, at)
+  (dab.mixture.color * (0.95 + here.bristles * 0.1)).with_alpha(
+    here.coverage * (0.7 + smoothstep(0.2, 0.6, here.bristles) * 0.3)
+  )
+}
+
+// The brush plows furrows, and pushes up a ridge along each side.
+fn relief(dab: Dab, at: Vec2, base: F32, thickness: F32) -> Rgba {
+  here = mark(dab, at)
+  ridge = smoothstep(0.4, 0.85, here.off_center) * 0.2
+  height = base + thickness * dab.load * (0.35 + here.bristles * 0.85 + ridge)
+  hiding = smoothstep(0, 0.1, base * 2 + thickness * dab.load)
+  shading.rgba(height, hiding, 0, here.coverage)
+}
