@@ -1,19 +1,48 @@
-import test_tabs { css, open_blank_tab, wait }
+import test_tabs { BrowserTab, TestColor, css, open_blank_tab, wait }
 
 with test_tabs
 
-test "the picture hangs in a gilt frame on a dark wall" {
-  set_time_limit(2m)
+// The canvas is two pixels to the millimeter, and the picture begins 30 pixels in.
+fn open_gallery() -> BrowserTab {
   tab = open_blank_tab()
   tab.add_gpu()
   tab.resize(412, 324)
+  tab.set_frame_rate(8)
   tab.visit("/")
-  wait(50ms)
-  sail = tab.color_at(css("canvas"), 110.0, 180.0)
+  let_pass(tab, 0s)
+  tab
+}
+
+// Drawing is slow in a test, so only the last two frames are drawn.
+fn let_pass(tab: BrowserTab, time: Duration) {
+  tab.set_gpu_drawing(false)
+  wait(time)
+  tab.set_gpu_drawing(true)
+  wait(250ms)
+}
+
+fn color(tab: BrowserTab, x: F64, y: F64) -> TestColor {
+  tab.color_at(css("canvas"), 30.0 + 2.0 * x, 30.0 + 2.0 * y)
+}
+
+// The greatest change of brightness between neighboring pixels, along a line through the sky.
+fn roughness(tab: BrowserTab) -> Int {
+  greens = List.filled_by(20, k => Int(color(tab, 80.0 + F64(k) / 2.0, 44.0).g))
+  List.filled_by(19, k => (greens[k + 1] - greens[k]).abs()).max() else 0
+}
+
+test "the picture hangs in a gilt frame, and then yellows and cracks" {
+  set_time_limit(4m)
+  tab = open_gallery()
+  (sail, sky, gilt) = (color(tab, 40.0, 75.0), color(tab, 85.0, 7.0), color(tab, 85.0, -5.0))
   expect sail.r > 100 and sail.r / 2 > sail.g
-  sky = tab.color_at(css("canvas"), 200.0, 45.0)
   expect sky.b > sky.g > sky.r
-  gilt = tab.color_at(css("canvas"), 200.0, 20.0)
   expect gilt.r > gilt.g > gilt.b
-  expect tab.color_at(css("canvas"), 408.0, 200.0).g < 60
+  expect color(tab, 189.0, 85.0).g < 60
+  expect roughness(tab) < 12
+
+  let_pass(tab, 51s)
+  expect tab.is_visible("300 years")
+  expect color(tab, 85.0, 7.0).b < sky.b - 25
+  expect roughness(tab) > 20
 }

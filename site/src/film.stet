@@ -68,13 +68,13 @@ pub fn Film.set_paint(edit self, cell: Size, paint: Paint) {
 
 // ## Strain
 
-pub fn Film.joint(self, cell: Int, axis: Axis) -> Joint {
+pub inline fn Film.joint(self, cell: Int, axis: Axis) -> Joint {
   if cell < 0 or cell >= @paint.size - @lattice.stride(axis) { return :absent }
   @joints[3 * cell + Int(axis)]
 }
 
 // How far the edges of two neighbors would be from each other if nothing joined them.
-fn Film.parting(self, cell: Int, axis: Axis) -> Offset {
+inline fn Film.parting(self, cell: Int, axis: Axis) -> Offset {
   neighbor = cell + @lattice.stride(axis)
   (here, there) = (@motions[cell], @motions[neighbor])
   shrink = @paint[cell].shrink + @paint[neighbor].shrink
@@ -85,11 +85,11 @@ fn Film.parting(self, cell: Int, axis: Axis) -> Offset {
 }
 
 // How hard a cell's next neighbor pulls on it. This is the only way that one cell feels another.
-fn Film.pull(self, cell: Int, axis: Axis) -> Offset {
+inline fn Film.pull(self, cell: Int, axis: Axis) -> Offset {
   if @joint(cell, axis) == :whole { @parting(cell, axis) } else { Offset {} }
 }
 
-pub fn Film.strain_squared(self, cell: Int, axis: Axis) -> Int {
+pub inline fn Film.strain_squared(self, cell: Int, axis: Axis) -> Int {
   pull = @pull(cell, axis)
   pull.x * pull.x + pull.y * pull.y
 }
@@ -102,7 +102,7 @@ pub fn Film.strain(self, cell: Int, axis: Axis) -> Int {
 }
 
 // Two cells part when the weaker of them gives way.
-pub fn Film.strength(self, cell: Int, axis: Axis) -> Int {
+pub inline fn Film.strength(self, cell: Int, axis: Axis) -> Int {
   min(@paint[cell].strength, @paint[cell + @lattice.stride(axis)].strength)
 }
 
@@ -123,7 +123,7 @@ pub fn Film.settle(edit self) {
   @motions = List.filled_by(@paint.size, cell => @next_motion(cell))
 }
 
-fn Film.next_motion(self, cell: Int) -> Motion {
+inline fn Film.next_motion(self, cell: Int) -> Motion {
   pull =
     @net_pull(cell, :east).plus(@net_pull(cell, :south_east)).plus(@net_pull(cell, :south_west))
   (motion, grip) = (@motions[cell], @paint[cell].grip)
@@ -131,13 +131,13 @@ fn Film.next_motion(self, cell: Int) -> Motion {
 }
 
 // The pull of the neighbor ahead, less that of the neighbor behind.
-fn Film.net_pull(self, cell: Int, axis: Axis) -> Offset {
+inline fn Film.net_pull(self, cell: Int, axis: Axis) -> Offset {
   (ahead, behind) = (@pull(cell, axis), @pull(cell - @lattice.stride(axis), axis))
   Offset { x: ahead.x - behind.x, y: ahead.y - behind.y }
 }
 
 // Keeping some of the last step's speed brings the film to rest in far fewer steps.
-fn Slide.next(self, pull: Int, grip: Int) -> Slide {
+inline fn Slide.next(self, pull: Int, grip: Int) -> Slide {
   speed = @speed * 5 / 8 + (pull * 1000 - @shift * grip) / (6000 + grip)
   Slide {
     shift: (@shift + speed).clamp(-farthest, farthest),

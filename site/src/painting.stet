@@ -29,11 +29,14 @@ pub fn Painting.new(lattice: Lattice, layers: [Layer]) -> Painting {
   }
 
   cores = List.filled_by(lattice.size(), cell => Core.of(strata, cell))
-  Painting {
+  var painting = Painting {
     strata,
     film: Film.new(lattice, cores.map(core => core.top > 0)),
-    wear: cores.map(core => Wear { skin: core.skin, lost: core.lost }),
+    wear: cores.map(core => Wear { lost: core.lost }),
   }
+
+  painting.wear_cells()
+  painting
 }
 
 // Each wait is twice as long as the one before, since fresh paint changes fastest.
@@ -48,12 +51,18 @@ pub fn dry(edit strata: Strata, days: F64) {
 
 pub fn Painting.day(self) -> F64 { calendar.day_of(@step) }
 
+// The oil changes far more slowly than strain travels, so its three jobs take turns.
 pub fn Painting.advance(edit self) {
   if @step == calendar.last_step { return }
-  yesterday = @day()
+  round = @step / 3 * 3
+  days = calendar.day_of(round + 3) - calendar.day_of(round)
+  match @step % 3 {
+    0 => @strata.seep(days)
+    1 => @strata.breathe(days)
+    else => @wear_cells()
+  }
+
   @step += 1
-  @strata.wait(@day() - yesterday)
-  @wear_cells()
   for _ in 0..2 { @film.settle() }
   splitting.split(edit @film)
 }

@@ -1,5 +1,5 @@
 // The painter's pigments, and what mixing them gives.
-import shading { Rgb, srgb }
+import shading { Rgb, exp, ln, mix, srgb }
 
 // `drying` is how many times faster than usual a pigment's oil hardens.
 pub table Pigment | label: Str     | hex: u32 | css: Literal | drying: F32 {
@@ -15,22 +15,25 @@ pub table Pigment | label: Str     | hex: u32 | css: Literal | drying: F32 {
   bitumen         | "Bitumen"      | 0x301c10 | "#301c10"    | 0.06
 }
 
-// What's on the brush.
-pub data Mixture { color: Rgb, drying: F32 }
+// What's on the brush. Pigments mix by the light that they absorb, so that yellow and blue make
+// green and not gray.
+pub data Mixture { absorbance: Rgb, drying: F32 }
 
-pub fn Pigment.pure(self) -> Mixture { Mixture { color: srgb(@hex), drying: @drying } }
+const pure_pigments: List<Mixture> = Pigment.all.map(pigment => Mixture {
+  absorbance: srgb(pigment.hex).map(ln) * -1,
+  drying: pigment.drying,
+})
 
-// Each pigment takes its own colors out of the light, so yellow and blue make green and not gray.
-pub fn Mixture.mixed(self, other: Pigment, share: F32) -> Mixture {
-  added = other.pure()
-  Mixture {
-    color: blend(@color, added.color, share),
-    drying: shading.mix(@drying, added.drying, share),
-  }
-}
+pub fn Pigment.pure(self) -> Mixture { pure_pigments[Int(self)] }
 
 pub fn Pigment.mixed(self, other: Pigment, share: F32) -> Mixture { @pure().mixed(other, share) }
 
-fn blend(a: Rgb, b: Rgb, share: F32) -> Rgb {
-  a.map(shading.ln).mix(b.map(shading.ln), share).map(shading.exp)
+pub fn Mixture.mixed(self, other: Pigment, share: F32) -> Mixture {
+  added = other.pure()
+  Mixture {
+    absorbance: @absorbance.mix(added.absorbance, share),
+    drying: mix(@drying, added.drying, share),
+  }
 }
+
+pub fn Mixture.color(self) -> Rgb { (@absorbance * -1).map(exp) }

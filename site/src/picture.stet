@@ -74,5 +74,10 @@ fn Dab.cells_near(self, lattice: Lattice) -> List<Size> {
 pub fn Habit.lay(self, edit strata: Strata, level: Level, cell: Size, dab: Dab) {
   volume = (F32(@thickness * micron) * dab.load).to_int_clamped(micron, 1000 * micron)
   oil = volume * @oil / 100
-  strata.lay(level, cell, Coat { pigment: volume - oil, drying: dab.mixture.drying }, oil)
+  strata.lay(
+    level,
+    cell,
+    Coat { pigment: volume - oil, drying: dab.mixture.drying, color: dab.mixture.color() },
+    oil,
+  )
 }

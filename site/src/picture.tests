@@ -30,7 +30,7 @@ test "a habit says how much of the paint is oil" {
 }
 
 test "yellow and blue make green, and white makes bitumen dry sooner" {
-  green = Pigment.tin_yellow.mixed(:ultramarine, 0.4).color
+  green = Pigment.tin_yellow.mixed(:ultramarine, 0.4).color()
   expect green.g > green.r and green.g > green.b
   expect Pigment.bitumen.mixed(:lead_white, 0.5).drying > 1
 }

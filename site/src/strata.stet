@@ -1,5 +1,6 @@
 // The canvas and the layers of paint on it, with oil seeping through them and hardening in the air.
 // The rates here are estimates in floats, and each is rounded to whole picoliters for the ledger.
+import shading { Rgb, srgb }
 import ./lattice { Axis, Lattice }
 import ./oil { Ledger, Pool }
 
@@ -12,7 +13,9 @@ pub const micron = 1000
 
 // The dry part of one cell of one level, which never moves. `pigment` is in picoliters, and is 0
 // where nothing was painted. `drying` is how many times faster than usual its oil hardens.
-pub data Coat { pigment: Size = 0, drying: F64 = 1.0 }
+pub data Coat { pigment: Size = 0, drying: F32 = 1.0, color: Rgb = ground_color }
+
+pub const ground_color = srgb(0xe6dcc6)
 
 // The canvas draws oil as strongly as this coat would.
 const ground = Coat { pigment: 9 * micron }
@@ -21,6 +24,9 @@ const ground = Coat { pigment: 9 * micron }
 const days_to_sink = 12.0
 const days_to_wick = 4.0
 const days_to_spread = 80.0
+
+// Less wet oil than this, in picoliters, is too little to flow.
+const trace_of_oil = 200
 
 // A thin film in the open air is half hard in this many days.
 const days_to_harden = 2.5
@@ -60,6 +66,12 @@ pub fn Strata.thickness(self, level: Level, cell: Size) -> F64 {
   F64(@coat(level, cell).pigment + @pool(level, cell).total()) / F64(micron)
 }
 
+// The color of the second coat down, or of the canvas if there's no such coat.
+pub fn Strata.color_under_top(self, cell: Size) -> Rgb {
+  coats = [3, 2, 1].map(level => @coat(level, cell)).filter(coat => coat.pigment > 0)
+  coats.get(1)?.color else ground_color
+}
+
 pub fn Strata.lay(edit self, level: Level, cell: Size, coat: Coat, oil: Size) {
   require level > 0 and @lattice.is_inside(cell)
 
@@ -69,82 +81,86 @@ pub fn Strata.lay(edit self, level: Level, cell: Size, coat: Coat, oil: Size) {
 }
 
 pub fn Strata.wait(edit self, days: F64) {
+  @seep(days)
+  @breathe(days)
+}
+
+// ## Seeping
+
+pub fn Strata.seep(edit self, days: F64) {
   for level in 0..=top_level { @spread(level, days) }
+  for cell in 0..@lost.size { @sink(cell, progress(days, days_to_sink)) }
+}
+
+// Oil creeps sideways through one level.
+fn Strata.spread(edit self, level: Level, days: F64) {
+  share = progress(days, if level == 0 { days_to_wick } else { days_to_spread })
+  strides = Axis.all.map(axis => @lattice.stride(axis))
+  for at in @index(level, 0)..@index(level, @lost.size) {
+    if @coats[at].pigment == 0 { continue }
+    for stride in strides { @even_out(at, at + stride, share) }
+  }
+}
+
+// Oil passes up and down between the coats that touch in one cell.
+inline fn Strata.sink(edit self, cell: Size, share: F64) {
+  var below = @index(0, cell)
+  for level in 1..=top_level {
+    above = @index(level, cell)
+    if @coats[above].pigment == 0 { continue }
+    @even_out(above, below, share)
+    below = above
+  }
+}
+
+// Wet oil goes from the richer of two coats to the leaner, though a hard coat takes little of it.
+inline fn Strata.even_out(edit self, one: Size, other: Size, share: F64) {
+  if @oil.pools[one].wet + @oil.pools[other].wet < trace_of_oil { return }
+  (pigment, other_pigment) = (@coats[one].pigment, @coats[other].pigment)
+  if other_pigment == 0 { return }
+
+  excess = @oil.pools[one].total() * other_pigment - @oil.pools[other].total() * pigment
+  (from, to) = if excess > 0 { (one, other) } else { (other, one) }
+  openness = 1.0 - 0.9 * hardness(@oil.pools[to])
+  amount = F64(excess.abs()) / F64(pigment + other_pigment) * share * openness
+  @oil.seep(from, to, whole(amount, @oil.pools[from].wet))
+}
+
+// ## Air
+
+pub fn Strata.breathe(edit self, days: F64) {
+  wasting = progress(days, days_to_waste + 10.0 * @days_old)
   for cell in 0..@lost.size {
-    @sink(cell, days)
-    @breathe(cell, days)
+    var depth = 0.0
+    for level in reverse 0..=top_level {
+      if @coat(level, cell).pigment == 0 { continue }
+      @lost[cell] += @expose(@index(level, cell), days, depth, wasting)
+      depth += @thickness(level, cell)
+    }
   }
 
   @days_old += days
 }
 
-// ## Seeping
-
-// Oil creeps sideways through one level.
-fn Strata.spread(edit self, level: Level, days: F64) {
-  share = progress(days, if level == 0 { days_to_wick } else { days_to_spread })
-  for at in @index(level, 0)..@index(level, @lost.size) {
-    if @oil.pools[at].wet == 0 { continue }
-    for axis in Axis.all {
-      @seep(at, at + @lattice.stride(axis), share)
-      @seep(at, at - @lattice.stride(axis), share)
-    }
-  }
-}
-
-// Oil passes up and down between the coats that touch in one cell.
-fn Strata.sink(edit self, cell: Size, days: F64) {
-  share = progress(days, days_to_sink)
-  var below = @index(0, cell)
-  for level in 1..=top_level {
-    above = @index(level, cell)
-    if @coats[above].pigment == 0 { continue }
-    @seep(above, below, share)
-    @seep(below, above, share)
-    below = above
-  }
-}
-
-// Wet oil only goes to a coat that's leaner than its own, and a hard coat takes little of it.
-fn Strata.seep(edit self, from: Size, to: Size, share: F64) {
-  (giver, taker) = (@oil.pools[from], @oil.pools[to])
-  if giver.wet == 0 or @coats[to].pigment == 0 { return }
-  (given_pigment, taken_pigment) = (F64(@coats[from].pigment), F64(@coats[to].pigment))
-  excess = F64(giver.total()) * taken_pigment - F64(taker.total()) * given_pigment
-  if excess <= 0.0 { return }
-
-  amount = excess / (given_pigment + taken_pigment) * share * (1.0 - 0.9 * hardness(taker))
-  @oil.seep(from, to, whole(amount, giver.wet))
-}
-
-// ## Air
-
-// Air has to get through all the paint above a coat, and through that coat's own skin.
-fn Strata.breathe(edit self, cell: Size, days: F64) {
-  wasting = progress(days, days_to_waste + 10.0 * @days_old)
-  var depth = 0.0
-  for level in reverse 0..=top_level {
-    at = @index(level, cell)
-    if @coats[at].pigment == 0 { continue }
-    pool = @oil.pools[at]
-    air = 1.0 / (1.0 + depth / 5.0)
-    skin = 1.0 + F64(pool.hard) / F64(4 * micron)
-    hardening = progress(days * air * @coats[at].drying, days_to_harden * skin)
-    hardened = whole(F64(pool.wet) * hardening, pool.wet)
-    wasted = whole(F64(pool.hard) * wasting, pool.hard)
-    @oil.harden(at, hardened)
-    @oil.lose(at, wasted + hardened / fumes_ratio)
-    @lost[cell] += wasted + hardened / fumes_ratio
-    depth += @thickness(level, cell)
-  }
+// Air has to get through `depth` microns of paint to reach a coat, and then through that coat's
+// own skin. Returns how much oil the coat loses.
+inline fn Strata.expose(edit self, at: Size, days: F64, depth: F64, wasting: F64) -> Size {
+  pool = @oil.pools[at]
+  shelter = (1.0 + depth * 0.2) * (1.0 + F64(pool.hard) * (0.25 / F64(micron)))
+  hardening = progress(days * F64(@coats[at].drying), days_to_harden * shelter)
+  hardened = whole(F64(pool.wet) * hardening, pool.wet)
+  lost = whole(F64(pool.hard) * wasting, pool.hard) + hardened / fumes_ratio
+  @oil.harden(at, hardened)
+  @oil.lose(at, lost)
+  lost
 }
 
 // The share of a pool that has hardened, from 0.0 to 1.0.
-pub fn hardness(pool: Pool) -> F64 { F64(pool.hard) / F64(max(pool.total(), 1)) }
+pub inline fn hardness(pool: Pool) -> F64 { F64(pool.hard) / F64(max(pool.total(), 1)) }
 
 // How far a change gets in some days. It never overshoots, however long the step is.
 fn progress(days: F64, days_to_halfway: F64) -> F64 { days / (days + days_to_halfway) }
 
-fn whole(picoliters: F64, available: Size) -> Size {
+inline fn whole(picoliters: F64, available: Size) -> Size {
   (picoliters + 0.5).to_int_clamped(0, available)
 }

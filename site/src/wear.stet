@@ -52,15 +52,14 @@ pub fn Core.slipperiness(self) -> F64 {
 }
 
 // `shrink` is a share of the cell's width, and `early_shrink` is the part of it that came from
-// sliding on wet paint. The others go from 0.0 to about 1.0. `skin` and `lost` are from the last
-// Core that was seen.
+// sliding on wet paint. The others go from 0.0 to about 1.0. `lost` is from the last Core that
+// was seen.
 pub data Wear {
   shrink: F64 = 0.0,
   early_shrink: F64 = 0.0,
   looseness: F64 = 0.0,
   wrinkles: F64 = 0.0,
   yellowing: F64 = 0.0,
-  skin: F64 = 0.0,
   lost: Size = 0,
 }
 
@@ -76,14 +75,13 @@ pub fn Wear.follow(edit self, core: Core, years: F64) {
   @early_shrink += sliding
   @looseness = max(@looseness, core.slipperiness() * ease(0.0, 0.5, core.skin))
 
-  // A rich skin swells as it forms, and buckles if there's a deep pool of wet oil under it.
-  pool = core.top_thickness * core.richness * (1.0 - core.skin)
-    + (core.thickness - core.top_thickness) * core.wet_under * 0.4
-  buckling = ease(15.0, 55.0, pool) * ease(0.38, 0.58, core.richness)
-  @wrinkles += max(core.skin - @skin, 0.0) * buckling * 1.5
+  // A rich skin swells as it forms, and buckles if there's a deep pool of oil under it.
+  pool = core.top_thickness * core.richness + (core.thickness - core.top_thickness) * core.wet_under
+  buckling = ease(34.0, 68.0, pool) * ease(0.4, 0.54, core.richness)
+  @wrinkles = max(@wrinkles, buckling * ease(0.15, 0.95, core.skin))
 
   @yellowing = core.skin * (0.2 + core.richness * 1.5) * years / (years + 90.0)
-  (@skin, @lost) = (core.skin, core.lost)
+  @lost = core.lost
 }
 
 // Oil is what lets paint stretch, and it stiffens with the years. Deep or loose paint is held less
@@ -91,7 +89,7 @@ pub fn Wear.follow(edit self, core: Core, years: F64) {
 pub fn Wear.paint(self, core: Core, years: F64, soundness: F64) -> Paint {
   suppleness = 0.3 + 0.7 / (1.0 + years / 35.0)
   strength = (0.003 + 0.045 * core.richness) * suppleness * soundness
-  reach = 1.5 + core.thickness / 110.0 + @looseness * 1.5
+  reach = 1.6 + core.thickness / 80.0 + @looseness * 1.5
   Paint {
     shrink: (@shrink * F64(whole_cell)).to_int_clamped(0, whole_cell / 4),
     grip: u16((1500.0 / (reach * reach)).to_int_clamped(1, 1500)),
@@ -102,7 +100,7 @@ pub fn Wear.paint(self, core: Core, years: F64, soundness: F64) -> Paint {
 // No two cells are equally strong, and a few have a speck of grit that a crack can start from.
 pub fn soundness(cell: Size) -> F64 {
   has_grit = shading.random(2 * cell) < 0.004
-  1.0 - 0.36 * F64(shading.random(2 * cell + 1)) - (if has_grit { 0.2 } else { 0.0 })
+  1.0 - 0.3 * F64(shading.random(2 * cell + 1)) - (if has_grit { 0.2 } else { 0.0 })
 }
 
 fn ease(from: F64, to: F64, x: F64) -> F64 {

@@ -1,11 +1,10 @@
 // The picture as it was painted, in far finer detail than its cells have.
 import gpu
 import graphics as g
-import shading { Camera2d, Quad, Rgba, Vec2, clamp, noise, smoothstep, srgb, vec2 }
+import shading { Camera2d, Quad, Rgba, Vec2, clamp, noise, smoothstep, vec2 }
 import ../picture { Dab, Layer }
+import ../strata { ground_color }
 import ../support
-
-pub const ground_color = srgb(0xe6dcc6)
 
 // `relief` has the paint's height in millimeters in red, and how much it hides the weave in green.
 pub type Brushwork { pub readonly colors: g.Texture, pub readonly relief: g.Texture }
@@ -91,7 +90,7 @@ fn mark(dab: Dab, at: Vec2) -> Mark {
 
 fn color(dab: Dab, at: Vec2) -> Rgba {
   here = mark(dab, at)
-  (dab.mixture.color * (0.95 + here.bristles * 0.1)).with_alpha(
+  (dab.mixture.color() * (0.95 + here.bristles * 0.1)).with_alpha(
     here.coverage * (0.7 + smoothstep(0.2, 0.6, here.bristles) * 0.3)
   )
 }

@@ -1,35 +1,79 @@
-// Draws the framed picture on its wall. One pass finds the color and height at each pixel, and
-// another lights them.
+// Draws the framed picture on its wall. The first pass draws the cracks, the second finds the color
+// and height at each pixel, and the third lights them.
 import browser
 import graphics as g
 import shading { Camera2d, Vec2, rgba }
+import ../survey { Survey }
 import ./brushwork { Brushwork }
 import ./lighting
-import ./surface
+import ./network { Network }
+import ./patina
+import ./surface { Surface }
 
-pub fn draw(canvas: HTMLCanvasElement, brushwork: Brushwork, camera: Camera2d, lamp: Vec2) {
+// All that's kept on the GPU.
+pub type Scene {
+  pub readonly brushwork: Brushwork,
+  network: Network,
+  conditions: g.Texture,
+  undercoats: g.Texture,
+}
+
+// `lamp` runs from (0, 0) to (1, 1) across the view.
+pub data Shot { camera: Camera2d, lamp: Vec2 }
+
+// The brushwork has twice the canvas's detail, for looking closely.
+pub fn Scene.new(canvas: HTMLCanvasElement) -> Scene {
+  Scene {
+    brushwork: Brushwork.new((Int(canvas.width) * 2).clamp(512, 2560)),
+    network: Network.new(),
+    conditions: patina.new_cell_map(),
+    undercoats: patina.new_cell_map(),
+  }
+}
+
+pub fn Scene.set_undercoats(self, colors: [u32]) {
+  patina.fill_cell_map(@undercoats, colors, is_color: true)
+}
+
+pub fn Scene.set_survey(edit self, survey: Survey) {
+  patina.fill_cell_map(@conditions, survey.conditions)
+  @network.update(survey.gaps)
+}
+
+pub fn Scene.draw(self, canvas: HTMLCanvasElement, shot: Shot) {
   var frame = g.Frame.new(canvas)
-  pixel_size = camera.size.x / F32(frame.width)
+  pixel_size = shot.camera.size.x / F32(frame.width)
+  cracks = frame.render_to_texture(frame.width, frame.height, shading.transparent, (edit pass) => {
+    pass.camera = shot.camera
+    @network.draw(edit pass, pixel_size)
+  })
+
   formats: [g.Format; 2] = [:rgba16_float, :r16_float]
   maps = frame.render_to_textures(frame.width, frame.height, formats, (edit pass) => {
-    pass.camera = camera
+    pass.camera = shot.camera
     pass.fill_with_output(:replace, pixel => {
-      at = pixel.position_2d()
-      out = surface.beyond_picture(at)
-      here = if out > surface.frame_width {
-        surface.wall(at, camera.top_left + lamp * camera.size)
-      } else if out > 0 {
-        surface.frame(at)
-      } else {
-        surface.fresh_paint(brushwork, at, pixel_size)
-      }
-
+      here = @surface_at(pixel.position_2d(), shot, cracks, pixel_size)
       g.Output { color: here.color.with_alpha(here.gloss), second: rgba(here.height, 0, 0, 0) }
     })
   })
 
   (colors, heights) = (maps[0], maps[1])
   frame.render_to_screen(shading.black, (edit pass) => {
-    pass.fill(pixel => lighting.light(pixel, colors, heights, camera, lamp))
+    pass.fill(pixel => lighting.light(pixel, colors, heights, shot.camera, shot.lamp))
   })
+}
+
+fn Scene.surface_at(self, at: Vec2, shot: Shot, cracks: g.Texture, pixel_size: F32) -> Surface {
+  camera = shot.camera
+  out = surface.beyond_picture(at)
+  if out > surface.frame_width {
+    return surface.wall(at, camera.top_left + shot.lamp * camera.size)
+  }
+
+  if out > 0 { return surface.frame(at) }
+
+  fresh = surface.fresh_paint(@brushwork, at, pixel_size)
+  crack = cracks.sample((at + patina.jaggedness(at) - camera.top_left) / camera.size)
+  uv = patina.cell_uv(at)
+  patina.aged(fresh, at, @conditions.sample(uv), crack, @undercoats.sample(uv))
 }
