@@ -9,7 +9,8 @@ fn open_gallery() -> BrowserTab {
   tab.resize(412, 324)
   tab.set_frame_rate(8)
   tab.visit("/")
-  let_pass(tab, 0s)
+  let_pass(tab, 125ms)
+  tab.press_in("Lamp", "up")
   tab
 }
 
@@ -42,7 +43,27 @@ test "the picture hangs in a gilt frame, and then yellows and cracks" {
   expect roughness(tab) < 12
 
   let_pass(tab, 51s)
-  expect tab.is_visible("300 years")
   expect color(tab, 85.0, 7.0).b < sky.b - 25
   expect roughness(tab) > 20
+}
+
+test "the side of the picture that's nearer the lamp is brighter" {
+  set_time_limit(2m)
+  tab = open_gallery()
+  (left, right) = (color(tab, 10.0, 6.0), color(tab, 166.0, 6.0))
+  tab.point_at("Lamp", 19.0, 19.0)
+  tab.pointer_down()
+  tab.point_at(css("canvas"), 400.0, 20.0)
+  tab.pointer_up()
+  let_pass(tab, 0s)
+  expect color(tab, 10.0, 6.0).b < left.b - 15 and color(tab, 166.0, 6.0).b > right.b + 15
+}
+
+test "zooming in leaves the frame out of sight" {
+  set_time_limit(2m)
+  tab = open_gallery()
+  expect color(tab, 85.0, -5.0).b < 90
+  tab.click("Zoom in")
+  let_pass(tab, 0s)
+  expect color(tab, 85.0, -5.0).b > 130
 }

@@ -1,0 +1,64 @@
+// Which part of the wall the viewer is looking at, and where her lamp is.
+import shading { Camera2d, Vec2, direction, sin, vec2 }
+import extra/gestures { Motion }
+import extra/zoomable/zoom { Extent, Zoom }
+import ./support
+
+// The frame and some wall show round the picture, for this many millimeters.
+const surround: F32 = 15
+const whole = support.size + 2 * surround
+pub const closest = 7.0
+
+// `window` is the view's size in pixels. `lamp` runs from (0, 0) to (1, 1) across it, and is none
+// until the viewer has put the lamp somewhere.
+pub type Viewpoint {
+  pub readonly zoom: Zoom = Zoom.new(),
+  window: Vec2 = vec2(1, 1),
+  lamp: Vec2? = none,
+  seconds: F64 = 0.0,
+}
+
+pub fn Viewpoint.new() -> Viewpoint { Viewpoint {} }
+
+pub fn Viewpoint.update(edit self, window: Vec2, seconds: F64) {
+  (@window, @seconds) = (window.max(vec2(1, 1)), seconds)
+}
+
+fn Viewpoint.extents(self) -> (Extent, Extent) {
+  fitted = whole * min(@window.x / whole.x, @window.y / whole.y)
+  (Extent.new(@window.x, fitted.x), Extent.new(@window.y, fitted.y))
+}
+
+pub fn Viewpoint.follow(edit self, motion: Motion) {
+  (across, down) = @extents()
+  @zoom.follow(motion, across, down, closest)
+}
+
+pub fn Viewpoint.magnify(edit self, scale: F64) {
+  @follow(Motion { x: @window.x / 2, y: @window.y / 2, scale })
+}
+
+// The place on the canvas that's under a pixel.
+pub fn Viewpoint.place_under(self, x: F64, y: F64) -> Vec2 {
+  (across, down) = @extents()
+  share = vec2(
+    F32(zoom.point_at(x, @zoom.x, @zoom.scale, across)),
+    F32(zoom.point_at(y, @zoom.y, @zoom.scale, down)),
+  )
+  share * whole - surround
+}
+
+pub fn Viewpoint.camera(self) -> Camera2d {
+  top_left = @place_under(0.0, 0.0)
+  Camera2d { top_left, size: @place_under(@window.x, @window.y) - top_left }
+}
+
+// Left to itself, the lamp swings slowly between the left side and the top.
+pub fn Viewpoint.lamp_place(self) -> Vec2 {
+  heading = direction(-2.45 + sin(F32(@seconds / 11.0)) * 0.75)
+  @lamp else (heading / heading.max_abs_component() * 0.46 + 0.5)
+}
+
+pub fn Viewpoint.move_lamp(edit self, pixels: Vec2) {
+  @lamp = (@lamp_place() + pixels / @window).max(vec2(0.02, 0.02)).min(vec2(0.98, 0.98))
+}

@@ -1,0 +1,30 @@
+fn wide_view() -> Viewpoint {
+  var viewpoint = Viewpoint.new()
+  viewpoint.update(vec2(1000, 324), 0.0)
+  viewpoint
+}
+
+test "the picture starts in the middle, and isn't stretched" {
+  viewpoint = wide_view()
+  expect (viewpoint.place_under(500.0, 162.0) - support.size / 2).length() < 0.01
+  expect (viewpoint.camera().size - vec2(500, 162)).length() < 0.01
+}
+
+test "zooming keeps the place under the pointer" {
+  var viewpoint = wide_view()
+  before = viewpoint.place_under(520.0, 100.0)
+  viewpoint.follow(Motion { x: 520.0, y: 100.0, scale: 5.0 })
+  expect (viewpoint.place_under(520.0, 100.0) - before).length() < 0.01
+  expect (viewpoint.camera().size.x - 100).abs() < 0.01
+}
+
+test "the lamp swings until it's moved, and can't be dragged out of sight" {
+  var viewpoint = wide_view()
+  start = viewpoint.lamp_place()
+  viewpoint.update(vec2(1000, 324), 10.0)
+  expect viewpoint.lamp_place().x > start.x + 0.1
+
+  viewpoint.move_lamp(vec2(5000, -5000))
+  viewpoint.update(vec2(1000, 324), 20.0)
+  expect viewpoint.lamp_place() == vec2(0.98, 0.02)
+}
