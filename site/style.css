@@ -3,7 +3,22 @@
 
 :root { --font-size: 14px; --radius: 6px; --font-heading: "Iowan Old Style", "Palatino Linotype", Palatino, Georgia, serif; }
 body { margin: 0; }
-main { display: grid; height: 100dvh; }
+main { display: grid; grid-template: minmax(0, 1fr) auto / minmax(0, 1fr) 360px; height: 100dvh; }
+main > footer { grid-area: 2 / 1; padding: 10px 16px; border-top: 1px solid var(--border); }
+aside {
+  grid-area: 1 / 2 / 3; display: flex; flex-direction: column; gap: 14px; padding: 16px 18px;
+  overflow-y: auto; border-left: 1px solid var(--border);
+}
+aside p { margin: 0; }
+h1 { margin: 0; font-size: 1.4rem; font-weight: 500; color: #ecd6a6; }
+h2 { display: flex; justify-content: space-between; align-items: baseline; margin: 0; font-size: 1.05rem; font-weight: 500; }
+h2 small { font: 12px var(--font-sans); color: var(--muted-foreground); }
+section { display: grid; gap: 7px; }
+
+@media (max-width: 760px) {
+  main { grid-template: 78.64vw auto auto / minmax(0, 1fr); height: auto; }
+  aside { grid-area: 3 / 1; border-left: 0; border-top: 1px solid var(--border); }
+}
 
 /* The painting and its lamp */
 .stage { position: relative; min-height: 0; overflow: hidden; background: #1b211e; }
@@ -15,3 +30,19 @@ main { display: grid; height: 100dvh; }
   background: radial-gradient(#fffdf2 35%, #ffd98a); box-shadow: 0 0 0 2px #b98a3c, 0 0 26px 8px #ffdf9e88;
 }
 .lamp:active { cursor: grabbing; }
+
+/* Time */
+.timeline { display: flex; flex-wrap: wrap; align-items: center; gap: 8px 10px; }
+.timeline progress { flex: 1 1 4rem; width: auto; }
+.age { min-width: 6.2em; font: 1.3rem var(--font-heading); font-variant-numeric: tabular-nums; text-align: center; }
+
+/* The oil */
+.shares { display: flex; height: 8px; overflow: hidden; border-radius: 4px; background: var(--muted); }
+.in-paint { background: #e0a83e; }
+.in-canvas { background: #9a6a44; }
+.in-air { background: #8fb4c9; }
+.account dl { display: grid; grid-template-columns: 1fr auto; gap: 1px 0; margin: 0; font-size: 13px; }
+.account dt, .account dd { margin: 0; font-weight: 400; }
+.account dd { text-align: right; font-variant-numeric: tabular-nums; }
+.account i { display: inline-block; width: 8px; height: 8px; margin-right: 8px; border-radius: 2px; }
+.account .total { margin-top: 3px; padding-top: 3px; border-top: 1px solid var(--border); }

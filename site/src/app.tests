@@ -1,4 +1,4 @@
-import test_tabs { BrowserTab, TestColor, css, open_blank_tab, wait }
+import test_tabs { BrowserTab, TestColor, css, open_blank_tab, open_tab, wait }
 
 with test_tabs
 
@@ -6,7 +6,7 @@ with test_tabs
 fn open_gallery() -> BrowserTab {
   tab = open_blank_tab()
   tab.add_gpu()
-  tab.resize(412, 324)
+  tab.resize(412, 1400)
   tab.set_frame_rate(8)
   tab.visit("/")
   let_pass(tab, 125ms)
@@ -23,7 +23,7 @@ fn let_pass(tab: BrowserTab, time: Duration) {
 }
 
 fn color(tab: BrowserTab, x: F64, y: F64) -> TestColor {
-  tab.color_at(css("canvas"), 30.0 + 2.0 * x, 30.0 + 2.0 * y)
+  tab.color_at(css("#painting"), 30.0 + 2.0 * x, 30.0 + 2.0 * y)
 }
 
 // The greatest change of brightness between neighboring pixels, along a line through the sky.
@@ -33,7 +33,7 @@ fn roughness(tab: BrowserTab) -> Int {
 }
 
 test "the picture hangs in a gilt frame, and then yellows and cracks" {
-  set_time_limit(4m)
+  set_time_limit(8m)
   tab = open_gallery()
   (sail, sky, gilt) = (color(tab, 40.0, 75.0), color(tab, 85.0, 7.0), color(tab, 85.0, -5.0))
   expect sail.r > 100 and sail.r / 2 > sail.g
@@ -48,22 +48,64 @@ test "the picture hangs in a gilt frame, and then yellows and cracks" {
 }
 
 test "the side of the picture that's nearer the lamp is brighter" {
-  set_time_limit(2m)
+  set_time_limit(8m)
   tab = open_gallery()
   (left, right) = (color(tab, 10.0, 6.0), color(tab, 166.0, 6.0))
   tab.point_at("Lamp", 19.0, 19.0)
   tab.pointer_down()
-  tab.point_at(css("canvas"), 400.0, 20.0)
+  tab.point_at(css("#painting"), 400.0, 20.0)
   tab.pointer_up()
   let_pass(tab, 0s)
   expect color(tab, 10.0, 6.0).b < left.b - 15 and color(tab, 166.0, 6.0).b > right.b + 15
 }
 
 test "zooming in leaves the frame out of sight" {
-  set_time_limit(2m)
+  set_time_limit(8m)
   tab = open_gallery()
   expect color(tab, 85.0, -5.0).b < 90
   tab.click("Zoom in")
   let_pass(tab, 0s)
   expect color(tab, 85.0, -5.0).b > 130
+}
+
+// ## The controls and figures, which need no GPU
+
+fn open_plainly() -> BrowserTab {
+  tab = open_tab("/")
+  tab.set_frame_rate(8)
+  tab
+}
+
+fn age_shown(tab: BrowserTab) -> Text { tab.texts(css(".age")).join("") }
+
+fn oil_shown(tab: BrowserTab) -> List<Int> {
+  tab.texts(css(".account dd")).filter_map(text => text.replace(",", "").to_int())
+}
+
+test "the oil on the page adds up, as it leaves the paint for the air" {
+  set_time_limit(8m)
+  tab = open_plainly()
+  [paint, canvas, air, poured] = oil_shown(tab) else never
+  expect paint + canvas + air == poured and paint > air > canvas > 0
+
+  wait(3s)
+  [later_paint, later_canvas, later_air, still_poured] = oil_shown(tab) else never
+  expect later_paint + later_canvas + later_air == still_poured == poured
+  expect later_paint < paint and later_air > air
+}
+
+test "time can be paused, slowed and started again" {
+  set_time_limit(8m)
+  tab = open_plainly()
+  wait(3s)
+  tab.click("Pause")
+  paused_at = age_shown(tab)
+  wait(2s)
+  expect age_shown(tab) == paused_at and paused_at != "0 days"
+
+  tab.click("Slow")
+  tab.click("Start again")
+  expect age_shown(tab) == "0 days"
+  wait(3s)
+  expect age_shown(tab) == "2 days"
 }

@@ -1,13 +1,21 @@
 // The passing of time, and the latest news of the painting.
 import ./calendar
 import ./easel
-import ./engine
+import ./engine { Specimen }
 import ./survey { Survey }
 
-const steps_a_second = 24.0
+pub table Pace | label: Str | steps_a_second: F64 {
+  slow         | "Slow"     | 8.0
+  steady       | "Steady"   | 24.0
+  fast         | "Fast"     | 120.0
+}
 
 // A slow computer ages the painting more slowly, and doesn't stall.
 const most_steps_a_frame = 3.0
+
+pub var pace = Pace.steady
+pub var is_paused = false
+var restarts = 0
 
 pub var survey = Survey {}
 pub var undercoats: List<u32> = []
@@ -15,27 +23,38 @@ pub var undercoats: List<u32> = []
 // This goes up with each survey, so that the stage can tell when to look again.
 pub var survey_count = 0
 
+pub live is_over = @survey.step == calendar.last_step
+
+pub fn set_pace(chosen: Pace) { @pace = chosen }
+
+pub fn toggle_pause() { @is_paused = not @is_paused }
+
+pub fn start_again() {
+  @restarts += 1
+  @is_paused = false
+}
+
 task age {
+  restart on @restarts
+
   var specimen = engine.begin(easel.layers)
   @undercoats = engine.undercoats(specimen)
-  publish(engine.examine(specimen))
+  publish(specimen)
 
   var last_frame = await Window.next_frame(), steps_due = 0.0
-  while @survey.step < calendar.last_step {
+  loop {
     now = await Window.next_frame()
-    steps_due = min(steps_due + (now - last_frame) / 1000.0 * steps_a_second, most_steps_a_frame)
+    seconds = if @is_paused or @is_over { 0.0 } else { (now - last_frame) / 1000.0 }
     last_frame = now
-    if steps_due < 1.0 { continue }
-    while steps_due >= 1.0 {
-      engine.advance(edit specimen)
-      steps_due -= 1.0
-    }
-
-    publish(engine.examine(specimen))
+    steps_due = min(steps_due + seconds * @pace.steps_a_second, most_steps_a_frame)
+    steps = steps_due.to_int_clamped(0, calendar.last_step)
+    steps_due -= F64(steps)
+    for _ in 0..steps { engine.advance(edit specimen) }
+    if steps > 0 { publish(specimen) }
   }
 }
 
-fn publish(take latest: Survey) {
-  @survey = latest
+fn publish(specimen: Specimen) {
+  @survey = engine.examine(specimen)
   @survey_count += 1
 }
