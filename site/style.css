@@ -14,6 +14,11 @@ h1 { margin: 0; font-size: 1.4rem; font-weight: 500; color: #ecd6a6; }
 h2 { display: flex; justify-content: space-between; align-items: baseline; margin: 0; font-size: 1.05rem; font-weight: 500; }
 h2 small { font: 12px var(--font-sans); color: var(--muted-foreground); }
 section { display: grid; gap: 7px; }
+[role=tab] { flex: 1; justify-content: center; }
+[role=tabpanel] { display: grid; grid-template-columns: minmax(0, 1fr); gap: 18px; padding: 0; }
+.spread { display: flex; }
+.spread button { flex: auto; padding-inline: 4px; }
+.hint { font-size: 13px; color: var(--muted-foreground); }
 
 @media (max-width: 760px) {
   main { grid-template: 78.64vw auto auto / minmax(0, 1fr); height: auto; }
@@ -46,3 +51,12 @@ section { display: grid; gap: 7px; }
 .account dd { text-align: right; font-variant-numeric: tabular-nums; }
 .account i { display: inline-block; width: 8px; height: 8px; margin-right: 8px; border-radius: 2px; }
 .account .total { margin-top: 3px; padding-top: 3px; border-top: 1px solid var(--border); }
+
+/* The layers */
+.layer { display: grid; gap: 2px; padding: 8px 10px; border: 1px solid var(--border); border-radius: var(--radius); }
+.layer.in-hand { border-color: var(--primary); background: var(--muted); }
+.layer-name { font-weight: 600; }
+.setting { display: grid; grid-template-columns: 3.2em minmax(0, 1fr) 7em; align-items: center; gap: 8px; min-height: 24px; font-size: 13px; }
+.setting > span { color: var(--muted-foreground); }
+.setting input, .setting select { width: 100%; min-width: 0; min-height: 0; height: 24px; padding-block: 0; font-size: 13px; }
+.setting output { text-align: right; font-variant-numeric: tabular-nums; }

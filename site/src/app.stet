@@ -1,19 +1,44 @@
 // The page.
 import site
+import widgets/tabs
+import ./easel { Mode }
 import ./gallery
 import ./views/account { Account }
-import ./views/timeline { Timeline }
+import ./views/layers { Layers, Manners }
 import ./views/stage { Stage }
+import ./views/timeline { Timeline }
 
 const config = site.Config { wasm: ["site/src/engine"] }
 
 view Page() {
   <main class="dark">
     <Stage/>
-    <footer><Timeline/></footer>
+    <footer>
+      match easel.mode {
+        :paint => <button class="primary" on.click={easel.set_mode(:age)}>
+          "Age it 300 years"
+        </button>
+        :age => <Timeline/>
+      }
+    </footer>
     <aside>
       <h1>"Three Centuries of Cracks"</h1>
-      <Account tally={gallery.survey.tally}/>
+      <tabs.Tabs
+        id="mode"
+        aria-label="Mode"
+        items={Mode.all}
+        selected={easel.mode}
+        on.select={easel.set_mode(value)}
+      >
+        view label(mode) { {mode.label} }
+      </tabs.Tabs>
+      <tabs.Panel id="mode">
+        <Manners/>
+        match easel.mode {
+          :paint => <Layers/>
+          :age => <Account tally={gallery.survey.tally}/>
+        }
+      </tabs.Panel>
     </aside>
   </main>
 }

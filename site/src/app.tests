@@ -109,3 +109,34 @@ test "time can be paused, slowed and started again" {
   wait(3s)
   expect age_shown(tab) == "2 days"
 }
+
+test "a change of habits shows in the layers, and starts the painting again" {
+  set_time_limit(8m)
+  tab = open_plainly()
+  wait(2s)
+  hasty_oil = oil_shown(tab)[3]
+  tab.click("Paint")
+  tab.click("Stingy")
+  tab.type("Body oil", "40")
+  tab.type("Body dries for", "Not at all")
+  expect tab.texts(css(".layer output")) == [
+    "18%, starved", "20 µm", "40%, medium", "25 µm", "100% still wet", "17%, starved", "20 µm",
+    "0% still wet",
+  ]
+  expect tab.is_visible("Your own, as you set them under Paint.")
+
+  tab.click("Age it 300 years")
+  wait(125ms)
+  expect age_shown(tab) == "0 days" and oil_shown(tab)[3] < hasty_oil / 3
+}
+
+test "a look at the easel stops time, but doesn't turn it back" {
+  set_time_limit(8m)
+  tab = open_plainly()
+  wait(3s)
+  before = age_shown(tab)
+  tab.click("Paint")
+  wait(3s)
+  tab.click("Age")
+  expect age_shown(tab) == before
+}

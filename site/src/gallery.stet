@@ -24,27 +24,28 @@ pub var undercoats: List<u32> = []
 pub var survey_count = 0
 
 pub live is_over = @survey.step == calendar.last_step
+live is_running = easel.mode == :age and not @is_paused and not @is_over
 
 pub fn set_pace(chosen: Pace) { @pace = chosen }
 
 pub fn toggle_pause() { @is_paused = not @is_paused }
 
-pub fn start_again() {
-  @restarts += 1
-  @is_paused = false
-}
+pub fn start_again() { @restarts += 1 }
 
 task age {
-  restart on @restarts
+  restart on @restarts, easel.revision
 
-  var specimen = engine.begin(easel.layers)
+  // Time stands still at the easel, and a picture that's changed there starts from its first day.
+  while easel.mode == :paint { _ = await Window.next_frame() }
+  var specimen = engine.begin(easel.layers())
+  @is_paused = false
   @undercoats = engine.undercoats(specimen)
   publish(specimen)
 
   var last_frame = await Window.next_frame(), steps_due = 0.0
   loop {
     now = await Window.next_frame()
-    seconds = if @is_paused or @is_over { 0.0 } else { (now - last_frame) / 1000.0 }
+    seconds = if @is_running { (now - last_frame) / 1000.0 } else { 0.0 }
     last_frame = now
     steps_due = min(steps_due + seconds * @pace.steps_a_second, most_steps_a_frame)
     steps = steps_due.to_int_clamped(0, calendar.last_step)

@@ -19,7 +19,7 @@ pub type Scene {
 }
 
 // `lamp` runs from (0, 0) to (1, 1) across the view.
-pub data Shot { camera: Camera2d, lamp: Vec2 }
+pub data Shot { camera: Camera2d, lamp: Vec2, is_aged: Bool }
 
 // The brushwork has twice the canvas's detail, for looking closely.
 pub fn Scene.new(canvas: HTMLCanvasElement) -> Scene {
@@ -45,7 +45,7 @@ pub fn Scene.draw(self, canvas: HTMLCanvasElement, shot: Shot) {
   pixel_size = shot.camera.size.x / F32(frame.width)
   cracks = frame.render_to_texture(frame.width, frame.height, shading.transparent, (edit pass) => {
     pass.camera = shot.camera
-    @network.draw(edit pass, pixel_size)
+    if shot.is_aged { @network.draw(edit pass, pixel_size) }
   })
 
   formats: [g.Format; 2] = [:rgba16_float, :r16_float]
@@ -73,6 +73,7 @@ fn Scene.surface_at(self, at: Vec2, shot: Shot, cracks: g.Texture, pixel_size: F
   if out > 0 { return surface.frame(at) }
 
   fresh = surface.fresh_paint(@brushwork, at, pixel_size)
+  if not shot.is_aged { return fresh }
   crack = cracks.sample((at + patina.jaggedness(at) - camera.top_left) / camera.size)
   uv = patina.cell_uv(at)
   patina.aged(fresh, at, @conditions.sample(uv), crack, @undercoats.sample(uv))

@@ -33,22 +33,40 @@ task show {
   run while @has_gpu == true and @screen is some(canvas)
 
   graphics.resize_to_display(canvas)
-  var scene = Scene.new(canvas), surveys_seen = 0
-  scene.brushwork.repaint(easel.layers)
+  var scene = Scene.new(canvas), seen = Seen {}
   start = await Window.next_frame()
   loop {
     now = await Window.next_frame()
-    if gallery.survey_count != surveys_seen {
-      surveys_seen = gallery.survey_count
-      scene.set_undercoats(gallery.undercoats)
-      scene.set_survey(gallery.survey)
-    }
-
+    catch_up(edit scene, edit seen)
     graphics.resize_to_display(canvas)
     window_size = vec2(F32(canvas.client_width), F32(canvas.client_height))
     @viewpoint.update(window_size, (now - start) / 1000.0)
-    scene.draw(canvas, Shot { camera: @viewpoint.camera(), lamp: @viewpoint.lamp_place() })
+    scene.draw(canvas, shot())
   }
+}
+
+// What the scene was last told about.
+data Seen { revision: Int? = none, layers: Int = 0, surveys: Int = 0 }
+
+fn catch_up(edit scene: Scene, edit seen: Seen) {
+  if seen.revision != easel.revision or seen.layers != easel.layers_showing {
+    scene.brushwork.repaint(easel.layers()[..easel.layers_showing])
+  }
+
+  if seen.surveys != gallery.survey_count {
+    scene.set_undercoats(gallery.undercoats)
+    scene.set_survey(gallery.survey)
+  }
+
+  seen = Seen {
+    revision: easel.revision,
+    layers: easel.layers_showing,
+    surveys: gallery.survey_count,
+  }
+}
+
+fn shot() -> Shot {
+  Shot { camera: @viewpoint.camera(), lamp: @viewpoint.lamp_place(), is_aged: easel.mode == :age }
 }
 
 pub view Stage() {
