@@ -27,7 +27,7 @@ section { display: grid; gap: 7px; }
 
 /* The painting and its lamp */
 .stage { position: relative; min-height: 0; overflow: hidden; background: #1b211e; }
-#painting { position: absolute; inset: 0; width: 100%; height: 100%; touch-action: none; }
+#painting { position: absolute; inset: 0; width: 100%; height: 100%; touch-action: none; cursor: crosshair; }
 .notice { position: absolute; inset: 45% 1rem auto; text-align: center; }
 .lamp {
   position: absolute; display: grid; place-items: center; width: 38px; height: 38px; padding: 0;
@@ -60,3 +60,9 @@ section { display: grid; gap: 7px; }
 .setting > span { color: var(--muted-foreground); }
 .setting input, .setting select { width: 100%; min-width: 0; min-height: 0; height: 24px; padding-block: 0; font-size: 13px; }
 .setting output { text-align: right; font-variant-numeric: tabular-nums; }
+
+/* The brush */
+.pigments { display: grid; grid-template-columns: repeat(10, 1fr); gap: 5px; margin-bottom: 2px; }
+.pigments button { aspect-ratio: 1; min-width: 0; min-height: 0; padding: 0; border-radius: 50%; box-shadow: inset 0 0 0 1px #fff3, inset -2px -3px 5px #0005; }
+.pigments [aria-pressed=true] { outline: 2px solid var(--primary); outline-offset: 2px; }
+.timeline .hint { flex: 1 1 10rem; margin: 0; }

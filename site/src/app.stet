@@ -5,6 +5,7 @@ import ./easel { Mode }
 import ./gallery
 import ./views/account { Account }
 import ./views/layers { Layers, Manners }
+import ./views/palette { EaselBar, Palette }
 import ./views/stage { Stage }
 import ./views/timeline { Timeline }
 
@@ -15,9 +16,7 @@ view Page() {
     <Stage/>
     <footer>
       match easel.mode {
-        :paint => <button class="primary" on.click={easel.set_mode(:age)}>
-          "Age it 300 years"
-        </button>
+        :paint => <EaselBar/>
         :age => <Timeline/>
       }
     </footer>
@@ -35,7 +34,10 @@ view Page() {
       <tabs.Panel id="mode">
         <Manners/>
         match easel.mode {
-          :paint => <Layers/>
+          :paint => {
+            <Palette/>
+            <Layers/>
+          }
           :age => <Account tally={gallery.survey.tally}/>
         }
       </tabs.Panel>

@@ -68,6 +68,38 @@ test "zooming in leaves the frame out of sight" {
   expect color(tab, 85.0, -5.0).b > 130
 }
 
+fn point(tab: BrowserTab, x: F64, y: F64) {
+  tab.point_at(css("#painting"), 30.0 + 2.0 * x, 30.0 + 2.0 * y)
+}
+
+fn is_red(seen: TestColor) -> Bool { seen.r > 120 and seen.r / 2 > seen.g }
+
+test "a stroke lands under the pointer, lies under the layers above, and can be undone" {
+  set_time_limit(8m)
+  tab = open_gallery()
+  tab.click("Paint")
+  tab.click("Body")
+  tab.click("Vermilion")
+  let_pass(tab, 0s)
+  expect not is_red(color(tab, 40.0, 75.0))  // The sail is part of the finish.
+
+  point(tab, 150.0, 28.0)
+  tab.pointer_down()
+  point(tab, 90.0, 28.0)
+  tab.pointer_up()
+  let_pass(tab, 0s)
+  expect is_red(color(tab, 145.0, 28.0)) and is_red(color(tab, 95.0, 30.0))
+  expect not is_red(color(tab, 95.0, 35.0))
+
+  tab.click("Finish")
+  let_pass(tab, 0s)
+  expect is_red(color(tab, 95.0, 30.0)) and not is_red(color(tab, 145.0, 28.0))
+
+  tab.click("Undo")
+  let_pass(tab, 0s)
+  expect not is_red(color(tab, 95.0, 30.0)) and tab.is_disabled("Undo")
+}
+
 // ## The controls and figures, which need no GPU
 
 fn open_plainly() -> BrowserTab {

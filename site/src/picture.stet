@@ -58,9 +58,8 @@ pub fn Layer.cover(self, lattice: Lattice) -> List<Dab?> {
 
 // The cells in a box round the dab, which is wide enough to allow for the bends in the lattice.
 fn Dab.cells_near(self, lattice: Lattice) -> List<Size> {
-  (start, end) = (support.to_lattice(@from), support.to_lattice(@to))
-  reach = @radius + min(@radius, 3) + 1.5
-  (low, high) = (start.min(end) - reach, start.max(end) + reach)
+  reach = @radius + support.deepest_bend
+  (low, high) = (@from.min(@to) + support.margin - reach, @from.max(@to) + support.margin + reach)
   var cells = List<Size>()
   for row in lattice.row_of(lattice.cell_at(low))..=lattice.row_of(lattice.cell_at(high)) {
     (left, right) = (lattice.cell_in_row(row, low.x), lattice.cell_in_row(row, high.x))

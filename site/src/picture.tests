@@ -8,7 +8,7 @@ fn dab(from: Vec2, to: Vec2, radius: F32, pigment: Pigment = :umber) -> Dab {
 }
 
 test "a dab covers just the inner cells that it touches" {
-  one = dab(vec2(each(-2.0, 61.0), 40), vec2(67, 43), each(1.0, 4.0, 12.0))
+  one = dab(vec2(each(-20.0, 61.0), 43), vec2(67, each(43.0, 300.0)), each(0.5, 4.0, 20.0))
   cover = Layer { habit, dabs: [one] }.cover(support.cells)
   for cell, found in cover {
     is_touched = one.distance_to(support.from_lattice(support.cells.center(cell))) <= one.radius

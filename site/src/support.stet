@@ -6,12 +6,15 @@ import ./lattice { Lattice }
 pub const size = vec2(176, 132)
 
 // The cells go on for a little way under the frame.
-const margin: F32 = 3.5
+pub const margin: F32 = 3.5
 pub const cells = Lattice { columns: 183, rows: 162 }
 
 // Cracks run between cells, so on a straight lattice they'd keep to three directions. A few
 // ripples bend it. Each only slides the canvas along its own crests, so it can be undone exactly.
 const ripple_count = 6
+
+// The ripples together never move a point this far.
+pub const deepest_bend: F32 = 3.5
 
 fn ripple(number: Int, at: Vec2) -> Vec2 {
   heading = direction(F32(number) * 2.4 + 0.3)

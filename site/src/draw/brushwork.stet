@@ -90,7 +90,7 @@ fn mark(dab: Dab, at: Vec2) -> Mark {
 
 fn color(dab: Dab, at: Vec2) -> Rgba {
   here = mark(dab, at)
-  (dab.mixture.color() * (0.95 + here.bristles * 0.1)).with_alpha(
+  (dab.mixture.color() * (1.1 - here.bristles * 0.2)).with_alpha(
     here.coverage * (0.7 + smoothstep(0.2, 0.6, here.bristles) * 0.3)
   )
 }

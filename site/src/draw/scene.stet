@@ -6,6 +6,7 @@ import shading { Camera2d, Vec2, rgba }
 import ../survey { Survey }
 import ./brushwork { Brushwork }
 import ./lighting
+import ./marker { Marker }
 import ./network { Network }
 import ./patina
 import ./surface { Surface }
@@ -40,7 +41,7 @@ pub fn Scene.set_survey(edit self, survey: Survey) {
   @network.update(survey.gaps)
 }
 
-pub fn Scene.draw(self, canvas: HTMLCanvasElement, shot: Shot) {
+pub fn Scene.draw(self, canvas: HTMLCanvasElement, shot: Shot, marker: Marker?) {
   var frame = g.Frame.new(canvas)
   pixel_size = shot.camera.size.x / F32(frame.width)
   cracks = frame.render_to_texture(frame.width, frame.height, shading.transparent, (edit pass) => {
@@ -60,6 +61,8 @@ pub fn Scene.draw(self, canvas: HTMLCanvasElement, shot: Shot) {
   (colors, heights) = (maps[0], maps[1])
   frame.render_to_screen(shading.black, (edit pass) => {
     pass.fill(pixel => lighting.light(pixel, colors, heights, shot.camera, shot.lamp))
+    pass.camera = shot.camera
+    if marker is some(ring) { ring.draw(edit pass, pixel_size) }
   })
 }
 

@@ -3,9 +3,10 @@ import browser
 import gpu
 import graphics
 import icons { Icon }
-import shading { vec2 }
+import shading { Vec2, vec2 }
 import extra/gestures
 import extra/zoomable/buttons { Buttons }
+import ../draw/marker { Marker }
 import ../draw/scene { Scene, Shot }
 import ../easel
 import ../gallery
@@ -15,6 +16,9 @@ var screen: HTMLCanvasElement? = none
 pub var has_gpu: Bool? = none
 var viewpoint = Viewpoint.new()
 var pointers = gestures.Pointers.new()
+
+// The place on the canvas that the pointer is over.
+var hand: Vec2? = none
 
 // A browser may take its GPU away, as after a long sleep, and then have none for a while.
 task find_gpu {
@@ -41,16 +45,19 @@ task show {
     graphics.resize_to_display(canvas)
     window_size = vec2(F32(canvas.client_width), F32(canvas.client_height))
     @viewpoint.update(window_size, (now - start) / 1000.0)
-    scene.draw(canvas, shot())
+    scene.draw(canvas, shot(), current_marker())
   }
 }
 
 // What the scene was last told about.
-data Seen { revision: Int? = none, layers: Int = 0, surveys: Int = 0 }
+data Seen { repaints: Int? = none, layers: Int = 0, dabs: Size = 0, surveys: Int = 0 }
 
 fn catch_up(edit scene: Scene, edit seen: Seen) {
-  if seen.revision != easel.revision or seen.layers != easel.layers_showing {
+  in_hand = Int(easel.tier)
+  if seen.repaints != easel.repaints or seen.layers != easel.layers_showing {
     scene.brushwork.repaint(easel.layers()[..easel.layers_showing])
+  } else if seen.dabs < easel.dabs_in_hand {
+    scene.brushwork.add(easel.dabs[in_hand][seen.dabs..], in_hand, easel.habits[in_hand].thickness)
   }
 
   if seen.surveys != gallery.survey_count {
@@ -59,14 +66,52 @@ fn catch_up(edit scene: Scene, edit seen: Seen) {
   }
 
   seen = Seen {
-    revision: easel.revision,
+    repaints: easel.repaints,
     layers: easel.layers_showing,
+    dabs: easel.dabs_in_hand,
     surveys: gallery.survey_count,
   }
 }
 
 fn shot() -> Shot {
   Shot { camera: @viewpoint.camera(), lamp: @viewpoint.lamp_place(), is_aged: easel.mode == :age }
+}
+
+fn current_marker() -> Marker? {
+  if easel.mode != :paint { return none }
+  Marker { center: try @hand, radius: easel.brush.radius() }
+}
+
+// ## The pointer
+
+// At the easel the main button or one finger paints. Any other drag moves the view.
+fn press(event: PointerEvent) {
+  @pointers.press(event)
+  easel.lift_brush()
+  if easel.mode == :paint and event.button == 0 and @pointers.count() == 1 {
+    easel.touch_brush(@viewpoint.place_under(event.x, event.y))
+  }
+}
+
+fn move(event: PointerEvent) {
+  place = @viewpoint.place_under(event.x, event.y)
+  @hand = place
+  motion = @pointers.move(event)
+  if easel.is_painting {
+    easel.drag_brush(place)
+  } else if motion is some(drag) {
+    @viewpoint.follow(drag)
+  }
+}
+
+fn lift(event: PointerEvent) {
+  easel.lift_brush()
+  @pointers.lift(event)
+}
+
+fn cancel(event: PointerEvent) {
+  easel.lift_brush()
+  @pointers.cancel(event)
 }
 
 pub view Stage() {
@@ -78,10 +123,11 @@ pub view Stage() {
       role="img"
       aria-label="An oil painting in a gilt frame"
       on.mount={@screen = element}
-      on.pointerdown={@pointers.press(event)}
-      on.pointermove={if @pointers.move(event) is some(motion) { @viewpoint.follow(motion) }}
-      on.pointerup={@pointers.lift(event)}
-      on.pointercancel={@pointers.cancel(event)}
+      on.pointerdown={press(event)}
+      on.pointermove={move(event)}
+      on.pointerleave={@hand = none}
+      on.pointerup={lift(event)}
+      on.pointercancel={cancel(event)}
       on.wheel.prevent={@viewpoint.follow(gestures.wheel(event, always_zooms: true))}
     ></canvas>
     if @has_gpu == false {
