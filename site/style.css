@@ -66,3 +66,10 @@ section { display: grid; gap: 7px; }
 .pigments button { aspect-ratio: 1; min-width: 0; min-height: 0; padding: 0; border-radius: 50%; box-shadow: inset 0 0 0 1px #fff3, inset -2px -3px 5px #0005; }
 .pigments [aria-pressed=true] { outline: 2px solid var(--primary); outline-offset: 2px; }
 .timeline .hint { flex: 1 1 10rem; margin: 0; }
+
+/* The cross-section */
+#section { display: block; width: 100%; height: 140px; border-radius: var(--radius); background: #0c0f14; }
+.strata { margin: 0; padding: 0; list-style: none; font-size: 13px; font-variant-numeric: tabular-nums; }
+.strata li { display: flex; justify-content: space-between; margin: 0; }
+.strata li > :first-child { color: var(--muted-foreground); }
+.finding strong { color: #ecd6a6; }

@@ -4,6 +4,7 @@ import widgets/tabs
 import ./easel { Mode }
 import ./gallery
 import ./views/account { Account }
+import ./views/inspector { Inspector }
 import ./views/layers { Layers, Manners }
 import ./views/palette { EaselBar, Palette }
 import ./views/stage { Stage }
@@ -38,7 +39,10 @@ view Page() {
             <Palette/>
             <Layers/>
           }
-          :age => <Account tally={gallery.survey.tally}/>
+          :age => {
+            if gallery.section is some(cut) { <Inspector cut={cut}/> }
+            <Account tally={gallery.survey.tally}/>
+          }
         }
       </tabs.Panel>
     </aside>

@@ -100,6 +100,48 @@ test "a stroke lands under the pointer, lies under the layers above, and can be 
   expect not is_red(color(tab, 95.0, 30.0)) and tab.is_disabled("Undo")
 }
 
+fn inspect_at(tab: BrowserTab, x: F64, y: F64) {
+  point(tab, x, y)
+  tab.pointer_down()
+  tab.pointer_up()
+  let_pass(tab, 0s)
+}
+
+// The cross-section's color, `x` pixels right of the joint and `y` below the top of its canvas.
+fn section_color(tab: BrowserTab, x: F64, y: F64) -> TestColor {
+  tab.color_at(css("#section"), tab.bounding_box(css("#section")).width / 2.0 + x, y)
+}
+
+fn is_dark(seen: TestColor) -> Bool { seen.r < 30 and seen.g < 30 }
+
+fn finding(tab: BrowserTab) -> Text { tab.texts(css(".finding strong")).join("") }
+
+test "a click on a crack explains it, and a click on whole paint says so" {
+  set_time_limit(8m)
+  tab = open_gallery()
+  expect finding(tab) == "No crack here yet."
+  let_pass(tab, 12s)
+  tab.click("Pause")
+
+  inspect_at(tab, 30.0, 50.0)
+  expect finding(tab) == "No crack here yet."
+  expect tab.texts(css(".strata li > :first-child")) == ["Body", "Underpainting"]
+  expect not is_dark(section_color(tab, 0.0, 42.0))
+
+  inspect_at(tab, 158.0, 28.0)
+  expect finding(tab).starts_with("Lean over fat, after")
+  expect tab.texts(css(".strata li > :first-child")) == ["Finish", "Body", "Underpainting"]
+
+  // The crack goes through the finish, and stops at the purple layer under it.
+  expect is_dark(section_color(tab, 0.0, 40.0)) and not is_dark(section_color(tab, 60.0, 40.0))
+  under = section_color(tab, 0.0, 75.0)
+  expect under.r > under.g and under.b > under.g and not is_dark(under)
+  expect tab.has_text(css(".finding"), "Paint with 28% oil was laid on wet paint")
+  figures = tab.texts(css(".figures")).join("").words().list()
+  percents = figures.filter_map(word => word.cut('%').0.to_float())
+  expect percents[0] > percents[1] > 0.5
+}
+
 // ## The controls and figures, which need no GPU
 
 fn open_plainly() -> BrowserTab {

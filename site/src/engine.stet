@@ -1,6 +1,8 @@
 // The painting is aged in WebAssembly, and stays there. These are the page's ways in.
+import shading { Vec2 }
 import ./painting { Painting }
 import ./picture { Layer }
+import ./section { Section }
 import ./support
 import ./survey { Survey }
 
@@ -15,3 +17,7 @@ export fn advance(edit specimen: Specimen) { specimen.painting.advance() }
 export fn examine(specimen: Specimen) -> Survey { Survey.of(specimen.painting) }
 
 export fn undercoats(specimen: Specimen) -> List<u32> { survey.undercoats(specimen.painting) }
+
+export fn cut(specimen: Specimen, place: Vec2, reach: F32) -> Section {
+  section.cut(specimen.painting, place, reach)
+}

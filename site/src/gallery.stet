@@ -1,7 +1,9 @@
 // The passing of time, and the latest news of the painting.
+import shading { Vec2, vec2 }
 import ./calendar
 import ./easel
 import ./engine { Specimen }
+import ./section { Section }
 import ./survey { Survey }
 
 pub table Pace | label: Str | steps_a_second: F64 {
@@ -23,6 +25,13 @@ pub var undercoats: List<u32> = []
 // This goes up with each survey, so that the stage can tell when to look again.
 pub var survey_count = 0
 
+// Where the cross-section is wanted, and how far from there a crack may be. It begins in a passage
+// that soon cracks.
+data Probe { place: Vec2, reach: F32 }
+var probe = Probe { place: vec2(148, 23), reach: 3 }
+var is_probe_new = false
+pub var section: Section? = none
+
 pub live is_over = @survey.step == calendar.last_step
 live is_running = easel.mode == :age and not @is_paused and not @is_over
 
@@ -31,6 +40,11 @@ pub fn set_pace(chosen: Pace) { @pace = chosen }
 pub fn toggle_pause() { @is_paused = not @is_paused }
 
 pub fn start_again() { @restarts += 1 }
+
+pub fn inspect(place: Vec2, reach: F32) {
+  @probe = Probe { place, reach }
+  @is_probe_new = true
+}
 
 task age {
   restart on @restarts, easel.revision
@@ -51,11 +65,20 @@ task age {
     steps = steps_due.to_int_clamped(0, calendar.last_step)
     steps_due -= F64(steps)
     for _ in 0..steps { engine.advance(edit specimen) }
-    if steps > 0 { publish(specimen) }
+    if steps > 0 { publish(specimen) } else if @is_probe_new { cut_section(specimen) }
   }
 }
 
 fn publish(specimen: Specimen) {
   @survey = engine.examine(specimen)
   @survey_count += 1
+  cut_section(specimen)
+}
+
+// Once the probe has found a crack it stays on that one, though others may open nearby.
+fn cut_section(specimen: Specimen) {
+  found = engine.cut(specimen, @probe.place, @probe.reach)
+  if found.crack is not none { @probe.place = found.center }
+  @section = found
+  @is_probe_new = false
 }

@@ -1,17 +1,22 @@
 // A finished picture as it ages. Each step moves the oil, works out what that does to each cell,
 // and lets the film slide and split.
 import ./calendar { Step }
-import ./film { Film }
+import ./diagnosis { Diagnosis }
+import ./film { Film, Seam }
 import ./lattice { Lattice }
 import ./picture { Layer }
 import ./splitting
 import ./strata { Strata }
 import ./wear { Core, Wear }
 
+// `painted` has each cell as it was on the first day. There's a diagnosis for each of the film's
+// cracks, in the same order.
 pub type Painting {
   pub readonly strata: Strata,
   pub readonly film: Film,
   pub readonly wear: List<Wear>,
+  painted: List<Core>,
+  pub readonly diagnoses: List<Diagnosis> = [],
   pub readonly step: Step = 0,
 }
 
@@ -33,6 +38,7 @@ pub fn Painting.new(lattice: Lattice, layers: [Layer]) -> Painting {
     strata,
     film: Film.new(lattice, cores.map(core => core.top > 0)),
     wear: cores.map(core => Wear { lost: core.lost }),
+    painted: cores,
   }
 
   painting.wear_cells()
@@ -65,6 +71,17 @@ pub fn Painting.advance(edit self) {
   @step += 1
   for _ in 0..2 { @film.settle() }
   splitting.split(edit @film)
+  for number in @diagnoses.size..@film.cracks.size {
+    diagnosis = @diagnose(@film.cracks[number].seam)
+    @diagnoses.push(diagnosis)
+  }
+}
+
+// Of the two cells beside a crack, the one that has shrunk more is to blame.
+fn Painting.diagnose(self, seam: Seam) -> Diagnosis {
+  neighbor = seam.cell + @film.lattice.stride(seam.axis)
+  cell = if @wear[neighbor].shrink > @wear[seam.cell].shrink { neighbor } else { seam.cell }
+  Diagnosis.of(@day(), @painted[cell], @wear[cell])
 }
 
 fn Painting.wear_cells(edit self) {

@@ -75,10 +75,10 @@ pub fn Wear.follow(edit self, core: Core, years: F64) {
   @early_shrink += sliding
   @looseness = max(@looseness, core.slipperiness() * ease(0.0, 0.5, core.skin))
 
-  // A rich skin swells as it forms, and buckles if there's a deep pool of oil under it.
+  // A rich skin swells as it forms, and slowly buckles if there's a deep pool of oil under it.
   pool = core.top_thickness * core.richness + (core.thickness - core.top_thickness) * core.wet_under
   buckling = ease(34.0, 68.0, pool) * ease(0.4, 0.54, core.richness)
-  @wrinkles = max(@wrinkles, buckling * ease(0.15, 0.95, core.skin))
+  @wrinkles = max(@wrinkles, buckling * ease(0.15, 0.95, core.skin) * years / (years + 0.15))
 
   @yellowing = core.skin * (0.2 + core.richness * 1.5) * years / (years + 90.0)
   @lost = core.lost

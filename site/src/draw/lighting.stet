@@ -27,7 +27,7 @@ pub fn light(
     * (unshaded(heights, pixel.uv, camera, to_lamp) * (0.42 + 0.8 * exp(-offset.length() * 2.6)))
   facing = max(normal.dot(to_lamp), 0) / to_lamp.z
   lit = surface.rgb() * (roomlight + beam * facing) + beam * shine(surface, normal, to_lamp)
-  halo = lamplight * (exp(-offset.length() * 34) * 0.5 + exp(-offset.length() * 11) * 0.04)
+  halo = lamplight * (exp(-offset.length() * 40) * 0.4 + exp(-offset.length() * 11) * 0.04)
   (lit + halo).map(shoulder)
 }
 
@@ -56,7 +56,7 @@ fn unshaded(heights: g.Texture, uv: Vec2, camera: Camera2d, to_lamp: Vec3) -> F3
 fn shine(surface: shading.Rgba, normal: Vec3, to_lamp: Vec3) -> Rgb {
   alignment = saturate(normal.dot((to_lamp + vec3(0, 0, 1)).normalize_or_zero()))
   metal = saturate(surface.a - 1)
-  gray(alignment.powi(70) * saturate(surface.a) * 0.3)
+  gray(alignment.powi(70) * saturate(surface.a) * 0.16)
     + surface.rgb() * (alignment.powi(14) * metal * 1.5)
 }
 

@@ -1,7 +1,7 @@
 // What time does to the look of the paint: it yellows, wrinkles, and curls up beside its cracks.
 import gpu
 import graphics as g
-import shading { Rgba, Vec2, direction, exp, mix, noise, rgb, sin, smoothstep, tanh, vec2 }
+import shading { Rgb, Rgba, Vec2, direction, exp, mix, noise, rgb, sin, smoothstep, tanh, vec2 }
 import ../lattice { row_height }
 import ../support { cells }
 import ./surface { Surface }
@@ -42,7 +42,7 @@ pub fn aged(fresh: Surface, at: Vec2, condition: Rgba, crack: Rgba, undercoat: R
   paint = fresh.color * (1 - dirt) + grime * (yellowing * 0.2)
   floor = grime.mix(undercoat.rgb() * 0.8, smoothstep(0.05, 0.35, crack.b))
   Surface {
-    color: paint.mix(floor, crack.r) * (amber * -yellowing).map(exp),
+    color: paint.mix(floor, crack.r) * tint(yellowing),
     height: fresh.height
       + folds * 0.03
       + crack.g * (0.04 + yellowing * 0.2)
@@ -50,6 +50,8 @@ pub fn aged(fresh: Surface, at: Vec2, condition: Rgba, crack: Rgba, undercoat: R
     gloss: fresh.gloss * (1 - crack.r),
   }
 }
+
+pub fn tint(yellowing: F32) -> Rgb { (amber * -yellowing).map(exp) }
 
 // Waves of one length that run every way add up to a maze, from -1.0 to 1.0.
 fn wrinkles(at: Vec2) -> F32 {

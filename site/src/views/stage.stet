@@ -1,40 +1,27 @@
 // The canvas that the painting is drawn on, with its lamp.
 import browser
-import gpu
 import graphics
 import icons { Icon }
 import shading { Vec2, vec2 }
 import extra/gestures
 import extra/zoomable/buttons { Buttons }
+import ../device
 import ../draw/marker { Marker }
 import ../draw/scene { Scene, Shot }
 import ../easel
 import ../gallery
+import ../support
 import ../viewpoint { Viewpoint, closest }
 
 var screen: HTMLCanvasElement? = none
-pub var has_gpu: Bool? = none
 var viewpoint = Viewpoint.new()
 var pointers = gestures.Pointers.new()
 
 // The place on the canvas that the pointer is over.
 var hand: Vec2? = none
 
-// A browser may take its GPU away, as after a long sleep, and then have none for a while.
-task find_gpu {
-  loop {
-    @has_gpu = await gpu.start()
-    if @has_gpu == true {
-      await gpu.lost()
-      @has_gpu = none
-    }
-
-    await sleep(2s)
-  }
-}
-
 task show {
-  run while @has_gpu == true and @screen is some(canvas)
+  run while device.has_gpu == true and @screen is some(canvas)
 
   graphics.resize_to_display(canvas)
   var scene = Scene.new(canvas), seen = Seen {}
@@ -78,8 +65,17 @@ fn shot() -> Shot {
 }
 
 fn current_marker() -> Marker? {
-  if easel.mode != :paint { return none }
-  Marker { center: try @hand, radius: easel.brush.radius() }
+  if easel.mode == :paint {
+    return Marker { center: try @hand, radius: easel.brush.radius() }
+  }
+
+  cut = try gallery.section
+  Marker { center: cut.center, radius: fingertip() * 0.8, cut: cut.direction }
+}
+
+// How many millimeters of the canvas a fingertip covers on the screen.
+fn fingertip() -> F32 {
+  @viewpoint.place_under(14.0, 0.0).x - @viewpoint.place_under(0.0, 0.0).x
 }
 
 // ## The pointer
@@ -106,7 +102,10 @@ fn move(event: PointerEvent) {
 
 fn lift(event: PointerEvent) {
   easel.lift_brush()
-  @pointers.lift(event)
+  (is_tap, place) = (@pointers.lift(event), @viewpoint.place_under(event.x, event.y))
+  if is_tap and easel.mode == :age and support.is_showing(place) {
+    gallery.inspect(place, fingertip())
+  }
 }
 
 fn cancel(event: PointerEvent) {
@@ -130,7 +129,7 @@ pub view Stage() {
       on.pointercancel={cancel(event)}
       on.wheel.prevent={@viewpoint.follow(gestures.wheel(event, always_zooms: true))}
     ></canvas>
-    if @has_gpu == false {
+    if device.has_gpu == false {
       <p class="notice">"This page needs WebGPU to show the painting."</p>
     } else {
       <Lamp/>

@@ -1,0 +1,104 @@
+// A cross-section through two neighboring cells, and the joint between them.
+import shading { Rgb, Vec2 }
+import ./diagnosis { Diagnosis }
+import ./film { Seam, whole_cell }
+import ./painting { Painting }
+import ./strata { Level, hardness, micron }
+import ./support
+
+// One level of one cell. `thickness` is in microns, and is 0.0 if nothing was painted there.
+// `richness` is the share of it that's oil, and `hardness` is the share of that oil that's hard.
+pub data Stratum { thickness: F32, color: Rgb, richness: F32, hardness: F32 }
+
+// A cell's levels, from the canvas up.
+pub data Column { strata: [Stratum; 4], yellowing: F32, wrinkles: F32 }
+
+// If there's a `crack`, the strain and the strength are from the moment that it opened. They and
+// the gap are in millionths of a cell.
+pub data Section {
+  center: Vec2,
+  direction: Vec2,
+  left: Column,
+  right: Column,
+  strain: Int,
+  strength: Int,
+  gap: Int = 0,
+  crack: Diagnosis? = none,
+}
+
+// Cuts across the nearest crack that's within `reach` millimeters, or else at the place itself.
+pub fn cut(painting: Painting, place: Vec2, reach: F32) -> Section {
+  film = painting.film
+  if nearest_crack(painting, place, reach) is some(number) {
+    crack = film.cracks[number]
+    return Section {
+      ..across(painting, crack.seam),
+      strain: crack.strain,
+      strength: crack.strength,
+      gap: film.gap(crack.seam.cell, crack.seam.axis),
+      crack: painting.diagnoses[number],
+    }
+  }
+
+  // The last cell has no next neighbor.
+  cell = min(film.lattice.cell_at(support.to_lattice(place)), film.paint.size - 2)
+  across(painting, Seam { cell, axis: :east })
+}
+
+fn nearest_crack(painting: Painting, place: Vec2, reach: F32) -> Size? {
+  (lattice, point) = (painting.film.lattice, support.to_lattice(place))
+  var nearest: Size? = none, least = reach
+  for number, crack in painting.film.cracks {
+    // Bending is slow, so most cracks are ruled out before it.
+    middle = lattice.center(crack.seam.cell) + crack.seam.axis.direction() / 2
+    if (middle - point).length() > reach * 3 { continue }
+    distance = (support.from_lattice(middle) - place).length()
+    if distance < least { (nearest, least) = (number, distance) }
+  }
+
+  nearest
+}
+
+fn across(painting: Painting, seam: Seam) -> Section {
+  (film, (cell, axis)) = (painting.film, (seam.cell, seam.axis))
+  start = support.from_lattice(film.lattice.center(cell))
+  center = support.from_lattice(film.lattice.center(cell) + axis.direction() / 2)
+  Section {
+    center,
+    direction: (center - start).normalize_or_zero(),
+    left: column(painting, cell),
+    right: column(painting, cell + film.lattice.stride(axis)),
+    strain: film.strain(cell, axis),
+    strength: film.strength(cell, axis),
+  }
+}
+
+fn column(painting: Painting, cell: Size) -> Column {
+  wear = painting.wear[cell]
+  Column {
+    strata: [
+      stratum(painting, 0, cell),
+      stratum(painting, 1, cell),
+      stratum(painting, 2, cell),
+      stratum(painting, 3, cell),
+    ],
+    yellowing: F32(wear.yellowing),
+    wrinkles: F32(wear.wrinkles),
+  }
+}
+
+fn stratum(painting: Painting, level: Level, cell: Size) -> Stratum {
+  (pool, thickness) = (painting.strata.pool(level, cell), painting.strata.thickness(level, cell))
+  Stratum {
+    thickness: F32(thickness),
+    color: painting.strata.coat(level, cell).color,
+    richness: F32(F64(pool.total()) / F64(micron) / max(thickness, 0.001)),
+    hardness: F32(hardness(pool)),
+  }
+}
+
+// How much of a crack's strain came from its neighbors, on top of the cell's own shrinking.
+pub fn Section.share_passed_on(self) -> F64 {
+  own = (@crack?.shrink else return 0.0) * F64(whole_cell)
+  max(1.0 - own / F64(@strain), 0.0)
+}

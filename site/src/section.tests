@@ -1,0 +1,43 @@
+import shading { vec2 }
+import ./diagnosis { Cause }
+import ./picture { Habit }
+import ./swatches { aged, lean, medium, rich, swatch }
+
+const middle = vec2(8, 6)
+
+fn cause_in(habits: [Habit], years: F64) -> Cause? {
+  cut(aged(swatch(habits), years), middle, 9).crack?.cause
+}
+
+test "each habit is blamed for its own cracks" {
+  set_time_limit(4m)
+  expect cause_in([rich, lean], 1.0) == :lean_over_fat
+  expect cause_in([Habit { ..medium, wait: :no_time }, medium], 1.0) == :covered_too_soon
+  expect cause_in([Habit { ..lean, oil: 16 }], 300.0) == :starved
+  expect cause_in([rich], 300.0) == :too_rich
+  expect cause_in([lean, medium], 300.0) == :old_age
+}
+
+test "a section of whole paint shows its layers, and a strain that it can bear" {
+  found = cut(aged(swatch([lean, medium]), 5.0), middle, 9)
+  expect found.crack is none and found.gap == 0 and 0 < found.strain < found.strength
+  [_, under, over, unpainted] = found.left.strata
+  expect 25 < under.thickness < 35 and 45 < over.thickness < 50 and unpainted.thickness == 0
+  expect 0.3 < over.richness < 0.38 and over.hardness > 0.99
+}
+
+test "every crack can be picked out, with the figures from when it opened" {
+  sample = aged(swatch([rich, lean]), 1.0)
+  expect sample.film.cracks.size > 100
+  for number, crack in sample.film.cracks {
+    found = cut(sample, across(sample, crack.seam).center, 3)
+    expect (found.strain, found.strength) == (crack.strain, crack.strength)
+    expect found.crack == sample.diagnoses[number]
+    expect 0.0 < sample.diagnoses[number].day <= sample.day()
+  }
+}
+
+test "a section can be cut anywhere, even off a bare canvas" {
+  found = cut(swatch([]), vec2(each(-99.0, 5.0, 999.0), each(-99.0, 5.0, 999.0)), 3)
+  expect found.crack is none and found.strain == 0
+}

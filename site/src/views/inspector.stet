@@ -1,0 +1,91 @@
+// The cross-section, and what it shows in words.
+import browser
+import graphics
+import ../calendar
+import ../device
+import ../diagnosis { percent }
+import ../draw/microscope
+import ../easel { Tier }
+import ../gallery
+import ../section { Section, Stratum }
+
+pub view Inspector(cut: Section) {
+  <section class="inspector">
+    <h2>"Cross-section" <small>"click any crack"</small></h2>
+    if device.has_gpu == true {
+      <canvas
+        id="section"
+        role="img"
+        aria-label="The layers of paint, seen from the side"
+        on.mount={await show(element)}
+      ></canvas>
+    }
+    <ul class="strata">
+      for tier in Tier.all.reversed() {
+        stratum = cut.left.strata[Int(tier) + 1]
+        if stratum.thickness > 0 {
+          <li><span>{tier.label}</span><span>{describe(stratum)}</span></li>
+        }
+      }
+    </ul>
+    <p class="finding"><strong>{headline(cut)}</strong>" {story(cut)}"</p>
+    if cut.strength > 0 {
+      <p class="hint figures">{figures(cut)}</p>
+    }
+  </section>
+}
+
+fn show(canvas: HTMLCanvasElement) {
+  start = await Window.next_frame()
+  loop {
+    now = await Window.next_frame()
+    if device.has_gpu != true { continue }
+    graphics.resize_to_display(canvas)
+    if gallery.section is some(cut) { microscope.draw(canvas, cut, F32((now - start) / 1000.0)) }
+  }
+}
+
+fn describe(stratum: Stratum) -> Text {
+  state = if stratum.hardness > 0.995 {
+    "hard"
+  } else {
+    "{percent(1.0 - F64(stratum.hardness))} wet"
+  }
+
+  "{F64(stratum.thickness).to_fixed(0)} µm, {percent(stratum.richness)} oil, {state}"
+}
+
+fn headline(cut: Section) -> Text {
+  if cut.crack is some(crack) {
+    return "{crack.cause.title}, after {calendar.describe(crack.day)}."
+  }
+
+  if cut.strength > 0 { "No crack here yet." } else { "Bare canvas." }
+}
+
+fn story(cut: Section) -> Text {
+  if cut.crack is some(crack) { return crack.explanation() }
+  if cut.strength == 0 { return "There's no paint here to crack." }
+  "Air hardens each layer from the top down, and the paint shrinks as it loses oil."
+}
+
+fn figures(cut: Section) -> Text {
+  (strain, strength) = (stretch(cut.strain), stretch(cut.strength))
+  if cut.crack is none {
+    return "Its strain is {strain}, and its strength is {strength}."
+  }
+
+  passed_on = cut.share_passed_on()
+  source = if passed_on < 0.02 {
+    ""
+  } else {
+    " Its neighbors passed it {percent(passed_on)} of that strain."
+  }
+
+  "A strain of {strain} exceeded its strength of {strength}.{source}"
+}
+
+// Four places show a strain exactly, so two that differ never look the same.
+fn stretch(millionths: Int) -> Text { "{millionths / 10_000}.{(millionths % 10_000).zero_pad(4)}%" }
+
+expect stretch(12_034) == "1.2034%" and stretch(70) == "0.0070%"
