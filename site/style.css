@@ -73,3 +73,9 @@ section { display: grid; gap: 7px; }
 .strata li { display: flex; justify-content: space-between; margin: 0; }
 .strata li > :first-child { color: var(--muted-foreground); }
 .finding strong { color: #ecd6a6; }
+
+/* The legends, whose colors match draw/false_color.stet */
+.legend { display: flex; align-items: center; gap: 8px; }
+.legend i { flex: 1; height: 8px; border-radius: 4px; }
+.oil-scale { background: linear-gradient(90deg, #1fb09c, #ffb81f); }
+.strain-scale { background: linear-gradient(90deg, #141a4a, #b8356b 68%, #ffe27a); }

@@ -6,6 +6,7 @@ import ./gallery
 import ./views/account { Account }
 import ./views/inspector { Inspector }
 import ./views/layers { Layers, Manners }
+import ./views/lenses { Lenses }
 import ./views/palette { EaselBar, Palette }
 import ./views/stage { Stage }
 import ./views/timeline { Timeline }
@@ -40,6 +41,7 @@ view Page() {
             <Layers/>
           }
           :age => {
+            <Lenses/>
             if gallery.section is some(cut) { <Inspector cut={cut}/> }
             <Account tally={gallery.survey.tally}/>
           }

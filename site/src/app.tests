@@ -45,6 +45,10 @@ test "the picture hangs in a gilt frame, and then yellows and cracks" {
   let_pass(tab, 51s)
   expect color(tab, 85.0, 7.0).b < sky.b - 25
   expect roughness(tab) > 20
+
+  tab.click("When new")
+  let_pass(tab, 0s)
+  expect color(tab, 85.0, 7.0) == sky
 }
 
 test "the side of the picture that's nearer the lamp is brighter" {
@@ -140,6 +144,32 @@ test "a click on a crack explains it, and a click on whole paint says so" {
   figures = tab.texts(css(".figures")).join("").words().list()
   percents = figures.filter_map(word => word.cut('%').0.to_float())
   expect percents[0] > percents[1] > 0.5
+}
+
+test "the lenses show where the oil is wet, and where the paint is strained" {
+  set_time_limit(8m)
+  tab = open_gallery()
+  tab.click("Pause")
+  tab.click("Oil")
+  let_pass(tab, 0s)
+  wet_bank = color(tab, 130.0, 128.0)
+  expect wet_bank.r > wet_bank.b + 40
+
+  tab.click("Strain")
+  let_pass(tab, 0s)
+  slack_sky = color(tab, 100.0, 40.0)
+  expect slack_sky.b > slack_sky.r + 20 and slack_sky.g < 60
+
+  tab.click("Play")
+  let_pass(tab, 22s)
+  tab.click("Pause")
+  taut_sky = color(tab, 100.0, 40.0)
+  expect taut_sky.r > taut_sky.b
+
+  tab.click("Oil")
+  let_pass(tab, 0s)
+  hard_sky = color(tab, 100.0, 40.0)
+  expect hard_sky.b > hard_sky.r + 40 and hard_sky.g > 80
 }
 
 // ## The controls and figures, which need no GPU

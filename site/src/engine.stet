@@ -4,7 +4,7 @@ import ./painting { Painting }
 import ./picture { Layer }
 import ./section { Section }
 import ./support
-import ./survey { Survey }
+import ./survey { Lens, Survey }
 
 pub unique type Specimen { painting: Painting }
 
@@ -14,7 +14,7 @@ export fn begin(layers: [Layer]) -> Specimen {
 
 export fn advance(edit specimen: Specimen) { specimen.painting.advance() }
 
-export fn examine(specimen: Specimen) -> Survey { Survey.of(specimen.painting) }
+export fn examine(specimen: Specimen, lens: Lens) -> Survey { Survey.of(specimen.painting, lens) }
 
 export fn undercoats(specimen: Specimen) -> List<u32> { survey.undercoats(specimen.painting) }
 

@@ -4,7 +4,7 @@ import ./calendar
 import ./easel
 import ./engine { Specimen }
 import ./section { Section }
-import ./survey { Survey }
+import ./survey { Lens, Survey }
 
 pub table Pace | label: Str | steps_a_second: F64 {
   slow         | "Slow"     | 8.0
@@ -16,6 +16,7 @@ pub table Pace | label: Str | steps_a_second: F64 {
 const most_steps_a_frame = 3.0
 
 pub var pace = Pace.steady
+pub var lens = Lens.lamp
 pub var is_paused = false
 var restarts = 0
 
@@ -36,6 +37,8 @@ pub live is_over = @survey.step == calendar.last_step
 live is_running = easel.mode == :age and not @is_paused and not @is_over
 
 pub fn set_pace(chosen: Pace) { @pace = chosen }
+
+pub fn set_lens(chosen: Lens) { @lens = chosen }
 
 pub fn toggle_pause() { @is_paused = not @is_paused }
 
@@ -65,12 +68,12 @@ task age {
     steps = steps_due.to_int_clamped(0, calendar.last_step)
     steps_due -= F64(steps)
     for _ in 0..steps { engine.advance(edit specimen) }
-    if steps > 0 { publish(specimen) } else if @is_probe_new { cut_section(specimen) }
+    if steps > 0 or @is_probe_new or @survey.lens != @lens { publish(specimen) }
   }
 }
 
 fn publish(specimen: Specimen) {
-  @survey = engine.examine(specimen)
+  @survey = engine.examine(specimen, @lens)
   @survey_count += 1
   cut_section(specimen)
 }

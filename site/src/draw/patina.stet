@@ -40,7 +40,8 @@ pub fn aged(fresh: Surface, at: Vec2, condition: Rgba, crack: Rgba, undercoat: R
   // Dirt settles in the folds, and creeps out from the cracks.
   dirt = yellowing * (crack.g * 0.22 + max(-folds, 0) * 0.16)
   paint = fresh.color * (1 - dirt) + grime * (yellowing * 0.2)
-  floor = grime.mix(undercoat.rgb() * 0.8, smoothstep(0.05, 0.35, crack.b))
+  floor =
+    grime.mix(undercoat.rgb() * (0.1 + crack.r.powi(3) * 0.6), smoothstep(0.05, 0.35, crack.b))
   Surface {
     color: paint.mix(floor, crack.r) * tint(yellowing),
     height: fresh.height

@@ -3,8 +3,9 @@
 import browser
 import graphics as g
 import shading { Camera2d, Vec2, rgba }
-import ../survey { Survey }
+import ../survey { Lens, Survey }
 import ./brushwork { Brushwork }
+import ./false_color
 import ./lighting
 import ./marker { Marker }
 import ./network { Network }
@@ -20,7 +21,7 @@ pub type Scene {
 }
 
 // `lamp` runs from (0, 0) to (1, 1) across the view.
-pub data Shot { camera: Camera2d, lamp: Vec2, is_aged: Bool }
+pub data Shot { camera: Camera2d, lamp: Vec2, lens: Lens }
 
 // The brushwork has twice the canvas's detail, for looking closely.
 pub fn Scene.new(canvas: HTMLCanvasElement) -> Scene {
@@ -46,7 +47,7 @@ pub fn Scene.draw(self, canvas: HTMLCanvasElement, shot: Shot, marker: Marker?) 
   pixel_size = shot.camera.size.x / F32(frame.width)
   cracks = frame.render_to_texture(frame.width, frame.height, shading.transparent, (edit pass) => {
     pass.camera = shot.camera
-    if shot.is_aged { @network.draw(edit pass, pixel_size) }
+    if shot.lens != :when_new { @network.draw(edit pass, pixel_size) }
   })
 
   formats: [g.Format; 2] = [:rgba16_float, :r16_float]
@@ -76,8 +77,14 @@ fn Scene.surface_at(self, at: Vec2, shot: Shot, cracks: g.Texture, pixel_size: F
   if out > 0 { return surface.frame(at) }
 
   fresh = surface.fresh_paint(@brushwork, at, pixel_size)
-  if not shot.is_aged { return fresh }
+  if shot.lens == :when_new { return fresh }
   crack = cracks.sample((at + patina.jaggedness(at) - camera.top_left) / camera.size)
   uv = patina.cell_uv(at)
-  patina.aged(fresh, at, @conditions.sample(uv), crack, @undercoats.sample(uv))
+  condition = @conditions.sample(uv)
+  aged = patina.aged(fresh, at, condition, crack, @undercoats.sample(uv))
+  match shot.lens {
+    :oil => false_color.oil(aged, condition, crack)
+    :strain => false_color.strain(aged, condition, crack)
+    :lamp | :when_new => aged
+  }
 }

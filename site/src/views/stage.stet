@@ -61,7 +61,11 @@ fn catch_up(edit scene: Scene, edit seen: Seen) {
 }
 
 fn shot() -> Shot {
-  Shot { camera: @viewpoint.camera(), lamp: @viewpoint.lamp_place(), is_aged: easel.mode == :age }
+  Shot {
+    camera: @viewpoint.camera(),
+    lamp: @viewpoint.lamp_place(),
+    lens: if easel.mode == :paint { :when_new } else { gallery.survey.lens },
+  }
 }
 
 fn current_marker() -> Marker? {
