@@ -6,16 +6,17 @@ body { margin: 0; }
 main { display: grid; grid-template: minmax(0, 1fr) auto / minmax(0, 1fr) 360px; height: 100dvh; }
 main > footer { grid-area: 2 / 1; padding: 10px 16px; border-top: 1px solid var(--border); }
 aside {
-  grid-area: 1 / 2 / 3; display: flex; flex-direction: column; gap: 14px; padding: 16px 18px;
+  grid-area: 1 / 2 / 3; display: flex; flex-direction: column; gap: 10px; padding: 14px 18px;
   overflow-y: auto; border-left: 1px solid var(--border);
 }
+aside > * { flex: none; }
 aside p { margin: 0; }
 h1 { margin: 0; font-size: 1.4rem; font-weight: 500; color: #ecd6a6; }
 h2 { display: flex; justify-content: space-between; align-items: baseline; margin: 0; font-size: 1.05rem; font-weight: 500; }
 h2 small { font: 12px var(--font-sans); color: var(--muted-foreground); }
 section { display: grid; gap: 7px; }
 [role=tab] { flex: 1; justify-content: center; }
-[role=tabpanel] { display: grid; grid-template-columns: minmax(0, 1fr); gap: 18px; padding: 0; }
+[role=tabpanel] { display: grid; grid-template-columns: minmax(0, 1fr); gap: 14px; padding: 0; }
 .spread { display: flex; }
 .spread button { flex: auto; padding-inline: 4px; }
 .hint { font-size: 13px; color: var(--muted-foreground); }

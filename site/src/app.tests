@@ -244,3 +244,20 @@ test "a look at the easel stops time, but doesn't turn it back" {
   tab.click("Age")
   expect age_shown(tab) == before
 }
+
+test "a blank canvas goes to the easel and has no oil, and Undo brings the picture back" {
+  set_time_limit(8m)
+  tab = open_plainly()
+  before = oil_shown(tab)[3]
+  tab.click("Blank")
+  expect tab.is_checked("Underpainting") and tab.is_disabled("Scrape this layer")
+  tab.click("Age")
+  wait(250ms)
+  expect oil_shown(tab) == [0, 0, 0, 0] and finding(tab) == "Bare canvas."
+
+  tab.click("Paint")
+  tab.click("Undo")
+  tab.click("Age")
+  wait(250ms)
+  expect oil_shown(tab)[3] == before and tab.attribute("Estuary", "aria-pressed") == "true"
+}

@@ -2,9 +2,10 @@
 import shading { Vec2 }
 import extra/undo as versions
 import ./brush { Brush, Stroke }
+import ./engine
 import ./habits { Manner }
 import ./picture { Dab, Habit, Layer }
-import ./subjects/estuary
+import ./subjects/catalog { Subject }
 
 pub table Mode | label: Str {
   paint        | "Paint"
@@ -17,14 +18,19 @@ pub table Tier  | label: Str {
   finish        | "Finish"
 }
 
+// `dabs` has a list for each layer. They began as those of `subject`.
+pub data Picture { subject: Subject, dabs: List<List<Dab>> }
+
+fn Picture.of(subject: Subject) -> Picture { Picture { subject, dabs: engine.paint(subject) } }
+
 pub var mode = Mode.age
 pub var tier = Tier.finish
 pub var habits = Manner.hasty.habits()
-pub var dabs: List<List<Dab>> = [estuary.underpainting(), estuary.body(), estuary.finish()]
+pub var picture = Picture.of(:estuary)
 
 pub var brush = Brush {}
 var stroke: Stroke? = none
-var history = versions.History<List<List<Dab>>>.new(max_steps: 40)
+var history = versions.History<Picture>.new(max_steps: 40)
 
 // The first goes up whenever the picture or the habits change. The second does too, unless the
 // change only adds dabs to the layer in hand.
@@ -33,14 +39,17 @@ pub var repaints = 0
 
 pub live is_painting = @stroke is not none
 pub live can_undo = @history.can_undo()
-pub live dabs_in_hand = @dabs[Int(@tier)].size
+pub live dabs_in_hand = @picture.dabs[Int(@tier)].size
 pub live manner = Manner.all.first_where(known => known.habits() == @habits)
 
 // At the easel, the layers above the one in hand haven't been painted yet.
 pub live layers_showing = if @mode == :paint { Int(@tier) + 1 } else { Tier.all.size }
 
 pub fn layers() -> List<Layer> {
-  Tier.all.map(each_tier => Layer { habit: @habits[Int(each_tier)], dabs: @dabs[Int(each_tier)] })
+  Tier.all.map(each_tier => Layer {
+    habit: @habits[Int(each_tier)],
+    dabs: @picture.dabs[Int(each_tier)],
+  })
 }
 
 pub fn set_mode(chosen: Mode) { @mode = chosen }
@@ -64,10 +73,18 @@ fn note_repaint() {
 
 // ## Painting
 
+// A blank canvas has nothing to age, so it goes straight to the easel.
+pub fn begin(subject: Subject) {
+  @history.record(@picture)
+  @picture = Picture.of(subject)
+  if subject == :blank { (@mode, @tier) = (:paint, :underpainting) }
+  note_repaint()
+}
+
 pub fn set_brush(chosen: Brush) { @brush = chosen }
 
 pub fn touch_brush(at: Vec2) {
-  @history.record(@dabs)
+  @history.record(@picture)
   begun = Stroke.new(@brush, at, @dabs_in_hand)
   add(begun.latest)
   @stroke = begun
@@ -83,16 +100,16 @@ pub fn drag_brush(at: Vec2) {
 pub fn lift_brush() { @stroke = none }
 
 fn add(dab: Dab) {
-  @dabs[Int(@tier)].push(dab)
+  @picture.dabs[Int(@tier)].push(dab)
   @revision += 1
 }
 
 pub fn scrape() {
-  @history.record(@dabs)
-  @dabs[Int(@tier)].clear()
+  @history.record(@picture)
+  @picture.dabs[Int(@tier)].clear()
   note_repaint()
 }
 
 pub fn undo() {
-  if @history.undo(edit @dabs) { note_repaint() }
+  if @history.undo(edit @picture) { note_repaint() }
 }

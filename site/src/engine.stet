@@ -1,12 +1,15 @@
-// The painting is aged in WebAssembly, and stays there. These are the page's ways in.
+// The heavy work runs as WebAssembly, and the painting stays there. These are the page's ways in.
 import shading { Vec2 }
 import ./painting { Painting }
-import ./picture { Layer }
+import ./picture { Dab, Layer }
 import ./section { Section }
+import ./subjects/catalog { Subject }
 import ./support
 import ./survey { Lens, Survey }
 
 pub unique type Specimen { painting: Painting }
+
+export fn paint(subject: Subject) -> List<List<Dab>> { subject.paint() }
 
 export fn begin(layers: [Layer]) -> Specimen {
   Specimen { painting: Painting.new(support.cells, layers) }

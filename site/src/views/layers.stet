@@ -1,11 +1,19 @@
-// The controls for a painter's habits.
+// The controls for choosing a picture and a painter's habits.
 import ../easel { Tier }
 import ../habits { Manner }
 import ../picture { Habit, Wait }
+import ../subjects/catalog { Subject }
 
 pub view Manners() {
   <section>
-    <h2>"The painter's habits"</h2>
+    <h2>"The picture, and its painter"</h2>
+    <div class="segmented spread" role="group" aria-label="Picture">
+      for subject in Subject.all {
+        <button aria-pressed={easel.picture.subject == subject} on.click={easel.begin(subject)}>
+          {subject.label}
+        </button>
+      }
+    </div>
     <div class="segmented spread" role="group" aria-label="Habits">
       for manner in Manner.all {
         <button aria-pressed={easel.manner == manner} on.click={easel.imitate(manner)}>

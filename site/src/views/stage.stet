@@ -44,7 +44,11 @@ fn catch_up(edit scene: Scene, edit seen: Seen) {
   if seen.repaints != easel.repaints or seen.layers != easel.layers_showing {
     scene.brushwork.repaint(easel.layers()[..easel.layers_showing])
   } else if seen.dabs < easel.dabs_in_hand {
-    scene.brushwork.add(easel.dabs[in_hand][seen.dabs..], in_hand, easel.habits[in_hand].thickness)
+    scene.brushwork.add(
+      easel.picture.dabs[in_hand][seen.dabs..],
+      in_hand,
+      easel.habits[in_hand].thickness,
+    )
   }
 
   if seen.surveys != gallery.survey_count {
