@@ -69,7 +69,7 @@ section { display: grid; gap: 7px; }
 .timeline .hint { flex: 1 1 10rem; margin: 0; }
 
 /* The cross-section */
-#section { display: block; width: 100%; height: 140px; border-radius: var(--radius); background: #0c0f14; }
+#section { display: block; width: 100%; height: 140px; border-radius: var(--radius); background: #27303d; }
 .strata { margin: 0; padding: 0; list-style: none; font-size: 13px; font-variant-numeric: tabular-nums; }
 .strata li { display: flex; justify-content: space-between; margin: 0; }
 .strata li > :first-child { color: var(--muted-foreground); }

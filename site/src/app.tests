@@ -116,7 +116,8 @@ fn section_color(tab: BrowserTab, x: F64, y: F64) -> TestColor {
   tab.color_at(css("#section"), tab.bounding_box(css("#section")).width / 2.0 + x, y)
 }
 
-fn is_dark(seen: TestColor) -> Bool { seen.r < 30 and seen.g < 30 }
+// Where there's no paint, the cross-section shows the resin that it's set in.
+fn is_resin(seen: TestColor) -> Bool { 35 < seen.r < 43 and 44 < seen.g < 52 and 57 < seen.b < 65 }
 
 fn finding(tab: BrowserTab) -> Text { tab.texts(css(".finding strong")).join("") }
 
@@ -130,16 +131,16 @@ test "a click on a crack explains it, and a click on whole paint says so" {
   inspect_at(tab, 30.0, 50.0)
   expect finding(tab) == "No crack here yet."
   expect tab.texts(css(".strata li > :first-child")) == ["Body", "Underpainting"]
-  expect not is_dark(section_color(tab, 0.0, 42.0))
+  expect not is_resin(section_color(tab, 0.0, 42.0))
 
   inspect_at(tab, 158.0, 28.0)
   expect finding(tab).starts_with("Lean over fat, after")
   expect tab.texts(css(".strata li > :first-child")) == ["Finish", "Body", "Underpainting"]
 
   // The crack goes through the finish, and stops at the purple layer under it.
-  expect is_dark(section_color(tab, 0.0, 40.0)) and not is_dark(section_color(tab, 60.0, 40.0))
+  expect is_resin(section_color(tab, 0.0, 40.0)) and not is_resin(section_color(tab, 60.0, 40.0))
   under = section_color(tab, 0.0, 75.0)
-  expect under.r > under.g and under.b > under.g and not is_dark(under)
+  expect under.r > under.g and under.b > under.g and not is_resin(under)
   expect tab.has_text(css(".finding"), "Paint with 28% oil was laid on wet paint")
   figures = tab.texts(css(".figures")).join("").words().list()
   percents = figures.filter_map(word => word.cut('%').0.to_float())
@@ -170,6 +171,19 @@ test "the lenses show where the oil is wet, and where the paint is strained" {
   let_pass(tab, 0s)
   hard_sky = color(tab, 100.0, 40.0)
   expect hard_sky.b > hard_sky.r + 40 and hard_sky.g > 80
+}
+
+test "an oily painter's sky wrinkles before it cracks" {
+  set_time_limit(8m)
+  tab = open_gallery()
+  tab.click("Oily")
+  tab.click("Zoom in")
+  let_pass(tab, 0s)
+  smooth = roughness(tab)
+  let_pass(tab, 10s)
+  expect roughness(tab) > smooth + 12
+  inspect_at(tab, 85.0, 44.0)
+  expect finding(tab) == "No crack here yet."
 }
 
 // ## The controls and figures, which need no GPU

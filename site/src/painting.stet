@@ -88,7 +88,11 @@ fn Painting.wear_cells(edit self) {
   years = @day() / calendar.days_a_year
   for cell in 0..@wear.size {
     core = Core.of(@strata, cell)
-    if core.top == 0 { continue }
+    if core.top == 0 {
+      @wear[cell].stain(@strata.pool(0, cell), years)
+      continue
+    }
+
     @wear[cell].follow(core, years)
     @film.set_paint(cell, @wear[cell].paint(core, years, wear.soundness(cell)))
   }

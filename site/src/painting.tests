@@ -1,4 +1,6 @@
-import ./picture { Habit }
+import shading { vec2 }
+import ./picture { Dab, Habit }
+import ./support
 import ./swatches { aged, lean, medium, middle_cell, rich, swatch }
 
 fn cracks_after(habits: [Habit], years: F64) -> Int { aged(swatch(habits), years).film.cracks.size }
@@ -43,4 +45,14 @@ test "a layer with nothing in it takes no time to dry" {
   layers = [Layer { habit: rich, dabs: [wash] }, skipped, Layer { habit: lean, dabs: [wash] }]
   painting = Painting.new(swatches.swatch_cells, layers)
   expect painting.strata.oil.tally() == swatch([rich, lean]).strata.oil.tally()
+}
+
+test "oil from a rich stroke stains the bare canvas round it" {
+  spot = Dab { ..swatches.wash, radius: 3 }
+  sample = aged(Painting.new(swatches.swatch_cells, [Layer { habit: rich, dabs: [spot] }]), 1.0)
+  [beside, far] = [vec2(12.5, 8), vec2(-1, -1)].map(place => {
+    sample.wear[swatches.swatch_cells.cell_at(support.to_lattice(place))].yellowing
+  }) else never
+
+  expect beside > 0.1 and far < 0.02
 }

@@ -1,6 +1,7 @@
 // What the loss of oil does to one cell of paint: it shrinks, wrinkles, yellows and grows brittle.
 import shading
 import ./film { Paint, whole_cell }
+import ./oil { Pool }
 import ./strata { Level, Strata, hardness, micron, top_level }
 
 // A summary of one cell's coats. Thicknesses are in microns, and the rest are shares from 0.0 to
@@ -80,14 +81,24 @@ pub fn Wear.follow(edit self, core: Core, years: F64) {
   buckling = ease(34.0, 68.0, pool) * ease(0.4, 0.54, core.richness)
   @wrinkles = max(@wrinkles, buckling * ease(0.15, 0.95, core.skin) * years / (years + 0.15))
 
-  @yellowing = core.skin * (0.2 + core.richness * 1.5) * years / (years + 90.0)
+  @yellowing = core.skin * (0.2 + core.richness * 1.5) * mellowing(years)
   @lost = core.lost
 }
 
-// Oil is what lets paint stretch, and it stiffens with the years. Deep or loose paint is held less
-// firmly, so it breaks into larger islands.
+// Bare canvas darkens too, and most where oil has wicked into it.
+pub fn Wear.stain(edit self, canvas: Pool, years: F64) {
+  oil_microns = F64(canvas.total()) / F64(micron)
+  @yellowing =
+    min(oil_microns * 0.3, 0.55) * (0.4 + 0.6 * mellowing(years)) + 0.35 * mellowing(years)
+}
+
+fn mellowing(years: F64) -> F64 { years / (years + 90.0) }
+
+// Oil is what lets paint stretch, and it stiffens with the years, though less if it floats on a
+// soft layer. Deep or loose paint is held less firmly, so it breaks into larger islands.
 pub fn Wear.paint(self, core: Core, years: F64, soundness: F64) -> Paint {
-  suppleness = 0.3 + 0.7 / (1.0 + years / 35.0)
+  stiffening = years / (years + 35.0) * (1.0 - 0.75 * ease(0.05, 0.5, @looseness))
+  suppleness = 1.0 - 0.7 * stiffening
   strength = (0.003 + 0.045 * core.richness) * suppleness * soundness
   reach = 1.6 + core.thickness / 80.0 + @looseness * 1.5
   Paint {

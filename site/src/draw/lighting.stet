@@ -5,6 +5,9 @@ import shading { Camera2d, Rgb, Vec2, Vec3, exp, gray, rgb, saturate, smoothstep
 const lamplight = rgb(1.0, 0.93, 0.8)
 const roomlight = rgb(0.2, 0.215, 0.24)
 
+// Even black paint reflects this much, so its relief shows too.
+const sheen: F32 = 0.005
+
 // How far the lamp stands from the wall, as a share of the view's width and height together.
 const lamp_distance: F32 = 0.1
 
@@ -26,7 +29,8 @@ pub fn light(
   beam = lamplight
     * (unshaded(heights, pixel.uv, camera, to_lamp) * (0.42 + 0.8 * exp(-offset.length() * 2.6)))
   facing = max(normal.dot(to_lamp), 0) / to_lamp.z
-  lit = surface.rgb() * (roomlight + beam * facing) + beam * shine(surface, normal, to_lamp)
+  lit = (surface.rgb() + sheen) * (roomlight + beam * facing)
+    + beam * shine(surface, normal, to_lamp)
   halo = lamplight * (exp(-offset.length() * 40) * 0.4 + exp(-offset.length() * 11) * 0.04)
   (lit + halo).map(shoulder)
 }

@@ -11,7 +11,7 @@ import ../section { Section, Stratum }
 import ../strata { top_level }
 import ./patina
 
-const resin = srgb(0x0c0f14)
+const resin = srgb(0x27303d)
 const linen = srgb(0x9a8058)
 const wet_oil = srgb(0xffc125)
 const hard_oil = srgb(0x6e4a1a)

@@ -9,6 +9,7 @@ import ./surface { Surface }
 // The share of each color of light that fully yellowed oil absorbs.
 const amber = rgb(0.1, 0.36, 1.15)
 const grime = rgb(0.035, 0.024, 0.015)
+const dust = rgb(0.15, 0.12, 0.09)
 
 // A picture of one color for each cell. It has two pixels to a cell, since rows are indented.
 pub fn new_cell_map() -> g.Texture { g.create_writable_texture(2 * cells.columns + 1, cells.rows) }
@@ -40,12 +41,15 @@ pub fn aged(fresh: Surface, at: Vec2, condition: Rgba, crack: Rgba, undercoat: R
   // Dirt settles in the folds, and creeps out from the cracks.
   dirt = yellowing * (crack.g * 0.22 + max(-folds, 0) * 0.16)
   paint = fresh.color * (1 - dirt) + grime * (yellowing * 0.2)
+
+  // A crack is a dark line in light paint, and a pale one in dark paint.
+  filling = dust.mix(grime, smoothstep(0.025, 0.09, fresh.color.g + fresh.color.r * 0.4))
   floor =
-    grime.mix(undercoat.rgb() * (0.1 + crack.r.powi(3) * 0.6), smoothstep(0.05, 0.35, crack.b))
+    filling.mix(undercoat.rgb() * (0.1 + crack.r.powi(3) * 0.6), smoothstep(0.05, 0.35, crack.b))
   Surface {
     color: paint.mix(floor, crack.r) * tint(yellowing),
     height: fresh.height
-      + folds * 0.03
+      + folds * 0.055
       + crack.g * (0.04 + yellowing * 0.2)
       - crack.r * mix(0.035, 0.07, crack.b),
     gloss: fresh.gloss * (1 - crack.r),
@@ -62,7 +66,7 @@ fn wrinkles(at: Vec2) -> F32 {
   for k in 0..7 {
     angle = F32(k) * 0.449
     weight = 0.65 + sin(2 * angle + grain * 2) * 0.5
-    sum += sin(bent.dot(direction(angle)) * 5.6 + F32(k * k)) * weight
+    sum += sin(bent.dot(direction(angle)) * 4.8 + F32(k * k)) * weight
   }
 
   tanh(sum * 0.55)

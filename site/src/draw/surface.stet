@@ -31,9 +31,10 @@ pub fn fresh_paint(brushwork: Brushwork, at: Vec2, pixel_size: F32) -> Surface {
 
 // The threads of the linen, which are left out where they'd be too fine to draw.
 fn weave(at: Vec2, pixel_size: F32) -> F32 {
-  threads = (at + vec2(noise(at * 0.3), noise(at * 0.3 + 9)) * 0.35) * (pi / 0.62)
+  threads = (at + vec2(noise(at * 0.3), noise(at * 0.3 + 9)) * 0.35) * (pi / 0.55)
   slubs = noise(at * vec2(0.15, 1.7)) + noise(at * vec2(1.7, 0.15))
-  (sin(threads.x) * sin(threads.y) * smoothstep(0.45, 0.2, pixel_size) + slubs * 0.7) * 0.022
+  grid = (sin(threads.x) + sin(threads.y)) * 0.45 + sin(threads.x / 2) * sin(threads.y / 2) * 0.4
+  (grid * smoothstep(0.45, 0.2, pixel_size) + slubs * 0.9) * 0.024
 }
 
 // A gilt molding, with a row of beads and then a hollow. The gold has worn off its high places.

@@ -65,13 +65,13 @@ fn wall(at: Vec2) -> Touch {
     .mixed(:verdigris, 0.25)
     .mixed(:lead_white, light * 0.3)
     .mixed(:bitumen, smoothstep(1.1, 0.1, light) * 0.92)
-  if light > 0.14 {
+  if light > 0.17 {
     return Touch { depth: ledge_back + 3 - at.y, mixture, heading: -0.9 }
   }
 
   Touch {
     depth: ledge_back + 3 - at.y,
-    mixture: Pigment.vermilion.mixed(:ochre, 0.3).mixed(:bitumen, 0.55),
+    mixture: Pigment.vermilion.mixed(:ochre, 0.35).mixed(:bitumen, 0.3),
   }
 }
 
