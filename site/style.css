@@ -80,3 +80,7 @@ section { display: grid; gap: 7px; }
 .legend i { flex: 1; height: 8px; border-radius: 4px; }
 .oil-scale { background: linear-gradient(90deg, #1fb09c, #ffb81f); }
 .strain-scale { background: linear-gradient(90deg, #141a4a, #b8356b 68%, #ffe27a); }
+
+/* The notebook */
+.notebook { display: grid; gap: 14px; width: min(52rem, 94vw); max-width: none; }
+.notebook > button { justify-self: end; }

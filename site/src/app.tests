@@ -46,6 +46,15 @@ test "the picture hangs in a gilt frame, and then yellows and cracks" {
   expect color(tab, 85.0, 7.0).b < sky.b - 25
   expect roughness(tab) > 20
 
+  tab.click("Notebook")
+  [picture, painter, first_crack, cracks, cause, wrinkled, oil_lost] =
+    tab.texts(css(".notebook td")) else never
+  expect (picture, painter, cause) == ("Estuary", "Hasty", "Too much oil")
+  expect first_crack.ends_with(" days") and cracks.ends_with(" m") and wrinkled.ends_with("%")
+  [_, _, air, poured] = oil_shown(tab) else never
+  expect oil_lost == "{(air * 100 + poured / 2) / poured}%"
+  tab.click("Close")
+
   tab.click("When new")
   let_pass(tab, 0s)
   expect color(tab, 85.0, 7.0) == sky
@@ -274,4 +283,24 @@ test "a blank canvas goes to the easel and has no oil, and Undo brings the pictu
   tab.click("Age")
   wait(250ms)
   expect oil_shown(tab)[3] == before and tab.attribute("Estuary", "aria-pressed") == "true"
+}
+
+test "the notebook is empty until a painting is old, and doesn't note a replay" {
+  set_time_limit(8m)
+  tab = open_plainly()
+  tab.click("Notebook")
+  expect tab.is_visible("Each painting is noted here when it's 300 years old.")
+  tab.click("Close")
+
+  tab.click("Blank")
+  tab.click("Age")
+  for _ in 0..2 {
+    tab.click("Start again")
+    wait(51s)
+    expect age_shown(tab) == "300 years"
+  }
+
+  tab.click("Notebook")
+  expect tab.texts(css(".notebook td"))
+    == ["Blank", "Hasty", "None", "0.0 m", "Nothing", "0%", "0%"]
 }

@@ -1,5 +1,6 @@
 // The heavy work runs as WebAssembly, and the painting stays there. These are the page's ways in.
 import shading { Vec2 }
+import ./findings { Findings }
 import ./painting { Painting }
 import ./picture { Dab, Layer }
 import ./section { Section }
@@ -24,3 +25,5 @@ export fn undercoats(specimen: Specimen) -> List<u32> { survey.undercoats(specim
 export fn cut(specimen: Specimen, place: Vec2, reach: F32) -> Section {
   section.cut(specimen.painting, place, reach)
 }
+
+export fn sum_up(specimen: Specimen) -> Findings { Findings.of(specimen.painting) }

@@ -3,7 +3,10 @@ import shading { Vec2, vec2 }
 import ./calendar
 import ./easel
 import ./engine { Specimen }
+import ./findings { Findings }
+import ./habits { Manner }
 import ./section { Section }
+import ./subjects/catalog { Subject }
 import ./survey { Lens, Survey }
 
 pub table Pace | label: Str | steps_a_second: F64 {
@@ -32,6 +35,10 @@ data Probe { place: Vec2, reach: F32 }
 var probe = Probe { place: vec2(148, 23), reach: 3 }
 var is_probe_new = false
 pub var section: Section? = none
+
+// A page of the notebook. `revision` is the easel's, so that a replay isn't noted twice.
+pub data Entry { revision: Int, subject: Subject, manner: Manner?, findings: Findings }
+pub var entries: List<Entry> = []
 
 pub live is_over = @survey.step == calendar.last_step
 live is_running = easel.mode == :age and not @is_paused and not @is_over
@@ -76,6 +83,14 @@ fn publish(specimen: Specimen) {
   @survey = engine.examine(specimen, @lens)
   @survey_count += 1
   cut_section(specimen)
+  if @is_over and @entries.last()?.revision != easel.revision {
+    @entries.push(Entry {
+      revision: easel.revision,
+      subject: easel.picture.subject,
+      manner: easel.manner,
+      findings: engine.sum_up(specimen),
+    })
+  }
 }
 
 // Once the probe has found a crack it stays on that one, though others may open nearby.

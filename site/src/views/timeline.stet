@@ -2,6 +2,7 @@
 import icons { Icon }
 import ../calendar
 import ../gallery { Pace }
+import ./notebook { Notebook }
 
 pub view Timeline() {
   <div class="timeline">
@@ -36,5 +37,6 @@ pub view Timeline() {
         </button>
       }
     </div>
+    <Notebook/>
   </div>
 }

@@ -1,0 +1,28 @@
+// The figures that a student writes down, to compare one painter with another.
+import ./diagnosis { Cause }
+import ./painting { Painting }
+
+// The side of a cell, in millimeters.
+const crack_length = 0.577
+
+// `wrinkled` is a share of the painted cells, and `oil_lost` is a share of all the oil.
+pub data Findings {
+  first_crack_day: F64?,
+  commonest_cause: Cause?,
+  crack_meters: F64,
+  wrinkled: F64,
+  oil_lost: F64,
+}
+
+pub fn Findings.of(painting: Painting) -> Findings {
+  (diagnoses, oil) = (painting.diagnoses, painting.strata.oil)
+  commonest = Cause.all.max_by(cause => diagnoses.count(crack => crack.cause == cause))
+  painted_cells = painting.film.paint.count(paint => paint.strength > 0)
+  Findings {
+    first_crack_day: diagnoses.first()?.day,
+    commonest_cause: if diagnoses.is_empty() { none } else { commonest },
+    crack_meters: F64(diagnoses.size) * crack_length / 1000.0,
+    wrinkled: F64(painting.wear.count(cell => cell.wrinkles > 0.2)) / F64(max(painted_cells, 1)),
+    oil_lost: F64(oil.air) / F64(max(oil.poured, 1)),
+  }
+}

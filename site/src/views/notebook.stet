@@ -1,0 +1,85 @@
+// A table of the paintings that have reached three hundred years.
+import fields
+import icons { Icon }
+import extra/data_table
+import widgets/dialog
+import ../calendar
+import ../diagnosis { percent }
+import ../gallery { Entry }
+
+// It's flat, so that the table can sort by each field.
+data Row {
+  number: Int,
+  picture: Text,
+  painter: Text,
+  first_crack: F64?,
+  meters: F64,
+  cause: Text,
+  wrinkled: F64,
+  oil_lost: F64,
+}
+
+Row is fields.Fields
+
+fn Row.of(number: Int, entry: Entry) -> Row {
+  found = entry.findings
+  Row {
+    number,
+    picture: entry.subject.label,
+    painter: entry.manner?.label else "You",
+    first_crack: found.first_crack_day,
+    meters: found.crack_meters,
+    cause: found.commonest_cause?.title else "Nothing",
+    wrinkled: found.wrinkled,
+    oil_lost: found.oil_lost,
+  }
+}
+
+pub view Notebook() {
+  var is_open = false
+
+  <button on.click={@is_open = true} aria-label="Notebook">
+    <Icon name={icons.notebook_pen}/>
+    "Notebook"
+    if not gallery.entries.is_empty() {
+      <span class="badge primary">"{gallery.entries.size}"</span>
+    }
+  </button>
+  if @is_open {
+    <dialog.Dialog class="notebook" aria-label="Your notes" on.close={@is_open = false}>
+      <h2>"After three centuries"</h2>
+      <Entries/>
+      <button on.click={@is_open = false}>"Close"</button>
+    </dialog.Dialog>
+  }
+}
+
+view Entries() {
+  live rows = List.filled_by(gallery.entries.size, k => Row.of(k + 1, gallery.entries[k]))
+  live columns = [
+    data_table.column("picture", "Picture"),
+    data_table.column("painter", "Painter"),
+    data_table.column("first_crack", "First crack", numeric: true),
+    data_table.column("meters", "Cracks", numeric: true),
+    data_table.column("cause", "Mostly from"),
+    data_table.column("wrinkled", "Wrinkled", numeric: true),
+    data_table.column("oil_lost", "Oil lost", numeric: true),
+  ]
+  live table = data_table.table(@rows, row => "{row.number}", @columns, is_paged: false)
+
+  <data_table.Table
+    table={@table}
+    label="Paintings"
+    empty="Each painting is noted here when it's 300 years old."
+  >
+    view cell(row, field) {
+      match field {
+        "first_crack" => "{row.first_crack.map(calendar.describe) else "None"}"
+        "meters" => "{row.meters.to_fixed(1)} m"
+        "wrinkled" => "{percent(row.wrinkled)}"
+        "oil_lost" => "{percent(row.oil_lost)}"
+        else => "{@table.cell_text(row, field)}"
+      }
+    }
+  </data_table.Table>
+}
