@@ -36,8 +36,11 @@ pub type Film {
   joints: List<Joint>,
   pub readonly cracks: List<Crack> = [],
 } where motions.size == paint.size and joints.size == 3 * paint.size
-  // No joint opens without a Crack to show for it, and none closes again.
+  // There are as many open joints as there are Cracks, and each Crack's joint is still open.
   claim @joints.count(joint => joint == :open) == @cracks.size
+  claim every crack in @cracks {
+    @joints.get(3 * crack.seam.cell + Int(crack.seam.axis)) == :open
+  }
 
 // A film with no strain in it, over the cells that are painted.
 pub fn Film.new(lattice: Lattice, is_painted: [Bool]) -> Film {
@@ -158,8 +161,15 @@ pub fn Film.try_to_crack(edit self, seam: Seam) -> Bool {
   claim if not result { identical(self, old self) }
   claim if result { @joint(seam.cell, seam.axis) == :open }
   claim if result { @cracks[@cracks.size - 1].strain == old_strain }
+  claim @paint == old @paint and @motions == old @motions
   claim every cell: Size, axis: Axis {
     Seam { cell, axis } == seam or @joint(cell, axis) == (old self).joint(cell, axis)
+  }
+
+  // Two cells that can both bear the strain between them never part.
+  claim if result {
+    old_strain > @paint[seam.cell].strength
+      or old_strain > @paint[seam.cell + @lattice.stride(seam.axis)].strength
   }
 
   if @joint(seam.cell, seam.axis) != :whole { return false }

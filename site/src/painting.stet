@@ -59,6 +59,9 @@ pub fn Painting.day(self) -> F64 { calendar.day_of(@step) }
 
 // The oil changes far more slowly than strain travels, so its three jobs take turns.
 pub fn Painting.advance(edit self) {
+  // Time adds no oil, and the air gives none back.
+  claim @strata.oil.poured == old @strata.oil.poured and @strata.oil.air >= old @strata.oil.air
+
   if @step == calendar.last_step { return }
   round = @step / 3 * 3
   days = calendar.day_of(round + 3) - calendar.day_of(round)

@@ -88,6 +88,8 @@ pub fn Strata.wait(edit self, days: F64) {
 // ## Seeping
 
 pub fn Strata.seep(edit self, days: F64) {
+  claim @oil.poured == old @oil.poured and @oil.air == old @oil.air
+
   for level in 0..=top_level { @spread(level, days) }
   for cell in 0..@lost.size { @sink(cell, progress(days, days_to_sink)) }
 }
@@ -129,6 +131,8 @@ inline fn Strata.even_out(edit self, one: Size, other: Size, share: F64) {
 // ## Air
 
 pub fn Strata.breathe(edit self, days: F64) {
+  claim @oil.poured == old @oil.poured and @oil.air >= old @oil.air
+
   wasting = progress(days, days_to_waste + 10.0 * @days_old)
   for cell in 0..@lost.size {
     var depth = 0.0
