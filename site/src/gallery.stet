@@ -30,8 +30,8 @@ pub var undercoats: List<u32> = []
 pub var survey_count = 0
 
 // Where the cross-section is wanted, and how far from there a crack may be. It begins in a passage
-// that soon cracks.
-data Probe { place: Vec2, reach: F32 }
+// that soon cracks. Once it has found a crack it stays on that one, though others may open nearer.
+data Probe { place: Vec2, reach: F32, crack_place: Vec2? = none }
 var probe = Probe { place: vec2(148, 23), reach: 3 }
 var is_probe_new = false
 pub var section: Section? = none
@@ -63,6 +63,7 @@ task age {
   while easel.mode == :paint { _ = await Window.next_frame() }
   var specimen = engine.begin(easel.layers())
   @is_paused = false
+  @probe.crack_place = none
   @undercoats = engine.undercoats(specimen)
   publish(specimen)
 
@@ -83,20 +84,21 @@ fn publish(specimen: Specimen) {
   @survey = engine.examine(specimen, @lens)
   @survey_count += 1
   cut_section(specimen)
-  if @is_over and @entries.last()?.revision != easel.revision {
-    @entries.push(Entry {
-      revision: easel.revision,
-      subject: easel.picture.subject,
-      manner: easel.manner,
-      findings: engine.sum_up(specimen),
-    })
-  }
+  if @is_over and @entries.last()?.revision != easel.revision { take_notes(specimen) }
 }
 
-// Once the probe has found a crack it stays on that one, though others may open nearby.
+fn take_notes(specimen: Specimen) {
+  @entries.push(Entry {
+    revision: easel.revision,
+    subject: easel.picture.subject,
+    manner: easel.manner,
+    findings: engine.sum_up(specimen),
+  })
+}
+
 fn cut_section(specimen: Specimen) {
-  found = engine.cut(specimen, @probe.place, @probe.reach)
-  if found.crack is not none { @probe.place = found.center }
+  found = engine.cut(specimen, @probe.crack_place else @probe.place, @probe.reach)
+  if found.crack is not none { @probe.crack_place = found.center }
   @section = found
   @is_probe_new = false
 }

@@ -77,7 +77,8 @@ data Mark { bristles: F32, off_center: F32, coverage: F32 }
 fn mark(dab: Dab, at: Vec2) -> Mark {
   forward = heading(dab)
   along = dab.travel + (at - dab.from).dot(forward) + dab.seed * 300
-  across = forward.cross(at - dab.from) + (noise(vec2(along * 0.2, 0.5)) - 0.5) * dab.radius * 0.22
+  across =
+    forward.cross(at - dab.from) + (noise(vec2(along * 0.2, 0.5)) - 0.5) * min(dab.radius, 3) * 0.22
   bristles = noise(vec2(across * 1.3 + dab.seed * 90, along * 0.07)) * 0.6
     + noise(vec2(across * 3.6 + dab.seed * 70, along * 0.14)) * 0.4
   edge = dab.radius * (0.9 + bristles * 0.3) - dab.distance_to(at)

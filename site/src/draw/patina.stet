@@ -49,7 +49,7 @@ pub fn aged(fresh: Surface, at: Vec2, condition: Rgba, crack: Rgba, undercoat: R
   Surface {
     color: paint.mix(floor, crack.r) * tint(yellowing),
     height: fresh.height
-      + folds * 0.055
+      + folds * 0.045
       + crack.g * (0.04 + yellowing * 0.2)
       - crack.r * mix(0.035, 0.07, crack.b),
     gloss: fresh.gloss * (1 - crack.r),
@@ -66,7 +66,7 @@ fn wrinkles(at: Vec2) -> F32 {
   for k in 0..7 {
     angle = F32(k) * 0.449
     weight = 0.65 + sin(2 * angle + grain * 2) * 0.5
-    sum += sin(bent.dot(direction(angle)) * 4.8 + F32(k * k)) * weight
+    sum += sin(bent.dot(direction(angle)) * 5.2 + F32(k * k)) * weight
   }
 
   tanh(sum * 0.55)

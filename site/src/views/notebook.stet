@@ -65,7 +65,7 @@ view Entries() {
     data_table.column("wrinkled", "Wrinkled", numeric: true),
     data_table.column("oil_lost", "Oil lost", numeric: true),
   ]
-  live table = data_table.table(@rows, row => "{row.number}", @columns, is_paged: false)
+  live table = data_table.table(@rows, row => "{row.number}", @columns)
 
   <data_table.Table
     table={@table}
@@ -82,4 +82,5 @@ view Entries() {
       }
     }
   </data_table.Table>
+  if @table.page_count > 1 { <data_table.Footer table={@table}/> }
 }
