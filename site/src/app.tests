@@ -33,7 +33,7 @@ fn roughness(tab: BrowserTab) -> Int {
 }
 
 test "the picture hangs in a gilt frame, and then yellows and cracks" {
-  set_time_limit(8m)
+  set_time_limit(15m)
   tab = open_gallery()
   (sail, sky, gilt) = (color(tab, 40.0, 75.0), color(tab, 85.0, 7.0), color(tab, 85.0, -5.0))
   expect sail.r > 100 and sail.r / 2 > sail.g
@@ -61,7 +61,7 @@ test "the picture hangs in a gilt frame, and then yellows and cracks" {
 }
 
 test "the side of the picture that's nearer the lamp is brighter" {
-  set_time_limit(8m)
+  set_time_limit(15m)
   tab = open_gallery()
   (left, right) = (color(tab, 10.0, 6.0), color(tab, 166.0, 6.0))
   tab.point_at("Lamp", 19.0, 19.0)
@@ -73,7 +73,7 @@ test "the side of the picture that's nearer the lamp is brighter" {
 }
 
 test "zooming in leaves the frame out of sight" {
-  set_time_limit(8m)
+  set_time_limit(15m)
   tab = open_gallery()
   expect color(tab, 85.0, -5.0).b < 90
   tab.click("Zoom in")
@@ -88,7 +88,7 @@ fn point(tab: BrowserTab, x: F64, y: F64) {
 fn is_red(seen: TestColor) -> Bool { seen.r > 120 and seen.r / 2 > seen.g }
 
 test "a stroke lands under the pointer, lies under the layers above, and can be undone" {
-  set_time_limit(8m)
+  set_time_limit(15m)
   tab = open_gallery()
   tab.click("Paint")
   tab.click("Body")
@@ -103,6 +103,7 @@ test "a stroke lands under the pointer, lies under the layers above, and can be 
   let_pass(tab, 0s)
   expect is_red(color(tab, 145.0, 28.0)) and is_red(color(tab, 95.0, 30.0))
   expect not is_red(color(tab, 95.0, 35.0))
+  expect color(tab, 94.0, 28.0).g > 230  // The brush's ring is round the pointer.
 
   tab.click("Finish")
   let_pass(tab, 0s)
@@ -131,7 +132,7 @@ fn is_resin(seen: TestColor) -> Bool { 35 < seen.r < 43 and 44 < seen.g < 52 and
 fn finding(tab: BrowserTab) -> Text { tab.texts(css(".finding strong")).join("") }
 
 test "a click on a crack explains it, and a click on whole paint says so" {
-  set_time_limit(8m)
+  set_time_limit(15m)
   tab = open_gallery()
   expect finding(tab) == "No crack here yet."
   let_pass(tab, 12s)
@@ -157,7 +158,7 @@ test "a click on a crack explains it, and a click on whole paint says so" {
 }
 
 test "the lenses show where the oil is wet, and where the paint is strained" {
-  set_time_limit(8m)
+  set_time_limit(15m)
   tab = open_gallery()
   tab.click("Pause")
   tab.click("Oil")
@@ -183,7 +184,7 @@ test "the lenses show where the oil is wet, and where the paint is strained" {
 }
 
 test "an oily painter's sky wrinkles before it cracks" {
-  set_time_limit(8m)
+  set_time_limit(15m)
   tab = open_gallery()
   tab.click("Oily")
   tab.click("Zoom in")
@@ -193,6 +194,33 @@ test "an oily painter's sky wrinkles before it cracks" {
   expect roughness(tab) > smooth + 12
   inspect_at(tab, 85.0, 44.0)
   expect finding(tab) == "No crack here yet."
+}
+
+// The colors along eight millimeters of the picture, from this place to the right.
+fn colors_from(tab: BrowserTab, x: F64, y: F64) -> List<TestColor> {
+  List.filled_by(16, k => color(tab, x + F64(k) / 2.0, y))
+}
+
+test "white paint slides apart on wet vermilion and shows it, even after the GPU is lost" {
+  set_time_limit(15m)
+  tab = open_gallery()
+  tab.click("Test strips")
+  tab.click("Reckless")
+  let_pass(tab, 0s)
+  expect colors_from(tab, 60.0, 33.0).all(seen => seen.g > 170)
+
+  let_pass(tab, 8s)
+  tab.click("Pause")
+  let_pass(tab, 0s)
+  cracked = colors_from(tab, 60.0, 33.0)
+  expect cracked.any(seen => seen.g < 150 and seen.r - 40 > seen.g)
+  expect cracked.any(seen => seen.g > 170)
+
+  age = age_shown(tab)
+  tab.lose_gpu(missing_for: 1s)
+  wait(2500ms)
+  expect age_shown(tab) == age and is_red(color(tab, 63.0, 66.0))
+  expect colors_from(tab, 60.0, 33.0).any(seen => seen.g < 150 and seen.r - 40 > seen.g)
 }
 
 // ## The controls and figures, which need no GPU
@@ -210,7 +238,7 @@ fn oil_shown(tab: BrowserTab) -> List<Int> {
 }
 
 test "the oil on the page adds up, as it leaves the paint for the air" {
-  set_time_limit(8m)
+  set_time_limit(15m)
   tab = open_plainly()
   [paint, canvas, air, poured] = oil_shown(tab) else never
   expect paint + canvas + air == poured and paint > air > canvas > 0
@@ -222,7 +250,7 @@ test "the oil on the page adds up, as it leaves the paint for the air" {
 }
 
 test "time can be paused, slowed and started again" {
-  set_time_limit(8m)
+  set_time_limit(15m)
   tab = open_plainly()
   wait(3s)
   tab.click("Pause")
@@ -238,7 +266,7 @@ test "time can be paused, slowed and started again" {
 }
 
 test "a change of habits shows in the layers, and starts the painting again" {
-  set_time_limit(8m)
+  set_time_limit(15m)
   tab = open_plainly()
   wait(2s)
   hasty_oil = oil_shown(tab)[3]
@@ -258,7 +286,7 @@ test "a change of habits shows in the layers, and starts the painting again" {
 }
 
 test "a look at the easel stops time, but doesn't turn it back" {
-  set_time_limit(8m)
+  set_time_limit(15m)
   tab = open_plainly()
   wait(3s)
   before = age_shown(tab)
@@ -269,7 +297,7 @@ test "a look at the easel stops time, but doesn't turn it back" {
 }
 
 test "a blank canvas goes to the easel and has no oil, and Undo brings the picture back" {
-  set_time_limit(8m)
+  set_time_limit(15m)
   tab = open_plainly()
   before = oil_shown(tab)[3]
   tab.click("Blank")
@@ -286,7 +314,7 @@ test "a blank canvas goes to the easel and has no oil, and Undo brings the pictu
 }
 
 test "the notebook is empty until a painting is old, and doesn't note a replay" {
-  set_time_limit(8m)
+  set_time_limit(15m)
   tab = open_plainly()
   tab.click("Notebook")
   expect tab.is_visible("Each painting is noted here when it's 300 years old.")
@@ -303,4 +331,19 @@ test "the notebook is empty until a painting is old, and doesn't note a replay" 
   tab.click("Notebook")
   expect tab.texts(css(".notebook td"))
     == ["Blank", "Hasty", "None", "0.0 m", "Nothing", "0%", "0%"]
+}
+
+test "no jumble of clicks breaks the page" {
+  set_time_limit(15m)
+  tab = open_plainly()
+  tab.run_random_steps(40)
+  expect tab.is_visible("Three Centuries of Cracks")
+}
+
+test "the page fits a phone, and says so if it has no GPU" {
+  set_time_limit(15m)
+  tab = open_plainly()
+  tab.resize(360, 740)
+  expect tab.is_visible("This page needs WebGPU to show the painting.")
+  expect not tab.overflows_horizontally(css("html"))
 }

@@ -56,3 +56,21 @@ test "oil from a rich stroke stains the bare canvas round it" {
 
   expect beside > 0.1 and far < 0.02
 }
+
+test "whatever the habits, the oil adds up and only overstrained paint cracks" (
+  habits: [Habit; 3],
+) {
+  set_time_limit(4m)
+  layers = habits.map(habit => Layer { habit, dabs: [swatches.wash] })
+  sample = aged(Painting.new(Lattice { columns: 8, rows: 8 }, layers), 300.0)
+  tally = sample.strata.oil.tally()
+
+  // Each cell was given its layers' oil, and there are 39 inside the edge.
+  brushed_on = 39 * habits.sum(habit => habit.thickness * habit.oil * 10)
+  expect tally.paint + tally.canvas + tally.air == brushed_on
+  expect sample.diagnoses.size == sample.film.cracks.size
+  for crack in sample.film.cracks {
+    expect crack.strain > crack.strength
+      and sample.film.strain(crack.seam.cell, crack.seam.axis) == 0
+  }
+}
