@@ -50,7 +50,7 @@ test "the picture hangs in a gilt frame, and then yellows and cracks" {
   [picture, painter, first_crack, cracks, cause, wrinkled, oil_lost] =
     tab.texts(css(".notebook td")) else never
   expect (picture, painter, cause) == ("Estuary", "Hasty", "Too much oil")
-  expect first_crack.ends_with(" days") and cracks.ends_with(" m") and wrinkled.ends_with("%")
+  expect (first_crack, cracks) == ("4 days", "16.7 m") and wrinkled.ends_with("%")
   [_, _, air, poured] = oil_shown(tab) else never
   expect oil_lost == "{(air * 100 + poured / 2) / poured}%"
   tab.click("Close")
@@ -331,6 +331,16 @@ test "the notebook is empty until a painting is old, and doesn't note a replay" 
   tab.click("Notebook")
   expect tab.texts(css(".notebook td"))
     == ["Blank", "Hasty", "None", "0.0 m", "Nothing", "0%", "0%"]
+}
+
+test "a careful painter's estuary lasts 46 years, and then cracks from old age" {
+  set_time_limit(15m)
+  tab = open_plainly()
+  tab.click("Careful")
+  wait(52s)
+  tab.click("Notebook")
+  expect tab.texts(css(".notebook td"))[..5]
+    == ["Estuary", "Careful", "46 years", "15.5 m", "Old age"]
 }
 
 test "no jumble of clicks breaks the page" {
