@@ -114,10 +114,14 @@ test "a stroke lands under the pointer, lies under the layers above, and can be 
   expect not is_red(color(tab, 95.0, 30.0)) and tab.is_disabled("Undo")
 }
 
-fn inspect_at(tab: BrowserTab, x: F64, y: F64) {
+fn tap(tab: BrowserTab, x: F64, y: F64) {
   point(tab, x, y)
   tab.pointer_down()
   tab.pointer_up()
+}
+
+fn inspect_at(tab: BrowserTab, x: F64, y: F64) {
+  tap(tab, x, y)
   let_pass(tab, 0s)
 }
 
@@ -155,6 +159,35 @@ test "a click on a crack explains it, and a click on whole paint says so" {
   figures = tab.texts(css(".figures")).join("").words().list()
   percents = figures.filter_map(word => word.cut('%').0.to_float())
   expect percents[0] > percents[1] > 0.5
+}
+
+test "a thin stroke is paint all the way down, and the canvas beside it is bare" {
+  set_time_limit(15m)
+  tab = open_gallery()
+  tab.set_gpu_drawing(false)
+  tab.click("Slow")
+  tab.click("Blank")
+  tab.type("Width", "2")
+  point(tab, 119.0, 20.0)
+  tab.pointer_down()
+  point(tab, 119.0, 110.0)
+  tab.pointer_up()
+  tab.click("Age")
+  wait(125ms)
+  tab.click("Pause")
+  expect age_shown(tab) == "0 days"
+
+  for k in 0..20 {
+    tap(tab, 119.0, 25.0 + 4.0 * F64(k))
+    wait(125ms)
+    expect tab.texts(css(".strata li > :first-child")) == ["Underpainting"]
+    expect finding(tab) == "No crack here yet." and tab.count(css(".figures")) == 1
+  }
+
+  tap(tab, 60.0, 60.0)
+  wait(125ms)
+  expect tab.texts(css(".finding")) == ["Bare canvas. There's no paint here to crack."]
+  expect tab.count(css(".strata li")) == 0 and tab.count(css(".figures")) == 0
 }
 
 test "the lenses show where the oil is wet, and where the paint is strained" {
