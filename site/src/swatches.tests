@@ -1,10 +1,11 @@
-// Small, evenly painted swatches, for the tests of several modules.
+// Small paintings, for the tests of several modules.
 import shading { vec2 }
 import ./calendar
 import ./lattice { Lattice }
 import ./painting { Painting }
 import ./paints { Pigment }
 import ./picture { Dab, Habit, Layer }
+import ./support
 
 pub const swatch_cells = Lattice { columns: 24, rows: 24 }
 pub const middle_cell = 306
@@ -25,4 +26,26 @@ pub fn aged(take painting: Painting, years: F64) -> Painting {
   }
 
   painting
+}
+
+// ## Patchy paintings, for tests that draw their cases
+
+const patchy_cells = Lattice { columns: 10, rows: 10 }
+type Cell = Int where 0 <= it < 105
+type Millimeters = Int where 0 <= it <= 9
+
+// A round dab. One with no radius paints a single cell.
+pub data Blot { middle: Cell, radius: Millimeters, pigment: Pigment }
+pub data Patches { habit: Habit, blots: [Blot; 2], is_skipped: Bool }
+
+pub fn patchy(layers: [Patches; 3]) -> Painting {
+  Painting.new(patchy_cells, layers.map(layer => Layer {
+    habit: layer.habit,
+    dabs: if layer.is_skipped { [] } else { layer.blots.map(dab_of) },
+  }))
+}
+
+fn dab_of(blot: Blot) -> Dab {
+  at = support.from_lattice(patchy_cells.center(blot.middle))
+  Dab { from: at, to: at, radius: F32(blot.radius) + 0.1, mixture: blot.pigment.pure() }
 }

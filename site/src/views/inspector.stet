@@ -21,11 +21,8 @@ pub view Inspector(cut: Section) {
       ></canvas>
     }
     <ul class="strata">
-      for tier in Tier.all.reversed() {
-        stratum = cut.left.strata[Int(tier) + 1]
-        if stratum.thickness > 0 {
-          <li><span>{tier.label}</span><span>{describe(stratum)}</span></li>
-        }
+      for layer in layer_list(cut) key layer.tier {
+        <li><span>{layer.tier.label}</span><span>{describe(layer.stratum)}</span></li>
       }
     </ul>
     <p class="finding"><strong>{headline(cut)}</strong>" {story(cut)}"</p>
@@ -45,6 +42,14 @@ fn show(canvas: HTMLCanvasElement) {
   }
 }
 
+data Listed { tier: Tier, stratum: Stratum }
+
+// The layers that have paint in them, from the top down.
+fn layer_list(cut: Section) -> List<Listed> {
+  layers = Tier.all.reversed().map(tier => Listed { tier, stratum: cut.left.strata[Int(tier) + 1] })
+  layers.filter(layer => layer.stratum.thickness > 0)
+}
+
 fn describe(stratum: Stratum) -> Text {
   state = if stratum.hardness > 0.995 {
     "hard"
@@ -56,6 +61,8 @@ fn describe(stratum: Stratum) -> Text {
 }
 
 fn headline(cut: Section) -> Text {
+  claim (result == "Bare canvas.") == (cut.crack is none and layer_list(cut).is_empty())
+
   if cut.crack is some(crack) {
     return "{crack.cause.title}, after {calendar.describe(crack.day)}."
   }

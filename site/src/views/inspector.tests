@@ -1,0 +1,80 @@
+import ../film { Seam }
+import ../lattice { Axis }
+import ../painting { Painting }
+import ../section
+import ../support
+import ../swatches { Patches, aged, patchy }
+
+// A click in the middle of a cell, with no crack in reach.
+fn click_cell(painting: Painting, cell: Size) -> Section {
+  section.cut(painting, support.from_lattice(painting.film.lattice.center(cell)), 0)
+}
+
+fn click_crack(painting: Painting, seam: Seam) -> Section {
+  middle = painting.film.lattice.center(seam.cell) + seam.axis.direction() / 2
+  section.cut(painting, support.from_lattice(middle), 0.1)
+}
+
+// The name and the thickness of each layer in a cell, from the top down.
+fn paint_in(painting: Painting, cell: Int) -> List<(Text, F32)> {
+  var layers = List<(Text, F32)>()
+  if not painting.film.lattice.is_inside(cell) { return layers }
+  for (level, name) in [(3, "Finish"), (2, "Body"), (1, "Underpainting")] {
+    if painting.strata.coat(level, cell).pigment == 0 { continue }
+    layers.push((name, F32(painting.strata.thickness(level, cell))))
+  }
+
+  layers
+}
+
+fn paint_listed(cut: Section) -> List<(Text, F32)> {
+  layer_list(cut).map(layer => ("{layer.tier.label}", layer.stratum.thickness))
+}
+
+// The strain and the strength of each side that a painted cell shares with other paint.
+fn shared_sides(painting: Painting, cell: Size) -> List<(Int, Int)> {
+  var sides = List<(Int, Int)>()
+  for axis in Axis.all {
+    stride = painting.film.lattice.stride(axis)
+    for neighbor in [cell + stride, cell - stride] {
+      if paint_in(painting, neighbor).is_empty() { continue }
+      first = min(cell, neighbor)
+      sides.push((painting.film.strain(first, axis), painting.film.strength(first, axis)))
+    }
+  }
+
+  sides
+}
+
+test "a click away from cracks describes the clicked cell" (layers: [Patches; 3]) {
+  set_time_limit(4m)
+  painting = aged(patchy(layers), each(0.0, 300.0))
+  for cell in 0..painting.wear.size {
+    cut = click_cell(painting, cell)
+    expect paint_listed(cut) == paint_in(painting, cell)
+    if paint_in(painting, cell).is_empty() {
+      expect headline(cut) == "Bare canvas." and story(cut).contains("no paint")
+      expect cut.strength == 0
+      continue
+    }
+
+    expect headline(cut) == "No crack here yet." and not story(cut).contains("no paint")
+    sides = shared_sides(painting, cell)
+    expect if sides.is_empty() { cut.strength == 0 } else { sides.has((cut.strain, cut.strength)) }
+  }
+}
+
+test "a click on a crack lists the cell that the words blame" (layers: [Patches; 3]) {
+  set_time_limit(4m)
+  var painting = patchy(layers)
+  while painting.step < calendar.last_step {
+    known = painting.film.cracks.size
+    painting.advance()
+    for crack in painting.film.cracks[known..] {
+      cut = click_crack(painting, crack.seam)
+      ends = [crack.seam.cell, crack.seam.cell + painting.film.lattice.stride(crack.seam.axis)]
+      blamed = ends.filter(cell => painting.wear[cell].shrink == cut.crack?.shrink)
+      expect blamed.any(cell => paint_listed(cut) == paint_in(painting, cell))
+    }
+  }
+}
