@@ -31,6 +31,11 @@ These are only tested:
 
 The rates are made up to behave as conservators say that paint does, and aren't measurements. The layers crack as one film, from the day that the last is laid, so how deep a crack is drawn follows from its cause. Cracks are drawn wider than they are. It has only been run on Chromium's software GPU.
 
+## What the cross-section says
+
+- **The words and the layer list describe the same cell.** At a crack, that's whichever of the two beside it had shrunk more when it opened. Elsewhere it's the cell that was clicked.
+- **"Bare canvas" means that the clicked cell has no paint.** Paint with no crack in reach says "No crack here yet." Its strain and strength are those of a side that it shares with other paint, an uncracked one if it has any, and are left out if it shares none.
+
 ## The code
 
 It's all in site/src.

@@ -9,11 +9,11 @@ pub table Cause    | title: Str         | is_shallow: Bool {
   old_age          | "Old age"          | false
 }
 
-// What was noted when a crack opened. `painted` is the cell as it was on its first day.
-pub data Diagnosis { day: F64, cause: Cause, painted: Core, shrink: F64 }
+// What was noted when a crack opened. `painted` is the `cell` to blame, as it was on its first day.
+pub data Diagnosis { day: F64, cause: Cause, cell: Size, painted: Core, shrink: F64 }
 
-pub fn Diagnosis.of(day: F64, painted: Core, wear: Wear) -> Diagnosis {
-  Diagnosis { day, cause: cause_of(painted, wear), painted, shrink: wear.shrink }
+pub fn Diagnosis.of(day: F64, cell: Size, painted: Core, wear: Wear) -> Diagnosis {
+  Diagnosis { day, cause: cause_of(painted, wear), cell, painted, shrink: wear.shrink }
 }
 
 fn cause_of(painted: Core, wear: Wear) -> Cause {

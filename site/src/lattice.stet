@@ -48,7 +48,8 @@ pub fn Lattice.cell_at(self, point: Vec2) -> Size {
   @cell_in_row((point.y / row_height + 0.5).to_int_clamped(0, @rows - 1), point.x)
 }
 
+// A row that isn't indented has one more cell, unless it's the last row.
 pub fn Lattice.cell_in_row(self, row: Size, x: F32) -> Size {
-  column = (x + 0.5 - F32(row % 2) / 2).to_int_clamped(0, @columns - 1)
-  (row * (2 * @columns + 1) + 1) / 2 + column
+  column = (x + 0.5 - F32(row % 2) / 2).to_int_clamped(0, @columns - row % 2)
+  min((row * (2 * @columns + 1) + 1) / 2 + column, @size() - 1)
 }

@@ -11,9 +11,8 @@ test "an inner cell's neighbors are a millimeter away, along each axis" (axis: A
   }
 }
 
-test "a point near an inner cell's center is in that cell" {
+test "a point near a cell's center is in that cell, even on the edge" {
   for cell in 0..small.size() {
-    if not small.is_inside(cell) { continue }
     expect small.cell_at(small.center(cell) + vec2(0.4, -0.4)) == cell
     expect small.cell_at(small.center(cell) + vec2(-0.4, 0.4)) == cell
   }

@@ -84,7 +84,7 @@ pub fn Painting.advance(edit self) {
 fn Painting.diagnose(self, seam: Seam) -> Diagnosis {
   neighbor = seam.cell + @film.lattice.stride(seam.axis)
   cell = if @wear[neighbor].shrink > @wear[seam.cell].shrink { neighbor } else { seam.cell }
-  Diagnosis.of(@day(), @painted[cell], @wear[cell])
+  Diagnosis.of(@day(), cell, @painted[cell], @wear[cell])
 }
 
 fn Painting.wear_cells(edit self) {

@@ -1,7 +1,8 @@
 // A cross-section through two neighboring cells, and the joint between them.
 import shading { Rgb, Vec2 }
 import ./diagnosis { Diagnosis }
-import ./film { Seam, whole_cell }
+import ./film { Film, Seam, whole_cell }
+import ./lattice { Axis }
 import ./painting { Painting }
 import ./strata { Level, hardness, micron }
 import ./support
@@ -13,13 +14,15 @@ pub data Stratum { thickness: F32, color: Rgb, richness: F32, hardness: F32 }
 // A cell's levels, from the canvas up.
 pub data Column { strata: [Stratum; 4], yellowing: F32, wrinkles: F32 }
 
-// If there's a `crack`, the strain and the strength are from the moment that it opened. They and
-// the gap are in millionths of a cell.
+// `described` is whichever of the two cells the words and the layer list are about. If there's a
+// `crack`, the strain and the strength are from the moment that it opened, and both are 0 if either
+// cell is bare. They and the gap are in millionths of a cell.
 pub data Section {
   center: Vec2,
   direction: Vec2,
   left: Column,
   right: Column,
+  described: Column,
   strain: Int,
   strength: Int,
   gap: Int = 0,
@@ -30,19 +33,33 @@ pub data Section {
 pub fn cut(painting: Painting, place: Vec2, reach: F32) -> Section {
   film = painting.film
   if nearest_crack(painting, place, reach) is some(number) {
-    crack = film.cracks[number]
+    (crack, diagnosis) = (film.cracks[number], painting.diagnoses[number])
     return Section {
-      ..across(painting, crack.seam),
+      ..across(painting, crack.seam, diagnosis.cell),
       strain: crack.strain,
       strength: crack.strength,
       gap: film.gap(crack.seam.cell, crack.seam.axis),
-      crack: painting.diagnoses[number],
+      crack: diagnosis,
     }
   }
 
   // The last cell has no next neighbor.
   cell = min(film.lattice.cell_at(support.to_lattice(place)), film.paint.size - 2)
-  across(painting, Seam { cell, axis: :east })
+  across(painting, side_of(film, cell), cell)
+}
+
+// A side that the cell shares with other paint, and a whole one for choice. If it has none, any
+// will do to draw.
+fn side_of(film: Film, cell: Size) -> Seam {
+  var sides = Axis.all.map(axis => Seam { cell, axis })
+  for axis in Axis.all {
+    stride = film.lattice.stride(axis)
+    if cell >= stride { sides.push(Seam { cell: cell - stride, axis }) }
+  }
+
+  sides.first_where(side => film.joint(side.cell, side.axis) == :whole)
+    else sides.first_where(side => film.joint(side.cell, side.axis) == :open)
+    else sides[0]
 }
 
 fn nearest_crack(painting: Painting, place: Vec2, reach: F32) -> Size? {
@@ -59,7 +76,7 @@ fn nearest_crack(painting: Painting, place: Vec2, reach: F32) -> Size? {
   nearest
 }
 
-fn across(painting: Painting, seam: Seam) -> Section {
+fn across(painting: Painting, seam: Seam, described: Size) -> Section {
   (film, (cell, axis)) = (painting.film, (seam.cell, seam.axis))
   start = support.from_lattice(film.lattice.center(cell))
   center = support.from_lattice(film.lattice.center(cell) + axis.direction() / 2)
@@ -68,6 +85,7 @@ fn across(painting: Painting, seam: Seam) -> Section {
     direction: (center - start).normalize_or_zero(),
     left: column(painting, cell),
     right: column(painting, cell + film.lattice.stride(axis)),
+    described: column(painting, described),
     strain: film.strain(cell, axis),
     strength: film.strength(cell, axis),
   }

@@ -30,7 +30,7 @@ test "every crack can be picked out, with the figures from when it opened" {
   sample = aged(swatch([rich, lean]), 1.0)
   expect sample.film.cracks.size > 100
   for number, crack in sample.film.cracks {
-    found = cut(sample, across(sample, crack.seam).center, 3)
+    found = cut(sample, across(sample, crack.seam, crack.seam.cell).center, 3)
     expect (found.strain, found.strength) == (crack.strain, crack.strength)
     expect found.crack == sample.diagnoses[number]
     expect 0.0 < sample.diagnoses[number].day <= sample.day()

@@ -46,7 +46,8 @@ data Listed { tier: Tier, stratum: Stratum }
 
 // The layers that have paint in them, from the top down.
 fn layer_list(cut: Section) -> List<Listed> {
-  layers = Tier.all.reversed().map(tier => Listed { tier, stratum: cut.left.strata[Int(tier) + 1] })
+  layers =
+    Tier.all.reversed().map(tier => Listed { tier, stratum: cut.described.strata[Int(tier) + 1] })
   layers.filter(layer => layer.stratum.thickness > 0)
 }
 
@@ -67,12 +68,12 @@ fn headline(cut: Section) -> Text {
     return "{crack.cause.title}, after {calendar.describe(crack.day)}."
   }
 
-  if cut.strength > 0 { "No crack here yet." } else { "Bare canvas." }
+  if layer_list(cut).is_empty() { "Bare canvas." } else { "No crack here yet." }
 }
 
 fn story(cut: Section) -> Text {
   if cut.crack is some(crack) { return crack.explanation() }
-  if cut.strength == 0 { return "There's no paint here to crack." }
+  if layer_list(cut).is_empty() { return "There's no paint here to crack." }
   "Air hardens each layer from the top down, and the paint shrinks as it loses oil."
 }
 

@@ -1,9 +1,11 @@
+import shading { vec2 }
 import ../film { Seam }
 import ../lattice { Axis }
 import ../painting { Painting }
+import ../picture { Dab, Layer }
 import ../section
 import ../support
-import ../swatches { Patches, aged, patchy }
+import ../swatches { Patches, aged, lean, patchy, wash }
 
 // A click in the middle of a cell, with no crack in reach.
 fn click_cell(painting: Painting, cell: Size) -> Section {
@@ -62,6 +64,26 @@ test "a click away from cracks describes the clicked cell" (layers: [Patches; 3]
     sides = shared_sides(painting, cell)
     expect if sides.is_empty() { cut.strength == 0 } else { sides.has((cut.strain, cut.strength)) }
   }
+}
+
+test "every cell of a stroke is paint, up to its edges" {
+  stroke = Dab { ..wash, from: vec2(119, 20), to: vec2(119, 110), radius: each(1.0, 4.0) }
+  painting = Painting.new(support.cells, [Layer { habit: lean, dabs: [stroke] }])
+  cells = List
+    .filled_by(painting.wear.size, cell => cell)
+    .filter(cell => not paint_in(painting, cell).is_empty())
+  expect cells.size > 150
+  for cell in cells {
+    cut = click_cell(painting, cell)
+    expect headline(cut) == "No crack here yet." and paint_listed(cut) == [("Underpainting", 35)]
+  }
+}
+
+test "a lone cell of paint has no strain or strength to give" {
+  at = support.from_lattice(swatches.swatch_cells.center(swatches.middle_cell))
+  speck = Layer { habit: lean, dabs: [Dab { ..wash, from: at, to: at, radius: 0.1 }] }
+  cut = section.cut(Painting.new(swatches.swatch_cells, [speck]), at, 3)
+  expect headline(cut) == "No crack here yet." and cut.strength == 0
 }
 
 test "a click on a crack lists the cell that the words blame" (layers: [Patches; 3]) {
