@@ -282,6 +282,18 @@ test "the oil on the page adds up, as it leaves the paint for the air" {
   expect later_paint < paint and later_air > air
 }
 
+test "the page opens on lean over fat, with the figures that it listed at 0 days" {
+  set_time_limit(15m)
+  tab = open_plainly()
+  expect age_shown(tab) == "0 days"
+  [finish, body, _] = tab.texts(css(".strata li > :last-child")) else never
+  expect finish.contains("28% oil") and body.contains("54% oil")
+
+  wait(5s)
+  expect finding(tab) == "Lean over fat, after 14 days."
+  expect tab.has_text(css(".finding"), "the finish had 28% oil, and the body under it had 54%")
+}
+
 test "time can be paused, slowed and started again" {
   set_time_limit(15m)
   tab = open_plainly()

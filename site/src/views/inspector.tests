@@ -2,7 +2,8 @@ import shading { vec2 }
 import ../film { Seam }
 import ../lattice { Axis }
 import ../painting { Painting }
-import ../picture { Dab, Layer }
+import ../paints { Pigment }
+import ../picture { Dab, Habit, Layer, Microns, Richness, Wait }
 import ../section
 import ../support
 import ../swatches { Patches, aged, lean, patchy, wash }
@@ -99,4 +100,47 @@ test "a click on a crack lists the cell that the words blame" (layers: [Patches;
       expect blamed.any(cell => paint_listed(cut) == paint_in(painting, cell))
     }
   }
+}
+
+// ## The soft layer
+
+const unpainted = Layer { habit: lean }
+
+fn even(pigment: Pigment, oil: Richness, thickness: Microns, wait: Wait = :month) -> Layer {
+  Layer { habit: Habit { oil, thickness, wait }, dabs: [Dab { ..wash, mixture: pigment.pure() }] }
+}
+
+fn first_crack(layers: [Layer]) -> Section {
+  var painting = Painting.new(swatches.swatch_cells, layers)
+  while painting.film.cracks.is_empty() and painting.step < calendar.last_step {
+    painting.advance()
+  }
+
+  click_crack(painting, painting.film.cracks[0].seam)
+}
+
+test "a dry, lean underpainting doesn't hide lean over fat" {
+  cut = first_crack([
+    even(:ochre, 20, 100, wait: :half_year),
+    even(:vermilion, 55, 100, wait: :day),
+    even(:lead_white, 35, 40),
+  ])
+  expect headline(cut).starts_with("Lean over fat")
+  expect story(cut).contains("the finish had 35% oil, and the body under it had 55%")
+}
+
+test "a layer that wasn't dried at all was wholly wet" {
+  cut = first_crack([unpainted, even(:ochre, 40, 60, wait: :no_time), even(:ochre, 40, 60)])
+  expect headline(cut).starts_with("Covered too soon")
+  expect story(cut).contains("the body was 100% wet")
+}
+
+test "the soft layer needn't be next to the top one" {
+  cut = first_crack([
+    even(:vermilion, 60, 150, wait: :no_time),
+    even(:lead_white, 25, 20, wait: :day),
+    even(:lead_white, 35, 40),
+  ])
+  expect headline(cut).starts_with("Lean over fat")
+  expect story(cut).contains("the finish had 35% oil, and the underpainting under it had 59%")
 }
