@@ -1,6 +1,6 @@
 import shading { vec2 }
 import ../film { Seam }
-import ../lattice { Axis }
+import ../lattice { Axis, Lattice }
 import ../painting { Painting }
 import ../paints { Pigment }
 import ../picture { Dab, Habit, Layer, Microns, Richness, Wait }
@@ -143,4 +143,62 @@ test "the soft layer needn't be next to the top one" {
   ])
   expect headline(cut).starts_with("Lean over fat")
   expect story(cut).contains("the finish had 35% oil, and the underpainting under it had 59%")
+}
+
+// The percentages in some words, such as "28%".
+fn percents_in(words: Str) -> List<Text> {
+  words.words().list().filter(word => word.has('%')).map(word => "{word.cut('%').0}%")
+}
+
+fn name_of(layer: Listed) -> Text { layer.tier.label.lower_ascii() }
+
+fn oil_of(layer: Listed) -> Text { percents_in(describe(layer.stratum))[0] }
+
+// "88% wet" or "hard".
+fn state_of(layer: Listed) -> Text { describe(layer.stratum).split_text(", ").list()[2] }
+
+// Of the layers listed under the top one, the first with the most wet oil.
+fn soft_layer(fresh: Painting, cell: Size) -> Listed {
+  under = layer_list(click_cell(fresh, cell))[1..]
+  wet_oil = under.map(layer => fresh.strata.pool(Int(layer.tier) + 1, cell).wet)
+  under[wet_oil.find(wet_oil.max() else never) else never]
+}
+
+// Reads every crack's words beside the layer list that its cell had at 0 days.
+fn expect_true_words(fresh: Painting) {
+  ancient = aged(fresh, 300.0)
+  for crack in ancient.film.cracks {
+    cut = click_crack(ancient, crack.seam)
+    (words, diagnosis) = (story(cut), cut.crack else never)
+    top = layer_list(click_cell(fresh, diagnosis.cell))[0]
+    if diagnosis.cause is not :lean_over_fat | :covered_too_soon {
+      expect percents_in(words).all(figure => figure == oil_of(top))
+      continue
+    }
+
+    soft = soft_layer(fresh, diagnosis.cell)
+    points_leaner = (soft.stratum.richness - top.stratum.richness) * 100
+    if diagnosis.cause == :lean_over_fat {
+      expect points_leaner > 3 and percents_in(words) == [oil_of(top), oil_of(soft)]
+      expect words.contains("the {name_of(top)} had {oil_of(top)}")
+      expect words.contains("the {name_of(soft)} under it had {oil_of(soft)}")
+    } else {
+      // A picoliter is less than a hundredth of a point.
+      expect points_leaner < 3.01 and percents_in(words) == percents_in(state_of(soft))
+      expect words.contains("the {name_of(soft)} was {state_of(soft)}")
+    }
+  }
+}
+
+test "every figure for a layer is the list's at 0 days, in patchy paint" (layers: [Patches; 3]) {
+  set_time_limit(4m)
+  expect_true_words(patchy(layers))
+}
+
+test "every figure for a layer is the list's at 0 days, in even paint" (
+  coats: [(Pigment, Richness, Microns, Wait); 3],
+) {
+  set_time_limit(4m)
+  layers = coats.map(((pigment, oil, thickness, wait)) => even(pigment, oil, thickness, wait: wait))
+  expect_true_words(Painting.new(Lattice { columns: 10, rows: 10 }, layers))
 }
