@@ -5,17 +5,12 @@ import ./brush { Brush, Stroke }
 import ./engine
 import ./habits { Manner }
 import ./picture { Dab, Habit, Layer }
+import ./strata { Tier }
 import ./subjects/catalog { Subject }
 
 pub table Mode | label: Str {
   paint        | "Paint"
   age          | "Age"
-}
-
-pub table Tier  | label: Str {
-  underpainting | "Underpainting"
-  body          | "Body"
-  finish        | "Finish"
 }
 
 // `dabs` has a list for each layer. They began as those of `subject`.

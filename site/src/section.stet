@@ -1,15 +1,11 @@
 // A cross-section through two neighboring cells, and the joint between them.
-import shading { Rgb, Vec2 }
+import shading { Vec2 }
 import ./diagnosis { Diagnosis }
 import ./film { Film, Seam, whole_cell }
 import ./lattice { Axis }
 import ./painting { Painting }
-import ./strata { Level, hardness, micron }
+import ./strata { Stratum }
 import ./support
-
-// One level of one cell. `thickness` is in microns, and is 0.0 if nothing was painted there.
-// `richness` is the share of it that's oil, and `hardness` is the share of that oil that's hard.
-pub data Stratum { thickness: F32, color: Rgb, richness: F32, hardness: F32 }
 
 // A cell's levels, from the canvas up.
 pub data Column { strata: [Stratum; 4], yellowing: F32, wrinkles: F32 }
@@ -95,23 +91,13 @@ fn column(painting: Painting, cell: Size) -> Column {
   wear = painting.wear[cell]
   Column {
     strata: [
-      stratum(painting, 0, cell),
-      stratum(painting, 1, cell),
-      stratum(painting, 2, cell),
-      stratum(painting, 3, cell),
+      painting.strata.stratum(0, cell),
+      painting.strata.stratum(1, cell),
+      painting.strata.stratum(2, cell),
+      painting.strata.stratum(3, cell),
     ],
     yellowing: F32(wear.yellowing),
     wrinkles: F32(wear.wrinkles),
-  }
-}
-
-fn stratum(painting: Painting, level: Level, cell: Size) -> Stratum {
-  (pool, thickness) = (painting.strata.pool(level, cell), painting.strata.thickness(level, cell))
-  Stratum {
-    thickness: F32(thickness),
-    color: painting.strata.coat(level, cell).color,
-    richness: F32(F64(pool.total()) / F64(micron) / max(thickness, 0.001)),
-    hardness: F32(hardness(pool)),
   }
 }
 

@@ -8,6 +8,12 @@ import ./oil { Ledger, Pool }
 pub const top_level = 3
 pub type Level = Int where 0 <= it <= top_level
 
+pub table Tier  | label: Str {
+  underpainting | "Underpainting"
+  body          | "Body"
+  finish        | "Finish"
+}
+
 // A cell is taken as a square millimeter, so this many picoliters make a micron's thickness.
 pub const micron = 1000
 
@@ -64,6 +70,20 @@ pub fn Strata.pool(self, level: Level, cell: Size) -> Pool { @oil.pools[@index(l
 // In microns.
 pub fn Strata.thickness(self, level: Level, cell: Size) -> F64 {
   F64(@coat(level, cell).pigment + @pool(level, cell).total()) / F64(micron)
+}
+
+// One level of one cell. `thickness` is in microns, and is 0.0 if nothing was painted there.
+// `richness` is the share of it that's oil, and `hardness` is the share of that oil that's hard.
+pub data Stratum { thickness: F32, color: Rgb, richness: F32, hardness: F32 }
+
+pub fn Strata.stratum(self, level: Level, cell: Size) -> Stratum {
+  (pool, thickness) = (@pool(level, cell), @thickness(level, cell))
+  Stratum {
+    thickness: F32(thickness),
+    color: @coat(level, cell).color,
+    richness: F32(F64(pool.total()) / F64(micron) / max(thickness, 0.001)),
+    hardness: F32(hardness(pool)),
+  }
 }
 
 // The color of the second coat down, or of the canvas if there's no such coat.

@@ -7,8 +7,8 @@ import shading {
   Rgb, Vec2, exp, floor, gray, mix, noise, random, saturate, sin, smoothstep, srgb, vec2,
 }
 import ../film { whole_cell }
-import ../section { Section, Stratum }
-import ../strata { top_level }
+import ../section { Section }
+import ../strata { Stratum, top_level }
 import ./patina
 
 const resin = srgb(0x27303d)

@@ -5,9 +5,9 @@ import ../calendar
 import ../device
 import ../diagnosis { percent }
 import ../draw/microscope
-import ../easel { Tier }
 import ../gallery
-import ../section { Section, Stratum }
+import ../section { Section }
+import ../strata { Stratum, Tier }
 
 pub view Inspector(cut: Section) {
   <section class="inspector">

@@ -1,7 +1,8 @@
 // The controls for choosing a picture and a painter's habits.
-import ../easel { Tier }
+import ../easel
 import ../habits { Manner }
 import ../picture { Habit, Wait }
+import ../strata { Tier }
 import ../subjects/catalog { Subject }
 
 pub view Manners() {
