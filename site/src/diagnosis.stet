@@ -1,4 +1,5 @@
 // Why a crack opened, as a conservator would explain it.
+import ./strata { Level, Strata, Stratum, Tier }
 import ./wear { Core, Wear }
 
 pub table Cause    | title: Str         | is_shallow: Bool {
@@ -9,32 +10,84 @@ pub table Cause    | title: Str         | is_shallow: Bool {
   old_age          | "Old age"          | false
 }
 
-// What was noted when a crack opened. `painted` is the `cell` to blame, as it was on its first day.
-pub data Diagnosis { day: F64, cause: Cause, cell: Size, painted: Core, shrink: F64 }
+// One real layer of one cell. The layer list and the explanations both take their figures from it.
+pub data Reading { tier: Tier, stratum: Stratum }
 
-pub fn Diagnosis.of(day: F64, cell: Size, painted: Core, wear: Wear) -> Diagnosis {
-  Diagnosis { day, cause: cause_of(painted, wear), cell, painted, shrink: wear.shrink }
+fn Reading.of(painted: Strata, level: Level, cell: Size) -> Reading {
+  Reading { tier: Tier.all[level - 1], stratum: painted.stratum(level, cell) }
 }
 
-fn cause_of(painted: Core, wear: Wear) -> Cause {
-  if wear.early_shrink > wear.shrink * 0.35 {
-    is_leaner = painted.richness < painted.richness_under - 0.03
-    return if is_leaner { :lean_over_fat } else { :covered_too_soon }
+fn Reading.name(self) -> Text { @tier.label.lower_ascii() }
+
+pub fn Reading.oil(self) -> Text { percent(@stratum.richness) }
+
+fn Reading.is_hard(self) -> Bool { @stratum.hardness > 0.995 }
+
+pub fn Reading.wetness(self) -> Text {
+  if @is_hard() { "hard" } else { "{percent(1.0 - F64(@stratum.hardness))} wet" }
+}
+
+// What was noted when a crack opened. `top` and `soft` are the top layer and the soft layer of the
+// `cell` to blame, as they were at 0 days. There's no soft layer if the top one is alone.
+pub data Diagnosis {
+  day: F64,
+  cause: Cause,
+  cell: Size,
+  top: Reading,
+  soft: Reading?,
+  shrink: F64,
+}
+
+// `painted` is the paint as it was at 0 days.
+pub fn Diagnosis.of(day: F64, painted: Strata, cell: Size, wear: Wear) -> Diagnosis {
+  core = Core.of(painted, cell)
+  soft = painted.wettest_under(core.top, cell)
+  cause = if soft is some(level) and wear.early_shrink > wear.shrink * 0.35 {
+    if is_leaner(painted, cell, core.top, level) { Cause.lean_over_fat } else { :covered_too_soon }
+  } else {
+    cause_in_firm_paint(core)
   }
 
+  Diagnosis {
+    day,
+    cause,
+    cell,
+    top: Reading.of(painted, core.top, cell),
+    soft: soft.map(level => Reading.of(painted, level, cell)),
+    shrink: wear.shrink,
+  }
+}
+
+// Whether the top layer's oil is more than 3 points below the soft one's. A brush rounds its oil
+// down, so the top is allowed one more picoliter, or else 35% on 38% would go either way.
+fn is_leaner(painted: Strata, cell: Size, top: Level, soft: Level) -> Bool {
+  (top_oil, top_volume) = (painted.pool(top, cell).total() + 1, painted.volume(top, cell))
+  (soft_oil, soft_volume) = (painted.pool(soft, cell).total(), painted.volume(soft, cell))
+  100 * (soft_oil * top_volume - top_oil * soft_volume) > 3 * top_volume * soft_volume
+}
+
+fn cause_in_firm_paint(painted: Core) -> Cause {
   if painted.richness < 0.215 { return :starved }
   if painted.richness > 0.5 { :too_rich } else { :old_age }
 }
 
 pub fn Diagnosis.explanation(self) -> Text {
-  (oil, oil_under) = (percent(@painted.richness), percent(@painted.richness_under))
   match @cause {
-    :lean_over_fat => "Paint with {oil} oil was laid on wet paint with {oil_under}. It hardened first, shrank, and slid apart on the soft layer."
-    :covered_too_soon => "The paint below was still {percent(@painted.wet_under)} wet oil when it was covered. The top hardened first, and had nothing firm to hold on to."
-    :starved => "With only {oil} oil to bind it, this paint was weak from the start, and a little shrinking split it."
-    :too_rich => "This paint was {oil} oil, so it had a lot to lose to the air. It shrank as that wasted away, and stiffened until it split."
+    :lean_over_fat => {
+      soft = @soft_layer()
+      "When the picture was new, the {@top.name()} had {@top.oil()} oil, and the {soft.name()} under it had {soft.oil()}. The top hardened first, shrank, and slid apart on the soft layer."
+    }
+    :covered_too_soon => {
+      soft = @soft_layer()
+      soaking = if soft.is_hard() { ", but wet oil soaked in afterward" } else { "" }
+      "When the picture was new, the {soft.name()} was {soft.wetness()}{soaking}. The paint on top hardened first, and had nothing firm to hold on to."
+    }
+    :starved => "With only {@top.oil()} oil to bind it, this paint was weak from the start, and a little shrinking split it."
+    :too_rich => "This paint was {@top.oil()} oil, so it had a lot to lose to the air. It shrank as that wasted away, and stiffened until it split."
     :old_age => "This paint was sound. But it gave up a little oil each year, and grew smaller and more brittle until it split."
   }
 }
+
+fn Diagnosis.soft_layer(self) -> Reading { @soft else panic("paint only slides on a soft layer") }
 
 pub fn percent(share: F64) -> Text { "{(share * 100.0).to_fixed(0)}%" }

@@ -9,13 +9,13 @@ import ./splitting
 import ./strata { Strata }
 import ./wear { Core, Wear }
 
-// `painted` has each cell as it was on the first day. There's a diagnosis for each of the film's
+// `painted` has the strata as they were on the first day. There's a diagnosis for each of the film's
 // cracks, in the same order.
 pub type Painting {
   pub readonly strata: Strata,
   pub readonly film: Film,
   pub readonly wear: List<Wear>,
-  painted: List<Core>,
+  painted: Strata,
   pub readonly diagnoses: List<Diagnosis> = [],
   pub readonly step: Step = 0,
 }
@@ -38,7 +38,7 @@ pub fn Painting.new(lattice: Lattice, layers: [Layer]) -> Painting {
     strata,
     film: Film.new(lattice, cores.map(core => core.top > 0)),
     wear: cores.map(core => Wear { lost: core.lost }),
-    painted: cores,
+    painted: strata,
   }
 
   painting.wear_cells()
@@ -84,7 +84,7 @@ pub fn Painting.advance(edit self) {
 fn Painting.diagnose(self, seam: Seam) -> Diagnosis {
   neighbor = seam.cell + @film.lattice.stride(seam.axis)
   cell = if @wear[neighbor].shrink > @wear[seam.cell].shrink { neighbor } else { seam.cell }
-  Diagnosis.of(@day(), cell, @painted[cell], @wear[cell])
+  Diagnosis.of(@day(), @painted, cell, @wear[cell])
 }
 
 fn Painting.wear_cells(edit self) {

@@ -67,9 +67,14 @@ pub fn Strata.coat(self, level: Level, cell: Size) -> Coat { @coats[@index(level
 
 pub fn Strata.pool(self, level: Level, cell: Size) -> Pool { @oil.pools[@index(level, cell)] }
 
+// In picoliters.
+pub fn Strata.volume(self, level: Level, cell: Size) -> Int {
+  @coat(level, cell).pigment + @pool(level, cell).total()
+}
+
 // In microns.
 pub fn Strata.thickness(self, level: Level, cell: Size) -> F64 {
-  F64(@coat(level, cell).pigment + @pool(level, cell).total()) / F64(micron)
+  F64(@volume(level, cell)) / F64(micron)
 }
 
 // One level of one cell. `thickness` is in microns, and is 0.0 if nothing was painted there.
@@ -84,6 +89,26 @@ pub fn Strata.stratum(self, level: Level, cell: Size) -> Stratum {
     richness: F32(F64(pool.total()) / F64(micron) / max(thickness, 0.001)),
     hardness: F32(hardness(pool)),
   }
+}
+
+// Of the layers under `top`, the one that holds the most wet oil, or the upper one in a tie.
+pub fn Strata.wettest_under(self, top: Level, cell: Size) -> Level? {
+  claim (result is none) == every level in 1..top { @coat(level, cell).pigment == 0 }
+  claim if result is some(wettest) { 0 < wettest < top and @coat(wettest, cell).pigment > 0 }
+  claim every level in 1..top {
+    if result is some(wettest) and @coat(level, cell).pigment > 0 {
+      (@pool(level, cell).wet, level) <= (@pool(wettest, cell).wet, wettest)
+    }
+  }
+
+  var found: Level? = none
+  for level in 1..top {
+    if @coat(level, cell).pigment == 0 { continue }
+    if found is some(lower) and @pool(lower, cell).wet > @pool(level, cell).wet { continue }
+    found = level
+  }
+
+  found
 }
 
 // The color of the second coat down, or of the canvas if there's no such coat.

@@ -13,13 +13,12 @@ pub data Core {
   top_thickness: F64 = 0.0,
   richness: F64 = 0.0,
   skin: F64 = 0.0,
-  richness_under: F64 = 0.0,
   wet_under: F64 = 0.0,
   lost: Size = 0,
 }
 
 pub fn Core.of(strata: Strata, cell: Size) -> Core {
-  var top: Level = 0, volume_under = 0, oil_under = 0, wet_under = 0
+  var top: Level = 0, volume_under = 0, wet_under = 0
   for level in reverse 1..=top_level {
     (pigment, pool) = (strata.coat(level, cell).pigment, strata.pool(level, cell))
     if top == 0 {
@@ -28,7 +27,6 @@ pub fn Core.of(strata: Strata, cell: Size) -> Core {
     }
 
     volume_under += pigment + pool.total()
-    oil_under += pool.total()
     wet_under += pool.wet
   }
 
@@ -40,7 +38,6 @@ pub fn Core.of(strata: Strata, cell: Size) -> Core {
     top_thickness,
     richness: F64(pool.total()) / F64(micron) / top_thickness,
     skin: hardness(pool),
-    richness_under: F64(oil_under) / F64(max(volume_under, 1)),
     wet_under: F64(wet_under) / F64(max(volume_under, 1)),
     lost: strata.lost[cell],
   }

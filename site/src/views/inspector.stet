@@ -3,11 +3,11 @@ import browser
 import graphics
 import ../calendar
 import ../device
-import ../diagnosis { percent }
+import ../diagnosis { Reading, percent }
 import ../draw/microscope
 import ../gallery
 import ../section { Section }
-import ../strata { Stratum, Tier }
+import ../strata { Tier }
 
 pub view Inspector(cut: Section) {
   <section class="inspector">
@@ -22,7 +22,7 @@ pub view Inspector(cut: Section) {
     }
     <ul class="strata">
       for layer in layer_list(cut) key layer.tier {
-        <li><span>{layer.tier.label}</span><span>{describe(layer.stratum)}</span></li>
+        <li><span>{layer.tier.label}</span><span>{describe(layer)}</span></li>
       }
     </ul>
     <p class="finding"><strong>{headline(cut)}</strong>" {story(cut)}"</p>
@@ -42,23 +42,15 @@ fn show(canvas: HTMLCanvasElement) {
   }
 }
 
-data Listed { tier: Tier, stratum: Stratum }
-
 // The layers that have paint in them, from the top down.
-fn layer_list(cut: Section) -> List<Listed> {
+fn layer_list(cut: Section) -> List<Reading> {
   layers =
-    Tier.all.reversed().map(tier => Listed { tier, stratum: cut.described.strata[Int(tier) + 1] })
+    Tier.all.reversed().map(tier => Reading { tier, stratum: cut.described.strata[Int(tier) + 1] })
   layers.filter(layer => layer.stratum.thickness > 0)
 }
 
-fn describe(stratum: Stratum) -> Text {
-  state = if stratum.hardness > 0.995 {
-    "hard"
-  } else {
-    "{percent(1.0 - F64(stratum.hardness))} wet"
-  }
-
-  "{F64(stratum.thickness).to_fixed(0)} µm, {percent(stratum.richness)} oil, {state}"
+fn describe(layer: Reading) -> Text {
+  "{F64(layer.stratum.thickness).to_fixed(0)} µm, {layer.oil()} oil, {layer.wetness()}"
 }
 
 fn headline(cut: Section) -> Text {

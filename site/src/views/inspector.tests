@@ -145,20 +145,38 @@ test "the soft layer needn't be next to the top one" {
   expect story(cut).contains("the finish had 35% oil, and the underpainting under it had 59%")
 }
 
+test "of two layers that held as much wet oil, the upper is the soft one" {
+  twin = even(:ochre, 50, 60, wait: :no_time)
+  expect story(first_crack([twin, twin, even(:lead_white, 30, 40)])).contains("the body under it")
+}
+
+test "three points leaner isn't lean over fat, but four is, however the brush was loaded" {
+  (oil, cause) = each((38, "Covered too soon"), (39, "Lean over fat"))
+  top = Layer { ..even(:ochre, 35, 60), dabs: [Dab { ..wash, load: each(1.0, 0.9137, 1.0421) }] }
+  cut = first_crack([unpainted, even(:ochre, oil, 60, wait: :no_time), top])
+  expect headline(cut).starts_with(cause)
+}
+
+test "a soft layer that was hard at first isn't called wet" {
+  cut = first_crack([even(:lead_white, 15, 60, wait: :two_years), even(:bitumen, 50, 180)])
+  expect headline(cut).starts_with("Covered too soon")
+  expect story(cut).contains("the underpainting was hard, but wet oil soaked in")
+}
+
 // The percentages in some words, such as "28%".
 fn percents_in(words: Str) -> List<Text> {
   words.words().list().filter(word => word.has('%')).map(word => "{word.cut('%').0}%")
 }
 
-fn name_of(layer: Listed) -> Text { layer.tier.label.lower_ascii() }
+fn name_of(layer: Reading) -> Text { layer.tier.label.lower_ascii() }
 
-fn oil_of(layer: Listed) -> Text { percents_in(describe(layer.stratum))[0] }
+fn oil_of(layer: Reading) -> Text { percents_in(describe(layer))[0] }
 
 // "88% wet" or "hard".
-fn state_of(layer: Listed) -> Text { describe(layer.stratum).split_text(", ").list()[2] }
+fn state_of(layer: Reading) -> Text { describe(layer).split_text(", ").list()[2] }
 
 // Of the layers listed under the top one, the first with the most wet oil.
-fn soft_layer(fresh: Painting, cell: Size) -> Listed {
+fn soft_layer(fresh: Painting, cell: Size) -> Reading {
   under = layer_list(click_cell(fresh, cell))[1..]
   wet_oil = under.map(layer => fresh.strata.pool(Int(layer.tier) + 1, cell).wet)
   under[wet_oil.find(wet_oil.max() else never) else never]
