@@ -1,10 +1,12 @@
 import shading { vec2 }
 import ../film { Seam }
+import ../habits { Manner }
 import ../lattice { Axis, Lattice }
 import ../painting { Painting }
 import ../paints { Pigment }
 import ../picture { Dab, Habit, Layer, Microns, Richness, Wait }
 import ../section
+import ../subjects/catalog { Subject }
 import ../support
 import ../swatches { Patches, aged, lean, patchy, wash }
 
@@ -219,4 +221,23 @@ test "every figure for a layer is the list's at 0 days, in even paint" (
   set_time_limit(4m)
   layers = coats.map(((pigment, oil, thickness, wait)) => even(pigment, oil, thickness, wait: wait))
   expect_true_words(Painting.new(Lattice { columns: 10, rows: 10 }, layers))
+}
+
+// ## Young paint
+
+test "the hasty estuary's early cracks aren't put down to age" {
+  set_time_limit(10m)
+  (dabs, chosen) = (Subject.estuary.paint(), Manner.hasty.habits())
+  layers = List.filled_by(3, k => Layer { habit: chosen[k], dabs: dabs[k] })
+  painting = aged(Painting.new(support.cells, layers), 10.0)
+
+  cut = section.cut(painting, vec2(28.6, 24.5), 3)
+  expect headline(cut) == "Pulled by its neighbors, after 9 days."
+  expect story(cut) == "This paint hadn't had time to age. Shrinking paint nearby tore it."
+  expect figures(cut).starts_with("A strain of 0.9926% exceeded its strength of 0.9838%.")
+  expect cut.crack?.cause.is_shallow == false
+
+  titles = painting.diagnoses.filter(crack => crack.day < 3650.0).map(crack => crack.cause.title)
+  expect titles.count(title => title == "Pulled by its neighbors") == 48
+  expect not titles.has("Old age") and not titles.has("Too much oil")
 }
