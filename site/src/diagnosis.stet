@@ -29,14 +29,7 @@ pub fn Reading.wetness(self) -> Text {
 
 // What was noted when a crack opened. `top` and `soft` are the top layer and the soft layer of the
 // `cell` to blame, as they were at 0 days. There's no soft layer if the top one is alone.
-pub data Diagnosis {
-  day: F64,
-  cause: Cause,
-  cell: Size,
-  top: Reading,
-  soft: Reading?,
-  shrink: F64,
-}
+pub data Diagnosis { day: F64, cause: Cause, cell: Size, top: Reading, soft: Reading?, shrink: F64 }
 
 // `painted` is the paint as it was at 0 days.
 pub fn Diagnosis.of(day: F64, painted: Strata, cell: Size, wear: Wear) -> Diagnosis {

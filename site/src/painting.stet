@@ -9,8 +9,8 @@ import ./splitting
 import ./strata { Strata }
 import ./wear { Core, Wear }
 
-// `painted` has the strata as they were on the first day. There's a diagnosis for each of the film's
-// cracks, in the same order.
+// `painted` has the strata as they were on the first day. There's a diagnosis for each of the
+// film's cracks, in the same order.
 pub type Painting {
   pub readonly strata: Strata,
   pub readonly film: Film,
@@ -19,6 +19,10 @@ pub type Painting {
   pub readonly diagnoses: List<Diagnosis> = [],
   pub readonly step: Step = 0,
 }
+  // No crack in a picture's first ten years is put down to years of wasting away.
+  claim every crack in @diagnoses {
+    if crack.day < 3650.0 { crack.cause is not :old_age | :too_rich }
+  }
 
 // Lays the layers in order, and lets each dry for its time before the next one covers it.
 pub fn Painting.new(lattice: Lattice, layers: [Layer]) -> Painting {
