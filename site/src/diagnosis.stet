@@ -1,14 +1,19 @@
 // Why a crack opened, as a conservator would explain it.
+import ./calendar
 import ./strata { Level, Strata, Stratum, Tier }
 import ./wear { Core, Wear }
 
-pub table Cause    | title: Str         | is_shallow: Bool {
-  lean_over_fat    | "Lean over fat"    | true
-  covered_too_soon | "Covered too soon" | true
-  starved          | "Starved of oil"   | false
-  too_rich         | "Too much oil"     | false
-  old_age          | "Old age"          | false
+pub table Cause    | title: Str                | is_shallow: Bool {
+  lean_over_fat    | "Lean over fat"           | true
+  covered_too_soon | "Covered too soon"        | true
+  starved          | "Starved of oil"          | false
+  too_rich         | "Too much oil"            | false
+  old_age          | "Old age"                 | false
+  pulled           | "Pulled by its neighbors" | false
 }
+
+// Paint that's younger than this hasn't had time to waste away.
+const days_to_age = 10.0 * calendar.days_a_year
 
 // One real layer of one cell. The layer list and the explanations both take their figures from it.
 pub data Reading { tier: Tier, stratum: Stratum }
@@ -38,7 +43,7 @@ pub fn Diagnosis.of(day: F64, painted: Strata, cell: Size, wear: Wear) -> Diagno
   cause = if soft is some(level) and wear.early_shrink > wear.shrink * 0.35 {
     if is_leaner(painted, cell, core.top, level) { Cause.lean_over_fat } else { :covered_too_soon }
   } else {
-    cause_in_firm_paint(core)
+    cause_in_firm_paint(day, core)
   }
 
   Diagnosis {
@@ -59,8 +64,9 @@ fn is_leaner(painted: Strata, cell: Size, top: Level, soft: Level) -> Bool {
   100 * (soft_oil * top_volume - top_oil * soft_volume) > 3 * top_volume * soft_volume
 }
 
-fn cause_in_firm_paint(painted: Core) -> Cause {
+fn cause_in_firm_paint(day: F64, painted: Core) -> Cause {
   if painted.richness < 0.215 { return :starved }
+  if day < days_to_age { return :pulled }
   if painted.richness > 0.5 { :too_rich } else { :old_age }
 }
 
@@ -78,6 +84,7 @@ pub fn Diagnosis.explanation(self) -> Text {
     :starved => "With only {@top.oil()} oil to bind it, this paint was weak from the start, and a little shrinking split it."
     :too_rich => "This paint was {@top.oil()} oil, so it had a lot to lose to the air. It shrank as that wasted away, and stiffened until it split."
     :old_age => "This paint was sound. But it gave up a little oil each year, and grew smaller and more brittle until it split."
+    :pulled => "This paint hadn't had time to age. Shrinking paint nearby tore it."
   }
 }
 
