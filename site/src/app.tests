@@ -161,6 +161,18 @@ test "a click on a crack explains it, and a click on whole paint says so" {
   expect percents[0] > percents[1] > 0.5
 }
 
+test "a crack in young paint is put down to its neighbors, and goes down into the body" {
+  set_time_limit(15m)
+  tab = open_gallery()
+  let_pass(tab, 3s)
+  tab.click("Pause")
+  inspect_at(tab, 28.6, 24.5)
+  expect finding(tab) == "Pulled by its neighbors, after 9 days."
+  expect tab.has_text(css(".figures"), "0.9926% exceeded its strength of 0.9838%")
+  expect tab.texts(css(".strata li > :first-child")) == ["Finish", "Body", "Underpainting"]
+  expect is_resin(section_color(tab, 2.0, 80.0)) and not is_resin(section_color(tab, 60.0, 80.0))
+}
+
 test "a thin stroke is paint all the way down, and the canvas beside it is bare" {
   set_time_limit(15m)
   tab = open_gallery()
