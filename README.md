@@ -21,12 +21,15 @@ The picture is about 29,000 six-sided cells. A crack runs along the side that tw
 - **Oil is counted exactly.** The picoliters in the paint, in the canvas and lost to the air always add up to what was brushed on. Ageing adds no oil, and the air gives none back. (oil.stet, painting.stet)
 - **A cell cracks only when its strain exceeds its strength.** A side that's tried opens if that's so, and not otherwise. Neither sliding nor shrinking opens one, and a crack never closes. (film.stet)
 - **Strain is never passed across an open crack.** An open side has no strain. However the paint beyond a cell's cracks is changed, that cell's strains and its next move stay exactly the same. Strain can still go round a crack's tip, and wet oil can still seep under a crack. (film.stet)
+- **No crack in the first ten years is put down to "Old age" or "Too much oil".** (painting.stet)
+- **A cross-section is headed "Bare canvas." just when it shows no crack and lists no layer.** That it lists the right cell is only tested. (views/inspector.stet)
 
 These are only tested:
 
 - How much oil a brush lays down, and how fast it seeps and hardens, including that the top hardens first.
 - How much paint shrinks, how strong it is, and which sides are tried. So it's only tested that cracks do appear, and that lean over fat cracks early.
-- Wrinkles, yellowing, the cause that's given for a crack, and the notebook.
+- Wrinkles, yellowing and the notebook.
+- The rest of how a crack's cause is chosen, and its words and figures. The search for the wettest layer under another is proved (strata.stet), but not that it's given the right cell and day.
 - All that the page shows. Tests look in the picture for the paint, the frame, the lamp's light, cracks, wrinkles, yellowing, the false colors, a brushstroke and the cross-section, and read the text back.
 
 The rates are made up to behave as conservators say that paint does, and aren't measurements. The layers crack as one film, from the day that the last is laid, so how deep a crack is drawn follows from its cause. Cracks are drawn wider than they are. It has only been run on Chromium's software GPU.
@@ -35,7 +38,7 @@ The rates are made up to behave as conservators say that paint does, and aren't 
 
 - **The words and the layer list describe the same cell.** At a crack, that's whichever of the two beside it had shrunk more when it opened. Elsewhere it's the cell that was clicked.
 - **"Bare canvas" means that the clicked cell has no paint.** Paint with no crack in reach says "No crack here yet." Its strain and strength are those of a side that it shares with other paint, an uncracked one if it has any, and are left out if it shares none.
-- **Every figure for a layer is one that the list gave at 0 days,** in that cell. The words for 0 days are "When the picture was new".
+- **Every figure for a layer is one that the list gave at 0 days,** in that cell.
 - **A crack from sliding on wet paint names the soft layer.** Of the layers under the top one, that's the one that held the most wet oil at 0 days, or the upper one in a tie. The cause is "Lean over fat" if the top layer's oil was more than 3 points below the soft layer's, before either is rounded, and otherwise "Covered too soon". If the soft layer was hard then, the words say so, and that wet oil soaked in afterward.
 - **A crack in the first ten years is never "Old age" or "Too much oil".** Where it would be, it's "Pulled by its neighbors", which is drawn through every layer as those are.
 

@@ -15,7 +15,7 @@ pub table Cause    | title: Str                | is_shallow: Bool {
 // Paint that's younger than this hasn't had time to waste away.
 const days_to_age = 10.0 * calendar.days_a_year
 
-// One real layer of one cell. The layer list and the explanations both take their figures from it.
+// One real layer of one cell. The layer list and the explanations both print it this way.
 pub data Reading { tier: Tier, stratum: Stratum }
 
 fn Reading.of(painted: Strata, level: Level, cell: Size) -> Reading {

@@ -11,8 +11,8 @@ import ./support
 pub data Column { strata: [Stratum; 4], yellowing: F32, wrinkles: F32 }
 
 // `described` is whichever of the two cells the words and the layer list are about. If there's a
-// `crack`, the strain and the strength are from the moment that it opened, and both are 0 if either
-// cell is bare. They and the gap are in millionths of a cell.
+// `crack`, the strain and the strength are from the moment that it opened. They're 0 if either
+// cell is bare, and they and the gap are in millionths of a cell.
 pub data Section {
   center: Vec2,
   direction: Vec2,

@@ -8,6 +8,7 @@ import ./oil { Ledger, Pool }
 pub const top_level = 3
 pub type Level = Int where 0 <= it <= top_level
 
+// The layers of paint, which are levels 1 to 3.
 pub table Tier  | label: Str {
   underpainting | "Underpainting"
   body          | "Body"
