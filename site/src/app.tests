@@ -155,7 +155,7 @@ test "a click on a crack explains it, and a click on whole paint says so" {
   expect is_resin(section_color(tab, 0.0, 40.0)) and not is_resin(section_color(tab, 60.0, 40.0))
   under = section_color(tab, 0.0, 75.0)
   expect under.r > under.g and under.b > under.g and not is_resin(under)
-  expect tab.has_text(css(".finding"), "Paint with 28% oil was laid on wet paint")
+  expect tab.has_text(css(".finding"), "the finish had 28% oil, and the body under it had 54%.")
   figures = tab.texts(css(".figures")).join("").words().list()
   percents = figures.filter_map(word => word.cut('%').0.to_float())
   expect percents[0] > percents[1] > 0.5
