@@ -38,7 +38,7 @@ The rates are made up to behave as conservators say that paint does, and aren't 
 
 - **The words and the layer list describe the same cell.** At a crack, that's whichever of the two beside it had shrunk more when it opened. Elsewhere it's the cell that was clicked.
 - **"Bare canvas" means that the clicked cell has no paint.** Paint with no crack in reach says "No crack here yet." Its strain and strength are those of a side that it shares with other paint, an uncracked one if it has any, and are left out if it shares none.
-- **Every figure for a layer is one that the list gave at 0 days,** in that cell.
+- **Every figure that the words give for a layer is one that the list gave at 0 days,** in that cell.
 - **A crack from sliding on wet paint names the soft layer.** Of the layers under the top one, that's the one that held the most wet oil at 0 days, or the upper one in a tie. The cause is "Lean over fat" if the top layer's oil was more than 3 points below the soft layer's, before either is rounded, and otherwise "Covered too soon". If the soft layer was hard then, the words say so, and that wet oil soaked in afterward.
 - **A crack in the first ten years is never "Old age" or "Too much oil".** Where it would be, it's "Pulled by its neighbors", which is drawn through every layer as those are.
 
