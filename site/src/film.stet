@@ -41,10 +41,31 @@ pub type Film {
   claim every crack in @cracks {
     @joints.get(3 * crack.seam.cell + Int(crack.seam.axis)) == :open
   }
+  // Each Crack is between two of the film's cells, and none is listed twice.
+  claim every crack in @cracks {
+    crack.seam.cell + @lattice.stride(crack.seam.axis) < @paint.size
+  }
+  claim every later in 0..@cracks.size {
+    every earlier in 0..later { @cracks[earlier].seam != @cracks[later].seam }
+  }
+  // No joint is open without a Crack to say so.
+  claim every at, joint in @joints {
+    if joint == :open {
+      any crack in @cracks { 3 * crack.seam.cell + Int(crack.seam.axis) == at }
+    }
+  }
 
 // A film with no strain in it, over the cells that are painted.
 pub fn Film.new(lattice: Lattice, is_painted: [Bool]) -> Film {
-  claim result.cracks.is_empty()
+  claim result.cracks.is_empty() and result.lattice == lattice
+  claim result.paint.size == is_painted.size
+
+  // Two neighbors are joined just if both are painted.
+  claim every cell: Size, axis: Axis {
+    spec neighbor = cell + lattice.stride(axis)
+    spec is_joined = neighbor < is_painted.size and is_painted[cell] and is_painted[neighbor]
+    result.joint(cell, axis) == if is_joined { Joint.whole } else { Joint.absent }
+  }
 
   size = is_painted.size
   joints = List.filled_by(3 * size, at => {
@@ -100,6 +121,7 @@ pub inline fn Film.strain_squared(self, cell: Int, axis: Axis) -> Int {
 // The strain on one side of a cell.
 pub fn Film.strain(self, cell: Int, axis: Axis) -> Int {
   claim if @joint(cell, axis) != :whole { result == 0 }
+  claim if @joint(cell, axis) == :whole { result == @strain_if_whole(cell, axis) }
 
   @strain_squared(cell, axis).isqrt()
 }
@@ -162,6 +184,7 @@ pub fn Film.try_to_crack(edit self, seam: Seam) -> Bool {
   claim if result { @joint(seam.cell, seam.axis) == :open }
   claim if result { @cracks[@cracks.size - 1].strain == old_strain }
   claim @paint == old @paint and @motions == old @motions
+  claim keeps_cracks(old self, self) and cracks_only_if_overstrained(old self, self)
   claim every cell: Size, axis: Axis {
     Seam { cell, axis } == seam or @joint(cell, axis) == (old self).joint(cell, axis)
   }
@@ -178,6 +201,76 @@ pub fn Film.try_to_crack(edit self, seam: Seam) -> Bool {
   @joints[3 * seam.cell + Int(seam.axis)] = :open
   @cracks.push(Crack { seam, strain, strength })
   true
+}
+
+// ## The rules of cracking, as the claims about a step of ageing state them
+
+// The strain that a side has, or would have now if it hadn't cracked.
+pub spec fn Film.strain_if_whole(self, cell: Int, axis: Axis) -> Int {
+  parting = @parting(cell, axis)
+  (parting.x * parting.x + parting.y * parting.y).isqrt()
+}
+
+pub spec fn Film.weaker_strength(self, cell: Int, axis: Axis) -> Int {
+  min(@paint[cell].strength, @paint[cell + @lattice.stride(axis)].strength)
+}
+
+pub spec fn Film.is_overstrained(self, cell: Int, axis: Axis) -> Bool {
+  @joint(cell, axis) == :whole and @strain_if_whole(cell, axis) > @weaker_strength(cell, axis)
+}
+
+// Whether it has the same paint as another film, and has slid in the same way.
+pub spec fn Film.stands_as(self, other: Film) -> Bool {
+  @paint == other.paint and @motions == other.motions
+}
+
+pub spec fn Film.bears_its_strain(self) -> Bool {
+  every cell in 0..@paint.size {
+    every axis: Axis { not @is_overstrained(cell, axis) }
+  }
+}
+
+// Whether a film has kept all its cracks, in order, and nothing that was apart has been joined.
+pub spec fn keeps_cracks(before: Film, after: Film) -> Bool {
+  after.lattice == before.lattice
+    and after.paint.size == before.paint.size
+    and after.cracks.size >= before.cracks.size
+    and (every number in 0..before.cracks.size { after.cracks[number] == before.cracks[number] })
+    and every cell: Size, axis: Axis {
+      if before.joint(cell, axis) != :whole { after.joint(cell, axis) == before.joint(cell, axis) }
+    }
+}
+
+// Whether each side that was whole still is, or else has cracked under more strain than one of its
+// two cells can bear, and whether each new Crack gives the true figures for such a side.
+pub spec fn cracks_only_if_overstrained(before: Film, after: Film) -> Bool {
+  (every cell: Size, axis: Axis {
+    if before.joint(cell, axis) == :whole and after.joint(cell, axis) != :whole {
+      after.joint(cell, axis) == :open
+        and after.strain_if_whole(cell, axis) > after.weaker_strength(cell, axis)
+    }
+  })
+    and every number in before.cracks.size..after.cracks.size {
+      crack = after.cracks[number]
+      before.joint(crack.seam.cell, crack.seam.axis) == :whole
+        and crack.strain == after.strain_if_whole(crack.seam.cell, crack.seam.axis)
+        and crack.strength == after.weaker_strength(crack.seam.cell, crack.seam.axis)
+    }
+}
+
+// Two rounds of cracking keep the rules if each of them does, and nothing moves in the second.
+pub proof fn cracks_add_up(first: Film, second: Film, third: Film) {
+  require keeps_cracks(first, second) and cracks_only_if_overstrained(first, second)
+  require keeps_cracks(second, third) and cracks_only_if_overstrained(second, third)
+  require third.stands_as(second)
+  claim keeps_cracks(first, third) and cracks_only_if_overstrained(first, third)
+
+  prove every crack in third.cracks {
+    third.strain_if_whole(crack.seam.cell, crack.seam.axis)
+        == second.strain_if_whole(crack.seam.cell, crack.seam.axis)
+      and third.weaker_strength(crack.seam.cell, crack.seam.axis)
+        == second.weaker_strength(crack.seam.cell, crack.seam.axis)
+  }
 }
 
 // ## No strain crosses a crack

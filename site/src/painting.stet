@@ -2,7 +2,7 @@
 // and lets the film slide and split.
 import ./calendar { Step }
 import ./diagnosis { Diagnosis }
-import ./film { Film, Seam }
+import ./film { Film, Seam, cracks_only_if_overstrained, keeps_cracks }
 import ./lattice { Lattice }
 import ./picture { Layer }
 import ./splitting
@@ -65,6 +65,15 @@ pub fn Painting.day(self) -> F64 { calendar.day_of(@step) }
 pub fn Painting.advance(edit self) {
   // Time adds no oil, and the air gives none back.
   claim @strata.oil.poured == old @strata.oil.poured and @strata.oil.air >= old @strata.oil.air
+
+  // A crack never closes, and a new one opens only where the strain exceeds the strength.
+  claim keeps_cracks(old @film, @film)
+  claim cracks_only_if_overstrained(old @film, @film)
+
+  // A step in which nothing cracks leaves no side overstrained.
+  claim if @step > old @step and @film.cracks.size == old @film.cracks.size {
+    @film.bears_its_strain()
+  }
 
   if @step == calendar.last_step { return }
   round = @step / 3 * 3
