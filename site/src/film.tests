@@ -53,3 +53,29 @@ test "bare canvas isn't joined to the paint beside it" {
   film = Film.new(Lattice { columns: 50, rows: 2 }, [true, true, false, true])
   expect [0, 1, 2, 3].map(cell => film.joint(cell, :east)) == [:whole, :absent, :absent, :absent]
 }
+
+test "a sheet that shrinks evenly is strained alike along each axis, and gapes alike" (axis: Axis) {
+  (lattice, middle) = (Lattice { columns: 7, rows: 7 }, 26)
+  var film = Film.new(lattice, List.filled_by(lattice.size(), cell => lattice.is_inside(cell)))
+  for cell in 0..lattice.size() { film.set_paint(cell, shrunk) }
+
+  // The slanting axes are a shade short, since 866 is rounded down.
+  expected = if axis == :east { 10_000 } else { 9_999 }
+  expect film.strain(middle, axis) == expected
+  expect film.try_to_crack(Seam { cell: middle, axis })
+  expect film.gap(middle, axis) == expected
+}
+
+test "a lone pair of cells draws together along its own axis, and relieves its strain" (
+  axis: Axis,
+) {
+  (lattice, first) = (Lattice { columns: 7, rows: 7 }, 26)
+  pair = [first, first + lattice.stride(axis)]
+  var film = Film.new(lattice, List.filled_by(lattice.size(), cell => pair.has(cell)))
+  for cell in pair { film.set_paint(cell, shrunk) }
+  come_to_rest(edit film)
+
+  // At rest the pull equals the grip, so the strain is 10,000 / (1 + 2 * 1000 / 100).
+  expect (film.strain(first, axis) - 476).abs() < 10
+  expect film.motions[first].x.shift * axis.across > 0
+}
