@@ -33,8 +33,10 @@ pub fn Reading.wetness(self) -> Text {
 }
 
 // What was noted when a crack opened. `top` and `soft` are the top layer and the soft layer of the
-// `cell` to blame, as they were at 0 days. There's no soft layer if the top one is alone.
+// `cell` to blame, as they were at 0 days. There's no soft layer if the top one is alone, and then
+// the paint can't have slid.
 pub data Diagnosis { day: F64, cause: Cause, cell: Size, top: Reading, soft: Reading?, shrink: F64 }
+  where soft is not none or cause is not :lean_over_fat | :covered_too_soon
 
 // `painted` is the paint as it was at 0 days.
 pub fn Diagnosis.of(day: F64, painted: Strata, cell: Size, wear: Wear) -> Diagnosis {
@@ -46,6 +48,8 @@ pub fn Diagnosis.of(day: F64, painted: Strata, cell: Size, wear: Wear) -> Diagno
     cause_in_firm_paint(day, core)
   }
 
+  // This shows that the type's `where` never stops a step.
+  prove soft is not none or cause is not :lean_over_fat | :covered_too_soon
   Diagnosis {
     day,
     cause,
@@ -71,6 +75,8 @@ fn cause_in_firm_paint(day: F64, painted: Core) -> Cause {
 }
 
 pub fn Diagnosis.explanation(self) -> Text {
+  claim never panics
+
   match @cause {
     :lean_over_fat => {
       soft = @soft_layer()
