@@ -18,6 +18,8 @@ pub type Ledger {
 
 pub fn Ledger.new(canvas_size: Size, paint_size: Size) -> Ledger {
   claim result.poured == 0 and result.pools.size == canvas_size + paint_size
+  claim result.canvas_size == canvas_size and result.air == 0
+  claim every pool in result.pools { pool == Pool {} }
 
   Ledger { pools: List.filled(canvas_size + paint_size, Pool {}), canvas_size }
 }
@@ -78,6 +80,7 @@ pub data Tally { paint: Int = 0, canvas: Int = 0, air: Int = 0, poured: Int = 0 
 pub fn Ledger.tally(self) -> Tally {
   claim result.paint + result.canvas + result.air == result.poured
   claim result.canvas == @pools[..@canvas_size].sum(pool => pool.wet + pool.hard)
+  claim result.paint == @pools[@canvas_size..].sum(pool => pool.wet + pool.hard)
   claim result.air == @air and result.poured == @poured
   claim result.paint >= 0 and result.canvas >= 0
 

@@ -50,8 +50,19 @@ pub type Strata {
   coats: List<Coat>,
   days_old: F64 = 0.0,
 }
+  // Each level of each cell has a coat and a pool, and the ledger's canvas is level 0.
+  claim @lost.size == @lattice.size() and @oil.canvas_size == @lattice.size()
+  claim @coats.size == (top_level + 1) * @lost.size and @oil.pools.size == @coats.size
+  // The cells shrink for just the oil that's in the air.
+  claim @lost.sum() == @oil.air
+  // No oil gets into a layer where it wasn't painted.
+  claim every at, coat in @coats {
+    if coat.pigment == 0 { @oil.pools[at] == Pool {} }
+  }
 
 pub fn Strata.new(lattice: Lattice) -> Strata {
+  claim result.lattice == lattice and result.oil.poured == 0
+
   size = lattice.size()
   coats = List.filled_by((top_level + 1) * size, at => if at < size and lattice.is_inside(at) {
     ground
@@ -120,6 +131,8 @@ pub fn Strata.color_under_top(self, cell: Size) -> Rgb {
 
 pub fn Strata.lay(edit self, level: Level, cell: Size, coat: Coat, oil: Size) {
   require level > 0 and @lattice.is_inside(cell)
+  proved require coat.pigment > 0
+  claim @oil.poured == old @oil.poured + oil
 
   at = @index(level, cell)
   @coats[at] = coat
@@ -163,6 +176,8 @@ inline fn Strata.sink(edit self, cell: Size, share: F64) {
 
 // Wet oil goes from the richer of two coats to the leaner, though a hard coat takes little of it.
 inline fn Strata.even_out(edit self, one: Size, other: Size, share: F64) {
+  proved require one < @coats.size and @coats[one].pigment > 0
+
   if @oil.pools[one].wet + @oil.pools[other].wet < trace_of_oil { return }
   (pigment, other_pigment) = (@coats[one].pigment, @coats[other].pigment)
   if other_pigment == 0 { return }
@@ -184,7 +199,7 @@ pub fn Strata.breathe(edit self, days: F64) {
     var depth = 0.0
     for level in reverse 0..=top_level {
       if @coat(level, cell).pigment == 0 { continue }
-      @lost[cell] += @expose(@index(level, cell), days, depth, wasting)
+      @expose(level, cell, days, depth, wasting)
       depth += @thickness(level, cell)
     }
   }
@@ -193,8 +208,9 @@ pub fn Strata.breathe(edit self, days: F64) {
 }
 
 // Air has to get through `depth` microns of paint to reach a coat, and then through that coat's
-// own skin. Returns how much oil the coat loses.
-inline fn Strata.expose(edit self, at: Size, days: F64, depth: F64, wasting: F64) -> Size {
+// own skin.
+inline fn Strata.expose(edit self, level: Level, cell: Size, days: F64, depth: F64, wasting: F64) {
+  at = @index(level, cell)
   pool = @oil.pools[at]
   shelter = (1.0 + depth * 0.2) * (1.0 + F64(pool.hard) * (0.25 / F64(micron)))
   hardening = progress(days * F64(@coats[at].drying), days_to_harden * shelter)
@@ -202,7 +218,7 @@ inline fn Strata.expose(edit self, at: Size, days: F64, depth: F64, wasting: F64
   lost = whole(F64(pool.hard) * wasting, pool.hard) + hardened / fumes_ratio
   @oil.harden(at, hardened)
   @oil.lose(at, lost)
-  lost
+  @lost[cell] += lost
 }
 
 // The share of a pool that has hardened, from 0.0 to 1.0.
