@@ -26,6 +26,8 @@ pub type Painting {
 
 // Lays the layers in order, and lets each dry for its time before the next one covers it.
 pub fn Painting.new(lattice: Lattice, layers: [Layer]) -> Painting {
+  claim result.strata.oil.poured == layers.sum(layer => layer.oil_held(lattice))
+
   var strata = Strata.new(lattice), days_owed = 0.0
   for index, layer in layers {
     if layer.dabs.is_empty() { continue }

@@ -1,7 +1,7 @@
 import shading { vec2 }
 import ./picture { Dab, Habit }
 import ./support
-import ./swatches { aged, lean, medium, middle_cell, rich, swatch }
+import ./swatches { Patches, aged, lean, medium, middle_cell, patchy, rich, swatch }
 
 fn cracks_after(habits: [Habit], years: F64) -> Int { aged(swatch(habits), years).film.cracks.size }
 
@@ -73,4 +73,24 @@ test "whatever the habits, the oil adds up and only overstrained paint cracks" (
     expect crack.strain > crack.strength
       and sample.film.strain(crack.seam.cell, crack.seam.axis) == 0
   }
+}
+
+test "each layer has paint just where its blots fell, and all their oil is poured" (
+  layers: [Patches; 3],
+) {
+  strata = patchy(layers).strata
+  places = List.filled_by(105, cell => support.from_lattice(strata.lattice.center(cell)))
+  var brushed_on = 0
+  for k, layer in layers {
+    for cell, place in places {
+      is_touched =
+        layer.blots.any(blot => (place - places[blot.middle]).length() <= F32(blot.radius) + 0.1)
+      is_painted = is_touched and strata.lattice.is_inside(cell) and not layer.is_skipped
+      microns = if is_painted { layer.habit.thickness } else { 0 }
+      expect strata.coat(k + 1, cell).pigment == microns * (100 - layer.habit.oil) * 10
+      brushed_on += microns * layer.habit.oil * 10
+    }
+  }
+
+  expect strata.oil.poured == brushed_on
 }

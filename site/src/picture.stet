@@ -43,6 +43,9 @@ pub data Layer { habit: Habit, dabs: List<Dab> = [] }
 
 // For each cell, the last dab that touched it.
 pub fn Layer.cover(self, lattice: Lattice) -> List<Dab?> {
+  claim result.size == lattice.size()
+  claim if @dabs.is_empty() { result.all(found => found is none) }
+
   places = List.filled_by(lattice.size(), cell => support.from_lattice(lattice.center(cell)))
   var cover = List<Dab?>.filled(lattice.size(), none)
   for dab in @dabs {
@@ -69,8 +72,20 @@ fn Dab.cells_near(self, lattice: Lattice) -> List<Size> {
   cells
 }
 
+// The picoliters of oil in a cell that this dab was the last to touch, if any did.
+pub spec fn Habit.oil_held(self, found: Dab?) -> Int {
+  dab = found else return 0
+  (F32(@thickness * micron) * dab.load).to_int_clamped(micron, 1000 * micron) * @oil / 100
+}
+
+pub spec fn Layer.oil_held(self, lattice: Lattice) -> Int {
+  @cover(lattice).sum(found => @habit.oil_held(found))
+}
+
 // Puts one cell's worth of a dab on the canvas.
 pub fn Habit.lay(self, edit strata: Strata, level: Level, cell: Size, dab: Dab) {
+  claim strata.oil.poured == old strata.oil.poured + @oil_held(dab)
+
   volume = (F32(@thickness * micron) * dab.load).to_int_clamped(micron, 1000 * micron)
   oil = volume * @oil / 100
   strata.lay(

@@ -16,6 +16,13 @@ test "a dab covers just the inner cells that it touches" {
   }
 }
 
+test "a dab's distance is from its side, or from its nearer end" {
+  stroke = dab(vec2(10, 10), vec2(20, 10), 1)
+  places = [vec2(15, 10), vec2(12, 13), vec2(7, 6), vec2(32, 15)]
+  expect places.map(place => stroke.distance_to(place)) == [0, 3, 5, 13]
+  expect dab(vec2(10, 10), vec2(10, 10), 1).distance_to(vec2(13, 14)) == 5
+}
+
 test "a later dab covers an earlier one" {
   (under, over) = (dab(vec2(9, 9), vec2(20, 9), 3), dab(vec2(9, 9), vec2(9, 9), 2, :madder))
   cover = Layer { habit, dabs: [under, over] }.cover(support.cells)
