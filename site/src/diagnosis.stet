@@ -1,6 +1,6 @@
 // Why a crack opened, as a conservator would explain it.
 import ./calendar
-import ./strata { Level, Strata, Stratum, Tier }
+import ./strata { Level, Strata, Stratum, Tier, top_level }
 import ./wear { Core, Wear }
 
 pub table Cause    | title: Str                | is_shallow: Bool {
@@ -38,8 +38,28 @@ pub fn Reading.wetness(self) -> Text {
 pub data Diagnosis { day: F64, cause: Cause, cell: Size, top: Reading, soft: Reading?, shrink: F64 }
   where soft is not none or cause is not :lean_over_fat | :covered_too_soon
 
+spec fn Reading.level(self) -> Level { Int(@tier) + 1 }
+
+// Whether `top` is the highest layer that was painted in its cell, `soft` is the wettest under
+// that, and each has the figures that these strata give it.
+pub spec fn Diagnosis.is_true_of(self, painted: Strata) -> Bool {
+  @cell < painted.lattice.size()
+    and painted.coat(@top.level(), @cell).pigment > 0
+    and (every level in @top.level() + 1..=top_level { painted.coat(level, @cell).pigment == 0 })
+    and identical(@top.stratum, painted.stratum(@top.level(), @cell))
+    and match @soft {
+      some(soft) => painted.wettest_under(@top.level(), @cell) == soft.level()
+        and identical(soft.stratum, painted.stratum(soft.level(), @cell))
+      none => painted.wettest_under(@top.level(), @cell) is none
+    }
+}
+
 // `painted` is the paint as it was at 0 days.
 pub fn Diagnosis.of(day: F64, painted: Strata, cell: Size, wear: Wear) -> Diagnosis {
+  claim result.cell == cell and identical(result.day, day) and identical(result.shrink, wear.shrink)
+  claim if cell < painted.lattice.size() { result.is_true_of(painted) }
+  claim if day < 3650.0 { result.cause is not :old_age | :too_rich }
+
   core = Core.of(painted, cell)
   soft = painted.wettest_under(core.top, cell)
   cause = if soft is some(level) and wear.early_shrink > wear.shrink * 0.35 {

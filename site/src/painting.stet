@@ -9,8 +9,7 @@ import ./splitting
 import ./strata { Strata }
 import ./wear { Core, Wear }
 
-// `painted` has the strata as they were on the first day. There's a diagnosis for each of the
-// film's cracks, in the same order.
+// `painted` has the strata as they were on the first day.
 pub type Painting {
   pub readonly strata: Strata,
   pub readonly film: Film,
@@ -19,6 +18,17 @@ pub type Painting {
   pub readonly diagnoses: List<Diagnosis> = [],
   pub readonly step: Step = 0,
 }
+  // All its parts are of the same cells.
+  claim @strata.lattice == @film.lattice and @painted.lattice == @film.lattice
+  claim @wear.size == @film.lattice.size() and @film.paint.size == @wear.size
+  // There's one diagnosis for each crack, in the same order, and it blames a cell beside it.
+  claim @diagnoses.size == @film.cracks.size
+  claim every number, diagnosis in @diagnoses {
+    spec seam = @film.cracks[number].seam
+    diagnosis.cell == seam.cell or diagnosis.cell == seam.cell + @film.lattice.stride(seam.axis)
+  }
+  // Its layers are those that the cell had at 0 days.
+  claim every diagnosis in @diagnoses { diagnosis.is_true_of(@painted) }
   // No crack in a picture's first ten years is put down to years of wasting away.
   claim every crack in @diagnoses {
     if crack.day < 3650.0 { crack.cause is not :old_age | :too_rich }
@@ -27,6 +37,8 @@ pub type Painting {
 // Lays the layers in order, and lets each dry for its time before the next one covers it.
 pub fn Painting.new(lattice: Lattice, layers: [Layer]) -> Painting {
   claim result.strata.oil.poured == layers.sum(layer => layer.oil_held(lattice))
+  claim result.step == 0 and result.film.cracks.is_empty()
+  claim identical(result.painted, result.strata)
 
   var strata = Strata.new(lattice), days_owed = 0.0
   for index, layer in layers {
@@ -65,6 +77,8 @@ pub fn Painting.day(self) -> F64 { calendar.day_of(@step) }
 
 // The oil changes far more slowly than strain travels, so its three jobs take turns.
 pub fn Painting.advance(edit self) {
+  claim @step == min(old @step + 1, calendar.last_step) and identical(@painted, old @painted)
+
   // Time adds no oil, and the air gives none back.
   claim @strata.oil.poured == old @strata.oil.poured and @strata.oil.air >= old @strata.oil.air
 
@@ -77,6 +91,17 @@ pub fn Painting.advance(edit self) {
     @film.bears_its_strain()
   }
 
+  // A diagnosis is never changed. A new one is dated today, and blames the cell that has shrunk
+  // more.
+  claim every number, diagnosis in old @diagnoses { identical(@diagnoses[number], diagnosis) }
+  claim every number in (old @diagnoses.size)..@diagnoses.size {
+    spec (diagnosis, seam) = (@diagnoses[number], @film.cracks[number].seam)
+    identical(diagnosis.day, calendar.day_of(@step))
+      and identical(diagnosis.shrink, @wear[diagnosis.cell].shrink)
+      and not (@wear[seam.cell].shrink > diagnosis.shrink)
+      and not (@wear[seam.cell + @film.lattice.stride(seam.axis)].shrink > diagnosis.shrink)
+  }
+
   if @step == calendar.last_step { return }
   round = @step / 3 * 3
   days = calendar.day_of(round + 3) - calendar.day_of(round)
@@ -87,19 +112,19 @@ pub fn Painting.advance(edit self) {
   }
 
   @step += 1
+  today = @day()
   for _ in 0..2 { @film.settle() }
   splitting.split(edit @film)
   for number in @diagnoses.size..@film.cracks.size {
-    diagnosis = @diagnose(@film.cracks[number].seam)
-    @diagnoses.push(diagnosis)
+    @diagnoses.push(diagnose(@film.cracks[number].seam, today, @painted, @wear))
   }
 }
 
 // Of the two cells beside a crack, the one that has shrunk more is to blame.
-fn Painting.diagnose(self, seam: Seam) -> Diagnosis {
-  neighbor = seam.cell + @film.lattice.stride(seam.axis)
-  cell = if @wear[neighbor].shrink > @wear[seam.cell].shrink { neighbor } else { seam.cell }
-  Diagnosis.of(@day(), @painted, cell, @wear[cell])
+fn diagnose(seam: Seam, day: F64, painted: Strata, cells: [Wear]) -> Diagnosis {
+  neighbor = seam.cell + painted.lattice.stride(seam.axis)
+  cell = if cells[neighbor].shrink > cells[seam.cell].shrink { neighbor } else { seam.cell }
+  Diagnosis.of(day, painted, cell, cells[cell])
 }
 
 fn Painting.wear_cells(edit self) {
