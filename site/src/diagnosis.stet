@@ -43,6 +43,8 @@ spec fn Reading.level(self) -> Level { Int(@tier) + 1 }
 // Whether `top` is the highest layer that was painted in its cell, `soft` is the wettest under
 // that, and each has the figures that these strata give it.
 pub spec fn Diagnosis.is_true_of(self, painted: Strata) -> Bool {
+  opaque
+
   @cell < painted.lattice.size()
     and painted.coat(@top.level(), @cell).pigment > 0
     and (every level in @top.level() + 1..=top_level { painted.coat(level, @cell).pigment == 0 })

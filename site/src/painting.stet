@@ -21,6 +21,8 @@ pub type Painting {
   // All its parts are of the same cells.
   claim @strata.lattice == @film.lattice and @painted.lattice == @film.lattice
   claim @wear.size == @film.lattice.size() and @film.paint.size == @wear.size
+  // Pigment never moves.
+  claim @strata.has_coats_of(@painted)
   // There's one diagnosis for each crack, in the same order, and it blames a cell beside it.
   claim @diagnoses.size == @film.cracks.size
   claim every number, diagnosis in @diagnoses {

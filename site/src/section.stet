@@ -4,7 +4,7 @@ import ./diagnosis { Diagnosis }
 import ./film { Film, Seam, whole_cell }
 import ./lattice { Axis }
 import ./painting { Painting }
-import ./strata { Stratum }
+import ./strata { Stratum, top_level }
 import ./support
 
 // A cell's levels, from the canvas up.
@@ -27,6 +27,24 @@ pub data Section {
 
 // Cuts across the nearest crack that's within `reach` millimeters, or else at the place itself.
 pub fn cut(painting: Painting, place: Vec2, reach: F32) -> Section {
+  claim never panics
+
+  // It describes the cell that a crack is blamed on, or else the clicked one.
+  claim result.describes(painting, result.crack?.cell else clicked_cell(painting, place))
+
+  // That cell has paint, if there's a crack.
+  claim if result.crack is some(diagnosis) {
+    result.described.strata[Int(diagnosis.top.tier) + 1].thickness > 0
+  }
+
+  // A crack's words and its figures are from the same crack.
+  claim if result.crack is some(diagnosis) {
+    any number, crack in painting.film.cracks {
+      identical(diagnosis, painting.diagnoses[number])
+        and (result.strain, result.strength) == (crack.strain, crack.strength)
+    }
+  }
+
   film = painting.film
   if nearest_crack(painting, place, reach) is some(number) {
     (crack, diagnosis) = (film.cracks[number], painting.diagnoses[number])
@@ -39,9 +57,19 @@ pub fn cut(painting: Painting, place: Vec2, reach: F32) -> Section {
     }
   }
 
-  // The last cell has no next neighbor.
-  cell = min(film.lattice.cell_at(support.to_lattice(place)), film.paint.size - 2)
-  across(painting, side_of(film, cell), cell)
+  // The last cell has no next neighbor to be drawn beside.
+  cell = film.lattice.cell_at(support.to_lattice(place))
+  across(painting, side_of(film, min(cell, film.paint.size - 2)), cell)
+}
+
+pub spec fn clicked_cell(painting: Painting, place: Vec2) -> Size {
+  painting.film.lattice.cell_at(support.to_lattice(place))
+}
+
+pub spec fn Section.describes(self, painting: Painting, cell: Size) -> Bool {
+  every level in 0..=top_level {
+    identical(@described.strata[level], painting.strata.stratum(level, cell))
+  }
 }
 
 // A side that the cell shares with other paint, and a whole one for choice. If it has none, any

@@ -33,8 +33,32 @@ test "every crack can be picked out, with the figures from when it opened" {
     found = cut(sample, across(sample, crack.seam, crack.seam.cell).center, 3)
     expect (found.strain, found.strength) == (crack.strain, crack.strength)
     expect found.crack == sample.diagnoses[number]
+    expect found.gap == sample.film.gap(crack.seam.cell, crack.seam.axis)
     expect 0.0 < sample.diagnoses[number].day <= sample.day()
   }
+}
+
+fn distance_to(sample: Painting, seam: Seam, place: Vec2) -> F32 {
+  (lattice, stride) = (sample.film.lattice, sample.film.lattice.stride(seam.axis))
+  between = lattice.center(seam.cell).mix(lattice.center(seam.cell + stride), 0.5)
+  (support.from_lattice(between) - place).length()
+}
+
+test "a click picks the nearest crack that's in reach, as a search of them all does" {
+  (sample, reach) = (aged(swatch([rich, lean]), 1.0), F32(each(0.3, 3.0)))
+  var found_count = 0
+  for k in 0..900 {
+    place = vec2(F32(k % 30) - 6.1, F32(k / 30) - 6.3)
+    distances = sample.film.cracks.map(crack => distance_to(sample, crack.seam, place))
+    nearest = distances.min() else never
+    found = cut(sample, place, reach)
+    expect (found.crack is not none) == (nearest < reach)
+    if found.crack is none { continue }
+    expect ((found.center - place).length() - nearest).abs() < 0.001
+    found_count += 1
+  }
+
+  expect 20 < found_count < 800
 }
 
 test "a section can be cut anywhere, even off a bare canvas" {

@@ -79,6 +79,8 @@ pub fn Strata.coat(self, level: Level, cell: Size) -> Coat { @coats[@index(level
 
 pub fn Strata.pool(self, level: Level, cell: Size) -> Pool { @oil.pools[@index(level, cell)] }
 
+pub spec fn Strata.has_coats_of(self, other: Strata) -> Bool { identical(@coats, other.coats) }
+
 // In picoliters.
 pub fn Strata.volume(self, level: Level, cell: Size) -> Int {
   @coat(level, cell).pigment + @pool(level, cell).total()
@@ -94,6 +96,8 @@ pub fn Strata.thickness(self, level: Level, cell: Size) -> F64 {
 pub data Stratum { thickness: F32, color: Rgb, richness: F32, hardness: F32 }
 
 pub fn Strata.stratum(self, level: Level, cell: Size) -> Stratum {
+  claim (result.thickness > 0) == (@coat(level, cell).pigment > 0)
+
   (pool, thickness) = (@pool(level, cell), @thickness(level, cell))
   Stratum {
     thickness: F32(thickness),

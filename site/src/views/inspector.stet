@@ -1,13 +1,15 @@
 // The cross-section, and what it shows in words.
 import browser
 import graphics
+import shading { Vec2 }
 import ../calendar
 import ../device
 import ../diagnosis { Reading, percent }
 import ../draw/microscope
 import ../gallery
+import ../painting { Painting }
 import ../section { Section }
-import ../strata { Tier }
+import ../strata { Tier, top_level }
 
 pub view Inspector(cut: Section) {
   <section class="inspector">
@@ -44,6 +46,13 @@ fn show(canvas: HTMLCanvasElement) {
 
 // The layers that have paint in them, from the top down.
 fn layer_list(cut: Section) -> List<Reading> {
+  claim result.is_empty()
+    == every level in 1..=top_level { not (cut.described.strata[level].thickness > 0) }
+  claim every layer in result {
+    layer.stratum.thickness > 0
+      and identical(layer.stratum, cut.described.strata[Int(layer.tier) + 1])
+  }
+
   layers =
     Tier.all.reversed().map(tier => Reading { tier, stratum: cut.described.strata[Int(tier) + 1] })
   layers.filter(layer => layer.stratum.thickness > 0)
@@ -61,6 +70,21 @@ fn headline(cut: Section) -> Text {
   }
 
   if layer_list(cut).is_empty() { "Bare canvas." } else { "No crack here yet." }
+}
+
+// "Bare canvas." is said just when there's no crack to show, and no paint in the cell that's
+// described. `section.cut` claims that this is the clicked one.
+pub proof fn bare_canvas_is_bare(painting: Painting, cut: Section, cell: Size) {
+  require cell < painting.film.lattice.size() and cut.describes(painting, cell)
+
+  spec is_bare = every level in 1..=top_level { painting.strata.coat(level, cell).pigment == 0 }
+  claim (headline(cut) == "Bare canvas.") == (cut.crack is none and is_bare)
+}
+
+// Wherever the click is, a layer is listed under every other heading.
+pub proof fn only_bare_canvas_lists_nothing(painting: Painting, place: Vec2, reach: F32) {
+  spec cut = section.cut(painting, place, reach)
+  claim layer_list(cut).is_empty() == (headline(cut) == "Bare canvas.")
 }
 
 fn story(cut: Section) -> Text {
