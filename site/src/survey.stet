@@ -27,6 +27,16 @@ pub data Survey {
 }
 
 pub fn Survey.of(painting: Painting, lens: Lens) -> Survey {
+  // The figures on the page are the ledger's. Its pools begin with the canvas's, one for each cell.
+  spec oil = painting.strata.oil
+  spec cells = painting.film.lattice.size()
+  claim result.tally.canvas == oil.pools[..cells].sum(pool => pool.wet + pool.hard)
+  claim result.tally.paint == oil.pools[cells..].sum(pool => pool.wet + pool.hard)
+  claim result.tally.air == oil.air and result.tally.poured == oil.poured
+  claim result.tally.paint + result.tally.canvas + result.tally.air == result.tally.poured
+  claim result.step == painting.step and result.lens == lens
+  claim result.conditions.size == cells and result.gaps.size == cells
+
   size = painting.wear.size
   Survey {
     lens,
