@@ -11,12 +11,14 @@ import ../survey
 // the cracks that meet there, in millimeters.
 data Corner { home: Vec2, at: Vec2, width: F32 = 0.0 }
 
-// `looseness` is high for a crack in a top coat that has slid apart.
+// `looseness` is high for a crack in a top coat that has slid apart. A crack that's one side long
+// has a tip at each end, so it has a `bulge`, which is its width halfway along.
 data Segment {
   from: Vec2 = Vec2.zero(),
   to: Vec2 = Vec2.zero(),
   from_width: F32 = 0.0,
   to_width: F32 = 0.0,
+  bulge: F32 = 0.0,
   looseness: F32 = 0.0,
   is_open: Bool = false,
 }
@@ -61,13 +63,15 @@ pub fn Network.update(edit self, packed_gaps: [u32]) {
     (cell, axis) = (k / 3, Axis.all[k % 3])
     from = if axis == :south_west { item(@sides, cell - 1) } else { item(@sides, cell) }
     to = if axis == :east { item(@bottoms, cell - row) } else { item(@bottoms, cell) }
+    width = survey.gap_width(item(gaps, cell), axis)
     segment = Segment {
       from: from.at,
       to: to.at,
       from_width: from.width,
       to_width: to.width,
+      bulge: if from.width + to.width == 0 { drawn_width(width) } else { 0 },
       looseness: Rgba.from_bytes(item(gaps, cell)).a,
-      is_open: survey.gap_width(item(gaps, cell), axis) > 0,
+      is_open: width > 0,
     }
   })
 }
@@ -107,8 +111,10 @@ fn link(other: Corner, gaps: u32, axis: Axis) -> Links {
 fn Corner.follow(edit self, links: Links) {
   mean = links / max(links.number, 1)
   @at = if links.number < 2 { @home } else { @home.mix(vec2(mean.x, mean.y), 0.72) }
-  @width = if links.number < 2 { 0 } else { mean.width * exaggeration + 0.04 }
+  @width = if links.number < 2 { 0 } else { drawn_width(mean.width) }
 }
+
+fn drawn_width(gap: F32) -> F32 { gap * exaggeration + 0.04 }
 
 // Draws how much of each pixel is crack in red, how far the paint has curled in green, and the
 // crack's looseness in blue.
@@ -134,7 +140,8 @@ fn Segment.quad(self) -> Quad {
 fn Segment.shade(self, at: Vec2, pixel_size: F32) -> Rgba {
   span = @to - @from
   along = saturate((at - @from).dot(span) / max(span.length_squared(), 0.0001))
-  (distance, width) = ((at - @from.mix(@to, along)).length(), mix(@from_width, @to_width, along))
+  distance = (at - @from.mix(@to, along)).length()
+  width = mix(@from_width, @to_width, along) + @bulge * 4 * along * (1 - along)
 
   // A crack that's narrower than a pixel is drawn fainter, and no narrower.
   drawn = max(width, pixel_size)

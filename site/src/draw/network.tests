@@ -1,0 +1,93 @@
+import ../film { Film, Seam }
+import ../habits { Manner }
+import ../painting { Painting }
+import ../picture { Layer }
+import ../subjects/catalog { Subject }
+import ../survey { Survey }
+import ../swatches { aged }
+
+// The size of a pixel in a close view, in millimeters.
+const close_pixel: F32 = 0.05
+
+// The test strips have young cracks of every length, and some that reach the bare canvas.
+fn cracked_strips() -> Painting {
+  (dabs, chosen) = (Subject.strips.paint(), Manner.hasty.habits())
+  layers = List.filled_by(3, k => Layer { habit: chosen[k], dabs: dabs[k] })
+  aged(Painting.new(cells, layers), 0.1)
+}
+
+fn segments_of(painting: Painting) -> List<Segment> {
+  var network = Network.new()
+  network.update(Survey.of(painting, :lamp).gaps)
+  network.segments.items().map(segment => segment)
+}
+
+test "a crack is drawn along each open joint, and along no other" {
+  set_time_limit(4m)
+  painting = cracked_strips()
+  segments = segments_of(painting)
+  expect painting.film.cracks.size > 100
+  for cell in 0..count {
+    for axis in Axis.all {
+      segment = segments[3 * cell + Int(axis)]
+      is_open = painting.film.joint(cell, axis) == :open
+      expect (segment.quad().down.length() > 0) == is_open
+      if is_open {
+        expect segment.shade(segment.from.mix(segment.to, 0.5), close_pixel).r > 0.3
+      }
+    }
+  }
+}
+
+fn are_neighbors(one: Int, other: Int) -> Bool {
+  Axis.all.any(axis => cells.stride(axis) == (one - other).abs())
+}
+
+fn seam_between(one: Size, other: Size) -> Seam {
+  axis = Axis.all.first_where(way => cells.stride(way) == (one - other).abs()) else never
+  Seam { cell: min(one, other), axis }
+}
+
+// One end of a side, where its two cells meet a third, and the other cracks that reach it.
+data End { point: Vec2, others: List<Seam> }
+
+fn ends_of(film: Film, seam: Seam) -> List<End> {
+  (one, other) = (seam.cell, seam.cell + cells.stride(seam.axis))
+  around = Axis.all.flat_map(axis => [one - cells.stride(axis), one + cells.stride(axis)])
+  around.filter(third => are_neighbors(third, other)).map(third => End {
+    point: (cells.center(one) + cells.center(other) + cells.center(third)) / 3,
+    others: [seam_between(one, third), seam_between(other, third)].filter(
+      side => film.joint(side.cell, side.axis) == :open
+    ),
+  })
+}
+
+fn expect_drawn_at(end: End, place: Vec2, width: F32, segments: [Segment]) {
+  expect (width == 0) == end.others.is_empty()
+
+  // A tip is only jittered, by a fifth of a cell. Other corners are straightened too.
+  offset = (support.to_lattice(place) - end.point).abs()
+  if end.others.is_empty() { expect max(offset.x, offset.y) < 0.21 }
+  for seam in end.others {
+    other = segments[3 * seam.cell + Int(seam.axis)]
+    expect [(other.from, other.from_width), (other.to, other.to_width)].has((place, width))
+  }
+}
+
+test "cracks that meet are drawn joined, and a tip tapers to its side's corner" {
+  set_time_limit(4m)
+  painting = cracked_strips()
+  segments = segments_of(painting)
+  var cracks_by_tips = [0, 0, 0]
+  for crack in painting.film.cracks {
+    segment = segments[3 * crack.seam.cell + Int(crack.seam.axis)]
+    ends = ends_of(painting.film, crack.seam)
+    is_forward = (segment.to - segment.from).dot(ends[1].point - ends[0].point) > 0
+    (from, to) = if is_forward { (ends[0], ends[1]) } else { (ends[1], ends[0]) }
+    expect_drawn_at(from, segment.from, segment.from_width, segments)
+    expect_drawn_at(to, segment.to, segment.to_width, segments)
+    cracks_by_tips[ends.count(end => end.others.is_empty())] += 1
+  }
+
+  expect cracks_by_tips.all(seen => seen > 5)
+}
