@@ -1,3 +1,6 @@
+import ./paints { Pigment }
+import ./picture { Microns, Richness }
+
 const small = Lattice { columns: 7, rows: 7 }
 const middle = 26
 
@@ -55,4 +58,77 @@ test "all the oil is accounted for, however it's laid and however long it waits"
   tally = strata.oil.tally()
   expect tally.paint + tally.canvas + tally.air == oil.sum(amount => Int(amount) * micron)
   expect tally.air == strata.lost.sum()
+}
+
+// ## Air, on coats that differ
+
+data Sample { oil: Richness, thickness: Microns, pigment: Pigment }
+
+// One cell with these coats from the bottom up, all of them wet. A level that's none is skipped.
+fn wet_stack(coats: [Sample?]) -> Strata {
+  var strata = Strata.new(small)
+  for layer, found in coats {
+    coat = found else continue
+    oil = coat.thickness * coat.oil * 10
+    strata.lay(
+      layer + 1,
+      middle,
+      Coat { pigment: coat.thickness * micron - oil, drying: coat.pigment.drying },
+      oil,
+    )
+  }
+
+  strata
+}
+
+fn hardness_at(strata: Strata, level: Level) -> F64 { hardness(strata.pool(level, middle)) }
+
+// Waits a day at a time until this share of the top coat is hard, and expects it to lead all along.
+fn expect_top_leads(coats: [Sample?], until: F64, is_seeping: Bool) {
+  var strata = wet_stack(coats)
+  top = (coats.find_last_where(coat => coat is not none) else return) + 1
+  while hardness_at(strata, top) < until {
+    if is_seeping { strata.wait(1.0) } else { strata.breathe(1.0) }
+    for level in 1..top { expect hardness_at(strata, top) > hardness_at(strata, level) }
+  }
+}
+
+test "in wet coats of one pigment the top hardens first, however deep and rich each is" (
+  coats: [Sample?; 3],
+  pigment: Pigment,
+) {
+  alike = [0, 1, 2].map(k => coats[k].map(coat => Sample { ..coat, pigment }))
+  expect_top_leads(alike, 0.9, false)
+
+  // Later on, a thin top that has drawn up wet oil can fall a little behind.
+  expect_top_leads(alike, 0.5, true)
+}
+
+// It's one long breath, since a day's hardening in buried bitumen is only a few picoliters.
+fn hardness_after_a_month(coats: [Sample?], level: Level) -> F64 {
+  var strata = wet_stack(coats)
+  strata.breathe(30.0)
+  hardness_at(strata, level)
+}
+
+test "each coat on top keeps more air from the one below, whatever their pigments" (
+  under: Sample,
+  between: Sample,
+  over: Sample,
+) {
+  covered = hardness_after_a_month([under, none, over], 1)
+  expect hardness_after_a_month([under], 1)
+    > covered
+    > hardness_after_a_month([under, between, over], 1)
+  expect covered == hardness_after_a_month([under, over], 1)
+}
+
+test "what's under a coat keeps no air from it" (under: [Sample?; 2], over: Sample) {
+  expect hardness_after_a_month([under[0], under[1], over], 3) == hardness_after_a_month([over], 1)
+}
+
+test "a quick pigment can harden under a slow one" {
+  thin = Sample { oil: 40, thickness: 20, pigment: :lead_white }
+  coats = [some(thin), some(Sample { ..thin, pigment: :bitumen })]
+  expect hardness_after_a_month(coats, 1) > 2.0 * hardness_after_a_month(coats, 2)
 }
