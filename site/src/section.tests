@@ -38,6 +38,41 @@ test "every crack can be picked out, with the figures from when it opened" {
   }
 }
 
+test "a crack is drawn between the two cells that it parted" {
+  sample = aged(swatch([rich, lean]), 1.0)
+  for crack in sample.film.cracks {
+    (cell, axis) = (crack.seam.cell, crack.seam.axis)
+    found = cut(sample, across(sample, crack.seam, cell).center, 3)
+    for (side, at) in [(found.left, cell), (found.right, cell + sample.film.lattice.stride(axis))] {
+      expect side.strata[2] == sample.strata.stratum(2, at)
+    }
+  }
+}
+
+test "whole paint gives the strain of an uncracked side, and 0 if all have cracked" {
+  crumbling = [Habit { oil: 70, thickness: 20, wait: :no_time }, Habit { oil: 15, thickness: 15 }]
+  sample = aged(swatch(crumbling), 300.0)
+  film = sample.film
+  var partly_cracked = 0, cut_off = 0
+  for cell in 0..film.paint.size {
+    if not film.lattice.is_inside(cell) { continue }
+    sides = Axis.all.flat_map(axis => [(cell, axis), (cell - film.lattice.stride(axis), axis)])
+    whole = sides.filter(((from, axis)) => film.joint(from, axis) == :whole)
+    found = cut(sample, support.from_lattice(film.lattice.center(cell)), 0)
+    if whole.is_empty() {
+      expect found.strain == 0 and found.strength > 0
+      cut_off += 1
+      continue
+    }
+
+    figures = whole.map(((from, axis)) => (film.strain(from, axis), film.strength(from, axis)))
+    expect figures.has((found.strain, found.strength))
+    if whole.size < 6 { partly_cracked += 1 }
+  }
+
+  expect partly_cracked > 100 and cut_off > 10
+}
+
 fn distance_to(sample: Painting, seam: Seam, place: Vec2) -> F32 {
   (lattice, stride) = (sample.film.lattice, sample.film.lattice.stride(seam.axis))
   between = lattice.center(seam.cell).mix(lattice.center(seam.cell + stride), 0.5)

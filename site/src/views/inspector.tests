@@ -1,4 +1,5 @@
 import shading { vec2 }
+import ../diagnosis { Diagnosis }
 import ../film { Seam }
 import ../habits { Manner }
 import ../lattice { Axis, Lattice }
@@ -102,6 +103,32 @@ test "a click on a crack lists the cell that the words blame" (layers: [Patches;
       expect blamed.any(cell => paint_listed(cut) == paint_in(painting, cell))
     }
   }
+}
+
+// ## Strain and strength
+
+test "whole paint's strain and strength are given in that order" {
+  cut = Section {
+    ..click_cell(swatches.swatch([lean]), swatches.middle_cell),
+    strain: 25,
+    strength: 15_600,
+  }
+
+  expect figures(cut) == "Its strain is 0.0025%, and its strength is 1.5600%."
+}
+
+test "the neighbors are said to have passed on whatever the cell's own shrinking leaves" {
+  opened = first_crack([even(:vermilion, 55, 100, wait: :day), even(:lead_white, 35, 40)])
+  (shrink, ending) = each(
+    (0.005, " Its neighbors passed it 75% of that strain."),
+    (0.0194, " Its neighbors passed it 3% of that strain."),
+    (0.0198, ""),
+    (0.03, ""),
+  )
+
+  crack = Diagnosis { ..opened.crack else never, shrink }
+  cut = Section { ..opened, crack, strain: 20_000, strength: 19_999 }
+  expect figures(cut) == "A strain of 2.0000% exceeded its strength of 1.9999%.{ending}"
 }
 
 // ## The soft layer
