@@ -1,4 +1,5 @@
 import test_tabs { BrowserTab, TestColor, css, open_blank_tab, open_tab, wait }
+import ./swatches
 
 with test_tabs
 
@@ -292,6 +293,25 @@ test "the oil on the page adds up, as it leaves the paint for the air" {
   [later_paint, later_canvas, later_air, still_poured] = oil_shown(tab) else never
   expect later_paint + later_canvas + later_air == still_poured == poured
   expect later_paint < paint and later_air > air
+}
+
+test "each figure for oil is the ledger's, beside its own name" {
+  set_time_limit(15m)
+  tab = open_plainly()
+  expect tab.texts(css(".account dt"))
+    == ["In the paint", "Soaked into the canvas", "Lost to the air", "Brushed on"]
+  tally = swatches.painted(:estuary, :hasty).strata.oil.tally()
+  expect oil_shown(tab) == [tally.paint, tally.canvas, tally.air, tally.poured]
+}
+
+test "the cross-section stays on the crack that it found, while others open round it" {
+  set_time_limit(15m)
+  tab = open_plainly()
+  wait(5s)
+  (words, figures) = (tab.texts(css(".finding")), tab.texts(css(".figures")))
+  expect finding(tab) == "Lean over fat, after 14 days."
+  wait(25s)
+  expect tab.texts(css(".finding")) == words and tab.texts(css(".figures")) == figures
 }
 
 test "the page opens on lean over fat, with the figures that it listed at 0 days" {

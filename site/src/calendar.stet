@@ -24,3 +24,7 @@ expect [1.9, 60.0, 61.0, 729.0, 730.0].map(describe)
   == ["1 day", "60 days", "2 months", "23 months", "2 years"]
 
 expect describe(day_of(0)) == "0 days" and describe(day_of(last_step)) == "300 years"
+
+test "each step is a later day than the one before" {
+  for step in 0..last_step { expect day_of(step) < day_of(step + 1) }
+}

@@ -15,6 +15,14 @@ pub data Findings {
 }
 
 pub fn Findings.of(painting: Painting) -> Findings {
+  claim (result.commonest_cause is none) == painting.film.cracks.is_empty()
+  claim every other: Cause {
+    if result.commonest_cause is some(cause) {
+      painting.diagnoses.count(crack => crack.cause == cause)
+        >= painting.diagnoses.count(crack => crack.cause == other)
+    }
+  }
+
   (diagnoses, oil) = (painting.diagnoses, painting.strata.oil)
   commonest = Cause.all.max_by(cause => diagnoses.count(crack => crack.cause == cause))
   painted_cells = painting.film.paint.count(paint => paint.strength > 0)

@@ -1,4 +1,5 @@
-import ./swatches { aged, lean, medium, rich, swatch }
+import ./calendar
+import ./swatches { Patches, aged, lean, medium, patchy, rich, swatch }
 
 test "the findings tell a careful painter from a hasty one and an oily one" {
   set_time_limit(4m)
@@ -20,4 +21,30 @@ expect Findings.of(swatch([])) == Findings {
   crack_meters: 0.0,
   wrinkled: 0.0,
   oil_lost: 0.0,
+}
+
+test "the findings are what a student would note if she watched every step" (layers: [Patches; 3]) {
+  set_time_limit(4m)
+  var painting = patchy(layers), first_crack_day: F64? = none
+  while painting.step < calendar.last_step {
+    painting.advance()
+    if first_crack_day is none and not painting.film.cracks.is_empty() {
+      first_crack_day = painting.day()
+    }
+  }
+
+  var painted = 0, wrinkled = 0
+  for cell, wear in painting.wear {
+    if [1, 2, 3].all(level => painting.strata.coat(level, cell).pigment == 0) { continue }
+    painted += 1
+    if wear.wrinkles > 0.2 { wrinkled += 1 }
+  }
+
+  (found, tally) = (Findings.of(painting), painting.strata.oil.tally())
+  expect found.first_crack_day == first_crack_day
+  expect (found.wrinkled * F64(painted) - F64(wrinkled)).abs() < 0.001
+  expect (found.oil_lost * F64(tally.poured) - F64(tally.air)).abs() < 0.001
+
+  // A side of a six-sided cell is its width over the square root of 3.
+  expect (found.crack_meters * 1000.0 * 3.0.sqrt() - F64(painting.film.cracks.size)).abs() < 0.5
 }

@@ -1,10 +1,12 @@
 // Small paintings, for the tests of several modules.
 import shading { vec2 }
 import ./calendar
+import ./habits { Manner }
 import ./lattice { Lattice }
 import ./painting { Painting }
 import ./paints { Pigment }
 import ./picture { Dab, Habit, Layer }
+import ./subjects/catalog { Subject }
 import ./support
 
 pub const swatch_cells = Lattice { columns: 24, rows: 24 }
@@ -18,6 +20,12 @@ pub const wash = Dab { from: vec2(8, 8), to: vec2(8, 8), radius: 30, mixture: Pi
 
 pub fn swatch(habits: [Habit]) -> Painting {
   Painting.new(swatch_cells, habits.map(habit => Layer { habit, dabs: [wash] }))
+}
+
+// A ready picture at its full size.
+pub fn painted(subject: Subject, manner: Manner) -> Painting {
+  (dabs, chosen) = (subject.paint(), manner.habits())
+  Painting.new(support.cells, List.filled_by(3, k => Layer { habit: chosen[k], dabs: dabs[k] }))
 }
 
 pub fn aged(take painting: Painting, years: F64) -> Painting {

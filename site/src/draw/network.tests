@@ -4,17 +4,13 @@ import ../painting { Painting }
 import ../picture { Layer }
 import ../subjects/catalog { Subject }
 import ../survey { Survey }
-import ../swatches { aged }
+import ../swatches { aged, painted }
 
 // The size of a pixel in a close view, in millimeters.
 const close_pixel: F32 = 0.05
 
-// The test strips have young cracks of every length, and some that reach the bare canvas.
-fn cracked_strips() -> Painting {
-  (dabs, chosen) = (Subject.strips.paint(), Manner.hasty.habits())
-  layers = List.filled_by(3, k => Layer { habit: chosen[k], dabs: dabs[k] })
-  aged(Painting.new(cells, layers), 0.1)
-}
+// The test strips soon have cracks of every length, down to a single side.
+fn cracked_strips() -> Painting { aged(painted(:strips, :hasty), 0.1) }
 
 fn segments_of(painting: Painting) -> List<Segment> {
   var network = Network.new()

@@ -254,9 +254,7 @@ test "every figure for a layer is the list's at 0 days, in even paint" (
 
 test "the hasty estuary's early cracks aren't put down to age" {
   set_time_limit(10m)
-  (dabs, chosen) = (Subject.estuary.paint(), Manner.hasty.habits())
-  layers = List.filled_by(3, k => Layer { habit: chosen[k], dabs: dabs[k] })
-  painting = aged(Painting.new(support.cells, layers), 10.0)
+  painting = aged(swatches.painted(:estuary, :hasty), 10.0)
 
   cut = section.cut(painting, vec2(28.6, 24.5), 3)
   expect headline(cut) == "Pulled by its neighbors, after 9 days."
