@@ -38,10 +38,6 @@ fn overloaded(film: Film) -> List<Candidate> {
 
   var found = List<Candidate>()
   for cell in 0..film.paint.size {
-    invariant every candidate in found {
-      film.is_overstrained(candidate.seam.cell, candidate.seam.axis)
-    }
-
     invariant if found.is_empty() {
       every done in 0..cell {
         every axis: Axis { not film.is_overstrained(done, axis) }
@@ -51,12 +47,6 @@ fn overloaded(film: Film) -> List<Candidate> {
     for k, axis in Axis.all {
       invariant every candidate in found {
         film.is_overstrained(candidate.seam.cell, candidate.seam.axis)
-      }
-
-      invariant if found.is_empty() {
-        every done in 0..cell {
-          every other: Axis { not film.is_overstrained(done, other) }
-        }
       }
 
       invariant if found.is_empty() {
@@ -83,6 +73,7 @@ fn overloaded(film: Film) -> List<Candidate> {
   found
 }
 
+// Comparing squares gives the same answer as taking the root.
 proof fn compare_squares(squared: Int, limit: Int) {
   require squared >= 0 and limit >= 0
   claim (squared.isqrt() < limit) == (squared < limit * limit)

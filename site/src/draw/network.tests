@@ -1,8 +1,5 @@
 import ../film { Film, Seam }
-import ../habits { Manner }
 import ../painting { Painting }
-import ../picture { Layer }
-import ../subjects/catalog { Subject }
 import ../survey { Survey }
 import ../swatches { aged, painted }
 

@@ -1,13 +1,11 @@
 import shading { vec2 }
 import ../diagnosis { Diagnosis }
 import ../film { Seam }
-import ../habits { Manner }
 import ../lattice { Axis, Lattice }
 import ../painting { Painting }
 import ../paints { Pigment }
 import ../picture { Dab, Habit, Layer, Microns, Richness, Wait }
 import ../section
-import ../subjects/catalog { Subject }
 import ../support
 import ../swatches { Patches, aged, lean, patchy, wash }
 
