@@ -16,21 +16,26 @@ It's written in Stet, and needs a browser that has WebGPU. Nothing is kept after
 
 ## The rules that it keeps
 
-The picture is about 29,000 six-sided cells. A crack runs along the side that two of them share, so each side has its own strain, and its strength is that of the weaker cell. These rules are proved, for calls that return:
+The picture is about 29,000 six-sided cells. A crack runs along the side that two of them share, so each side has its own strain, and its strength is that of the weaker cell. These rules are proved, for calls that return. Each says where its proof stops.
 
-- **Oil is counted exactly.** The picoliters in the paint, in the canvas and lost to the air always add up to what was brushed on. Ageing adds no oil, and the air gives none back. (oil.stet, painting.stet)
-- **A cell cracks only when its strain exceeds its strength.** A side that's tried opens if that's so, and not otherwise. Neither sliding nor shrinking opens one, and a crack never closes. (film.stet)
-- **Strain is never passed across an open crack.** An open side has no strain. However the paint beyond a cell's cracks is changed, that cell's strains and its next move stay exactly the same. Strain can still go round a crack's tip, and wet oil can still seep under a crack. (film.stet)
+- **Oil is counted exactly.** The picoliters in the paint, in the canvas and lost to the air always add up to what was brushed on, and that's just what the layers hold in the cells that they cover. Ageing adds no oil, the air gives none back, and none gets into a layer where it wasn't painted. What the cells have each lost adds up to what's in the air. The four figures that are handed to the page are these. Which cells a dab covers, and that the page prints each figure by its name, are only tested. (oil.stet, strata.stet, painting.stet, survey.stet)
+- **A cell cracks only when its strain exceeds its strength.** That holds for each whole step of ageing, and a crack keeps the true strain and strength from that moment. A crack never closes, and each is listed once. If a step leaves any side overstrained, some side cracked in that step. The formulas for strain and strength, and which overstrained sides go first, are only tested. (film.stet, splitting.stet, painting.stet)
+- **Strain is never passed across an open crack.** An open side has no strain. However the paint beyond a cell's cracks is changed, that cell's strains and its next move stay exactly the same. That's proved of one cell and one move, and tested of a whole island as it slides and splits. Strain can still go round a crack's tip, and wet oil can still seep under a crack. (film.stet)
+- **Each crack has one diagnosis, which never changes.** It's dated the day that the crack opened, and blames whichever cell beside it had shrunk more. Its top layer and soft layer are that cell's, as they were at 0 days. Working out a layer's percentages, and the words that give them, are only tested. (painting.stet, diagnosis.stet, strata.stet)
 - **No crack in the first ten years is put down to "Old age" or "Too much oil".** (painting.stet)
-- **A cross-section is headed "Bare canvas." just when it shows no crack and lists no layer.** That it lists the right cell is only tested. (views/inspector.stet)
+- **A crack from sliding always has a soft layer to name,** and no explanation panics. The type of a diagnosis also checks the first of those at run time. (diagnosis.stet)
+- **A cross-section describes the clicked cell, or else the cell that its crack is blamed on.** It's headed "Bare canvas." just when it shows no crack and the clicked cell has no paint, and only then does it list no layer. A crack's words and figures are from the same crack, and cutting a section never panics. Finding the cell under a click, and the nearest crack, are only tested. (section.stet, views/inspector.stet)
+- **No cause is commoner than the one that's found for the notebook.** (findings.stet)
 
 These are only tested:
 
-- How much oil a brush lays down, and how fast it seeps and hardens, including that the top hardens first.
-- How much paint shrinks, how strong it is, and which sides are tried. So it's only tested that cracks do appear, and that lean over fat cracks early.
-- Wrinkles, yellowing and the notebook.
-- The rest of how a crack's cause is chosen, and its words and figures. The search for the wettest layer under another is proved (strata.stet), but not that it's given the right cell and day.
-- All that the page shows. Tests look in the picture for the paint, the frame, the lamp's light, cracks, wrinkles, yellowing, the false colors, a brushstroke and the cross-section, and read the text back.
+- How fast oil seeps and hardens, and so that any of it does.
+- That air hardens the top first. Of wet coats of one pigment, of any depth and richness, the top one leads until it's half hard. Whatever the pigments, each coat keeps air from those below. But a quick pigment can still harden under a slow one, such as lead white under bitumen.
+- How much paint shrinks, and how strong it is. So it's only tested that cracks do appear, and that lean over fat cracks early.
+- That a crack is drawn along each open side and no other, and joins those that it meets. That's checked side by side with the shaders' code on the CPU, and only by a few pixels on the GPU.
+- What the lenses measure, wrinkles, yellowing and the notebook's other figures.
+- The rest of how a crack's cause is chosen, how deep it's drawn, and its words.
+- All that the page shows, and how it passes clicks and time to the painting. Tests look in the picture for the paint, the frame, the lamp's light, cracks, wrinkles, yellowing, the false colors, a brushstroke and the cross-section, and read the text back.
 
 The rates are made up to behave as conservators say that paint does, and aren't measurements. The layers crack as one film, from the day that the last is laid, so how deep a crack is drawn follows from its cause. Cracks are drawn wider than they are. It has only been run on Chromium's software GPU.
 
