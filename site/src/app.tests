@@ -1,27 +1,8 @@
-import test_tabs { BrowserTab, TestColor, css, open_blank_tab, open_tab, wait }
+import test_tabs { BrowserTab, TestColor, css, wait }
 import ./swatches
+import ./visitor { age_shown, finding, let_pass, oil_shown, open_gallery, open_plainly, point, tap }
 
 with test_tabs
-
-// The canvas is two pixels to the millimeter, and the picture begins 30 pixels in.
-fn open_gallery() -> BrowserTab {
-  tab = open_blank_tab()
-  tab.add_gpu()
-  tab.resize(412, 1400)
-  tab.set_frame_rate(8)
-  tab.visit("/")
-  let_pass(tab, 125ms)
-  tab.press_in("Lamp", "up")
-  tab
-}
-
-// Drawing is slow in a test, so only the last two frames are drawn.
-fn let_pass(tab: BrowserTab, time: Duration) {
-  tab.set_gpu_drawing(false)
-  wait(time)
-  tab.set_gpu_drawing(true)
-  wait(250ms)
-}
 
 fn color(tab: BrowserTab, x: F64, y: F64) -> TestColor {
   tab.color_at(css("#painting"), 30.0 + 2.0 * x, 30.0 + 2.0 * y)
@@ -82,10 +63,6 @@ test "zooming in leaves the frame out of sight" {
   expect color(tab, 85.0, -5.0).b > 130
 }
 
-fn point(tab: BrowserTab, x: F64, y: F64) {
-  tab.point_at(css("#painting"), 30.0 + 2.0 * x, 30.0 + 2.0 * y)
-}
-
 fn is_red(seen: TestColor) -> Bool { seen.r > 120 and seen.r / 2 > seen.g }
 
 test "a stroke lands under the pointer, lies under the layers above, and can be undone" {
@@ -115,12 +92,6 @@ test "a stroke lands under the pointer, lies under the layers above, and can be 
   expect not is_red(color(tab, 95.0, 30.0)) and tab.is_disabled("Undo")
 }
 
-fn tap(tab: BrowserTab, x: F64, y: F64) {
-  point(tab, x, y)
-  tab.pointer_down()
-  tab.pointer_up()
-}
-
 fn inspect_at(tab: BrowserTab, x: F64, y: F64) {
   tap(tab, x, y)
   let_pass(tab, 0s)
@@ -133,8 +104,6 @@ fn section_color(tab: BrowserTab, x: F64, y: F64) -> TestColor {
 
 // Where there's no paint, the cross-section shows the resin that it's set in.
 fn is_resin(seen: TestColor) -> Bool { 35 < seen.r < 43 and 44 < seen.g < 52 and 57 < seen.b < 65 }
-
-fn finding(tab: BrowserTab) -> Text { tab.texts(css(".finding strong")).join("") }
 
 test "a click on a crack explains it, and a click on whole paint says so" {
   set_time_limit(15m)
@@ -270,18 +239,6 @@ test "white paint slides apart on wet vermilion and shows it, even after the GPU
 }
 
 // ## The controls and figures, which need no GPU
-
-fn open_plainly() -> BrowserTab {
-  tab = open_tab("/")
-  tab.set_frame_rate(8)
-  tab
-}
-
-fn age_shown(tab: BrowserTab) -> Text { tab.texts(css(".age")).join("") }
-
-fn oil_shown(tab: BrowserTab) -> List<Int> {
-  tab.texts(css(".account dd")).filter_map(text => text.replace(",", "").to_int())
-}
 
 test "the oil on the page adds up, as it leaves the paint for the air" {
   set_time_limit(15m)

@@ -1,0 +1,46 @@
+// Steps and questions for the tests that open the page.
+import test_tabs { BrowserTab, css, open_blank_tab, open_tab, wait }
+
+// The canvas is two pixels to the millimeter, and the picture begins 30 pixels in.
+pub fn open_gallery() -> BrowserTab {
+  tab = open_blank_tab()
+  tab.add_gpu()
+  tab.resize(412, 1400)
+  tab.set_frame_rate(8)
+  tab.visit("/")
+  let_pass(tab, 125ms)
+  tab.press_in("Lamp", "up")
+  tab
+}
+
+pub fn open_plainly() -> BrowserTab {
+  tab = open_tab("/")
+  tab.set_frame_rate(8)
+  tab
+}
+
+// Drawing is slow in a test, so only the last two frames are drawn.
+pub fn let_pass(tab: BrowserTab, time: Duration) {
+  tab.set_gpu_drawing(false)
+  wait(time)
+  tab.set_gpu_drawing(true)
+  wait(250ms)
+}
+
+pub fn point(tab: BrowserTab, x: F64, y: F64) {
+  tab.point_at(css("#painting"), 30.0 + 2.0 * x, 30.0 + 2.0 * y)
+}
+
+pub fn tap(tab: BrowserTab, x: F64, y: F64) {
+  point(tab, x, y)
+  tab.pointer_down()
+  tab.pointer_up()
+}
+
+pub fn finding(tab: BrowserTab) -> Text { tab.texts(css(".finding strong")).join("") }
+
+pub fn age_shown(tab: BrowserTab) -> Text { tab.texts(css(".age")).join("") }
+
+pub fn oil_shown(tab: BrowserTab) -> List<Int> {
+  tab.texts(css(".account dd")).filter_map(text => text.replace(",", "").to_int())
+}
