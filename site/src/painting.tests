@@ -47,6 +47,15 @@ test "a layer with nothing in it takes no time to dry" {
   expect painting.strata.oil.tally() == swatch([rich, lean]).strata.oil.tally()
 }
 
+test "a dab on the wall doesn't give the layer below two more years to dry" {
+  (wash, stray) =
+    (swatches.wash, Dab { ..swatches.wash, from: vec2(-13, 8), to: vec2(-13, 8), radius: 4 })
+  body = Layer { habit: Habit { ..lean, wait: :two_years }, dabs: [stray] }
+  layers = [Layer { habit: rich, dabs: [wash] }, body, Layer { habit: lean, dabs: [wash] }]
+  expect aged(Painting.new(swatches.swatch_cells, layers), 1.0).film.cracks.size
+    == cracks_after([rich, lean], 1.0)
+}
+
 test "oil from a rich stroke stains the bare canvas round it" {
   spot = Dab { ..swatches.wash, radius: 3 }
   sample = aged(Painting.new(swatches.swatch_cells, [Layer { habit: rich, dabs: [spot] }]), 1.0)
