@@ -31,3 +31,31 @@ test "a click on the wall leaves the picture as old as it was" {
   tap(tab, 13.0, 80.0)
   expect not is_untouched(tab)
 }
+
+// The brush is 8 mm wide, and the picture is 176 by 132. The misses come first, while it has an
+// age.
+test "a stroke is one step to undo if the brush touches the picture, and otherwise none" {
+  set_time_limit(15m)
+  tab = open_easel()
+  strokes: List<(List<(F64, F64)>, Bool)> = [
+    ([(-5.0, 60.0), (-5.0, 120.0)], false),
+    ([(181.0, 60.0), (181.0, 20.0)], false),
+    ([(120.0, -5.0), (170.0, -5.0)], false),
+    ([(20.0, 137.0), (90.0, 137.0)], false),
+    ([(-14.0, 125.0), (7.0, 146.0)], false),
+    ([(-3.5, 135.5)], false),
+    ([(-3.0, 60.0)], true),
+    ([(-2.0, 134.0)], true),
+    ([(-12.0, 80.0), (188.0, 80.0)], true),
+    ([(-12.0, 80.0), (-12.0, 100.0), (30.0, 100.0), (60.0, 145.0), (90.0, 145.0)], true),
+  ]
+
+  for (path, is_on_picture) in strokes {
+    point(tab, path[0].0, path[0].1)
+    tab.pointer_down()
+    for (x, y) in path[1..] { point(tab, x, y) }
+    tab.pointer_up()
+    if is_on_picture { tab.click("Undo") }
+    expect if is_on_picture { tab.is_disabled("Undo") } else { is_untouched(tab) }
+  }
+}

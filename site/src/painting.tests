@@ -1,4 +1,4 @@
-import shading { vec2 }
+import shading { direction, vec2 }
 import ./picture { Dab, Habit }
 import ./support
 import ./swatches { Patches, aged, lean, medium, middle_cell, patchy, rich, swatch }
@@ -54,6 +54,22 @@ test "a dab on the wall doesn't give the layer below two more years to dry" {
   layers = [Layer { habit: rich, dabs: [wash] }, body, Layer { habit: lean, dabs: [wash] }]
   expect aged(Painting.new(swatches.swatch_cells, layers), 1.0).film.cracks.size
     == cracks_after([rich, lean], 1.0)
+}
+
+test "only the dabs that reach the canvas make any difference to it" (
+  layers: [(Habit, Bool, u8); 3],
+) {
+  var with_strays = List<Layer>(), without = List<Layer>()
+  for (habit, is_painted, heading) in layers {
+    far = vec2(8, 8) + direction(F32(heading)) * 60
+    dabs: List<Dab> = if is_painted { [swatches.wash] } else { [] }
+    with_strays.push(Layer { habit, dabs: dabs + [Dab { ..swatches.wash, from: far, to: far }] })
+    without.push(Layer { habit, dabs })
+  }
+
+  lattice = Lattice { columns: 8, rows: 8 }
+  expect Painting.new(lattice, with_strays).strata.oil.pools
+    == Painting.new(lattice, without).strata.oil.pools
 }
 
 test "oil from a rich stroke stains the bare canvas round it" {
