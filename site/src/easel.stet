@@ -25,6 +25,9 @@ pub var picture = Picture.of(:estuary)
 
 pub var brush = Brush {}
 var stroke: Stroke? = none
+
+// A stroke may begin on the wall, and changes nothing until it reaches the picture.
+var has_stroke_landed = false
 var history = versions.History<Picture>.new(max_steps: 40)
 
 // The first goes up whenever the picture or the habits change. The second does too, unless the
@@ -79,7 +82,7 @@ pub fn begin(subject: Subject) {
 pub fn set_brush(chosen: Brush) { @brush = chosen }
 
 pub fn touch_brush(at: Vec2) {
-  @history.record(@picture)
+  @has_stroke_landed = false
   begun = Stroke.new(@brush, at, @dabs_in_hand)
   add(begun.latest)
   @stroke = begun
@@ -95,6 +98,9 @@ pub fn drag_brush(at: Vec2) {
 pub fn lift_brush() { @stroke = none }
 
 fn add(dab: Dab) {
+  if not dab.is_showing() { return }
+  if not @has_stroke_landed { @history.record(@picture) }
+  @has_stroke_landed = true
   @picture.dabs[Int(@tier)].push(dab)
   @revision += 1
 }

@@ -44,9 +44,10 @@ pub fn Painting.new(lattice: Lattice, layers: [Layer]) -> Painting {
 
   var strata = Strata.new(lattice), days_owed = 0.0
   for index, layer in layers {
-    if layer.dabs.is_empty() { continue }
+    cover = layer.cover(lattice)
+    if cover.all(found => found is none) { continue }
     dry(edit strata, days_owed)
-    for cell, found in layer.cover(lattice) {
+    for cell, found in cover {
       if found is some(dab) { layer.habit.lay(edit strata, index + 1, cell, dab) }
     }
 

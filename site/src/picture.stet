@@ -1,5 +1,5 @@
 // A picture as the painter made it: her brushstrokes, and her habits in each layer.
-import shading { Vec2, saturate }
+import shading { Vec2, saturate, vec2 }
 import ./lattice { Lattice }
 import ./paints { Mixture }
 import ./strata { Coat, Level, Strata, micron }
@@ -37,6 +37,21 @@ pub fn Dab.distance_to(self, place: Vec2) -> F32 {
   span = @to - @from
   along = saturate((place - @from).dot(span) / max(span.length_squared(), 0.0001))
   (place - @from.mix(@to, along)).length()
+}
+
+// Whether any of it is on the part of the canvas that the frame leaves showing.
+pub fn Dab.is_showing(self) -> Bool {
+  size = support.size
+  corners = [vec2(0, 0), vec2(size.x, 0), size, vec2(0, size.y)]
+  if corners.any(corner => @distance_to(corner) <= @radius) { return true }
+  if [@from, @to].any(end => (end - end.max(Vec2.zero()).min(size)).length() <= @radius) {
+    return true
+  }
+
+  // A quick hand can go right across in one dab.
+  (low, high) = (@from.min(@to), @from.max(@to))
+  corners_to_one_side = corners.count(corner => (@to - @from).cross(corner - @from) > 0)
+  low.x < size.x and low.y < size.y and high.x > 0 and high.y > 0 and 0 < corners_to_one_side < 4
 }
 
 pub data Layer { habit: Habit, dabs: List<Dab> = [] }

@@ -23,6 +23,25 @@ test "a dab's distance is from its side, or from its nearer end" {
   expect dab(vec2(10, 10), vec2(10, 10), 1).distance_to(vec2(13, 14)) == 5
 }
 
+type Coordinate = Int where -30 <= it <= 200
+
+test "a dab shows just if some point along it is within its radius of the picture" (
+  ends: [(Coordinate, Coordinate); 2],
+) {
+  [from, to] = ends.map(((x, y)) => vec2(F32(x), F32(y))) else never
+  nearest = List
+      .filled_by(2001, k => {
+        at = from.mix(to, F32(k) / 2000)
+        vec2(max(max(-at.x, at.x - 176), 0), max(max(-at.y, at.y - 132), 0)).length()
+      })
+      .min()
+    else never
+
+  // The points are less than 0.2 mm apart.
+  expect dab(from, to, nearest + 0.01).is_showing()
+  if nearest > 0.2 { expect not dab(from, to, nearest - 0.1).is_showing() }
+}
+
 test "a later dab covers an earlier one" {
   (under, over) = (dab(vec2(9, 9), vec2(20, 9), 3), dab(vec2(9, 9), vec2(9, 9), 2, :madder))
   cover = Layer { habit, dabs: [under, over] }.cover(support.cells)
