@@ -1,12 +1,11 @@
 import test_tabs { BrowserTab, css, wait }
-import ./visitor { age_shown, open_gallery, point, tap }
+import ./visitor { age_shown, open_undrawn, point, tap }
 
 with test_tabs
 
-// The easel, with the estuary paused at a few days old. Nothing is drawn, since that's slow.
+// The easel, with the estuary paused at a few days old.
 fn open_easel() -> BrowserTab {
-  tab = open_gallery()
-  tab.set_gpu_drawing(false)
+  tab = open_undrawn()
   wait(1s)
   tab.click("Pause")
   tab.click("Paint")
@@ -58,4 +57,19 @@ test "a stroke is one step to undo if the brush touches the picture, and otherwi
     if is_on_picture { tab.click("Undo") }
     expect if is_on_picture { tab.is_disabled("Undo") } else { is_untouched(tab) }
   }
+}
+
+// ## Fingers
+
+test "a pinch at the easel zooms in, and leaves no paint" {
+  set_time_limit(15m)
+  (tab, canvas) = (open_easel(), css("#painting"))
+  expect tab.is_disabled("Zoom out")
+  tab.finger_down(canvas, 150.0, 150.0)
+  tab.finger_down(canvas, 200.0, 150.0, finger: 2)
+  tab.finger_move(canvas, 260.0, 150.0, finger: 2)
+  tab.finger_up(finger: 2)
+  tab.finger_up()
+  expect tab.is_enabled("Zoom out")
+  expect is_untouched(tab)
 }

@@ -13,6 +13,19 @@ pub fn open_gallery() -> BrowserTab {
   tab
 }
 
+// The same, for a test that needs the pointer but looks at no pixel. It's far quicker.
+pub fn open_undrawn() -> BrowserTab {
+  tab = open_blank_tab()
+  tab.add_gpu()
+  tab.set_gpu_drawing(false)
+  tab.resize(412, 1400)
+  tab.set_frame_rate(8)
+  tab.visit("/")
+  wait(250ms)
+  tab.press_in("Lamp", "up")
+  tab
+}
+
 pub fn open_plainly() -> BrowserTab {
   tab = open_tab("/")
   tab.set_frame_rate(8)
