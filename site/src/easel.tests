@@ -73,3 +73,37 @@ test "a pinch at the easel zooms in, and leaves no paint" {
   expect tab.is_enabled("Zoom out")
   expect is_untouched(tab)
 }
+
+type Ending = first_lifts_first | first_lifts_last | interrupted
+
+// One finger lands, and may slide by itself. Any others then land and slide.
+fn touch(tab: BrowserTab, fingers: Int, slides_alone: Bool, ending: Ending) {
+  canvas = css("#painting")
+  tab.finger_down(canvas, 150.0, 150.0)
+  tab.finger_move(canvas, 150.0, if slides_alone { 200.0 } else { 152.0 })
+  for finger in 2..=fingers {
+    tab.finger_down(canvas, 150.0 + 30.0 * F64(finger), 150.0, finger: finger)
+    tab.finger_move(canvas, 150.0 + 35.0 * F64(finger), 150.0, finger: finger)
+  }
+
+  match ending {
+    :first_lifts_first => for finger in 1..=fingers { tab.finger_up(finger: finger) }
+    :first_lifts_last => for finger in reverse 1..=fingers { tab.finger_up(finger: finger) }
+    :interrupted => tab.cancel_touch()
+  }
+}
+
+test "fingers paint just when one of them taps or slides by itself" {
+  set_time_limit(15m)
+  tab = open_easel()
+  for fingers in 1..=3 {
+    for slides_alone in [false, true] {
+      for ending in Ending.all {
+        touch(tab, fingers, slides_alone, ending)
+        is_tap = fingers == 1 and ending != :interrupted
+        if is_tap or slides_alone { tab.click("Undo") }
+        expect tab.is_disabled("Undo")
+      }
+    }
+  }
+}
