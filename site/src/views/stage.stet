@@ -20,6 +20,10 @@ var pointers = gestures.Pointers.new()
 // The place on the canvas that the pointer is over.
 var hand: Vec2? = none
 
+// Where a finger has landed at the easel. It may be the start of a pinch, so it paints nothing until
+// it slides or lifts.
+var resting_finger: Vec2? = none
+
 task show {
   run while device.has_gpu == true and @screen is some(canvas)
 
@@ -91,16 +95,27 @@ fn fingertip() -> F32 {
 // At the easel the main button or one finger paints. Any other drag moves the view.
 fn press(event: PointerEvent) {
   @pointers.press(event)
-  easel.lift_brush()
+  stop_painting()
   if easel.mode == :paint and event.button == 0 and @pointers.count() == 1 {
-    easel.touch_brush(@viewpoint.place_under(event.x, event.y))
+    place = @viewpoint.place_under(event.x, event.y)
+    if event.touch { @resting_finger = place } else { easel.touch_brush(place) }
   }
+}
+
+fn paint_with_finger() {
+  if @resting_finger.take() is some(place) { easel.touch_brush(place) }
+}
+
+fn stop_painting() {
+  easel.lift_brush()
+  @resting_finger = none
 }
 
 fn move(event: PointerEvent) {
   place = @viewpoint.place_under(event.x, event.y)
   @hand = place
   motion = @pointers.move(event)
+  if motion is not none { paint_with_finger() }
   if easel.is_painting {
     easel.drag_brush(place)
   } else if motion is some(drag) {
@@ -109,15 +124,16 @@ fn move(event: PointerEvent) {
 }
 
 fn lift(event: PointerEvent) {
-  easel.lift_brush()
   (is_tap, place) = (@pointers.lift(event), @viewpoint.place_under(event.x, event.y))
+  if is_tap { paint_with_finger() }
+  stop_painting()
   if is_tap and easel.mode == :age and support.is_showing(place) {
     gallery.inspect(place, fingertip())
   }
 }
 
 fn cancel(event: PointerEvent) {
-  easel.lift_brush()
+  stop_painting()
   @pointers.cancel(event)
 }
 
