@@ -1,6 +1,8 @@
 import test_tabs { BrowserTab, TestColor, css, wait }
 import ./swatches
-import ./visitor { age_shown, finding, let_pass, oil_shown, open_gallery, open_plainly, point, tap }
+import ./visitor {
+  age_shown, finding, let_pass, oil_shown, open_gallery, open_plainly, open_undrawn, point, tap,
+}
 
 with test_tabs
 
@@ -129,6 +131,30 @@ test "a click on a crack explains it, and a click on whole paint says so" {
   figures = tab.texts(css(".figures")).join("").words().list()
   percents = figures.filter_map(word => word.cut('%').0.to_float())
   expect percents[0] > percents[1] > 0.5
+}
+
+test "a click on a crack finds it, however closely it's seen on a large screen" {
+  set_time_limit(15m)
+  (tab, canvas) = (open_undrawn(), css("#painting"))
+  tab.resize(2560, 1440)
+  wait(5250ms)
+  tab.click("Pause")
+
+  // A crack in the right cloud is drawn through (135.24, 27.67). The view is 162 mm high.
+  view = tab.bounding_box(canvas)
+  x = (view.width / 2.0 + (135.24 - 88.0) * view.height / 162.0).round()
+  y = ((27.67 + 15.0) * view.height / 162.0).round()
+  for _ in 0..12 {
+    tab.point_at(canvas, x, y)
+    tab.scroll_by(canvas, 0.0, -300.0)
+  }
+
+  expect tab.is_disabled("Zoom in")
+  tab.point_at(canvas, x, y)
+  tab.pointer_down()
+  tab.pointer_up()
+  wait(125ms)
+  expect finding(tab) == "Lean over fat, after 16 days."
 }
 
 test "a crack in young paint is put down to its neighbors, and goes down into the body" {
