@@ -48,6 +48,12 @@ pub fn Viewpoint.place_under(self, x: F64, y: F64) -> Vec2 {
   share * whole - surround
 }
 
+// How many millimeters of the canvas a fingertip covers on the screen.
+pub fn Viewpoint.fingertip(self) -> F32 { @place_under(14.0, 0.0).x - @place_under(0.0, 0.0).x }
+
+// How far from a click a crack may be, in millimeters.
+pub fn Viewpoint.reach(self) -> F32 { @fingertip() }
+
 pub fn Viewpoint.camera(self) -> Camera2d {
   top_left = @place_under(0.0, 0.0)
   Camera2d { top_left, size: @place_under(@window.x, @window.y) - top_left }

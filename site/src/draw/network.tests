@@ -1,7 +1,11 @@
 import ../film { Film, Seam }
 import ../painting { Painting }
+import ../paints { Pigment }
+import ../picture { Dab, Habit, Layer }
+import ../section
 import ../survey { Survey }
 import ../swatches { aged, painted }
+import ../viewpoint { Viewpoint }
 
 // The size of a pixel in a close view, in millimeters.
 const close_pixel: F32 = 0.05
@@ -83,4 +87,35 @@ test "cracks that meet are drawn joined, and a tip tapers to its side's corner" 
   }
 
   expect cracks_by_tips.all(seen => seen > 5)
+}
+
+// A patch of lead white on a deep pool of wet bitumen, which opens the widest cracks.
+fn gaping_patch() -> Painting {
+  patch = Dab { from: vec2(88, 66), to: vec2(88, 66), radius: 20, mixture: Pigment.bitumen.pure() }
+  pool = Layer { habit: Habit { oil: 70, thickness: 180, wait: :no_time }, dabs: [patch] }
+  white = Dab { ..patch, mixture: Pigment.lead_white.pure() }
+  aged(
+    Painting.new(cells, [pool, Layer { habit: Habit { oil: 30, thickness: 180 }, dabs: [white] }]),
+    1.0,
+  )
+}
+
+test "a click on any part of a drawn crack finds one, in the closest view on the largest screen" {
+  set_time_limit(4m)
+  var view = Viewpoint.new()
+  view.update(vec2(7680, 4320), 0.0)
+  view.magnify(viewpoint.closest)
+
+  painting = if each(true, false) { cracked_strips() } else { gaping_patch() }
+  drawn = segments_of(painting).filter(segment => segment.is_open)
+  expect drawn.size > 500
+  for segment in drawn {
+    aside = (segment.to - segment.from).normalize_or_zero().perpendicular()
+    for (end, width) in [(segment.from, segment.from_width), (segment.to, segment.to_width)] {
+      // The patina's jaggedness moves an edge by up to 0.15 mm more.
+      for edge in [end + aside * (width / 2 + 0.15), end - aside * (width / 2 + 0.15)] {
+        expect section.cut(painting, edge, view.reach()).crack is not none
+      }
+    }
+  }
 }

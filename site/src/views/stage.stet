@@ -82,12 +82,7 @@ fn current_marker() -> Marker? {
   }
 
   cut = try gallery.section
-  Marker { center: cut.center, radius: fingertip() * 0.8, cut: cut.direction }
-}
-
-// How many millimeters of the canvas a fingertip covers on the screen.
-fn fingertip() -> F32 {
-  @viewpoint.place_under(14.0, 0.0).x - @viewpoint.place_under(0.0, 0.0).x
+  Marker { center: cut.center, radius: @viewpoint.fingertip() * 0.8, cut: cut.direction }
 }
 
 // ## The pointer
@@ -128,7 +123,7 @@ fn lift(event: PointerEvent) {
   if is_tap { paint_with_finger() }
   stop_painting()
   if is_tap and easel.mode == :age and support.is_showing(place) {
-    gallery.inspect(place, fingertip())
+    gallery.inspect(place, @viewpoint.reach())
   }
 }
 
