@@ -140,16 +140,20 @@ test "a click on a crack finds it, however closely it's seen on a large screen" 
   wait(5250ms)
   tab.click("Pause")
 
-  // A crack in the right cloud is drawn through (135.24, 27.67). The view is 162 mm high.
+  for _ in 0..3 { tab.click("Zoom in") }
+  expect tab.is_disabled("Zoom in")
+
+  // A crack in the right cloud is drawn through (135.24, 27.67), so that's dragged to the middle.
   view = tab.bounding_box(canvas)
-  x = (view.width / 2.0 + (135.24 - 88.0) * view.height / 162.0).round()
-  y = ((27.67 + 15.0) * view.height / 162.0).round()
-  for _ in 0..12 {
+  (x, y, pixels_a_mm) = (view.width / 2.0, view.height / 2.0, 7.0 * view.height / 162.0)
+  (dx, dy) = ((88.0 - 135.24) * pixels_a_mm, (66.0 - 27.67) * pixels_a_mm)
+  for _ in 0..4 {
     tab.point_at(canvas, x, y)
-    tab.scroll_by(canvas, 0.0, -300.0)
+    tab.pointer_down()
+    tab.point_at(canvas, x + dx / 4.0, y + dy / 4.0)
+    tab.pointer_up()
   }
 
-  expect tab.is_disabled("Zoom in")
   tab.point_at(canvas, x, y)
   tab.pointer_down()
   tab.pointer_up()
