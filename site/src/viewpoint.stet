@@ -51,8 +51,9 @@ pub fn Viewpoint.place_under(self, x: F64, y: F64) -> Vec2 {
 // How many millimeters of the canvas a fingertip covers on the screen.
 pub fn Viewpoint.fingertip(self) -> F32 { @place_under(14.0, 0.0).x - @place_under(0.0, 0.0).x }
 
-// How far from a click a crack may be, in millimeters.
-pub fn Viewpoint.reach(self) -> F32 { @fingertip() }
+// How far from a click a crack may be, in millimeters. That's measured to the middle of a cell's
+// side, and a crack is drawn straightened and widened, so even a close view needs over a cell.
+pub fn Viewpoint.reach(self) -> F32 { max(@fingertip(), 1.25) }
 
 pub fn Viewpoint.camera(self) -> Camera2d {
   top_left = @place_under(0.0, 0.0)
