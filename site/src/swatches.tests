@@ -1,11 +1,13 @@
 // Small paintings, for the tests of several modules.
 import shading { vec2 }
 import ./calendar
+import ./film { Seam }
 import ./habits { Manner }
 import ./lattice { Lattice }
 import ./painting { Painting }
 import ./paints { Pigment }
 import ./picture { Dab, Habit, Layer }
+import ./section { Section }
 import ./subjects/catalog { Subject }
 import ./support
 
@@ -34,6 +36,11 @@ pub fn aged(take painting: Painting, years: F64) -> Painting {
   }
 
   painting
+}
+
+pub fn click_crack(painting: Painting, seam: Seam) -> Section {
+  middle = painting.film.lattice.center(seam.cell) + seam.axis.direction() / 2
+  section.cut(painting, support.from_lattice(middle), 0.1)
 }
 
 // ## Patchy paintings, for tests that draw their cases

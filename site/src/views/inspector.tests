@@ -1,22 +1,16 @@
 import shading { vec2 }
 import ../diagnosis { Diagnosis }
-import ../film { Seam }
 import ../lattice { Axis, Lattice }
 import ../painting { Painting }
 import ../paints { Pigment }
 import ../picture { Dab, Habit, Layer, Microns, Richness, Wait }
 import ../section
 import ../support
-import ../swatches { Patches, aged, lean, patchy, wash }
+import ../swatches { Patches, aged, click_crack, lean, patchy, wash }
 
 // A click in the middle of a cell, with no crack in reach.
 fn click_cell(painting: Painting, cell: Size) -> Section {
   section.cut(painting, support.from_lattice(painting.film.lattice.center(cell)), 0)
-}
-
-fn click_crack(painting: Painting, seam: Seam) -> Section {
-  middle = painting.film.lattice.center(seam.cell) + seam.axis.direction() / 2
-  section.cut(painting, support.from_lattice(middle), 0.1)
 }
 
 // The name and the thickness of each layer in a cell, from the top down.
