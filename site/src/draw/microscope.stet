@@ -42,6 +42,13 @@ pub fn draw(canvas: HTMLCanvasElement, section: Section, seconds: F32) {
 }
 
 fn Slide.of(section: Section, seconds: F32) -> Slide {
+  // The layer that the words call the top is drawn split, and after sliding none below it is.
+  claim if section.crack is some(crack) {
+    result.crack_level == if crack.cause.is_shallow { Int(crack.top.tier) + 1 } else { 1 }
+  }
+
+  claim if section.crack is none { result.crack_level > top_level }
+
   (left, right) = (section.left.strata, section.right.strata)
   var depth: F32 = 0, top = 0
   for level in 1..=top_level {

@@ -20,8 +20,8 @@ var pointers = gestures.Pointers.new()
 // The place on the canvas that the pointer is over.
 var hand: Vec2? = none
 
-// Where a finger has landed at the easel. It may be the start of a pinch, so it paints nothing until
-// it slides or lifts.
+// Where a finger has landed at the easel. It may be the start of a pinch, so it paints nothing
+// until it slides or lifts.
 var resting_finger: Vec2? = none
 
 task show {
