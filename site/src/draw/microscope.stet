@@ -50,20 +50,19 @@ fn Slide.of(section: Section, seconds: F32) -> Slide {
   claim if section.crack is none { result.crack_level > top_level }
 
   (left, right) = (section.left.strata, section.right.strata)
-  var depth: F32 = 0, top = 0
-  for level in 1..=top_level {
-    thickness = max(left[level].thickness, right[level].thickness)
-    depth += thickness
-    if thickness > 0 { top = level }
-  }
+  var depth: F32 = 0
+  for level in 1..=top_level { depth += max(left[level].thickness, right[level].thickness) }
 
   is_cracked = section.crack is not none
-  is_shallow = section.crack?.cause.is_shallow == true
   Slide {
     left,
     right,
     scale: 0.54 / max(depth, 90),
-    crack_level: if not is_cracked { top_level + 1 } else if is_shallow { top } else { 1 },
+    crack_level: match section.crack {
+      some(crack) if crack.cause.is_shallow => Int(crack.top.tier) + 1
+      some(_) => 1
+      none => top_level + 1
+    },
     gap: 0.03 + F32(section.gap) / F32(whole_cell) * 1.3,
     load: if is_cracked { 0 } else { F32(section.strain) / F32(max(section.strength, 1)) },
     yellowing: (section.left.yellowing + section.right.yellowing) / 2,
