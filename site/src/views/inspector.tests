@@ -184,6 +184,34 @@ test "a soft layer that was hard at first isn't called wet" {
   expect story(cut).contains("the underpainting was hard, but wet oil soaked in")
 }
 
+test "bitumen isn't said to have hardened before the quicker paint under it" {
+  painting = Painting.new(swatches.swatch_cells, [
+    even(:ultramarine, 68, 20, wait: :no_time),
+    even(:verdigris, 62, 85, wait: :no_time),
+    even(:bitumen, 23, 45),
+  ])
+  cuts = sections_on_opening(painting).filter(cut => {
+    cut.described.strata[3].hardness < cut.described.strata[2].hardness
+  })
+
+  expect cuts.size > 10
+  for cut in cuts {
+    expect headline(cut).starts_with("Lean over fat") and not story(cut).contains("hardened first")
+  }
+}
+
+// Each crack's section, on the day that it opens.
+fn sections_on_opening(take painting: Painting) -> List<Section> {
+  var cuts = List<Section>()
+  while painting.step < calendar.last_step {
+    known = painting.film.cracks.size
+    painting.advance()
+    for crack in painting.film.cracks[known..] { cuts.push(click_crack(painting, crack.seam)) }
+  }
+
+  cuts
+}
+
 // The percentages in some words, such as "28%".
 fn percents_in(words: Str) -> List<Text> {
   words.words().list().filter(word => word.has('%')).map(word => "{word.cut('%').0}%")
