@@ -212,6 +212,32 @@ fn sections_on_opening(take painting: Painting) -> List<Section> {
   cuts
 }
 
+// Paint slides most readily when it's lean, on rich paint that's still wet.
+type Fat = Int where 50 <= it <= 70
+type Lean = Int where 15 <= it <= 40
+
+test "what the words say a sliding top did, it had done when the crack opened" (
+  under: [(Pigment, Fat, Microns); 2],
+  over: (Pigment, Lean, Microns),
+) {
+  set_time_limit(4m)
+  layers = under.map(((pigment, oil, thickness)) => even(pigment, oil, thickness, wait: :no_time))
+  finish = even(each(over.0, Pigment.bitumen), over.1, over.2)
+  for cut in sections_on_opening(
+    Painting.new(Lattice { columns: 10, rows: 10 }, layers + [finish])
+  ) {
+    diagnosis = cut.crack else never
+    if not diagnosis.cause.is_shallow { continue }
+    (words, top) = (story(cut), cut.described.strata[3])
+    soft = cut.described.strata[Int((diagnosis.soft else never).tier) + 1]
+    expect words.contains("hardened") and top.hardness > diagnosis.top.stratum.hardness
+    expect not words.contains("shrank") or diagnosis.shrink > 0.0
+
+    // The layer list shows a difference of one point.
+    expect not words.contains("first") or top.hardness > soft.hardness - 0.01
+  }
+}
+
 // The percentages in some words, such as "28%".
 fn percents_in(words: Str) -> List<Text> {
   words.words().list().filter(word => word.has('%')).map(word => "{word.cut('%').0}%")
