@@ -102,12 +102,12 @@ pub fn Diagnosis.explanation(self) -> Text {
   match @cause {
     :lean_over_fat => {
       soft = @soft_layer()
-      "When the picture was new, the {@top.name()} had {@top.oil()} oil, and the {soft.name()} under it had {soft.oil()}. The top hardened first, shrank, and slid apart on the soft layer."
+      "When the picture was new, the {@top.name()} had {@top.oil()} oil, and the {soft.name()} under it had {soft.oil()}. The top shrank as it hardened, and slid apart on the soft layer."
     }
     :covered_too_soon => {
       soft = @soft_layer()
       soaking = if soft.is_hard() { ", but wet oil soaked in afterward" } else { "" }
-      "When the picture was new, the {soft.name()} was {soft.wetness()}{soaking}. The paint on top hardened first, and had nothing firm to hold on to."
+      "When the picture was new, the {soft.name()} was {soft.wetness()}{soaking}. The paint on top shrank as it hardened, and had nothing firm to hold on to."
     }
     :starved => "With only {@top.oil()} oil to bind it, this paint was weak from the start, and a little shrinking split it."
     :too_rich => "This paint was {@top.oil()} oil, so it had a lot to lose to the air. It shrank as that wasted away, and stiffened until it split."
