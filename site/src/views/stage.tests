@@ -1,5 +1,5 @@
 import test_tabs { BrowserTab, css, wait }
-import ../visitor { finding, oil_shown, open_plainly }
+import ../visitor { finding, oil_shown, open_plainly, open_undrawn, point, tap }
 
 with test_tabs
 
@@ -25,4 +25,61 @@ test "the keyboard alone can paint a stroke, and cut a section through it" {
   expect layers_listed(tab) == ["Underpainting"]
   press_keys(tab, "up", times: 3)
   expect layers_listed(tab).is_empty() and finding(tab) == "Bare canvas."
+}
+
+fn oil_brushed_on(tab: BrowserTab) -> Int {
+  tab.click("Age")
+  wait(125ms)
+  oil = oil_shown(tab)[3]
+  tab.click("Paint")
+  oil
+}
+
+test "keys paint what the mouse does along the same path, and nothing while Shift is up" {
+  set_time_limit(15m)
+  tab = open_undrawn()
+  tab.click("Blank")
+  for (key, dx, dy) in [
+    ("right", 4.0, 0.0), ("left", -4.0, 0.0), ("down", 0.0, 4.0), ("up", 0.0, -4.0),
+  ] {
+    point(tab, 88.0 + 2.0 * dx, 66.0 + 2.0 * dy)
+    tab.pointer_down()
+    point(tab, 88.0 + 5.0 * dx, 66.0 + 5.0 * dy)
+    tab.pointer_up()
+    by_mouse = oil_brushed_on(tab)
+    tab.click("Undo")
+
+    press_keys(tab, key, times: 2)
+    press_keys(tab, "shift+{key}", times: 3)
+    press_keys(tab, key, times: 2)
+    expect oil_brushed_on(tab) == by_mouse > 0
+    tab.click("Undo")
+    expect tab.is_disabled("Scrape this layer")
+  }
+}
+
+test "keys reach the picture's corners in a close view, which follows them" {
+  set_time_limit(15m)
+  tab = open_undrawn()
+  tab.click("Blank")
+  tab.type("Width", "40")
+  tap(tab, 176.0, 0.0)
+  tab.click("Body")
+  tap(tab, 0.0, 132.0)
+  tab.click("Age")
+  tab.click("Zoom in")
+
+  for (keys, layer, x, y) in [
+    (["right", "up"], "Underpainting", 350.0, 60.0),
+    (["left", "down"], "Body", 60.0, 265.0),
+  ] {
+    for key in keys { press_keys(tab, key, times: 90) }
+    expect layers_listed(tab) == [layer]
+
+    // That corner of the view now shows that corner of the picture.
+    tab.point_at(css("#painting"), x, y)
+    tab.pointer_down()
+    tab.pointer_up()
+    expect layers_listed(tab) == [layer]
+  }
 }
