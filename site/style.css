@@ -29,6 +29,9 @@ section { display: grid; gap: 7px; }
 /* The painting and its lamp */
 .stage { position: relative; min-height: 0; overflow: hidden; background: #1b211e; }
 #painting { position: absolute; inset: 0; width: 100%; height: 100%; touch-action: none; cursor: crosshair; }
+#painting:focus-visible { outline: 2px solid var(--primary); outline-offset: -2px; }
+#keys { position: absolute; bottom: 10px; left: 10px; max-width: 60%; margin: 0; padding: 4px 10px; border-radius: var(--radius); background: #000c; pointer-events: none; }
+#painting:not(:focus-visible) + #keys { display: none; }
 .notice { position: absolute; inset: 45% 1rem auto; text-align: center; }
 .lamp {
   position: absolute; display: grid; place-items: center; width: 38px; height: 38px; padding: 0;

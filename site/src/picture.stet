@@ -44,7 +44,7 @@ pub fn Dab.is_showing(self) -> Bool {
   size = support.size
   corners = [vec2(0, 0), vec2(size.x, 0), size, vec2(0, size.y)]
   if corners.any(corner => @distance_to(corner) <= @radius) { return true }
-  if [@from, @to].any(end => (end - end.max(Vec2.zero()).min(size)).length() <= @radius) {
+  if [@from, @to].any(end => (end - support.nearest_showing(end)).length() <= @radius) {
     return true
   }
 

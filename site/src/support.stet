@@ -35,4 +35,6 @@ pub fn to_lattice(place: Vec2) -> Vec2 {
   at + margin
 }
 
+pub fn nearest_showing(place: Vec2) -> Vec2 { place.max(Vec2.zero()).min(size) }
+
 pub fn is_showing(place: Vec2) -> Bool { 0 <= place.x <= size.x and 0 <= place.y <= size.y }

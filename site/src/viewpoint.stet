@@ -38,6 +38,14 @@ pub fn Viewpoint.magnify(edit self, scale: F64) {
   @follow(Motion { x: @window.x / 2, y: @window.y / 2, scale })
 }
 
+// Slides the view no farther than it takes to have this place a little way inside it.
+pub fn Viewpoint.keep_in_sight(edit self, place: Vec2) {
+  view = @camera()
+  share = (place - view.top_left) / view.size
+  slide = (share.max(vec2(0.05, 0.05)).min(vec2(0.95, 0.95)) - share) * @window
+  @follow(Motion { x: @window.x / 2, y: @window.y / 2, dx: slide.x, dy: slide.y })
+}
+
 // The place on the canvas that's under a pixel.
 pub fn Viewpoint.place_under(self, x: F64, y: F64) -> Vec2 {
   (across, down) = @extents()
@@ -47,6 +55,8 @@ pub fn Viewpoint.place_under(self, x: F64, y: F64) -> Vec2 {
   )
   share * whole - surround
 }
+
+pub fn Viewpoint.middle(self) -> Vec2 { @place_under(@window.x / 2, @window.y / 2) }
 
 // How many millimeters of the canvas a fingertip covers on the screen.
 pub fn Viewpoint.fingertip(self) -> F32 { @place_under(14.0, 0.0).x - @place_under(0.0, 0.0).x }

@@ -18,6 +18,18 @@ test "zooming keeps the place under the pointer" {
   expect (viewpoint.camera().size.x - 100).abs() < 0.01
 }
 
+type Percent = Int where 0 <= it <= 100
+
+test "any place on the picture can be brought into sight, at any zoom" (x: Percent, y: Percent) {
+  var viewpoint = wide_view()
+  viewpoint.magnify(each(1.0, 2.0, 7.0))
+  (place, size) = (support.size * vec2(F32(x), F32(y)) / 100, viewpoint.camera().size)
+  viewpoint.keep_in_sight(place)
+  share = (place - viewpoint.camera().top_left) / size
+  expect 0.04 < share.x < 0.96 and 0.04 < share.y < 0.96
+  expect (viewpoint.camera().size - size).length() < 0.01
+}
+
 test "the lamp swings until it's moved, and can't be dragged out of sight" {
   var viewpoint = wide_view()
   start = viewpoint.lamp_place()

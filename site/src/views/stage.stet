@@ -17,7 +17,7 @@ var screen: HTMLCanvasElement? = none
 var viewpoint = Viewpoint.new()
 var pointers = gestures.Pointers.new()
 
-// The place on the canvas that the pointer is over.
+// The place on the canvas that the pointer is over, or that the keys have gone to.
 var hand: Vec2? = none
 
 // Where a finger has landed at the easel. It may be the start of a pinch, so it paints nothing
@@ -107,6 +107,8 @@ fn stop_painting() {
 }
 
 fn move(event: PointerEvent) {
+  // A mouse that's only hovering mustn't drag a stroke that the keys began.
+  if @pointers.count() == 0 { easel.lift_brush() }
   place = @viewpoint.place_under(event.x, event.y)
   @hand = place
   motion = @pointers.move(event)
@@ -132,14 +134,47 @@ fn cancel(event: PointerEvent) {
   @pointers.cancel(event)
 }
 
+// ## The keyboard
+
+// How far an arrow key goes when the whole picture shows, in millimeters.
+const key_step: F32 = 4
+
+// The arrows move the cross-section, or at the easel the brush, which paints while Shift is held.
+fn steer(event: KeyEvent) {
+  if event.ctrl or event.alt or event.meta or @pointers.count() > 0 { return }
+  heading = match event.key {
+    "ArrowLeft" => vec2(-1, 0)
+    "ArrowRight" => vec2(1, 0)
+    "ArrowUp" => vec2(0, -1)
+    "ArrowDown" => vec2(0, 1)
+    else => return
+  }
+
+  event.prevent_default()
+  from = @hand else @viewpoint.middle()
+  place = support.nearest_showing(from + heading * (key_step / F32(@viewpoint.zoom.scale)))
+  @hand = place
+  @viewpoint.keep_in_sight(place)
+  if easel.mode == :age {
+    gallery.inspect(place, @viewpoint.reach())
+  } else if event.shift {
+    if not easel.is_painting { easel.touch_brush(from) }
+    easel.drag_brush(place)
+  } else {
+    easel.lift_brush()
+  }
+}
+
 pub view Stage() {
   live scale = @viewpoint.zoom.scale
 
   <div class="stage">
     <canvas
       id="painting"
-      role="img"
+      role="application"
+      tabindex="0"
       aria-label="An oil painting in a gilt frame"
+      aria-describedby="keys"
       on.mount={@screen = element}
       on.pointerdown={press(event)}
       on.pointermove={move(event)}
@@ -147,7 +182,15 @@ pub view Stage() {
       on.pointerup={lift(event)}
       on.pointercancel={cancel(event)}
       on.wheel.prevent={@viewpoint.follow(gestures.wheel(event, always_zooms: true))}
+      on.keydown={steer(event)}
+      on.blur={easel.lift_brush()}
     ></canvas>
+    <p id="keys">
+      match easel.mode {
+        :paint => "The arrow keys move the brush. Hold Shift to paint."
+        :age => "The arrow keys move the cross-section."
+      }
+    </p>
     if device.has_gpu == false {
       <p class="notice">"This page needs WebGPU to show the painting."</p>
     } else {

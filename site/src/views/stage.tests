@@ -83,3 +83,24 @@ test "keys reach the picture's corners in a close view, which follows them" {
     expect layers_listed(tab) == [layer]
   }
 }
+
+test "a stroke by keys ends when the mouse moves, or the canvas loses the focus" {
+  set_time_limit(15m)
+  tab = open_undrawn()
+  tab.click("Blank")
+  point(tab, 60.0, 60.0)
+  press_keys(tab, "shift+right")
+  one_step = oil_brushed_on(tab)
+  tab.click("Undo")
+
+  point(tab, 60.0, 60.0)
+  press_keys(tab, "shift+right")
+  point(tab, 20.0, 20.0)
+  expect oil_brushed_on(tab) == one_step
+
+  press_keys(tab, "shift+down")
+  tab.focus("Width")
+  press_keys(tab, "shift+down")
+  for _ in 0..2 { tab.click("Undo") }
+  expect oil_brushed_on(tab) == one_step
+}
