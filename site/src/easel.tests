@@ -1,5 +1,5 @@
 import test_tabs { BrowserTab, css, wait }
-import ./visitor { age_shown, open_undrawn, point, tap }
+import ./visitor { age_shown, oil_shown, open_plainly, open_undrawn, point, tap }
 
 with test_tabs
 
@@ -106,4 +106,52 @@ test "fingers paint just when one of them taps or slides by itself" {
       }
     }
   }
+}
+
+// ## Nothing that she makes is lost
+
+fn paint_stroke(tab: BrowserTab) {
+  tab.press_in(css("#painting"), "down")
+  tab.press_in(css("#painting"), "shift+right")
+}
+
+test "her own habits can be brought back after she tries a painter's" {
+  set_time_limit(15m)
+  tab = open_plainly()
+  tab.click("Paint")
+  tab.type("Body oil", "41")
+  tab.click("Careful")
+  tab.click("Undo")
+  expect tab.value("Body oil") == "41" and tab.value("Finish oil") == "28"
+}
+
+test "a stroke can be brought back after one Undo too many" {
+  set_time_limit(15m)
+  tab = open_plainly()
+  tab.click("Blank")
+  paint_stroke(tab)
+  tab.click("Undo")
+  expect tab.is_disabled("Scrape this layer")
+  tab.click("Redo")
+  expect tab.is_enabled("Scrape this layer") and tab.is_disabled("Redo")
+}
+
+test "her picture can be brought back after a hundred strokes on another" {
+  set_time_limit(15m)
+  tab = open_plainly()
+  tab.click("Blank")
+  paint_stroke(tab)
+  tab.click("Lemons")
+  for _ in 0..100 { paint_stroke(tab) }
+  for _ in 0..101 { tab.click("Undo") }
+  expect tab.attribute("Blank", "aria-pressed") == "true" and tab.is_enabled("Scrape this layer")
+}
+
+test "a reload asks before it throws her picture away" {
+  set_time_limit(15m)
+  tab = open_plainly()
+  tab.click("Blank")
+  paint_stroke(tab)
+  tab.reload()
+  expect tab.browser_messages() == ["Leave site?"]
 }
