@@ -1,5 +1,6 @@
 import test_tabs { BrowserTab, css, wait }
-import ./visitor { age_shown, oil_shown, open_plainly, open_undrawn, point, tap }
+import ./picture { Richness }
+import ./visitor { age_shown, oil_brushed_on, open_plainly, open_undrawn, point, tap }
 
 with test_tabs
 
@@ -154,4 +155,84 @@ test "a reload asks before it throws her picture away" {
   paint_stroke(tab)
   tab.reload()
   expect tab.browser_messages() == ["Leave site?"]
+}
+
+type Move =
+  | stroke
+  | scrape
+  | take_up(Tier)
+  | choose(Subject)
+  | imitate(Manner)
+  | set_oil(Tier, Richness)
+
+fn make(tab: BrowserTab, move: Move) {
+  match move {
+    :stroke => paint_stroke(tab)
+    :scrape => if tab.is_enabled("Scrape this layer") { tab.click("Scrape this layer") }
+    :take_up(chosen) => tab.click(chosen.label)
+    :choose(subject) => tab.click(subject.label)
+    :imitate(chosen) => tab.click(chosen.label)
+    :set_oil(chosen, oil) => tab.type("{chosen.label} oil", "{oil}")
+  }
+}
+
+// The picture's name, the habits, and how much oil its strokes hold.
+fn work_shown(tab: BrowserTab) -> (List<Text>, List<Text>, Int) {
+  (
+    tab.texts(css("[aria-label=Picture] [aria-pressed=true]")),
+    tab.texts(css(".layer output")),
+    oil_brushed_on(tab),
+  )
+}
+
+test "whatever she does, Undo goes back through all of her work, and Redo comes forward again" (
+  moves: [Move; 5],
+) {
+  set_time_limit(15m)
+  tab = open_plainly()
+  tab.click("Paint")
+  var works = [work_shown(tab)].map(work => work)
+  for k, move in moves {
+    make(tab, move)
+
+    // A run of changes to the layers' settings needn't be kept at each value on the way.
+    is_passing = move is :set_oil(_, _)
+      and moves[k + 1..].first_where(next => next is not :take_up(_)) is some(:set_oil(_, _))
+    if not is_passing and works.last() != work_shown(tab) { works.push(work_shown(tab)) }
+  }
+
+  for work in reverse works {
+    while work_shown(tab) != work { tab.click("Undo") }
+  }
+
+  for work in works {
+    while work_shown(tab) != work { tab.click("Redo") }
+  }
+}
+
+test "leaving asks just when she has made something" (move: Move) {
+  set_time_limit(15m)
+  tab = open_plainly()
+  tab.click("Paint")
+  habits_before = tab.texts(css(".layer output"))
+  make(tab, move)
+  is_her_own = move is :stroke | :scrape
+    or (move is :set_oil(_, _) and tab.texts(css(".layer output")) != habits_before)
+  tab.reload()
+  expect tab.browser_messages().is_empty() == not is_her_own
+}
+
+test "leaving asks once the notebook has paintings to compare" {
+  set_time_limit(15m)
+  tab = open_plainly()
+  tab.click("Blank")
+  tab.click("Age")
+  painters = each(1, 2)
+  for painter in ["Careful", "Oily"][..painters] {
+    tab.click(painter)
+    wait(51s)
+  }
+
+  tab.reload()
+  expect tab.browser_messages().size == painters - 1
 }

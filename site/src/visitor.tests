@@ -57,3 +57,12 @@ pub fn age_shown(tab: BrowserTab) -> Text { tab.texts(css(".age")).join("") }
 pub fn oil_shown(tab: BrowserTab) -> List<Int> {
   tab.texts(css(".account dd")).filter_map(text => text.replace(",", "").to_int())
 }
+
+// From the easel, and back to it.
+pub fn oil_brushed_on(tab: BrowserTab) -> Int {
+  tab.click("Age")
+  wait(125ms)
+  oil = oil_shown(tab)[3]
+  tab.click("Paint")
+  oil
+}

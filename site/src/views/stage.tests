@@ -1,5 +1,5 @@
 import test_tabs { BrowserTab, css, wait }
-import ../visitor { finding, oil_shown, open_plainly, open_undrawn, point, tap }
+import ../visitor { finding, oil_brushed_on, oil_shown, open_plainly, open_undrawn, point, tap }
 
 with test_tabs
 
@@ -25,14 +25,6 @@ test "the keyboard alone can paint a stroke, and cut a section through it" {
   expect layers_listed(tab) == ["Underpainting"]
   press_keys(tab, "up", times: 3)
   expect layers_listed(tab).is_empty() and finding(tab) == "Bare canvas."
-}
-
-fn oil_brushed_on(tab: BrowserTab) -> Int {
-  tab.click("Age")
-  wait(125ms)
-  oil = oil_shown(tab)[3]
-  tab.click("Paint")
-  oil
 }
 
 test "keys paint what the mouse does along the same path, and nothing while Shift is up" {
