@@ -18,6 +18,9 @@ pub data Picture { subject: Subject, dabs: List<List<Dab>> }
 
 fn Picture.of(subject: Subject) -> Picture { Picture { subject, dabs: engine.paint(subject) } }
 
+// All that Undo brings back.
+data Work { picture: Picture, habits: [Habit; 3] }
+
 pub var mode = Mode.age
 pub var tier = Tier.finish
 pub var habits = Manner.hasty.habits()
@@ -28,7 +31,15 @@ var stroke: Stroke? = none
 
 // A stroke may begin on the wall, and changes nothing until it reaches the picture.
 var has_stroke_landed = false
-var history = versions.History<Picture>.new(max_steps: 40)
+
+var history = versions.History<Work>.new(max_steps: 1000)
+
+// A slider sends many changes, so those in a row to one layer's habit are one step, until she
+// leaves the easel.
+var tier_being_set: Tier? = none
+
+// Each ready picture is painted once, so that the steps in the history can share its dabs.
+var ready_pictures = Map<Subject, Picture>()
 
 // The first goes up whenever the picture or the habits change. The second does too, unless the
 // change only adds dabs to the layer in hand.
@@ -37,6 +48,7 @@ pub var repaints = 0
 
 pub live is_painting = @stroke is not none
 pub live can_undo = @history.can_undo()
+pub live can_redo = @history.can_redo()
 pub live dabs_in_hand = @picture.dabs[Int(@tier)].size
 pub live manner = Manner.all.first_where(known => known.habits() == @habits)
 
@@ -50,16 +62,20 @@ pub fn layers() -> List<Layer> {
   })
 }
 
-pub fn set_mode(chosen: Mode) { @mode = chosen }
+pub fn set_mode(chosen: Mode) { (@mode, @tier_being_set) = (chosen, none) }
 
 pub fn set_tier(chosen: Tier) { @tier = chosen }
 
 pub fn set_habit(of: Tier, habit: Habit) {
+  if habit == @habits[Int(of)] { return }
+  if @tier_being_set != of { begin_step() }
+  @tier_being_set = of
   @habits[Int(of)] = habit
   note_repaint()
 }
 
 pub fn imitate(chosen: Manner) {
+  if @manner != chosen { begin_step() }
   @habits = chosen.habits()
   note_repaint()
 }
@@ -73,8 +89,10 @@ fn note_repaint() {
 
 // A blank canvas has nothing to age, so it goes straight to the easel.
 pub fn begin(subject: Subject) {
-  @history.record(@picture)
-  @picture = Picture.of(subject)
+  ready = @ready_pictures.get(subject) else Picture.of(subject)
+  @ready_pictures[subject] = ready
+  if @picture != ready { begin_step() }
+  @picture = ready
   if subject == :blank { (@mode, @tier) = (:paint, :underpainting) }
   note_repaint()
 }
@@ -99,18 +117,40 @@ pub fn lift_brush() { @stroke = none }
 
 fn add(dab: Dab) {
   if not dab.is_showing() { return }
-  if not @has_stroke_landed { @history.record(@picture) }
+  if not @has_stroke_landed { begin_step() }
   @has_stroke_landed = true
   @picture.dabs[Int(@tier)].push(dab)
   @revision += 1
 }
 
 pub fn scrape() {
-  @history.record(@picture)
+  begin_step()
   @picture.dabs[Int(@tier)].clear()
   note_repaint()
 }
 
+// ## Undo
+
+fn current_work() -> Work { Work { picture: @picture, habits: @habits } }
+
+// Call this before any change to the picture or the habits.
+fn begin_step() {
+  @history.record(current_work())
+  @tier_being_set = none
+}
+
 pub fn undo() {
-  if @history.undo(edit @picture) { note_repaint() }
+  var work = current_work()
+  if @history.undo(edit work) { restore(work) }
+}
+
+pub fn redo() {
+  var work = current_work()
+  if @history.redo(edit work) { restore(work) }
+}
+
+fn restore(work: Work) {
+  (@picture, @habits, @tier_being_set) = (work.picture, work.habits, none)
+  lift_brush()
+  note_repaint()
 }

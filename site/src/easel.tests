@@ -126,6 +126,20 @@ test "her own habits can be brought back after she tries a painter's" {
   expect tab.value("Body oil") == "41" and tab.value("Finish oil") == "28"
 }
 
+test "a slider's changes are one step, but habits that she has aged are kept" {
+  set_time_limit(15m)
+  tab = open_plainly()
+  tab.click("Paint")
+  for oil in ["50", "49"] { tab.type("Body oil", oil) }
+  tab.click("Age")
+  tab.click("Paint")
+  tab.type("Body oil", "17")
+  for oil in ["49", "55"] {
+    tab.click("Undo")
+    expect tab.value("Body oil") == oil
+  }
+}
+
 test "a stroke can be brought back after one Undo too many" {
   set_time_limit(15m)
   tab = open_plainly()

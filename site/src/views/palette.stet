@@ -62,6 +62,7 @@ fn drying_words(drying: F32) -> Str {
 pub view EaselBar() {
   <div class="timeline">
     <button disabled={not easel.can_undo} on.click={easel.undo()}>"Undo"</button>
+    <button disabled={not easel.can_redo} on.click={easel.redo()}>"Redo"</button>
     <button disabled={easel.dabs_in_hand == 0} on.click={easel.scrape()}>
       "Scrape this layer"
     </button>
