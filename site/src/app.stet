@@ -1,4 +1,5 @@
 // The page.
+import router
 import site
 import widgets/tabs
 import ./easel { Mode }
@@ -12,6 +13,13 @@ import ./views/stage { Stage }
 import ./views/timeline { Timeline }
 
 const config = site.Config { wasm: ["site/src/engine"] }
+
+// Nothing is kept after a reload. The opening picture gets into the notebook by itself.
+task guard_work {
+  run while easel.has_own_work or gallery.entries.size > 1
+
+  await router.ask_before_leaving("Leave, and lose your painting and your notes?")
+}
 
 view Page() {
   <main class="dark">

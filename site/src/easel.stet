@@ -26,6 +26,9 @@ pub var tier = Tier.finish
 pub var habits = Manner.hasty.habits()
 pub var picture = Picture.of(:estuary)
 
+// Whether she has done more than choose among the ready pictures and painters.
+pub var has_own_work = false
+
 pub var brush = Brush {}
 var stroke: Stroke? = none
 
@@ -69,7 +72,7 @@ pub fn set_tier(chosen: Tier) { @tier = chosen }
 pub fn set_habit(of: Tier, habit: Habit) {
   if habit == @habits[Int(of)] { return }
   if @tier_being_set != of { begin_step() }
-  @tier_being_set = of
+  (@tier_being_set, @has_own_work) = (of, true)
   @habits[Int(of)] = habit
   note_repaint()
 }
@@ -118,7 +121,7 @@ pub fn lift_brush() { @stroke = none }
 fn add(dab: Dab) {
   if not dab.is_showing() { return }
   if not @has_stroke_landed { begin_step() }
-  @has_stroke_landed = true
+  (@has_stroke_landed, @has_own_work) = (true, true)
   @picture.dabs[Int(@tier)].push(dab)
   @revision += 1
 }
@@ -126,6 +129,7 @@ fn add(dab: Dab) {
 pub fn scrape() {
   begin_step()
   @picture.dabs[Int(@tier)].clear()
+  @has_own_work = true
   note_repaint()
 }
 
