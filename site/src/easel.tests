@@ -204,23 +204,25 @@ test "whatever she does, Undo goes back through all of her work, and Redo comes 
 ) {
   set_time_limit(15m)
   tab = open_plainly()
-  tab.click("Paint")
-  var works = [work_shown(tab)].map(work => work)
+  tab.click("Blank")
+  var works: List<(List<Text>, List<Text>, Int)> = [work_shown(tab)]
   for k, move in moves {
     make(tab, move)
 
     // A run of changes to the layers' settings needn't be kept at each value on the way.
     is_passing = move is :set_oil(_, _)
       and moves[k + 1..].first_where(next => next is not :take_up(_)) is some(:set_oil(_, _))
-    if not is_passing and works.last() != work_shown(tab) { works.push(work_shown(tab)) }
+    if not is_passing { works.push(work_shown(tab)) }
   }
 
-  for work in reverse works {
-    while work_shown(tab) != work { tab.click("Undo") }
-  }
-
-  for work in works {
-    while work_shown(tab) != work { tab.click("Redo") }
+  var shown = work_shown(tab)
+  for (button, wanted) in [("Undo", works.reversed()), ("Redo", works)] {
+    for work in wanted {
+      while shown != work {
+        tab.click(button)
+        shown = work_shown(tab)
+      }
+    }
   }
 }
 
