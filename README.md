@@ -7,24 +7,35 @@ A small oil painting hangs under a slanting lamp, and three hundred years pass i
 - **Drag the lamp** to rake the surface with light, and scroll or pinch to look closely.
 - **Click any crack** for a cross-section, which says when it opened and why.
 - **Look at the oil or the strain** in false color, or at the picture when it was new.
+- **Without a mouse,** Tab to the picture. The arrow keys move the cross-section, or the brush, which paints while Shift is held.
 
-It's written in Stet, and needs a browser that has WebGPU. Nothing is kept after a reload.
+It's written in Stet, and needs a browser that has WebGPU. Nothing is kept after a reload, so the page asks before it's left with work in it.
 
     stet run      # serves it at http://127.0.0.1:8080
     stet prove    # proves the claims
     stet test     # runs the tests, which takes some minutes since the GPU is drawn in software
 
+## Questions for the owner
+
+- **Should a student's work be saved?** Today the page only asks before it's left, and a crash, or a phone that drops the tab, can't ask. It could keep her strokes, habits and notebook in the browser.
+- **Must the top always harden first?** Today each pigment has its own speed, so lead white can harden under bitumen. Holding each layer back to the pace of the one above would make it so, and change which cracks open.
+- **Should a crack stop wet oil?** Today oil seeps across one in every layer, even the one that split. That changes how much the far side shrinks later, so paint beyond a crack still has that slow effect on a cell's strain.
+- **Is paint that's sheared or pushed together strained?** Today it is, just as if it were pulled apart. So 59 of the hasty estuary's 29,011 cracks open with no gap, nearly all by shearing.
+- **Should "Covered too soon" head a crack over a layer that had dried hard?** Today it does, when wet oil from a rich, slow top soaks in afterward, and the words say so. That could be a cause of its own.
+- **Should the notebook say more about her own paintings?** Today each is listed under the ready picture that it began as, however much she changed it, and her own habits are just "You".
+
 ## The rules that it keeps
 
-The picture is about 29,000 six-sided cells. A crack runs along the side that two of them share, so each side has its own strain, and its strength is that of the weaker cell. These rules are proved, for calls that return. Each says where its proof stops.
+The picture is about 29,000 six-sided cells. A crack runs along the side that two of them share, so each side has its own strain, and its strength is that of the weaker cell. These rules are proved, for calls that return. Each says where its proof stops. The prover also assumes that the claims' own readings of a cell's layers return.
 
 - **Oil is counted exactly.** The picoliters in the paint, in the canvas and lost to the air always add up to what was brushed on, and that's just what the layers hold in the cells that they cover. Ageing adds no oil, the air gives none back, and none gets into a layer where it wasn't painted. What the cells have each lost adds up to what's in the air. The four figures that are handed to the page are these. Which cells a dab covers, and that the page prints each figure by its name, are only tested. (oil.stet, strata.stet, painting.stet, survey.stet)
 - **A cell cracks only when its strain exceeds its strength.** That holds for each whole step of ageing, and a crack keeps the true strain and strength from that moment. A crack never closes, and each is listed once. If a step leaves any side overstrained, some side cracked in that step. The formulas for strain and strength, and which overstrained sides go first, are only tested. (film.stet, splitting.stet, painting.stet)
-- **Strain is never passed across an open crack.** An open side has no strain. However the paint beyond a cell's cracks is changed, that cell's strains and its next move stay exactly the same. That's proved of one cell and one move, and tested of a whole island as it slides and splits. Strain can still go round a crack's tip, and wet oil can still seep under a crack. (film.stet)
+- **Strain is never passed across an open crack.** An open side has no strain. However the paint beyond a cell's cracks is changed, that cell's strains and its next move stay exactly the same. That's proved of one cell and one move, and tested of a whole island as it slides and splits. Strain can still go round a crack's tip, and wet oil can still seep across a crack. Nothing proves that a cell's shrinking and strength are worked out from that cell alone. (film.stet)
 - **Each crack has one diagnosis, which never changes.** It's dated the day that the crack opened, and blames whichever cell beside it had shrunk more. Its top layer and soft layer are that cell's, as they were at 0 days. Working out a layer's percentages, and the words that give them, are only tested. (painting.stet, diagnosis.stet, strata.stet)
 - **No crack in the first ten years is put down to "Old age" or "Too much oil".** (painting.stet)
 - **A crack from sliding always has a soft layer to name,** and no explanation panics. The type of a diagnosis also checks the first of those at run time. (diagnosis.stet)
 - **A cross-section describes the clicked cell, or else the cell that its crack is blamed on.** It's headed "Bare canvas." just when it shows no crack and the clicked cell has no paint, and only then does it list no layer. A crack's words and figures are from the same crack, and cutting a section never panics. Finding the cell under a click, and the nearest crack, are only tested. (section.stet, views/inspector.stet)
+- **The cross-section takes a crack's depth from its diagnosis.** One from sliding goes down through the blamed cell's top layer and no farther, and any other through every layer. That the shader draws that depth is only tested. (draw/microscope.stet)
 - **No cause is commoner than the one that's found for the notebook.** (findings.stet)
 
 These are only tested:
@@ -34,17 +45,28 @@ These are only tested:
 - How much paint shrinks, and how strong it is. So it's only tested that cracks do appear, and that lean over fat cracks early.
 - That a crack is drawn along each open side and no other, and joins those that it meets. That's checked side by side with the shaders' code on the CPU, and only by a few pixels on the GPU.
 - What the lenses measure, wrinkles, yellowing and the notebook's other figures.
-- The rest of how a crack's cause is chosen, how deep it's drawn, and its words.
+- The rest of how a crack's cause is chosen, and its words.
+- That a click anywhere on a drawn crack finds one, at any zoom.
+- All that's under "At the easel" below, and the keys.
 - All that the page shows, and how it passes clicks and time to the painting. Tests look in the picture for the paint, the frame, the lamp's light, cracks, wrinkles, yellowing, the false colors, a brushstroke and the cross-section, and read the text back.
 
 The rates are made up to behave as conservators say that paint does, and aren't measurements. The layers crack as one film, from the day that the last is laid, so how deep a crack is drawn follows from its cause. Cracks are drawn wider than they are. It has only been run on Chromium's software GPU.
 
+## At the easel
+
+- **Paint that misses the picture changes nothing.** A stroke may begin on the wall or the frame, and counts from where it touches the picture. A layer that covers nothing takes no time to dry.
+- **A finger paints once it slides or lifts by itself,** so a pinch leaves no mark.
+- **Undo and Redo go through the last 1,000 changes** to the picture and the habits, including a choice of another picture or painter. Changes in a row to one layer's settings are one step, until she leaves the easel. A new change drops what could have been redone.
+- **Leaving the page asks first** once she has painted, scraped or set a layer herself, or has two paintings in the notebook.
+- **"Still wet" is a forecast for an ordinary pigment on bare canvas.** Slow pigments will be wetter.
+
 ## What the cross-section says
 
+- **A click finds the nearest crack** within 14 pixels, or within 1.25 mm if that's farther.
 - **The words and the layer list describe the same cell.** At a crack, that's whichever of the two beside it had shrunk more when it opened. Elsewhere it's the cell that was clicked.
 - **"Bare canvas" means that the clicked cell has no paint.** Paint with no crack in reach says "No crack here yet." Its strain and strength are those of a side that it shares with other paint, an uncracked one if it has any, and are left out if it shares none.
 - **Every figure that the words give for a layer is one that the list gave at 0 days,** in that cell.
-- **A crack from sliding on wet paint names the soft layer.** Of the layers under the top one, that's the one that held the most wet oil at 0 days, or the upper one in a tie. The cause is "Lean over fat" if the top layer's oil was more than 3 points below the soft layer's, before either is rounded, and otherwise "Covered too soon". If the soft layer was hard then, the words say so, and that wet oil soaked in afterward.
+- **A crack from sliding on wet paint names the soft layer.** Of the layers under the top one, that's the one that held the most wet oil at 0 days, or the upper one in a tie. The cause is "Lean over fat" if the top layer's oil was more than 3 points below the soft layer's, before either is rounded, and otherwise "Covered too soon". For that second cause, if the soft layer was hard then, the words say so, and that wet oil soaked in afterward. They don't say which layer hardened first, since that depends on the pigments.
 - **A crack in the first ten years is never "Old age" or "Too much oil".** Where it would be, it's "Pulled by its neighbors", which is drawn through every layer as those are.
 
 ## The code
@@ -63,4 +85,4 @@ It's all in site/src.
 
 The brushstrokes are drawn once into a texture. So in a test, let a frame pass after the picture changes, before you turn `set_gpu_drawing` off.
 
-The page uses Stet's look, icons, tabs, dialog, data table, gestures and undo, and the rules and buttons of extra/zoomable. It leaves the `Zoomable` view, which enlarges what's already drawn and takes every drag, where this canvas has to redraw its cracks sharply and be painted on. It leaves tooltips and shortcuts too: a pigment's name is always shown once it's chosen, and there are no commands beyond the buttons.
+The page uses Stet's look, icons, tabs, dialog, data table, gestures and undo, and the rules and buttons of extra/zoomable. It leaves the `Zoomable` view, which enlarges what's already drawn and takes every drag, where this canvas has to redraw its cracks sharply and be painted on. It leaves tooltips and shortcuts too: a pigment's name is always shown once it's chosen, and the only keys are arrows, which belong to the picture or the lamp while it has the focus.
