@@ -173,6 +173,54 @@ test "a crack in young paint is put down to its neighbors, and goes down into th
   expect is_resin(section_color(tab, 2.0, 80.0)) and not is_resin(section_color(tab, 60.0, 80.0))
 }
 
+// The same pixel each time, since the cracks in a spot depend on just where it falls.
+fn tap_spot(tab: BrowserTab) {
+  tab.point_at(css("#painting"), 450.0, 350.0)
+  tab.pointer_down()
+  tab.pointer_up()
+}
+
+test "madder on lead white that had two years to dry is softened by wet oil" {
+  set_time_limit(15m)
+  tab = open_undrawn()
+  tab.resize(1280, 800)
+  tab.click("Blank")
+  tab.type("Width", "40")
+  tab.type("Underpainting dries for", "Two years")
+  for (tier, pigment, oil, depth) in [
+    ("Underpainting", "Lead white", "24", "60"),
+    ("Body", "Madder lake", "50", "180"),
+  ] {
+    tab.click(tier)
+    tab.click(pigment)
+    tab.type("{tier} oil", oil)
+    tab.type("{tier} depth", depth)
+    wait(125ms)
+    tap_spot(tab)
+  }
+
+  tab.click("Age it 300 years")
+  wait(52s)
+  tap_spot(tab)
+  wait(125ms)
+  expect age_shown(tab) == "300 years"
+  expect tab.has_text(css(".figures"), "0.7805% exceeded its strength of 0.7724%")
+  expect finding(tab) == "Softened by wet oil, after 85 years."
+  expect tab.has_text(
+    css(".finding"),
+    "the underpainting was hard, but wet oil soaked in afterward",
+  )
+
+  // The crack goes through the madder, and stops at the white.
+  tab.resize(412, 1400)
+  let_pass(tab, 0s)
+  expect is_resin(section_color(tab, 0.0, 45.0)) and not is_resin(section_color(tab, 60.0, 45.0))
+  for x in -20..=20 { expect section_color(tab, F64(x), 95.0).g > 100 }
+
+  tab.click("Notebook")
+  expect tab.texts(css(".notebook td"))[4] == "Softened by wet oil"
+}
+
 test "a thin stroke is paint all the way down, and the canvas beside it is bare" {
   set_time_limit(15m)
   tab = open_gallery()

@@ -1,5 +1,6 @@
 import shading { vec2 }
 import ../diagnosis { Diagnosis }
+import ../findings { Findings }
 import ../lattice { Axis, Lattice }
 import ../painting { Painting }
 import ../paints { Pigment }
@@ -294,6 +295,55 @@ test "every figure for a layer is the list's at 0 days, in even paint" (
   set_time_limit(4m)
   layers = coats.map(((pigment, oil, thickness, wait)) => even(pigment, oil, thickness, wait: wait))
   expect_true_words(Painting.new(Lattice { columns: 10, rows: 10 }, layers))
+}
+
+// ## Paint that had dried
+
+fn at_300_years(layers: [Layer]) -> Painting {
+  aged(Painting.new(swatches.swatch_cells, layers), 300.0)
+}
+
+// The sections of all the cracks that have this heading.
+fn headed(painting: Painting, title: Str) -> List<Section> {
+  cuts = painting.film.cracks.map(crack => click_crack(painting, crack.seam))
+  cuts.filter(cut => headline(cut).starts_with("{title}, after "))
+}
+
+test "fat over lean that had two years to dry wasn't covered too soon" {
+  painting = at_300_years([even(:lead_white, 24, 60, wait: :two_years), even(:madder, 50, 180)])
+  softened = headed(painting, "Softened by wet oil")
+  expect softened.size == 283 and headed(painting, "Old age").size == 63
+  expect painting.film.cracks.size == 283 + 63
+  expect Findings.of(painting).commonest_cause?.title == "Softened by wet oil"
+  for cut in softened {
+    expect story(cut)
+      == "When the picture was new, the underpainting was hard, but wet oil soaked in afterward, so the paint on top had nothing firm to hold on to as it hardened and shrank."
+  }
+}
+
+test "a layer that was 8% wet was softened by wet oil" {
+  painting = at_300_years([even(:lead_white, 15, 60, wait: :week), even(:bitumen, 50, 180)])
+  softened = headed(painting, "Softened by wet oil")
+  expect softened.size == 262 and headed(painting, "Old age").size == 41
+  expect painting.film.cracks.size == 262 + 41
+  for cut in softened {
+    expect story(cut).contains("the underpainting was 8% wet, but wet oil soaked in afterward")
+  }
+}
+
+test "a layer that was 12% wet was covered too soon" {
+  painting = at_300_years([even(:lead_white, 24, 60, wait: :week), even(:madder, 50, 180)])
+  too_soon = headed(painting, "Covered too soon")
+  expect too_soon.size == 326 == painting.diagnoses.count(crack => crack.cause.is_shallow)
+  for cut in too_soon {
+    expect story(cut)
+      == "When the picture was new, the underpainting was 12% wet. The paint on top shrank as it hardened, and had nothing firm to hold on to."
+  }
+}
+
+test "lead white on bitumen that had half a year to dry is lean over fat" {
+  painting = at_300_years([even(:bitumen, 55, 90, wait: :half_year), even(:lead_white, 28, 50)])
+  expect headed(painting, "Lean over fat").size == 446 == painting.film.cracks.size
 }
 
 // ## Young paint
