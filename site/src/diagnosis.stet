@@ -56,10 +56,22 @@ pub spec fn Diagnosis.is_true_of(self, painted: Strata) -> Bool {
     }
 }
 
+// Whether its cause suits how wet its soft layer is in these strata. The painter's haste or order
+// of layers is never blamed for one that was under 10% wet.
+pub spec fn Diagnosis.suits_wetness_in(self, painted: Strata) -> Bool {
+  opaque
+
+  soft = @soft else return true
+  pool = painted.pool(soft.level(), @cell)
+  is_under_ten_percent = 100 * pool.wet < 10 * (pool.wet + pool.hard)
+  if @cause is :lean_over_fat | :covered_too_soon { not is_under_ten_percent } else { true }
+}
+
 // `painted` is the paint as it was at 0 days.
 pub fn Diagnosis.of(day: F64, painted: Strata, cell: Size, wear: Wear) -> Diagnosis {
   claim result.cell == cell and identical(result.day, day) and identical(result.shrink, wear.shrink)
   claim if cell < painted.lattice.size() { result.is_true_of(painted) }
+  claim if cell < painted.lattice.size() { result.suits_wetness_in(painted) }
   claim if day < 3650.0 { result.cause is not :old_age | :too_rich }
 
   core = Core.of(painted, cell)

@@ -31,6 +31,8 @@ pub type Painting {
   }
   // Its layers are those that the cell had at 0 days.
   claim every diagnosis in @diagnoses { diagnosis.is_true_of(@painted) }
+  // Its cause suits how wet its soft layer was then.
+  claim every diagnosis in @diagnoses { diagnosis.suits_wetness_in(@painted) }
   // No crack in a picture's first ten years is put down to years of wasting away.
   claim every crack in @diagnoses {
     if crack.day < 3650.0 { crack.cause is not :old_age | :too_rich }

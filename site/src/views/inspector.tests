@@ -346,6 +346,29 @@ test "lead white on bitumen that had half a year to dry is lean over fat" {
   expect headed(painting, "Lean over fat").size == 446 == painting.film.cracks.size
 }
 
+// Dry paint is softened most readily by a deep, rich coat of a slow pigment.
+type Deep = Int where 120 <= it <= 180
+
+test "a crack from sliding is softened by wet oil just if its soft layer was under 10% wet" (
+  under: (Pigment, Richness, Microns),
+  over: (Fat, Deep),
+) {
+  set_time_limit(4m)
+  fresh = Painting.new(Lattice { columns: 10, rows: 10 }, [
+    even(under.0, under.1, under.2, wait: each(Wait.week, :month, :two_years)),
+    even(each(Pigment.madder, :bitumen), over.0, over.1),
+  ])
+  ancient = aged(fresh, 300.0)
+  for crack in ancient.film.cracks {
+    cut = click_crack(ancient, crack.seam)
+    diagnosis = cut.crack else never
+    pool = fresh.strata.pool(1, diagnosis.cell)
+    had_dried = F64(pool.wet) / F64(pool.total()) < 0.1
+    expect headline(cut).starts_with("Softened by wet oil")
+      == (diagnosis.cause.is_shallow and had_dried)
+  }
+}
+
 // ## Young paint
 
 test "the hasty estuary's early cracks aren't put down to age" {
