@@ -21,7 +21,6 @@ It's written in Stet, and needs a browser that has WebGPU. Nothing is kept after
 - **Must the top always harden first?** Today each pigment has its own speed, so lead white can harden under bitumen. Holding each layer back to the pace of the one above would make it so, and change which cracks open.
 - **Should a crack stop wet oil?** Today oil seeps across one in every layer, even the one that split. That changes how much the far side shrinks later, so paint beyond a crack still has that slow effect on a cell's strain.
 - **Is paint that's sheared or pushed together strained?** Today it is, just as if it were pulled apart. So 59 of the hasty estuary's 29,011 cracks open with no gap, nearly all by shearing.
-- **Should "Covered too soon" head a crack over a layer that had dried hard?** Today it does, when wet oil from a rich, slow top soaks in afterward, and the words say so. That could be a cause of its own.
 - **Should the notebook say more about her own paintings?** Today each is listed under the ready picture that it began as, however much she changed it, and her own habits are just "You".
 
 ## The rules that it keeps
@@ -32,6 +31,7 @@ The picture is about 29,000 six-sided cells. A crack runs along the side that tw
 - **A cell cracks only when its strain exceeds its strength.** That holds for each whole step of ageing, and a crack keeps the true strain and strength from that moment. A crack never closes, and each is listed once. If a step leaves any side overstrained, some side cracked in that step. The formulas for strain and strength, and which overstrained sides go first, are only tested. (film.stet, splitting.stet, painting.stet)
 - **Strain is never passed across an open crack.** An open side has no strain. However the paint beyond a cell's cracks is changed, that cell's strains and its next move stay exactly the same. That's proved of one cell and one move, and tested of a whole island as it slides and splits. Strain can still go round a crack's tip, and wet oil can still seep across a crack. Nothing proves that a cell's shrinking and strength are worked out from that cell alone. (film.stet)
 - **Each crack has one diagnosis, which never changes.** It's dated the day that the crack opened, and blames whichever cell beside it had shrunk more. Its top layer and soft layer are that cell's, as they were at 0 days. Working out a layer's percentages, and the words that give them, are only tested. (painting.stet, diagnosis.stet, strata.stet)
+- **No crack is put down to "Covered too soon" or "Lean over fat" if its soft layer was under 10% wet at 0 days,** and none to "Softened by wet oil" otherwise. Whether a crack came from sliding at all, and that the heading gives its cause, are only tested. (painting.stet, diagnosis.stet)
 - **No crack in the first ten years is put down to "Old age" or "Too much oil".** (painting.stet)
 - **A crack from sliding always has a soft layer to name,** and no explanation panics. The type of a diagnosis also checks the first of those at run time. (diagnosis.stet)
 - **A cross-section describes the clicked cell, or else the cell that its crack is blamed on.** It's headed "Bare canvas." just when it shows no crack and the clicked cell has no paint, and only then does it list no layer. A crack's words and figures are from the same crack, and cutting a section never panics. Finding the cell under a click, and the nearest crack, are only tested. (section.stet, views/inspector.stet)
@@ -66,7 +66,8 @@ The rates are made up to behave as conservators say that paint does, and aren't 
 - **The words and the layer list describe the same cell.** At a crack, that's whichever of the two beside it had shrunk more when it opened. Elsewhere it's the cell that was clicked.
 - **"Bare canvas" means that the clicked cell has no paint.** Paint with no crack in reach says "No crack here yet." Its strain and strength are those of a side that it shares with other paint, an uncracked one if it has any, and are left out if it shares none.
 - **Every figure that the words give for a layer is one that the list gave at 0 days,** in that cell.
-- **A crack from sliding on wet paint names the soft layer.** Of the layers under the top one, that's the one that held the most wet oil at 0 days, or the upper one in a tie. The cause is "Lean over fat" if the top layer's oil was more than 3 points below the soft layer's, before either is rounded, and otherwise "Covered too soon". For that second cause, if the soft layer was hard then, the words say so, and that wet oil soaked in afterward. They don't say which layer hardened first, since that depends on the pigments.
+- **A crack from sliding on wet paint names the soft layer.** Of the layers under the top one, that's the one that held the most wet oil at 0 days, or the upper one in a tie. The words don't say which layer hardened first, since that depends on the pigments.
+- **Its cause is "Softened by wet oil" if the soft layer was under 10% wet at 0 days,** before rounding, whichever layer had more oil. The words say that it was hard, or how wet it was, and that wet oil soaked in afterward. Otherwise the cause is "Lean over fat" if the top layer's oil was more than 3 points below the soft layer's, before either is rounded, and "Covered too soon" if it wasn't.
 - **A crack in the first ten years is never "Old age" or "Too much oil".** Where it would be, it's "Pulled by its neighbors", which is drawn through every layer as those are.
 
 ## The code

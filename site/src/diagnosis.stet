@@ -6,6 +6,7 @@ import ./wear { Core, Wear }
 pub table Cause    | title: Str                | is_shallow: Bool {
   lean_over_fat    | "Lean over fat"           | true
   covered_too_soon | "Covered too soon"        | true
+  softened         | "Softened by wet oil"     | true
   starved          | "Starved of oil"          | false
   too_rich         | "Too much oil"            | false
   old_age          | "Old age"                 | false
@@ -36,7 +37,7 @@ pub fn Reading.wetness(self) -> Text {
 // `cell` to blame, as they were at 0 days. There's no soft layer if the top one is alone, and then
 // the paint can't have slid.
 pub data Diagnosis { day: F64, cause: Cause, cell: Size, top: Reading, soft: Reading?, shrink: F64 }
-  where soft is not none or cause is not :lean_over_fat | :covered_too_soon
+  where soft is not none or not cause.is_shallow
 
 spec fn Reading.level(self) -> Level { Int(@tier) + 1 }
 
@@ -57,14 +58,18 @@ pub spec fn Diagnosis.is_true_of(self, painted: Strata) -> Bool {
 }
 
 // Whether its cause suits how wet its soft layer is in these strata. The painter's haste or order
-// of layers is never blamed for one that was under 10% wet.
+// of layers is never blamed for one that was under 10% wet, and only such a one is called softened.
 pub spec fn Diagnosis.suits_wetness_in(self, painted: Strata) -> Bool {
   opaque
 
   soft = @soft else return true
   pool = painted.pool(soft.level(), @cell)
   is_under_ten_percent = 100 * pool.wet < 10 * (pool.wet + pool.hard)
-  if @cause is :lean_over_fat | :covered_too_soon { not is_under_ten_percent } else { true }
+  match @cause {
+    :lean_over_fat | :covered_too_soon => not is_under_ten_percent
+    :softened => is_under_ten_percent
+    else => true
+  }
 }
 
 // `painted` is the paint as it was at 0 days.
@@ -77,13 +82,13 @@ pub fn Diagnosis.of(day: F64, painted: Strata, cell: Size, wear: Wear) -> Diagno
   core = Core.of(painted, cell)
   soft = painted.wettest_under(core.top, cell)
   cause = if soft is some(level) and wear.early_shrink > wear.shrink * 0.35 {
-    if is_leaner(painted, cell, core.top, level) { Cause.lean_over_fat } else { :covered_too_soon }
+    cause_of_sliding(painted, cell, core.top, level)
   } else {
     cause_in_firm_paint(day, core)
   }
 
   // This shows that the type's `where` never stops a step.
-  prove soft is not none or cause is not :lean_over_fat | :covered_too_soon
+  prove soft is not none or not cause.is_shallow
   Diagnosis {
     day,
     cause,
@@ -92,6 +97,13 @@ pub fn Diagnosis.of(day: F64, painted: Strata, cell: Size, wear: Wear) -> Diagno
     soft: soft.map(level => Reading.of(painted, level, cell)),
     shrink: wear.shrink,
   }
+}
+
+// A layer that was under 10% wet had dried, so it's only soft from oil that reached it later.
+fn cause_of_sliding(painted: Strata, cell: Size, top: Level, soft: Level) -> Cause {
+  pool = painted.pool(soft, cell)
+  if 10 * pool.wet < pool.total() { return :softened }
+  if is_leaner(painted, cell, top, soft) { :lean_over_fat } else { :covered_too_soon }
 }
 
 // Whether the top layer's oil is more than 3 points below the soft one's. A brush rounds its oil
@@ -118,8 +130,11 @@ pub fn Diagnosis.explanation(self) -> Text {
     }
     :covered_too_soon => {
       soft = @soft_layer()
-      soaking = if soft.is_hard() { ", but wet oil soaked in afterward" } else { "" }
-      "When the picture was new, the {soft.name()} was {soft.wetness()}{soaking}. The paint on top shrank as it hardened, and had nothing firm to hold on to."
+      "When the picture was new, the {soft.name()} was {soft.wetness()}. The paint on top shrank as it hardened, and had nothing firm to hold on to."
+    }
+    :softened => {
+      soft = @soft_layer()
+      "When the picture was new, the {soft.name()} was {soft.wetness()}, but wet oil soaked in afterward, so the paint on top had nothing firm to hold on to as it hardened and shrank."
     }
     :starved => "With only {@top.oil()} oil to bind it, this paint was weak from the start, and a little shrinking split it."
     :too_rich => "This paint was {@top.oil()} oil, so it had a lot to lose to the air. It shrank as that wasted away, and stiffened until it split."

@@ -24,3 +24,16 @@ test "paint slid if over 35% of its shrinking came that way, and it has a layer 
   expect Diagnosis.of(9.0, layered, middle_cell, more).cause == :lean_over_fat
   expect Diagnosis.of(9.0, alone, middle_cell, more).cause == :pulled
 }
+
+test "a layer under 10% wet before rounding was softened, whichever layer had more oil" {
+  (top_oil, wet_cause) = each((28, Cause.lean_over_fat), (70, Cause.covered_too_soon))
+  (thickness, cause) = each((58, Cause.softened), (60, wet_cause))
+  painted = swatch([Habit { oil: 60, thickness }, Habit { ..lean, oil: top_oil }]).strata
+  slid = Diagnosis.of(9.0, painted, middle_cell, Wear { shrink: 0.1, early_shrink: 0.036 })
+  expect slid.cause == cause and slid.explanation().contains("underpainting")
+  expect slid.soft?.wetness() == "10% wet"
+
+  // Paint that didn't slide has no such cause.
+  held = Diagnosis.of(9.0, painted, middle_cell, Wear { shrink: 0.1, early_shrink: 0.034 })
+  expect held.cause == :pulled
+}

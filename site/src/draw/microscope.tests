@@ -16,12 +16,14 @@ fn levels_split(cut: Section) -> List<Int> {
   [1, 2].filter(level => is_split(slide, level))
 }
 
+fn is_from_sliding(cause: Cause) -> Bool { cause is :lean_over_fat | :covered_too_soon | :softened }
+
 test "a crack from sliding goes through the top layer, and any other through them all" (
   cause: Cause,
 ) {
   cut = section.cut(aged(swatch([rich, lean]), 1.0), vec2(8, 6), 9)
   crack = Diagnosis { ..cut.crack else never, cause }
-  expected: List<Int> = if cause is :lean_over_fat | :covered_too_soon { [2] } else { [1, 2] }
+  expected: List<Int> = if is_from_sliding(cause) { [2] } else { [1, 2] }
   expect levels_split(Section { ..cut, crack }) == expected
 }
 
@@ -59,7 +61,6 @@ test "the layers that are drawn split are those that the words say, round a patc
     (slide, diagnosis) = (Slide.of(cut, 0), cut.crack else never)
     listed = [3, 2, 1].filter(level => cut.described.strata[level].thickness > 0)
     split = listed.filter(level => is_split(slide, level))
-    expect split
-      == if diagnosis.cause is :lean_over_fat | :covered_too_soon { [listed[0]] } else { listed }
+    expect split == if is_from_sliding(diagnosis.cause) { [listed[0]] } else { listed }
   }
 }

@@ -181,7 +181,7 @@ test "three points leaner isn't lean over fat, but four is, however the brush wa
 
 test "a soft layer that was hard at first isn't called wet" {
   cut = first_crack([even(:lead_white, 15, 60, wait: :two_years), even(:bitumen, 50, 180)])
-  expect headline(cut).starts_with("Covered too soon")
+  expect headline(cut).starts_with("Softened by wet oil")
   expect story(cut).contains("the underpainting was hard, but wet oil soaked in")
 }
 
@@ -265,7 +265,7 @@ fn expect_true_words(fresh: Painting) {
     cut = click_crack(ancient, crack.seam)
     (words, diagnosis) = (story(cut), cut.crack else never)
     top = layer_list(click_cell(fresh, diagnosis.cell))[0]
-    if diagnosis.cause is not :lean_over_fat | :covered_too_soon {
+    if diagnosis.cause is not :lean_over_fat | :covered_too_soon | :softened {
       expect percents_in(words).all(figure => figure == oil_of(top))
       continue
     }
@@ -278,7 +278,8 @@ fn expect_true_words(fresh: Painting) {
       expect words.contains("the {name_of(soft)} under it had {oil_of(soft)}")
     } else {
       // A picoliter is less than a hundredth of a point.
-      expect points_leaner < 3.01 and percents_in(words) == percents_in(state_of(soft))
+      expect diagnosis.cause == :softened or points_leaner < 3.01
+      expect percents_in(words) == percents_in(state_of(soft))
       expect words.contains("the {name_of(soft)} was {state_of(soft)}")
     }
   }
