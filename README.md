@@ -41,6 +41,7 @@ The picture is about 29,000 six-sided cells. A crack runs along the side that tw
 These are only tested:
 
 - How fast oil seeps and hardens, and so that any of it does.
+- That each layer dries for just the time that was chosen, before the next covers it. Every choice of three waits is tried, with each layer painted or left out.
 - That air hardens the top first. Of wet coats of one pigment, of any depth and richness, the top one leads until it's half hard. Whatever the pigments, each coat keeps air from those below. But a quick pigment can still harden under a slow one, such as lead white under bitumen.
 - How much paint shrinks, and how strong it is. So it's only tested that cracks do appear, and that lean over fat cracks early.
 - That a crack is drawn along each open side and no other, and joins those that it meets. That's checked side by side with the shaders' code on the CPU, and only by a few pixels on the GPU.

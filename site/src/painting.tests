@@ -1,5 +1,5 @@
 import shading { direction, vec2 }
-import ./picture { Dab, Habit }
+import ./picture { Dab, Habit, Wait }
 import ./support
 import ./swatches { Patches, aged, lean, medium, middle_cell, patchy, rich, swatch }
 
@@ -118,4 +118,53 @@ test "each layer has paint just where its blots fell, and all their oil is poure
   }
 
   expect strata.oil.poured == brushed_on
+}
+
+// ## Drying between layers
+
+const tiny = Lattice { columns: 4, rows: 4 }
+
+test "paint is dried for just as long as was asked, however old it is already" (
+  quarter_days: [u16; 2],
+) {
+  var strata = Painting.new(tiny, [Layer { habit: rich, dabs: [swatches.wash] }]).strata
+  for quarters in quarter_days {
+    (before, days) = (strata.days_old, F64(quarters) / 4.0)
+    dry(edit strata, days)
+    expect strata.days_old == before + days
+  }
+}
+
+// What each choice at the easel promises.
+const days_promised = [
+  ("Not at all", 0.0), ("A day", 1.0), ("A week", 7.0), ("A month", 30.0), ("Half a year", 182.0),
+  ("Two years", 730.0),
+]
+
+fn days_chosen(layer: Layer) -> F64 {
+  (days_promised.first_where(((label, _)) => label == layer.habit.wait.label) else never).1
+}
+
+// It tries every choice of three waits, with each layer painted or left out.
+test "each layer dries for just the time that was chosen, before the next covers it" {
+  layers = [rich, medium, lean].map(habit => Layer {
+    habit: Habit { ..habit, wait: Wait.all[each(0..Wait.all.size)] },
+    dabs: if each(true, false) { [swatches.wash] } else { [] },
+  })
+
+  var by_hand = Strata.new(tiny), days = 0.0
+  for k, layer in layers {
+    if layer.dabs.is_empty() { continue }
+    for cell in 0..tiny.size() {
+      if tiny.is_inside(cell) { layer.habit.lay(edit by_hand, k + 1, cell, swatches.wash) }
+    }
+
+    if layers[k + 1..].all(later => later.dabs.is_empty()) { break }
+    dry(edit by_hand, days_chosen(layer))
+    days += days_chosen(layer)
+  }
+
+  strata = Painting.new(tiny, layers).strata
+  expect strata.days_old == days
+  expect strata.oil.pools == by_hand.oil.pools
 }

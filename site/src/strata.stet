@@ -42,13 +42,14 @@ const days_to_harden = 2.5
 const fumes_ratio = 10
 const days_to_waste = 200.0 * 365.0
 
-// `lost` is how much oil each cell has given to the air, from all of its levels.
+// `lost` is how much oil each cell has given to the air, from all of its levels. `days_old` is how
+// long the air has been at them.
 pub type Strata {
   pub readonly lattice: Lattice,
   pub readonly oil: Ledger,
   pub readonly lost: List<Size>,
   coats: List<Coat>,
-  days_old: F64 = 0.0,
+  pub readonly days_old: F64 = 0.0,
 }
   // Each level of each cell has a coat and a pool, and the ledger's canvas is level 0.
   claim @lost.size == @lattice.size() and @oil.canvas_size == @lattice.size()

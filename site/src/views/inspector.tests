@@ -342,9 +342,17 @@ test "a layer that was 12% wet was covered too soon" {
   }
 }
 
-test "lead white on bitumen that had half a year to dry is lean over fat" {
-  painting = at_300_years([even(:bitumen, 55, 90, wait: :half_year), even(:lead_white, 28, 50)])
-  expect headed(painting, "Lean over fat").size == 446 == painting.film.cracks.size
+test "lead white slides on bitumen that had half a year to dry, but not if it had two years" {
+  (wait, wetness, title, count) = each(
+    (Wait.half_year, "39% wet", "Lean over fat", 446),
+    (Wait.two_years, "11% wet", "Old age", 468),
+  )
+  layers = [even(:bitumen, 55, 90, wait: wait), even(:lead_white, 28, 50)]
+  fresh = click_cell(Painting.new(swatches.swatch_cells, layers), swatches.middle_cell)
+  expect state_of(layer_list(fresh)[1]) == wetness
+
+  painting = at_300_years(layers)
+  expect headed(painting, title).size == count == painting.film.cracks.size
 }
 
 // Dry paint is softened most readily by a deep, rich coat of a slow pigment.
