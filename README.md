@@ -29,7 +29,8 @@ The picture is about 29,000 six-sided cells. A crack runs along the side that tw
 
 - **Oil is counted exactly.** The picoliters in the paint, in the canvas and lost to the air always add up to what was brushed on, and that's just what the layers hold in the cells that they cover. Ageing adds no oil, the air gives none back, and none gets into a layer where it wasn't painted. What the cells have each lost adds up to what's in the air. The four figures that are handed to the page are these. Which cells a dab covers, and that the page prints each figure by its name, are only tested. (oil.stet, strata.stet, painting.stet, survey.stet)
 - **A cell cracks only when its strain exceeds its strength.** That holds for each whole step of ageing, and a crack keeps the true strain and strength from that moment. A crack never closes, and each is listed once. If a step leaves any side overstrained, some side cracked in that step. The formulas for strain and strength, and which overstrained sides go first, are only tested. (film.stet, splitting.stet, painting.stet)
-- **Strain is never passed across an open crack.** An open side has no strain. However the paint beyond a cell's cracks is changed, that cell's strains and its next move stay exactly the same. That's proved of one cell and one move, and tested of a whole island as it slides and splits. Strain can still go round a crack's tip, and wet oil can still seep across a crack. Nothing proves that a cell's shrinking and strength are worked out from that cell alone. (film.stet)
+- **Strain is never passed across an open crack.** An open side has no strain. However the paint beyond a cell's cracks is changed, that cell's strains and its next move stay exactly the same. That's proved of one cell and one move, and tested of a whole island as it slides and splits. Strain can still go round a crack's tip, and wet oil can still seep across a crack. (film.stet)
+- **A cell's shrinking, grip and strength come from that cell alone.** At 0 days, and at every third step after, they're worked out from its own layers and its own wear, whatever its neighbors' are. They stay the same in the steps between. That's proved of the whole step that the page runs. The formulas themselves are only tested. (painting.stet)
 - **Each crack has one diagnosis, which never changes.** It's dated the day that the crack opened, and blames whichever cell beside it had shrunk more. Its top layer and soft layer are that cell's, as they were at 0 days. Working out a layer's percentages, and the words that give them, are only tested. (painting.stet, diagnosis.stet, strata.stet)
 - **No crack is put down to "Covered too soon" or "Lean over fat" if its soft layer was under 10% wet at 0 days,** and none to "Softened by wet oil" otherwise. Whether a crack came from sliding at all, and that the heading gives its cause, are only tested. (painting.stet, diagnosis.stet)
 - **No crack in the first ten years is put down to "Old age" or "Too much oil".** (painting.stet)

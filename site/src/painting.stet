@@ -2,7 +2,7 @@
 // and lets the film slide and split.
 import ./calendar { Step }
 import ./diagnosis { Diagnosis }
-import ./film { Film, Seam, cracks_only_if_overstrained, keeps_cracks }
+import ./film { Film, Paint, Seam, cracks_only_if_overstrained, keeps_cracks }
 import ./lattice { Lattice }
 import ./picture { Layer }
 import ./splitting
@@ -43,6 +43,15 @@ pub fn Painting.new(lattice: Lattice, layers: [Layer]) -> Painting {
   claim result.strata.oil.poured == layers.sum(layer => layer.oil_held(lattice))
   claim result.step == 0 and result.film.cracks.is_empty()
   claim identical(result.painted, result.strata)
+
+  // What the film begins with for each cell comes from that cell alone.
+  claim every cell in 0..result.wear.size {
+    spec fresh = Wear { lost: Core.of(result.strata, cell).lost }
+    identical(
+      result.state_of(cell),
+      worn_alone((fresh, Paint {}), result.strata, cell, result.day()),
+    )
+  }
 
   var strata = Strata.new(lattice), days_owed = 0.0
   for index, layer in layers {
@@ -91,6 +100,16 @@ pub fn Painting.advance(edit self) {
   claim keeps_cracks(old @film, @film)
   claim cracks_only_if_overstrained(old @film, @film)
 
+  // Each cell's wear, and what the film has for it, change only on their turn, and then come from
+  // that cell alone.
+  claim every cell in 0..@wear.size {
+    spec was = (old self).state_of(cell)
+    identical(
+      @state_of(cell),
+      if old @step % 3 == 2 { worn_alone(was, old @strata, cell, (old self).day()) } else { was },
+    )
+  }
+
   // A step in which nothing cracks leaves no side overstrained.
   claim if @step > old @step and @film.cracks.size == old @film.cracks.size {
     @film.bears_its_strain()
@@ -133,8 +152,20 @@ fn diagnose(seam: Seam, day: F64, painted: Strata, cells: [Wear]) -> Diagnosis {
 }
 
 fn Painting.wear_cells(edit self) {
+  claim every cell in 0..@wear.size {
+    identical(@state_of(cell), worn_alone((old self).state_of(cell), @strata, cell, @day()))
+  }
+
   years = @day() / calendar.days_a_year
   for cell in 0..@wear.size {
+    invariant every other in 0..@wear.size {
+      spec was = (old @wear[other], old @film.paint[other])
+      identical(
+        (@wear[other], @film.paint[other]),
+        if other < cell { worn_alone(was, @strata, other, @day()) } else { was },
+      )
+    }
+
     core = Core.of(@strata, cell)
     if core.top == 0 {
       @wear[cell].stain(@strata.pool(0, cell), years)
@@ -144,4 +175,40 @@ fn Painting.wear_cells(edit self) {
     @wear[cell].follow(core, years)
     @film.set_paint(cell, @wear[cell].paint(core, years, wear.soundness(cell)))
   }
+}
+
+// ## No cell is worn by its neighbors
+
+// A cell's wear, and the shrinking, grip and strength that the film has for it.
+spec fn Painting.state_of(self, cell: Size) -> (Wear, Paint) { (@wear[cell], @film.paint[cell]) }
+
+// What those become on their turn, from what they were and from the cell's own layers.
+spec fn worn_alone(was: (Wear, Paint), strata: Strata, cell: Size, day: F64) -> (Wear, Paint) {
+  (core, years) = (Core.of(strata, cell), day / calendar.days_a_year)
+  var own = was.0
+  if core.top == 0 {
+    own.stain(strata.pool(0, cell), years)
+    return (own, was.1)
+  }
+
+  own.follow(core, years)
+  (own, own.paint(core, years, wear.soundness(cell)))
+}
+
+// Change anything you like in the other cells' layers. This one still wears just as much, and the
+// film is given just the same for it.
+pub proof fn neighbors_wear_nothing(
+  was: (Wear, Paint),
+  a: Strata,
+  b: Strata,
+  cell: Size,
+  day: F64,
+) {
+  require cell < a.lost.size and cell < b.lost.size and a.lost[cell] == b.lost[cell]
+  require every level in 0..=strata.top_level {
+    identical(a.coat(level, cell), b.coat(level, cell))
+      and a.pool(level, cell) == b.pool(level, cell)
+  }
+
+  claim identical(worn_alone(was, a, cell, day), worn_alone(was, b, cell, day))
 }

@@ -1,4 +1,5 @@
 import shading { direction, vec2 }
+import ./diagnosis { Cause }
 import ./picture { Dab, Habit, Wait }
 import ./support
 import ./swatches { Patches, aged, lean, medium, middle_cell, patchy, rich, swatch }
@@ -167,4 +168,32 @@ test "each layer dries for just the time that was chosen, before the next covers
   strata = Painting.new(tiny, layers).strata
   expect strata.days_old == days
   expect strata.oil.pools == by_hand.oil.pools
+}
+
+// ## What the film is given
+
+test "at every step of the hasty estuary, the film has just what each cell's own paint gives" {
+  set_time_limit(10m)
+  var painting = swatches.painted(:estuary, :hasty)
+  var own_wear = copy painting.wear, own_paint = copy painting.film.paint
+  while painting.step < calendar.last_step {
+    years = painting.day() / calendar.days_a_year
+    painting.advance()
+    if painting.step % 3 == 0 {
+      for cell in 0..own_wear.size {
+        core = Core.of(painting.strata, cell)
+        if core.top == 0 { continue }
+        own_wear[cell].follow(core, years)
+        own_paint[cell] = own_wear[cell].paint(core, years, wear.soundness(cell))
+      }
+    }
+
+    expect painting.film.paint == own_paint
+  }
+
+  counts = [Cause.lean_over_fat, :covered_too_soon, :softened].map(cause => {
+    painting.diagnoses.count(crack => crack.cause == cause)
+  })
+
+  expect painting.film.cracks.size == 29_011 and counts == [4_047, 2, 0]
 }
