@@ -9,19 +9,11 @@ A small oil painting hangs under a slanting lamp, and three hundred years pass i
 - **Look at the oil or the strain** in false color, or at the picture when it was new.
 - **Without a mouse,** Tab to the picture. The arrow keys move the cross-section, or the brush, which paints while Shift is held.
 
-It's written in Stet, and needs a browser that has WebGPU. Nothing is kept after a reload, so the page asks before it's left with work in it.
+It's written in Stet, and needs a browser that has WebGPU. Nothing is saved, so a reload or a crash loses her work. The page asks before it's left with work in it.
 
     stet run      # serves it at http://127.0.0.1:8080
     stet prove    # proves the claims
     stet test     # runs the tests, which takes some minutes since the GPU is drawn in software
-
-## Questions for the owner
-
-- **Should a student's work be saved?** Today the page only asks before it's left, and a crash, or a phone that drops the tab, can't ask. It could keep her strokes, habits and notebook in the browser.
-- **Must the top always harden first?** Today each pigment has its own speed, so lead white can harden under bitumen. Holding each layer back to the pace of the one above would make it so, and change which cracks open.
-- **Should a crack stop wet oil?** Today oil seeps across one in every layer, even the one that split. That changes how much the far side shrinks later, so paint beyond a crack still has that slow effect on a cell's strain.
-- **Is paint that's sheared or pushed together strained?** Today it is, just as if it were pulled apart. So 59 of the hasty estuary's 29,011 cracks open with no gap, nearly all by shearing.
-- **Should the notebook say more about her own paintings?** Today each is listed under the ready picture that it began as, however much she changed it, and her own habits are just "You".
 
 ## The rules that it keeps
 
@@ -29,7 +21,7 @@ The picture is about 29,000 six-sided cells. A crack runs along the side that tw
 
 - **Oil is counted exactly.** The picoliters in the paint, in the canvas and lost to the air always add up to what was brushed on, and that's just what the layers hold in the cells that they cover. Ageing adds no oil, the air gives none back, and none gets into a layer where it wasn't painted. What the cells have each lost adds up to what's in the air. The four figures that are handed to the page are these. Which cells a dab covers, and that the page prints each figure by its name, are only tested. (oil.stet, strata.stet, painting.stet, survey.stet)
 - **A cell cracks only when its strain exceeds its strength.** That holds for each whole step of ageing, and a crack keeps the true strain and strength from that moment. A crack never closes, and each is listed once. If a step leaves any side overstrained, some side cracked in that step. The formulas for strain and strength, and which overstrained sides go first, are only tested. (film.stet, splitting.stet, painting.stet)
-- **Strain is never passed across an open crack.** An open side has no strain. However the paint beyond a cell's cracks is changed, that cell's strains and its next move stay exactly the same. That's proved of one cell and one move, and tested of a whole island as it slides and splits. Strain can still go round a crack's tip, and wet oil can still seep across a crack. (film.stet)
+- **Strain is never passed across an open crack.** An open side has no strain. However the paint beyond a cell's cracks is changed, that cell's strains and its next move stay exactly the same. That's proved of one cell and one move, and tested of a whole island as it slides and splits. Strain can still go round a crack's tip. (film.stet)
 - **A cell's shrinking, grip and strength come from that cell alone.** At 0 days, and at every third step after, they're worked out from its own layers and its own wear, whatever its neighbors' are. They stay the same in the steps between. That's proved of the whole step that the page runs. The formulas themselves are only tested. (painting.stet)
 - **Each crack has one diagnosis, which never changes.** It's dated the day that the crack opened, and blames whichever cell beside it had shrunk more. Its top layer and soft layer are that cell's, as they were at 0 days. Working out a layer's percentages, and the words that give them, are only tested. (painting.stet, diagnosis.stet, strata.stet)
 - **No crack is put down to "Covered too soon" or "Lean over fat" if its soft layer was under 10% wet at 0 days,** and none to "Softened by wet oil" otherwise. Whether a crack came from sliding at all, and that the heading gives its cause, are only tested. (painting.stet, diagnosis.stet)
@@ -43,7 +35,7 @@ These are only tested:
 
 - How fast oil seeps and hardens, and so that any of it does.
 - That each layer dries for just the time that was chosen, before the next covers it. Every choice of three waits is tried, with each layer painted or left out.
-- That air hardens the top first. Of wet coats of one pigment, of any depth and richness, the top one leads until it's half hard. Whatever the pigments, each coat keeps air from those below. But a quick pigment can still harden under a slow one, such as lead white under bitumen.
+- That air hardens the top first. Of wet coats of one pigment, of any depth and richness, the top one leads until it's half hard. Whatever the pigments, each coat keeps air from those below.
 - How much paint shrinks, and how strong it is. So it's only tested that cracks do appear, and that lean over fat cracks early.
 - That a crack is drawn along each open side and no other, and joins those that it meets. That's checked side by side with the shaders' code on the CPU, and only by a few pixels on the GPU.
 - What the lenses measure, wrinkles, yellowing and the notebook's other figures.
@@ -54,6 +46,12 @@ These are only tested:
 
 The rates are made up to behave as conservators say that paint does, and aren't measurements. The layers crack as one film, from the day that the last is laid, so how deep a crack is drawn follows from its cause. Cracks are drawn wider than they are. It has only been run on Chromium's software GPU.
 
+## How the paint behaves
+
+- **A quick pigment may harden under a slow one,** such as lead white under bitumen, as it does in real paint.
+- **Wet oil may seep across a crack,** in every layer, since oil isn't strain. That can change how much the far side shrinks later.
+- **Shearing and squeezing count as strain,** just as pulling does. So a few cracks open with no gap.
+
 ## At the easel
 
 - **Paint that misses the picture changes nothing.** A stroke may begin on the wall or the frame, and counts from where it touches the picture. A layer that covers nothing takes no time to dry.
@@ -61,6 +59,10 @@ The rates are made up to behave as conservators say that paint does, and aren't 
 - **Undo and Redo go through the last 1,000 changes** to the picture and the habits, including a choice of another picture or painter. Changes in a row to one layer's settings are one step, until she leaves the easel. A new change drops what could have been redone.
 - **Leaving the page asks first** once she has painted, scraped or set a layer herself, or has two paintings in the notebook.
 - **"Still wet" is a forecast for an ordinary pigment on bare canvas.** Slow pigments will be wetter.
+
+## In the notebook
+
+- **A painting is listed under the ready picture that it began as,** however much she changed it, and her own habits are "You".
 
 ## What the cross-section says
 
