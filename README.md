@@ -60,13 +60,28 @@ The rates are made up to behave as conservators say that paint does, and aren't 
 - **Leaving the page asks first** once she has painted, scraped or set a layer herself, or has two paintings in the notebook.
 - **"Still wet" is a forecast for an ordinary pigment on bare canvas.** Slow pigments will be wetter.
 
+## At any age
+
+- **A painting is the same at an age, however she got there,** and whatever is beside it. So is the drawing of its cracks.
+- **All that the page shows is of one age.** On the way to another, it goes on showing the one it had, says where it's going, and answers clicks and lenses at that age. Her latest request wins.
+- **The slider and "Go to year" pause there.** A year is written in digits alone, from 0 to 300, and means the first step that's at least that old.
+
+## Two painters
+
+- **Her habits are left of the divider, and the others are right of it.** A side is named for its painter, or else is "You" on the left and "Pinned" on the right.
+- **Starting, changing or ending a comparison keeps the age,** and whether it's paused, and isn't a step for Undo. Time waits while the newcomer catches up.
+- **"Start again", or a change to the picture or her habits, starts both from 0 days.** The right side keeps its habits.
+
 ## In the notebook
 
-- **A painting is listed under the ready picture that it began as,** however much she changed it, and her own habits are "You".
+- **A painting is noted when it's shown at 300 years,** left before right, unless the same strokes with the same habits have been noted before.
+- **A painting is listed under the ready picture that it began as,** however much she changed it. Habits that are no painter's are "You", even if they were pinned, and the row gives them from the bottom layer up.
+- **"Width" is the mean of all the cracks' true gaps,** to the nearest µm. A crack with no gap counts as 0.
 
 ## What the cross-section says
 
 - **A click finds the nearest crack** within 14 pixels, or within 1.25 mm if that's farther.
+- **It keeps to the crack that it found,** until she clicks again or starts again. At an age before that opened it says "No crack here yet.", with the strain and strength of that same side, even if other cracks are in reach.
 - **The words and the layer list describe the same cell.** At a crack, that's whichever of the two beside it had shrunk more when it opened. Elsewhere it's the cell that was clicked.
 - **"Bare canvas" means that the clicked cell has no paint.** Paint with no crack in reach says "No crack here yet." Its strain and strength are those of a side that it shares with other paint, an uncracked one if it has any, and are left out if it shares none.
 - **Every figure that the words give for a layer is one that the list gave at 0 days,** in that cell.
