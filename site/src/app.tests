@@ -31,10 +31,10 @@ test "the picture hangs in a gilt frame, and then yellows and cracks" {
   expect roughness(tab) > 20
 
   tab.click("Notebook")
-  [picture, painter, first_crack, cracks, cause, wrinkled, oil_lost] =
+  [picture, painter, first_crack, cracks, width, cause, wrinkled, oil_lost] =
     tab.texts(css(".notebook td")) else never
   expect (picture, painter, cause) == ("Estuary", "Hasty", "Too much oil")
-  expect (first_crack, cracks) == ("4 days", "16.7 m") and wrinkled.ends_with("%")
+  expect (first_crack, cracks, width) == ("4 days", "16.7 m", "51 µm") and wrinkled.ends_with("%")
   [_, _, air, poured] = oil_shown(tab) else never
   expect oil_lost == "{(air * 100 + poured / 2) / poured}%"
   tab.click("Close")
@@ -218,7 +218,7 @@ test "madder on lead white that had two years to dry is softened by wet oil" {
   for x in -20..=20 { expect section_color(tab, F64(x), 95.0).g > 100 }
 
   tab.click("Notebook")
-  expect tab.texts(css(".notebook td"))[4] == "Softened by wet oil"
+  expect tab.texts(css(".notebook td"))[5] == "Softened by wet oil"
 }
 
 test "a thin stroke is paint all the way down, and the canvas beside it is bare" {
@@ -442,7 +442,7 @@ test "the notebook is empty until a painting is old, and doesn't note a replay" 
 
   tab.click("Notebook")
   expect tab.texts(css(".notebook td"))
-    == ["Blank", "Hasty", "None", "0.0 m", "Nothing", "0%", "0%"]
+    == ["Blank", "Hasty", "None", "0.0 m", "None", "Nothing", "0%", "0%"]
 }
 
 test "a careful painter's estuary lasts 46 years, and then cracks from old age" {
@@ -451,8 +451,8 @@ test "a careful painter's estuary lasts 46 years, and then cracks from old age" 
   tab.click("Careful")
   wait(52s)
   tab.click("Notebook")
-  expect tab.texts(css(".notebook td"))[..5]
-    == ["Estuary", "Careful", "46 years", "15.5 m", "Old age"]
+  expect tab.texts(css(".notebook td"))[..6]
+    == ["Estuary", "Careful", "46 years", "15.5 m", "28 µm", "Old age"]
 }
 
 test "no jumble of clicks breaks the page" {

@@ -1,4 +1,5 @@
 import ./calendar
+import ./lattice { Axis }
 import ./swatches { Patches, aged, lean, medium, patchy, rich, swatch }
 
 test "the findings tell a careful painter from a hasty one and an oily one" {
@@ -19,6 +20,7 @@ expect Findings.of(swatch([])) == Findings {
   first_crack_day: none,
   commonest_cause: none,
   crack_meters: 0.0,
+  width: none,
   wrinkled: 0.0,
   oil_lost: 0.0,
 }
@@ -47,4 +49,19 @@ test "the findings are what a student would note if she watched every step" (lay
 
   // A side of a six-sided cell is its width over the square root of 3.
   expect (found.crack_meters * 1000.0 * 3.0.sqrt() - F64(painting.film.cracks.size)).abs() < 0.5
+}
+
+test "the width is the mean over every open side, and one with no gap counts" {
+  set_time_limit(4m)
+  painting = aged(swatches.painted(:estuary, :hasty), 0.1)
+  var microns = List<F64>()
+  for cell in 0..painting.wear.size {
+    for axis in Axis.all {
+      if painting.film.joint(cell, axis) != :open { continue }
+      microns.push(F64(painting.film.gap(cell, axis)) / 1000.0)
+    }
+  }
+
+  expect microns.count(gap => gap == 0.0) > 5
+  expect Findings.of(painting).width == (microns.sum() / F64(microns.size)).round().to_int()
 }

@@ -3,9 +3,8 @@ import fields
 import icons { Icon }
 import extra/data_table
 import widgets/dialog
-import ../calendar
-import ../diagnosis { percent }
 import ../gallery { Entry }
+import ./figures { Figure }
 
 // It's flat, so that the table can sort by each field.
 data Row {
@@ -14,6 +13,7 @@ data Row {
   painter: Text,
   first_crack: F64?,
   meters: F64,
+  width: Int?,
   cause: Text,
   wrinkled: F64,
   oil_lost: F64,
@@ -29,7 +29,8 @@ fn Row.of(number: Int, entry: Entry) -> Row {
     painter: entry.manner?.label else "You",
     first_crack: found.first_crack_day,
     meters: found.crack_meters,
-    cause: found.commonest_cause?.title else "Nothing",
+    width: found.width,
+    cause: Figure.cause.of(found),
     wrinkled: found.wrinkled,
     oil_lost: found.oil_lost,
   }
@@ -56,15 +57,8 @@ pub view Notebook() {
 
 view Entries() {
   live rows = List.filled_by(gallery.entries.size, k => Row.of(k + 1, gallery.entries[k]))
-  live columns = [
-    data_table.column("picture", "Picture"),
-    data_table.column("painter", "Painter"),
-    data_table.column("first_crack", "First crack", numeric: true),
-    data_table.column("meters", "Cracks", numeric: true),
-    data_table.column("cause", "Mostly from"),
-    data_table.column("wrinkled", "Wrinkled", numeric: true),
-    data_table.column("oil_lost", "Oil lost", numeric: true),
-  ]
+  live columns = [data_table.column("picture", "Picture"), data_table.column("painter", "Painter")]
+    + Figure.all.map(figure => data_table.column(figure.name, figure.label, numeric: figure.is_number))
   live table = data_table.table(@rows, row => "{row.number}", @columns)
 
   <data_table.Table
@@ -73,12 +67,11 @@ view Entries() {
     empty="Each painting is noted here when it's 300 years old."
   >
     view cell(row, field) {
-      match field {
-        "first_crack" => "{row.first_crack.map(calendar.describe) else "None"}"
-        "meters" => "{row.meters.to_fixed(1)} m"
-        "wrinkled" => "{percent(row.wrinkled)}"
-        "oil_lost" => "{percent(row.oil_lost)}"
-        else => "{@table.cell_text(row, field)}"
+      entry = gallery.entries[row.number - 1]
+      if Figure.from_name(field) is some(figure) {
+        {figure.of(entry.findings)}
+      } else {
+        "{@table.cell_text(row, field)}"
       }
     }
   </data_table.Table>

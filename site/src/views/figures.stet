@@ -1,0 +1,24 @@
+// A painting's findings in words.
+import ../calendar
+import ../diagnosis { percent }
+import ../findings { Findings }
+
+pub table Figure | label: Str    | is_number: Bool {
+  first_crack    | "First crack" | true
+  meters         | "Cracks"      | true
+  width          | "Width"       | true
+  cause          | "Mostly from" | false
+  wrinkled       | "Wrinkled"    | true
+  oil_lost       | "Oil lost"    | true
+}
+
+pub fn Figure.of(self, found: Findings) -> Text {
+  match self {
+    :first_crack => found.first_crack_day.map(calendar.describe) else "None"
+    :meters => "{found.crack_meters.to_fixed(1)} m"
+    :width => found.width.map(microns => "{microns} µm") else "None"
+    :cause => "{found.commonest_cause?.title else "Nothing"}"
+    :wrinkled => percent(found.wrinkled)
+    :oil_lost => percent(found.oil_lost)
+  }
+}
