@@ -87,3 +87,4 @@ section { display: grid; gap: 7px; }
 /* The notebook */
 .notebook { display: grid; gap: 14px; grid-template-columns: minmax(0, 1fr); width: min(860px, 94vw); max-width: none; }
 .notebook > button { justify-self: end; }
+.own-habits { display: block; min-width: 11em; white-space: normal; color: var(--muted-foreground); }

@@ -16,7 +16,7 @@ const config = site.Config { wasm: ["site/src/engine"] }
 
 // Nothing is kept after a reload. The opening picture gets into the notebook by itself.
 task guard_work {
-  run while easel.has_own_work or gallery.entries.size > 1
+  run while easel.has_own_work or gallery.notes.entries.size > 1
 
   await router.ask_before_leaving("Leave, and lose your painting and your notes?")
 }

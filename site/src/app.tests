@@ -445,6 +445,38 @@ test "the notebook is empty until a painting is old, and doesn't note a replay" 
     == ["Blank", "Hasty", "None", "0.0 m", "None", "Nothing", "0%", "0%"]
 }
 
+test "the notebook has one row for each picture and habits, and spells out her own" {
+  set_time_limit(15m)
+  tab = open_plainly()
+  tab.click("Blank")
+  tab.click("Age")
+  for painter in ["Hasty", "Careful", "Hasty"] {
+    tab.click(painter)
+    wait(51s)
+  }
+
+  // A stroke makes it another picture, until it's undone.
+  for change in [0, 1, 2] {
+    tab.click("Paint")
+    match change {
+      0 => tab.press_in(css("#painting"), "shift+right")
+      1 => tab.click("Undo")
+      else => tab.type("Body dries for", "Half a year")
+    }
+
+    tab.click("Age")
+    wait(51s)
+  }
+
+  tab.click("Notebook")
+  expect tab.texts(css(".notebook td:nth-child(2)")) == [
+    "Hasty",
+    "Careful",
+    "Hasty",
+    "You 25%, 25 µm and a month; 55%, 90 µm and half a year; 28% and 50 µm",
+  ]
+}
+
 test "a careful painter's estuary lasts 46 years, and then cracks from old age" {
   set_time_limit(15m)
   tab = open_plainly()

@@ -18,8 +18,12 @@ pub data Picture { subject: Subject, dabs: List<List<Dab>> }
 
 fn Picture.of(subject: Subject) -> Picture { Picture { subject, dabs: engine.paint(subject) } }
 
-// All that Undo brings back.
-data Work { picture: Picture, habits: [Habit; 3] }
+// All that a painting is made from, and all that Undo brings back.
+pub data Work { picture: Picture, habits: [Habit; 3] }
+
+pub fn Work.layers(self) -> List<Layer> {
+  List.filled_by(Tier.all.size, k => Layer { habit: @habits[k], dabs: @picture.dabs[k] })
+}
 
 pub var mode = Mode.age
 pub var tier = Tier.finish
@@ -53,17 +57,12 @@ pub live is_painting = @stroke is not none
 pub live can_undo = @history.can_undo()
 pub live can_redo = @history.can_redo()
 pub live dabs_in_hand = @picture.dabs[Int(@tier)].size
-pub live manner = Manner.all.first_where(known => known.habits() == @habits)
+pub live manner = Manner.of(@habits)
 
 // At the easel, the layers above the one in hand haven't been painted yet.
 pub live layers_showing = if @mode == :paint { Int(@tier) + 1 } else { Tier.all.size }
 
-pub fn layers() -> List<Layer> {
-  Tier.all.map(each_tier => Layer {
-    habit: @habits[Int(each_tier)],
-    dabs: @picture.dabs[Int(each_tier)],
-  })
-}
+pub fn current_work() -> Work { Work { picture: @picture, habits: @habits } }
 
 pub fn set_mode(chosen: Mode) { (@mode, @tier_being_set) = (chosen, none) }
 
@@ -134,8 +133,6 @@ pub fn scrape() {
 }
 
 // ## Undo
-
-fn current_work() -> Work { Work { picture: @picture, habits: @habits } }
 
 // Call this before any change to the picture or the habits.
 fn begin_step() {

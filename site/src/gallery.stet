@@ -3,10 +3,8 @@ import shading { Vec2, vec2 }
 import ./calendar
 import ./easel
 import ./engine { Specimen }
-import ./findings { Findings }
-import ./habits { Manner }
+import ./notes { Notes }
 import ./section { Section }
-import ./subjects/catalog { Subject }
 import ./survey { Lens, Survey }
 
 pub table Pace | label: Str | steps_a_second: F64 {
@@ -36,9 +34,7 @@ var probe = Probe { place: vec2(148, 23), reach: 3 }
 var is_probe_new = false
 pub var section: Section? = none
 
-// A page of the notebook. `revision` is the easel's, so that a replay isn't noted twice.
-pub data Entry { revision: Int, subject: Subject, manner: Manner?, findings: Findings }
-pub var entries: List<Entry> = []
+pub var notes = Notes()
 
 pub live is_over = @survey.step == calendar.last_step
 live is_running = easel.mode == :age and not @is_paused and not @is_over
@@ -61,7 +57,7 @@ task age {
 
   // Time stands still at the easel, and a picture that's changed there starts from its first day.
   while easel.mode == :paint { _ = await Window.next_frame() }
-  var specimen = engine.begin(easel.layers())
+  var specimen = engine.begin(easel.current_work().layers())
   @is_paused = false
   @probe.crack_place = none
   @undercoats = engine.undercoats(specimen)
@@ -84,16 +80,7 @@ fn publish(specimen: Specimen) {
   @survey = engine.examine(specimen, @lens)
   @survey_count += 1
   cut_section(specimen)
-  if @is_over and @entries.last()?.revision != easel.revision { take_notes(specimen) }
-}
-
-fn take_notes(specimen: Specimen) {
-  @entries.push(Entry {
-    revision: easel.revision,
-    subject: easel.picture.subject,
-    manner: easel.manner,
-    findings: engine.sum_up(specimen),
-  })
+  if @is_over { @notes.add(easel.current_work(), engine.sum_up(specimen)) }
 }
 
 fn cut_section(specimen: Specimen) {

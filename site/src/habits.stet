@@ -21,6 +21,25 @@ pub table Manner.habits(self) -> [Habit; 3] {
   :stingy   => [habit(17, 20, :month), habit(16, 25, :month), habit(18, 20)]
 }
 
+// The painter who has just these habits, if any does.
+pub fn Manner.of(chosen: [Habit; 3]) -> Manner? {
+  Manner.all.first_where(known => known.habits() == chosen)
+}
+
+// Each layer's oil, depth and wait, from the bottom up. Nothing covers the finish, so it has no wait.
+pub fn describe(chosen: [Habit; 3]) -> Text {
+  [under, body, finish] = chosen
+  covered = [under, body].map(layer => {
+    wait = if layer.wait == :no_time { "no wait" } else { layer.wait.label.lower_ascii() }
+    "{layer.oil}%, {layer.thickness} µm and {wait}"
+  })
+
+  "{covered.join("; ")}; {finish.oil}% and {finish.thickness} µm"
+}
+
+expect describe([habit(15, 20, :no_time), habit(55, 90, :half_year), habit(28, 50)])
+  == "15%, 20 µm and no wait; 55%, 90 µm and half a year; 28% and 50 µm"
+
 fn habit(oil: Richness, thickness: Microns, wait: Wait = :month) -> Habit {
   Habit { oil, thickness, wait }
 }

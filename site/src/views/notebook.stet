@@ -3,7 +3,9 @@ import fields
 import icons { Icon }
 import extra/data_table
 import widgets/dialog
-import ../gallery { Entry }
+import ../gallery
+import ../habits { Manner }
+import ../notes { Entry }
 import ./figures { Figure }
 
 // It's flat, so that the table can sort by each field.
@@ -25,8 +27,8 @@ fn Row.of(number: Int, entry: Entry) -> Row {
   found = entry.findings
   Row {
     number,
-    picture: entry.subject.label,
-    painter: entry.manner?.label else "You",
+    picture: entry.work.picture.subject.label,
+    painter: Manner.of(entry.work.habits)?.label else "You",
     first_crack: found.first_crack_day,
     meters: found.crack_meters,
     width: found.width,
@@ -42,8 +44,8 @@ pub view Notebook() {
   <button on.click={@is_open = true} aria-label="Notebook">
     <Icon name={icons.notebook_pen}/>
     "Notebook"
-    if not gallery.entries.is_empty() {
-      <span class="badge primary">"{gallery.entries.size}"</span>
+    if not gallery.notes.entries.is_empty() {
+      <span class="badge primary">"{gallery.notes.entries.size}"</span>
     }
   </button>
   if @is_open {
@@ -56,7 +58,7 @@ pub view Notebook() {
 }
 
 view Entries() {
-  live rows = List.filled_by(gallery.entries.size, k => Row.of(k + 1, gallery.entries[k]))
+  live rows = List.filled_by(gallery.notes.entries.size, k => Row.of(k + 1, gallery.notes.entries[k]))
   live columns = [data_table.column("picture", "Picture"), data_table.column("painter", "Painter")]
     + Figure.all.map(figure => data_table.column(figure.name, figure.label, numeric: figure.is_number))
   live table = data_table.table(@rows, row => "{row.number}", @columns)
@@ -67,11 +69,14 @@ view Entries() {
     empty="Each painting is noted here when it's 300 years old."
   >
     view cell(row, field) {
-      entry = gallery.entries[row.number - 1]
+      entry = gallery.notes.entries[row.number - 1]
       if Figure.from_name(field) is some(figure) {
         {figure.of(entry.findings)}
       } else {
         "{@table.cell_text(row, field)}"
+        if field == "painter" and Manner.of(entry.work.habits) is none {
+          <small class="own-habits">{habits.describe(entry.work.habits)}</small>
+        }
       }
     }
   </data_table.Table>

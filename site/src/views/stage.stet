@@ -46,7 +46,7 @@ data Seen { repaints: Int? = none, layers: Int = 0, dabs: Size = 0, surveys: Int
 fn catch_up(edit scene: Scene, edit seen: Seen) {
   in_hand = Int(easel.tier)
   if seen.repaints != easel.repaints or seen.layers != easel.layers_showing {
-    scene.brushwork.repaint(easel.layers()[..easel.layers_showing])
+    scene.brushwork.repaint(easel.current_work().layers()[..easel.layers_showing])
   } else if seen.dabs < easel.dabs_in_hand {
     scene.brushwork.add(
       easel.picture.dabs[in_hand][seen.dabs..],
