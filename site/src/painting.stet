@@ -9,12 +9,12 @@ import ./splitting
 import ./strata { Strata }
 import ./wear { Core, Wear }
 
-// `painted` has the strata as they were on the first day.
+// `painted` has the strata as they were on the first day. Copies of a painting share it.
 pub type Painting {
   pub readonly strata: Strata,
   pub readonly film: Film,
   pub readonly wear: List<Wear>,
-  painted: Strata,
+  painted: Frozen<Strata>,
   pub readonly diagnoses: List<Diagnosis> = [],
   pub readonly step: Step = 0,
 }
@@ -22,7 +22,7 @@ pub type Painting {
   claim @strata.lattice == @film.lattice and @painted.lattice == @film.lattice
   claim @wear.size == @film.lattice.size() and @film.paint.size == @wear.size
   // Pigment never moves.
-  claim @strata.has_coats_of(@painted)
+  claim @strata.has_coats_of(@painted.value)
   // There's one diagnosis for each crack, in the same order, and it blames a cell beside it.
   claim @diagnoses.size == @film.cracks.size
   claim every number, diagnosis in @diagnoses {
@@ -30,9 +30,9 @@ pub type Painting {
     diagnosis.cell == seam.cell or diagnosis.cell == seam.cell + @film.lattice.stride(seam.axis)
   }
   // Its layers are those that the cell had at 0 days.
-  claim every diagnosis in @diagnoses { diagnosis.is_true_of(@painted) }
+  claim every diagnosis in @diagnoses { diagnosis.is_true_of(@painted.value) }
   // Its cause suits how wet its soft layer was then.
-  claim every diagnosis in @diagnoses { diagnosis.suits_wetness_in(@painted) }
+  claim every diagnosis in @diagnoses { diagnosis.suits_wetness_in(@painted.value) }
   // No crack in a picture's first ten years is put down to years of wasting away.
   claim every crack in @diagnoses {
     if crack.day < 3650.0 { crack.cause is not :old_age | :too_rich }
@@ -42,7 +42,7 @@ pub type Painting {
 pub fn Painting.new(lattice: Lattice, layers: [Layer]) -> Painting {
   claim result.strata.oil.poured == layers.sum(layer => layer.oil_held(lattice))
   claim result.step == 0 and result.film.cracks.is_empty()
-  claim identical(result.painted, result.strata)
+  claim identical(result.painted.value, result.strata)
 
   // What the film begins with for each cell comes from that cell alone.
   claim every cell in 0..result.wear.size {
@@ -70,7 +70,7 @@ pub fn Painting.new(lattice: Lattice, layers: [Layer]) -> Painting {
     strata,
     film: Film.new(lattice, cores.map(core => core.top > 0)),
     wear: cores.map(core => Wear { lost: core.lost }),
-    painted: strata,
+    painted: Frozen.of(strata),
   }
 
   painting.wear_cells()
@@ -140,7 +140,7 @@ pub fn Painting.advance(edit self) {
   for _ in 0..2 { @film.settle() }
   splitting.split(edit @film)
   for number in @diagnoses.size..@film.cracks.size {
-    @diagnoses.push(diagnose(@film.cracks[number].seam, today, @painted, @wear))
+    @diagnoses.push(diagnose(@film.cracks[number].seam, today, @painted.value, @wear))
   }
 }
 

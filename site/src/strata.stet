@@ -43,12 +43,12 @@ const fumes_ratio = 10
 const days_to_waste = 200.0 * 365.0
 
 // `lost` is how much oil each cell has given to the air, from all of its levels. `days_old` is how
-// long the air has been at them.
+// long the air has been at them. Ageing never changes the `coats`, so copies share them.
 pub type Strata {
   pub readonly lattice: Lattice,
   pub readonly oil: Ledger,
   pub readonly lost: List<Size>,
-  coats: List<Coat>,
+  coats: Frozen<List<Coat>>,
   pub readonly days_old: F64 = 0.0,
 }
   // Each level of each cell has a coat and a pool, and the ledger's canvas is level 0.
@@ -71,7 +71,12 @@ pub fn Strata.new(lattice: Lattice) -> Strata {
     Coat {}
   })
 
-  Strata { lattice, oil: Ledger.new(size, top_level * size), lost: List.filled(size, 0), coats }
+  Strata {
+    lattice,
+    oil: Ledger.new(size, top_level * size),
+    lost: List.filled(size, 0),
+    coats: Frozen.of(coats),
+  }
 }
 
 fn Strata.index(self, level: Level, cell: Size) -> Size { level * @lost.size + cell }
@@ -140,7 +145,7 @@ pub fn Strata.lay(edit self, level: Level, cell: Size, coat: Coat, oil: Size) {
   claim @oil.poured == old @oil.poured + oil
 
   at = @index(level, cell)
-  @coats[at] = coat
+  @coats.edit_value((edit coats) => { coats[at] = coat })
   @oil.pour(at, oil)
 }
 
