@@ -1,9 +1,8 @@
 // The heavy work runs as WebAssembly, and the painting stays there. These are the page's ways in.
-import shading { Vec2 }
 import ./findings { Findings }
 import ./painting { Painting }
 import ./picture { Dab, Layer }
-import ./section { Section }
+import ./section { Probe, Section }
 import ./subjects/catalog { Subject }
 import ./support
 import ./survey { Lens, Survey }
@@ -22,8 +21,9 @@ export fn examine(specimen: Specimen, lens: Lens) -> Survey { Survey.of(specimen
 
 export fn undercoats(specimen: Specimen) -> List<u32> { survey.undercoats(specimen.painting) }
 
-export fn cut(specimen: Specimen, place: Vec2, reach: F32) -> Section {
-  section.cut(specimen.painting, place, reach)
+export fn cut(specimen: Specimen, take probe: Probe) -> (Section, Probe) {
+  found = probe.cut(specimen.painting)
+  (found, probe)
 }
 
 export fn sum_up(specimen: Specimen) -> Findings { Findings.of(specimen.painting) }

@@ -4,7 +4,7 @@ import ./calendar
 import ./easel
 import ./engine { Specimen }
 import ./notes { Notes }
-import ./section { Section }
+import ./section { Probe, Section }
 import ./survey { Lens, Survey }
 
 pub table Pace | label: Str | steps_a_second: F64 {
@@ -27,9 +27,7 @@ pub var undercoats: List<u32> = []
 // This goes up with each survey, so that the stage can tell when to look again.
 pub var survey_count = 0
 
-// Where the cross-section is wanted, and how far from there a crack may be. It begins in a passage
-// that soon cracks. Once it has found a crack it stays on that one, though others may open nearer.
-data Probe { place: Vec2, reach: F32, crack_place: Vec2? = none }
+// The cross-section begins in a passage that soon cracks.
 var probe = Probe { place: vec2(148, 23), reach: 3 }
 var is_probe_new = false
 pub var section: Section? = none
@@ -59,7 +57,7 @@ task age {
   while easel.mode == :paint { _ = await Window.next_frame() }
   var specimen = engine.begin(easel.current_work().layers())
   @is_paused = false
-  @probe.crack_place = none
+  @probe.found = none
   @undercoats = engine.undercoats(specimen)
   publish(specimen)
 
@@ -84,8 +82,7 @@ fn publish(specimen: Specimen) {
 }
 
 fn cut_section(specimen: Specimen) {
-  found = engine.cut(specimen, @probe.crack_place else @probe.place, @probe.reach)
-  if found.crack is not none { @probe.crack_place = found.center }
-  @section = found
+  (found, moved) = engine.cut(specimen, @probe)
+  (@section, @probe) = (found, moved)
   @is_probe_new = false
 }

@@ -10,10 +10,11 @@ import ./support
 // A cell's levels, from the canvas up.
 pub data Column { strata: [Stratum; 4], yellowing: F32, wrinkles: F32 }
 
-// `described` is whichever of the two cells the words and the layer list are about. If there's a
-// `crack`, the strain and the strength are from the moment that it opened. They're 0 if either
-// cell is bare, and they and the gap are in millionths of a cell.
+// It's cut across `seam`. `described` is whichever of the two cells the words and the layer list
+// are about. If there's a `crack`, the strain and the strength are from the moment that it opened.
+// They're 0 if either cell is bare, and they and the gap are in millionths of a cell.
 pub data Section {
+  seam: Seam,
   center: Vec2,
   direction: Vec2,
   left: Column,
@@ -46,20 +47,57 @@ pub fn cut(painting: Painting, place: Vec2, reach: F32) -> Section {
   }
 
   film = painting.film
-  if nearest_crack(painting, place, reach) is some(number) {
-    (crack, diagnosis) = (film.cracks[number], painting.diagnoses[number])
-    return Section {
-      ..across(painting, crack.seam, diagnosis.cell),
-      strain: crack.strain,
-      strength: crack.strength,
-      gap: film.gap(crack.seam.cell, crack.seam.axis),
-      crack: diagnosis,
-    }
-  }
+  if nearest_crack(painting, place, reach) is some(number) { return across_crack(painting, number) }
 
   // The last cell has no next neighbor to be drawn beside.
   cell = film.lattice.cell_at(support.to_lattice(place))
   across(painting, side_of(film, min(cell, film.paint.size - 2)), cell)
+}
+
+// A crack that a cross-section has found, and the cell that it's blamed on.
+pub data Site { seam: Seam, cell: Size }
+
+// Where a cross-section is wanted, and how far from there a crack may be.
+pub data Probe { place: Vec2, reach: F32, found: Site? = none }
+
+// Once it has found a crack it keeps to that one, at any age, though others may be nearer.
+pub fn Probe.cut(edit self, painting: Painting) -> Section {
+  claim if old @found is none { identical(result, cut(painting, @place, @reach)) }
+  claim if result.crack is some(crack) and old @found is none {
+    @found == Site { seam: result.seam, cell: crack.cell }
+  }
+
+  claim if old @found is some(site) {
+    @found == site
+      and result.seam == site.seam
+      and result.describes(painting, result.crack?.cell else site.cell)
+      and (result.crack is none) == painting.film.cracks.all(crack => crack.seam != site.seam)
+  }
+
+  // Before that crack opened, the figures are what the same side had then.
+  claim if old @found is some(site) and result.crack is none {
+    result.strain == painting.film.strain(site.seam.cell, site.seam.axis)
+      and result.strength == painting.film.weaker_strength(site.seam.cell, site.seam.axis)
+  }
+
+  // Afterward, they and the words are that crack's.
+  claim if old @found is some(site) and result.crack is some(diagnosis) {
+    any number, crack in painting.film.cracks {
+      crack.seam == site.seam
+        and identical(diagnosis, painting.diagnoses[number])
+        and (result.strain, result.strength) == (crack.strain, crack.strength)
+    }
+  }
+
+  if @found is some(site) {
+    number = painting.film.cracks.find_where(crack => crack.seam == site.seam)
+      else return across(painting, site.seam, site.cell)
+    return across_crack(painting, number)
+  }
+
+  section = cut(painting, @place, @reach)
+  @found = section.crack.map(crack => Site { seam: section.seam, cell: crack.cell })
+  section
 }
 
 pub spec fn clicked_cell(painting: Painting, place: Vec2) -> Size {
@@ -100,11 +138,23 @@ fn nearest_crack(painting: Painting, place: Vec2, reach: F32) -> Size? {
   nearest
 }
 
+fn across_crack(painting: Painting, number: Size) -> Section {
+  (crack, diagnosis) = (painting.film.cracks[number], painting.diagnoses[number])
+  Section {
+    ..across(painting, crack.seam, diagnosis.cell),
+    strain: crack.strain,
+    strength: crack.strength,
+    gap: painting.film.gap(crack.seam.cell, crack.seam.axis),
+    crack: diagnosis,
+  }
+}
+
 fn across(painting: Painting, seam: Seam, described: Size) -> Section {
   (film, (cell, axis)) = (painting.film, (seam.cell, seam.axis))
   start = support.from_lattice(film.lattice.center(cell))
   center = support.from_lattice(film.lattice.center(cell) + axis.direction() / 2)
   Section {
+    seam,
     center,
     direction: (center - start).normalize_or_zero(),
     left: column(painting, cell),

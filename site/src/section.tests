@@ -100,3 +100,25 @@ test "a section can be cut anywhere, even off a bare canvas" {
   found = cut(swatch([]), vec2(each(-99.0, 5.0, 999.0), each(-99.0, 5.0, 999.0)), 3)
   expect found.crack is none and found.strain == 0
 }
+
+test "a probe keeps to its crack, even at an age when only others had opened" {
+  young = aged(swatch([rich, lean]), 0.05)
+  ancient = aged(young, 300.0)
+  expect 10 < young.film.cracks.size < ancient.film.cracks.size - 10
+  for number, crack in ancient.film.cracks {
+    (cell, axis) = (crack.seam.cell, crack.seam.axis)
+    var probe = Probe { place: across(ancient, crack.seam, cell).center, reach: 9 }
+    found = probe.cut(ancient)
+    earlier = probe.cut(young)
+    expect earlier.center == found.center and probe.cut(ancient) == found
+    if number < young.film.cracks.size {
+      expect earlier.crack == found.crack and earlier.gap == young.film.gap(cell, axis)
+      continue
+    }
+
+    expect earlier.crack is none and earlier.gap == 0
+    expect earlier.strain == young.film.strain(cell, axis)
+    expect earlier.strength == young.film.strength(cell, axis)
+    expect earlier.described == column(young, ancient.diagnoses[number].cell)
+  }
+}
