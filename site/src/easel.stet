@@ -21,9 +21,7 @@ fn Picture.of(subject: Subject) -> Picture { Picture { subject, dabs: engine.pai
 // All that a painting is made from, and all that Undo brings back.
 pub data Work { picture: Picture, habits: [Habit; 3] }
 
-pub fn Work.layers(self) -> List<Layer> {
-  List.filled_by(Tier.all.size, k => Layer { habit: @habits[k], dabs: @picture.dabs[k] })
-}
+pub fn Work.layers(self) -> List<Layer> { picture.layers(@picture.dabs, @habits) }
 
 pub var mode = Mode.age
 pub var tier = Tier.finish

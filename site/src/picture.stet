@@ -56,6 +56,11 @@ pub fn Dab.is_showing(self) -> Bool {
 
 pub data Layer { habit: Habit, dabs: List<Dab> = [] }
 
+// `dabs` has a list for each layer, from the bottom up.
+pub fn layers(dabs: [List<Dab>], habits: [Habit; 3]) -> List<Layer> {
+  List.filled_by(habits.size, k => Layer { habit: habits[k], dabs: dabs[k] })
+}
+
 // For each cell, the last dab that touched it.
 pub fn Layer.cover(self, lattice: Lattice) -> List<Dab?> {
   claim result.size == lattice.size()
