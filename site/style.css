@@ -4,7 +4,7 @@
 :root { --font-size: 14px; --radius: 6px; --font-heading: "Iowan Old Style", "Palatino Linotype", Palatino, Georgia, serif; }
 body { margin: 0; }
 main { display: grid; grid-template: minmax(0, 1fr) auto / minmax(0, 1fr) 360px; height: 100dvh; }
-main > footer { grid-area: 2 / 1; padding: 10px 16px; border-top: 1px solid var(--border); }
+main > footer { position: relative; grid-area: 2 / 1; padding: 10px 16px; border-top: 1px solid var(--border); }
 aside {
   grid-area: 1 / 2 / 3; display: flex; flex-direction: column; gap: 10px; padding: 14px 18px;
   overflow-y: auto; border-left: 1px solid var(--border);
@@ -42,8 +42,25 @@ section { display: grid; gap: 7px; }
 
 /* Time */
 .timeline { display: flex; flex-wrap: wrap; align-items: center; gap: 8px 10px; }
-.timeline progress { flex: 1 1 4rem; width: auto; }
+.timeline .centuries { position: absolute; top: 0; left: 16px; width: calc(100% - 32px); height: 20px; min-height: 0; margin: 0; translate: 0 -50%; }
+.year { position: relative; display: flex; flex-flow: row nowrap; align-items: center; gap: 6px; width: auto; margin: 0 auto 0 0; }
+.year label { display: flex; align-items: center; gap: 6px; white-space: nowrap; }
+.year input { width: 4em; }
+
+/* These float over the wall, so that the picture doesn't move when they come and go. */
+.progress, .year p { position: absolute; bottom: 100%; margin: 0 0 16px; white-space: nowrap; pointer-events: none; }
+.progress { left: 50%; translate: -50% -34px; }
+.progress span, .year p { display: block; padding: 4px 10px; border-radius: var(--radius); background: #000d; }
+.year p { margin-bottom: 24px; color: #ffb4a4; }
 .age { min-width: 6.2em; font: 1.3rem var(--font-heading); font-variant-numeric: tabular-nums; text-align: center; }
+
+@media (max-width: 760px) {
+  .timeline .centuries { position: static; width: 100%; height: 32px; translate: none; }
+  .progress { translate: -50% 0; }
+  .age { min-width: 4.6em; }
+  .year { flex-wrap: wrap; }
+  .year p { position: static; margin: 0; padding: 0; background: none; }
+}
 
 /* The oil */
 .shares { display: flex; height: 8px; overflow: hidden; border-radius: 4px; background: var(--muted); }

@@ -50,8 +50,10 @@ view Page() {
           }
           :age => {
             <Lenses/>
-            if gallery.section is some(cut) { <Inspector cut={cut}/> }
-            <Account tally={gallery.survey.tally}/>
+            if gallery.shown is some(shown) {
+              <Inspector cut={shown.left.section}/>
+              <Account tally={shown.left.survey.tally}/>
+            }
           }
         }
       </tabs.Panel>

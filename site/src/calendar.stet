@@ -13,6 +13,33 @@ pub fn day_of(step: Step) -> F64 {
   last_day * (0.001 * progress + 0.999 * progress.pow(3.5))
 }
 
+pub type Year = Int where 0 <= it <= 300
+
+// A year as she types it.
+pub fn read_year(text: Str) -> Year? { Year.of(try text.trim().parse_digits(10)) }
+
+expect ["0", " 30 ", "007", "300"].map(read_year) == [0, 30, 7, 300]
+
+expect ["301", "-1", "2.5", "soon", "", "1e2", "3 0", "9".repeat(30)].all(
+  text => read_year(text) is none
+)
+
+// The first step that's at least this old.
+pub fn step_at(year: Year) -> Step {
+  var step: Step = 0
+  while day_of(step) < F64(year) * days_a_year { step += 1 }
+  step
+}
+
+expect [0, 30, 300].map(step_at) == [0, 621, last_step]
+
+test "every year has a step that's called by it, and the step before isn't" {
+  for year in 2..=300 {
+    expect describe(day_of(step_at(year))) == "{year} years"
+    expect describe(day_of(step_at(year) - 1)) != "{year} years"
+  }
+}
+
 pub fn describe(days: F64) -> Text {
   whole_days = (days + 0.001).to_int_clamped(0, 1_000_000)
   if whole_days <= 60 { return whole_days.with_noun("day", "days") }

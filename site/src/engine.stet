@@ -1,29 +1,28 @@
-// The heavy work runs as WebAssembly, and the painting stays there. These are the page's ways in.
-import ./findings { Findings }
-import ./painting { Painting }
-import ./picture { Dab, Layer }
-import ./section { Probe, Section }
+// The heavy work runs as WebAssembly, and the paintings stay there. These are the page's ways in.
+import ./calendar { Step }
+import ./exhibit { Exhibit, Reports }
+import ./picture { Dab, Habit }
+import ./section { Probe }
 import ./subjects/catalog { Subject }
 import ./support
-import ./survey { Lens, Survey }
+import ./survey { Lens }
 
-pub unique type Specimen { painting: Painting }
+pub unique type Specimen { exhibit: Exhibit }
 
 export fn paint(subject: Subject) -> List<List<Dab>> { subject.paint() }
 
-export fn begin(layers: [Layer]) -> Specimen {
-  Specimen { painting: Painting.new(support.cells, layers) }
+export fn begin(take dabs: List<List<Dab>>, habits: [Habit; 3], probe: Probe) -> Specimen {
+  Specimen { exhibit: Exhibit.new(support.cells, dabs, habits, probe) }
 }
 
-export fn advance(edit specimen: Specimen) { specimen.painting.advance() }
+export fn advance(edit specimen: Specimen) { specimen.exhibit.advance() }
 
-export fn examine(specimen: Specimen, lens: Lens) -> Survey { Survey.of(specimen.painting, lens) }
-
-export fn undercoats(specimen: Specimen) -> List<u32> { survey.undercoats(specimen.painting) }
-
-export fn cut(specimen: Specimen, take probe: Probe) -> (Section, Probe) {
-  found = probe.cut(specimen.painting)
-  (found, probe)
+export fn travel(edit specimen: Specimen, step: Step, most_steps: Size) -> Bool {
+  specimen.exhibit.travel(step, most_steps)
 }
 
-export fn sum_up(specimen: Specimen) -> Findings { Findings.of(specimen.painting) }
+export fn inspect(edit specimen: Specimen, probe: Probe) { specimen.exhibit.inspect(probe) }
+
+export fn report(edit specimen: Specimen, lens: Lens) -> Reports { specimen.exhibit.report(lens) }
+
+export fn undercoats(specimen: Specimen) -> List<u32> { specimen.exhibit.undercoats() }

@@ -90,6 +90,9 @@ pub fn Exhibit.travel(edit self, step: Step, most_steps: Size) -> Bool {
 
 // ## What the page is told
 
+// These are the same on both sides, since habits don't change which pigment is where.
+pub fn Exhibit.undercoats(self) -> List<u32> { survey.undercoats(@left.history.present) }
+
 // `findings` are only worked out for a comparison, or for the notebook.
 pub data Report { habits: [Habit; 3], survey: Survey, section: Section, findings: Findings? }
 

@@ -1,11 +1,12 @@
 // The passing of time, and the latest news of the painting.
 import shading { Vec2, vec2 }
-import ./calendar
+import ./calendar { Step }
 import ./easel
 import ./engine { Specimen }
+import ./exhibit { Reports }
 import ./notes { Notes }
-import ./section { Probe, Section }
-import ./survey { Lens, Survey }
+import ./section { Probe }
+import ./survey { Lens }
 
 pub table Pace | label: Str | steps_a_second: F64 {
   slow         | "Slow"     | 8.0
@@ -16,26 +17,36 @@ pub table Pace | label: Str | steps_a_second: F64 {
 // A slow computer ages the painting more slowly, and doesn't stall.
 const most_steps_a_frame = 3.0
 
+// On the way to another age, the page gets a turn after this many steps.
+const steps_a_turn = 3
+
 pub var pace = Pace.steady
 pub var lens = Lens.lamp
 pub var is_paused = false
-var restarts = 0
 
-pub var survey = Survey {}
+// The age that she last asked for, until it's shown.
+pub var wanted: Step? = none
+
+// All that the page shows of the painting comes from here, so it's all of one age.
+pub var shown: Reports? = none
 pub var undercoats: List<u32> = []
 
-// This goes up with each survey, so that the stage can tell when to look again.
-pub var survey_count = 0
+// These go up with each new painting and each report, so that the stage can tell when to look
+// again.
+pub var painting_count = 0
+pub var report_count = 0
 
 // The cross-section begins in a passage that soon cracks.
 var probe = Probe { place: vec2(148, 23), reach: 3 }
 var is_probe_new = false
-pub var section: Section? = none
 
 pub var notes = Notes()
 
-pub live is_over = @survey.step == calendar.last_step
-live is_running = easel.mode == :age and not @is_paused and not @is_over
+pub live step: Step = @shown?.left.survey.step else 0
+pub live is_over = @step == calendar.last_step
+pub live is_traveling = @wanted is not none
+live is_running = easel.mode == :age and not @is_paused and not @is_over and not @is_traveling
+live is_stale = @is_probe_new or @shown?.left.survey.lens != @lens
 
 pub fn set_pace(chosen: Pace) { @pace = chosen }
 
@@ -43,7 +54,10 @@ pub fn set_lens(chosen: Lens) { @lens = chosen }
 
 pub fn toggle_pause() { @is_paused = not @is_paused }
 
-pub fn start_again() { @restarts += 1 }
+pub fn go_to(chosen: Step) { (@wanted, @is_paused) = (chosen, true) }
+
+// The cross-section lets go of its crack, and waits for the first that opens in reach.
+pub fn start_again() { (@wanted, @is_paused, @is_probe_new) = (0, false, true) }
 
 pub fn inspect(place: Vec2, reach: F32) {
   @probe = Probe { place, reach }
@@ -51,18 +65,31 @@ pub fn inspect(place: Vec2, reach: F32) {
 }
 
 task age {
-  restart on @restarts, easel.revision
+  restart on easel.revision
 
   // Time stands still at the easel, and a picture that's changed there starts from its first day.
-  while easel.mode == :paint { _ = await Window.next_frame() }
-  var specimen = engine.begin(easel.current_work().layers())
-  @is_paused = false
-  @probe.found = none
+  (@wanted, @is_paused) = (none, false)
+  await until easel.mode == :age
+  var specimen = engine.begin(easel.picture.dabs, easel.habits, @probe)
   @undercoats = engine.undercoats(specimen)
-  publish(specimen)
+  @painting_count += 1
+  publish(edit specimen)
 
-  var last_frame = await Window.next_frame(), steps_due = 0.0
   loop {
+    await until easel.mode == :age and (@is_traveling or @is_running or @is_stale)
+    if @is_traveling {
+      await travel(edit specimen)
+    } else if @is_running {
+      await play(edit specimen)
+    } else {
+      publish(edit specimen)
+    }
+  }
+}
+
+fn play(edit specimen: Specimen) {
+  var last_frame = await Window.next_frame(), steps_due = 0.0
+  while @is_running {
     now = await Window.next_frame()
     seconds = if @is_running { (now - last_frame) / 1000.0 } else { 0.0 }
     last_frame = now
@@ -70,19 +97,25 @@ task age {
     steps = steps_due.to_int_clamped(0, calendar.last_step)
     steps_due -= F64(steps)
     for _ in 0..steps { engine.advance(edit specimen) }
-    if steps > 0 or @is_probe_new or @survey.lens != @lens { publish(specimen) }
+    if steps > 0 or @is_stale { publish(edit specimen) }
   }
 }
 
-fn publish(specimen: Specimen) {
-  @survey = engine.examine(specimen, @lens)
-  @survey_count += 1
-  cut_section(specimen)
-  if @is_over { @notes.add(easel.current_work(), engine.sum_up(specimen)) }
+// Goes a little of the way. It doesn't wait for frames, since a slow GPU would hold it up.
+fn travel(edit specimen: Specimen) {
+  has_arrived = engine.travel(edit specimen, @wanted else @step, steps_a_turn)
+  if has_arrived { @wanted = none }
+  if has_arrived or @is_stale { publish(edit specimen) }
+  await sleep(1ms)
 }
 
-fn cut_section(specimen: Specimen) {
-  (found, moved) = engine.cut(specimen, @probe)
-  (@section, @probe) = (found, moved)
+fn publish(edit specimen: Specimen) {
+  if @is_probe_new { engine.inspect(edit specimen, @probe) }
   @is_probe_new = false
+  reports = engine.report(edit specimen, @lens)
+  @shown = reports
+  @report_count += 1
+  if @is_over and reports.left.findings is some(findings) {
+    @notes.add(easel.current_work(), findings)
+  }
 }

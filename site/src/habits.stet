@@ -26,7 +26,8 @@ pub fn Manner.of(chosen: [Habit; 3]) -> Manner? {
   Manner.all.first_where(known => known.habits() == chosen)
 }
 
-// Each layer's oil, depth and wait, from the bottom up. Nothing covers the finish, so it has no wait.
+// Each layer's oil, depth and wait, from the bottom up. Nothing covers the finish, so it has no
+// wait.
 pub fn describe(chosen: [Habit; 3]) -> Text {
   [under, body, finish] = chosen
   covered = [under, body].map(layer => {

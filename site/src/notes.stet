@@ -17,7 +17,9 @@ pub fn Notes.add(edit self, work: Work, findings: Findings) {
   spec is_new = every entry in old @entries { entry.work != work }
   claim @entries.size == old @entries.size + if is_new { 1 } else { 0 }
   claim every number, entry in old @entries { identical(@entries[number], entry) }
-  claim if is_new { identical(@entries[@entries.size - 1], Entry { work, findings }) }
+  claim if is_new {
+    identical(@entries[@entries.size - 1], Entry { work, findings })
+  }
 
   if @entries.all(entry => entry.work != work) { @entries.push(Entry { work, findings }) }
 }

@@ -1,5 +1,5 @@
 // Steps and questions for the tests that open the page.
-import test_tabs { BrowserTab, css, open_blank_tab, open_tab, wait }
+import test_tabs { BrowserTab, becomes_true, css, open_blank_tab, open_tab, wait }
 
 // The canvas is two pixels to the millimeter, and the picture begins 30 pixels in.
 pub fn open_gallery() -> BrowserTab {
@@ -53,6 +53,22 @@ pub fn tap(tab: BrowserTab, x: F64, y: F64) {
 pub fn finding(tab: BrowserTab) -> Text { tab.texts(css(".finding strong")).join("") }
 
 pub fn age_shown(tab: BrowserTab) -> Text { tab.texts(css(".age")).join("") }
+
+pub fn progress(tab: BrowserTab) -> Text { tab.texts(css(".progress span")).join("") }
+
+pub fn ask_for_year(tab: BrowserTab, typed: Str) {
+  tab.type("Go to year", typed)
+  tab.press("enter")
+}
+
+pub fn let_it_arrive(tab: BrowserTab) { expect becomes_true(2s, () => progress(tab) == "") }
+
+pub fn go_to_year(tab: BrowserTab, year: Int) {
+  ask_for_year(tab, "{year}")
+  let_it_arrive(tab)
+}
+
+pub fn is_paused(tab: BrowserTab) -> Bool { tab.is_visible("Play") }
 
 pub fn oil_shown(tab: BrowserTab) -> List<Int> {
   tab.texts(css(".account dd")).filter_map(text => text.replace(",", "").to_int())

@@ -40,7 +40,9 @@ fn show(canvas: HTMLCanvasElement) {
     now = await Window.next_frame()
     if device.has_gpu != true { continue }
     graphics.resize_to_display(canvas)
-    if gallery.section is some(cut) { microscope.draw(canvas, cut, F32((now - start) / 1000.0)) }
+    if gallery.shown?.left.section is some(cut) {
+      microscope.draw(canvas, cut, F32((now - start) / 1000.0))
+    }
   }
 }
 

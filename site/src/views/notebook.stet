@@ -58,9 +58,12 @@ pub view Notebook() {
 }
 
 view Entries() {
-  live rows = List.filled_by(gallery.notes.entries.size, k => Row.of(k + 1, gallery.notes.entries[k]))
+  live rows =
+    List.filled_by(gallery.notes.entries.size, k => Row.of(k + 1, gallery.notes.entries[k]))
   live columns = [data_table.column("picture", "Picture"), data_table.column("painter", "Painter")]
-    + Figure.all.map(figure => data_table.column(figure.name, figure.label, numeric: figure.is_number))
+    + Figure.all.map(
+      figure => data_table.column(figure.name, figure.label, numeric: figure.is_number)
+    )
   live table = data_table.table(@rows, row => "{row.number}", @columns)
 
   <data_table.Table

@@ -41,7 +41,13 @@ task show {
 }
 
 // What the scene was last told about.
-data Seen { repaints: Int? = none, layers: Int = 0, dabs: Size = 0, surveys: Int = 0 }
+data Seen {
+  repaints: Int? = none,
+  layers: Int = 0,
+  dabs: Size = 0,
+  paintings: Int = 0,
+  reports: Int = 0,
+}
 
 fn catch_up(edit scene: Scene, edit seen: Seen) {
   in_hand = Int(easel.tier)
@@ -55,16 +61,17 @@ fn catch_up(edit scene: Scene, edit seen: Seen) {
     )
   }
 
-  if seen.surveys != gallery.survey_count {
-    scene.set_undercoats(gallery.undercoats)
-    scene.set_survey(gallery.survey)
+  if seen.paintings != gallery.painting_count { scene.set_undercoats(gallery.undercoats) }
+  if seen.reports != gallery.report_count and gallery.shown is some(shown) {
+    scene.set_survey(shown.left.survey)
   }
 
   seen = Seen {
     repaints: easel.repaints,
     layers: easel.layers_showing,
     dabs: easel.dabs_in_hand,
-    surveys: gallery.survey_count,
+    paintings: gallery.painting_count,
+    reports: gallery.report_count,
   }
 }
 
@@ -72,7 +79,11 @@ fn shot() -> Shot {
   Shot {
     camera: @viewpoint.camera(),
     lamp: @viewpoint.lamp_place(),
-    lens: if easel.mode == :paint { :when_new } else { gallery.survey.lens },
+    lens: if easel.mode == :paint {
+      :when_new
+    } else {
+      gallery.shown?.left.survey.lens else :when_new
+    },
   }
 }
 
@@ -81,7 +92,7 @@ fn current_marker() -> Marker? {
     return Marker { center: try @hand, radius: easel.brush.radius() }
   }
 
-  cut = try gallery.section
+  cut = try gallery.shown?.left.section
   Marker { center: cut.center, radius: @viewpoint.fingertip() * 0.8, cut: cut.direction }
 }
 

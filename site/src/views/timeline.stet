@@ -1,11 +1,24 @@
 // The painting's age, and the controls for time.
 import icons { Icon }
-import ../calendar
+import ../calendar { Step }
 import ../gallery { Pace }
 import ./notebook { Notebook }
 
 pub view Timeline() {
+  // The thumb is where she last put it, so that each arrow key counts from there.
+  live thumb: Step = gallery.wanted else gallery.step
+
   <div class="timeline">
+    <input
+      type="range"
+      class="centuries"
+      aria-label="Three centuries"
+      aria-valuetext={age_at(@thumb)}
+      min="0"
+      max={calendar.last_step}
+      value={@thumb}
+      on.input={gallery.go_to(value)}
+    />
     if not gallery.is_over {
       <button
         class="primary icon"
@@ -24,12 +37,8 @@ pub view Timeline() {
     >
       <Icon name={icons.rotate_ccw}/>
     </button>
-    <strong class="age">{calendar.describe(calendar.day_of(gallery.survey.step))}</strong>
-    <progress
-      aria-label="Three centuries"
-      max={calendar.last_step}
-      value={gallery.survey.step}
-    ></progress>
+    <strong class="age">{age_at(gallery.step)}</strong>
+    <YearBox/>
     <div class="segmented" role="group" aria-label="Pace">
       for pace in Pace.all {
         <button aria-pressed={gallery.pace == pace} on.click={gallery.set_pace(pace)}>
@@ -38,5 +47,36 @@ pub view Timeline() {
       }
     </div>
     <Notebook/>
+    <p class="progress" role="status">
+      if gallery.is_traveling { <span>"Getting to {age_at(@thumb)}…"</span> }
+    </p>
   </div>
+}
+
+fn age_at(step: Step) -> Text { calendar.describe(calendar.day_of(step)) }
+
+view YearBox() {
+  var typed = ""
+  var is_refused = false
+
+  fn go() {
+    year = calendar.read_year(@typed)
+    @is_refused = year is none
+    if year is some(whole) { gallery.go_to(calendar.step_at(whole)) }
+  }
+
+  <form class="year" on.submit={go()}>
+    <label>
+      "Go to year"
+      <input
+        inputmode="numeric"
+        autocomplete="off"
+        aria-invalid={@is_refused}
+        value={edit @typed}
+        on.input={@is_refused = false}
+      />
+    </label>
+    <button>"Go"</button>
+    if @is_refused { <p role="alert">"Type a whole number from 0 to 300."</p> }
+  </form>
 }
