@@ -57,7 +57,10 @@ fn corners(offset: Vec2, seed: Int) -> List<Corner> {
 // `packed_gaps` is from a Survey.
 pub fn Network.update(edit self, packed_gaps: [u32]) {
   gaps = gpu.Buffer.of(packed_gaps)
-  for _ in 0..2 { @straighten(gaps) }
+
+  // It starts afresh, so that the drawing of an age doesn't depend on the ages drawn before it.
+  @bottoms.each((_, edit corner) => { corner.at = corner.home })
+  for _ in 0..3 { @straighten(gaps) }
 
   @segments.each((k, edit segment) => {
     (cell, axis) = (k / 3, Axis.all[k % 3])

@@ -36,6 +36,15 @@ test "a crack is drawn along each open joint, and along no other" {
   }
 }
 
+test "cracks are drawn in the same places, whatever was drawn before" {
+  set_time_limit(4m)
+  painting = cracked_strips()
+  var network = Network.new()
+  for drawn in [aged(painting, 1.0), painting] { network.update(Survey.of(drawn, :lamp).gaps) }
+  direct = segments_of(painting)
+  for k, segment in network.segments.items() { expect segment == direct[k] }
+}
+
 fn are_neighbors(one: Int, other: Int) -> Bool {
   Axis.all.any(axis => cells.stride(axis) == (one - other).abs())
 }
