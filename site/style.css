@@ -89,11 +89,28 @@ section { display: grid; gap: 7px; }
 .timeline .hint { flex: 1 1 10rem; margin: 0; }
 
 /* The cross-section */
-#section { display: block; width: 100%; height: 140px; border-radius: var(--radius); background: #27303d; }
+.inspector canvas { display: block; width: 100%; height: 140px; border-radius: var(--radius); background: #27303d; }
 .strata { margin: 0; padding: 0; list-style: none; font-size: 13px; font-variant-numeric: tabular-nums; }
 .strata li { display: flex; justify-content: space-between; margin: 0; }
 .strata li > :first-child { color: var(--muted-foreground); }
 .finding strong { color: #ecd6a6; }
+
+/* Two painters */
+.rivals { display: flex; align-items: center; gap: 10px; white-space: nowrap; }
+.rivals select { flex: 1; min-width: 0; }
+.halves { display: grid; grid-auto-flow: column; grid-auto-columns: minmax(0, 1fr); gap: 12px; }
+.half { display: grid; grid-template-columns: minmax(0, 1fr); align-content: start; gap: 7px; }
+.pair h3 { margin: 0; font-size: 13px; font-weight: 600; }
+.pair .half { gap: 4px; }
+.pair canvas { height: 84px; }
+.pair :is(p, dl, .strata) { font-size: 12px; line-height: 1.25; }
+.pair .strata li { flex-direction: column; }
+.account .pair dl { grid-template-columns: 1fr; font-size: 12px; }
+.account .pair dd.total { margin: 0; padding: 0; border: 0; }
+.comparison { grid-template-columns: minmax(0, 1fr); }
+.comparison table { width: 100%; table-layout: fixed; }
+.comparison :is(th, td) { height: auto; padding: 3px 4px; font-size: 13px; white-space: normal; }
+.comparison th:first-child { width: 38%; }
 
 /* The legends, whose colors match draw/false_color.stet */
 .legend { display: flex; align-items: center; gap: 8px; }

@@ -5,6 +5,7 @@ import widgets/tabs
 import ./easel { Mode }
 import ./gallery
 import ./views/account { Account }
+import ./views/comparison { Comparison, Rivals }
 import ./views/inspector { Inspector }
 import ./views/layers { Layers, Manners }
 import ./views/lenses { Lenses }
@@ -50,9 +51,11 @@ view Page() {
           }
           :age => {
             <Lenses/>
+            <Rivals/>
             if gallery.shown is some(shown) {
-              <Inspector cut={shown.left.section}/>
-              <Account tally={shown.left.survey.tally}/>
+              <Inspector shown={shown}/>
+              if shown.right is some(right) { <Comparison left={shown.left} right={right}/> }
+              <Account shown={shown}/>
             }
           }
         }

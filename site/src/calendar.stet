@@ -47,6 +47,8 @@ pub fn describe(days: F64) -> Text {
   "{whole_days / 365} years"
 }
 
+pub fn describe_step(step: Step) -> Text { describe(day_of(step)) }
+
 expect [1.9, 60.0, 61.0, 729.0, 730.0].map(describe)
   == ["1 day", "60 days", "2 months", "23 months", "2 years"]
 

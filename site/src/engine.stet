@@ -15,6 +15,10 @@ export fn begin(take dabs: List<List<Dab>>, habits: [Habit; 3], probe: Probe) ->
   Specimen { exhibit: Exhibit.new(support.cells, dabs, habits, probe) }
 }
 
+export fn compare_with(edit specimen: Specimen, rival: [Habit; 3]?) {
+  specimen.exhibit.compare_with(rival)
+}
+
 export fn advance(edit specimen: Specimen) { specimen.exhibit.advance() }
 
 export fn travel(edit specimen: Specimen, step: Step, most_steps: Size) -> Bool {

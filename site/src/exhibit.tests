@@ -1,6 +1,8 @@
 import shading { vec2 }
 import ./habits { Manner }
 import ./picture { Layer }
+import ./subjects/catalog { Subject }
+import ./support
 import ./swatches { wash }
 
 const cells = Lattice { columns: 10, rows: 10 }
@@ -86,4 +88,23 @@ test "a twin that comes late is cut through her crack, and another painter throu
   reports = exhibit.report(:lamp)
   nearest = section.cut((exhibit.right else never).history.present, vec2(1, 1), 3)
   expect reports.right?.section == if rival == :hasty { reports.left.section } else { nearest }
+}
+
+fn crack_counts(exhibit: Exhibit) -> (Int, Int) {
+  right = exhibit.right else never
+  (exhibit.left.history.present.film.cracks.size, right.history.present.film.cracks.size)
+}
+
+test "the hasty and careful estuaries have the same cracks by a roundabout route" {
+  set_time_limit(15m)
+  var exhibit = Exhibit.new(support.cells, Subject.estuary.paint(), Manner.hasty.habits(), first_probe)
+  exhibit.compare_with(Manner.careful.habits())
+  for year in [300, 1, 100, 0, 46] { go(edit exhibit, calendar.step_at(year)) }
+  expect crack_counts(exhibit).1 == 2
+  go(edit exhibit, exhibit.step() - 1)
+  expect crack_counts(exhibit).1 == 0
+
+  go(edit exhibit, calendar.step_at(30))
+  while exhibit.step() < calendar.last_step { exhibit.advance() }
+  expect crack_counts(exhibit) == (29_011, 26_820)
 }

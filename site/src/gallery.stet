@@ -1,10 +1,11 @@
-// The passing of time, and the latest news of the painting.
+// The passing of time, and the latest news of her painting and any that it's compared with.
 import shading { Vec2, vec2 }
 import ./calendar { Step }
-import ./easel
+import ./easel { Work }
 import ./engine { Specimen }
-import ./exhibit { Reports }
+import ./exhibit { Report, Reports }
 import ./notes { Notes }
+import ./picture { Habit }
 import ./section { Probe }
 import ./survey { Lens }
 
@@ -24,10 +25,13 @@ pub var pace = Pace.steady
 pub var lens = Lens.lamp
 pub var is_paused = false
 
+// The habits that hers are compared with.
+pub var rival: [Habit; 3]? = none
+
 // The age that she last asked for, until it's shown.
 pub var wanted: Step? = none
 
-// All that the page shows of the painting comes from here, so it's all of one age.
+// All that the page shows of the paintings comes from here, so it's all of one age.
 pub var shown: Reports? = none
 pub var undercoats: List<u32> = []
 
@@ -44,13 +48,15 @@ pub var notes = Notes()
 
 pub live step: Step = @shown?.left.survey.step else 0
 pub live is_over = @step == calendar.last_step
-pub live is_traveling = @wanted is not none
+pub live is_traveling = @wanted is not none or @shown?.right?.habits != @rival
 live is_running = easel.mode == :age and not @is_paused and not @is_over and not @is_traveling
 live is_stale = @is_probe_new or @shown?.left.survey.lens != @lens
 
 pub fn set_pace(chosen: Pace) { @pace = chosen }
 
 pub fn set_lens(chosen: Lens) { @lens = chosen }
+
+pub fn compare_with(chosen: [Habit; 3]?) { @rival = chosen }
 
 pub fn toggle_pause() { @is_paused = not @is_paused }
 
@@ -71,6 +77,7 @@ task age {
   (@wanted, @is_paused) = (none, false)
   await until easel.mode == :age
   var specimen = engine.begin(easel.picture.dabs, easel.habits, @probe)
+  engine.compare_with(edit specimen, @rival)
   @undercoats = engine.undercoats(specimen)
   @painting_count += 1
   publish(edit specimen)
@@ -101,13 +108,17 @@ fn play(edit specimen: Specimen) {
   }
 }
 
-// Goes a little of the way. It doesn't wait for frames, since a slow GPU would hold it up.
+// Goes a little of the way to the age that she wants, or brings a new rival toward the one that's
+// shown. It doesn't wait for frames, since a slow GPU would hold it up.
 fn travel(edit specimen: Specimen) {
+  engine.compare_with(edit specimen, @rival)
   has_arrived = engine.travel(edit specimen, @wanted else @step, steps_a_turn)
   if has_arrived { @wanted = none }
-  if has_arrived or @is_stale { publish(edit specimen) }
-  await sleep(1ms)
+  if has_arrived or @is_stale or is_rival_gone() { publish(edit specimen) }
+  if not has_arrived { await sleep(1ms) }
 }
+
+fn is_rival_gone() -> Bool { @shown?.right is some(right) and right.habits != @rival }
 
 fn publish(edit specimen: Specimen) {
   if @is_probe_new { engine.inspect(edit specimen, @probe) }
@@ -115,7 +126,12 @@ fn publish(edit specimen: Specimen) {
   reports = engine.report(edit specimen, @lens)
   @shown = reports
   @report_count += 1
-  if @is_over and reports.left.findings is some(findings) {
-    @notes.add(easel.current_work(), findings)
-  }
+  if not @is_over { return }
+  take_note(reports.left)
+  if reports.right is some(right) { take_note(right) }
+}
+
+fn take_note(report: Report) {
+  findings = report.findings else panic("a report at 300 years has findings")
+  @notes.add(Work { picture: easel.picture, habits: report.habits }, findings)
 }

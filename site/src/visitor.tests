@@ -68,6 +68,11 @@ pub fn go_to_year(tab: BrowserTab, year: Int) {
   let_it_arrive(tab)
 }
 
+pub fn compare_with(tab: BrowserTab, choice: Str) {
+  tab.type("Compare with", choice)
+  let_it_arrive(tab)
+}
+
 pub fn is_paused(tab: BrowserTab) -> Bool { tab.is_visible("Play") }
 
 pub fn oil_shown(tab: BrowserTab) -> List<Int> {

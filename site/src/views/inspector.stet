@@ -6,42 +6,51 @@ import ../calendar
 import ../device
 import ../diagnosis { Reading, percent }
 import ../draw/microscope
+import ../exhibit { Reports }
 import ../gallery
+import ../halves { Half }
 import ../painting { Painting }
 import ../section { Section }
 import ../strata { Tier, top_level }
+import ./columns { Columns }
 
-pub view Inspector(cut: Section) {
+pub view Inspector(shown: Reports) {
   <section class="inspector">
     <h2>"Cross-section" <small>"click any crack"</small></h2>
-    if device.has_gpu == true {
-      <canvas
-        id="section"
-        role="img"
-        aria-label="The layers of paint, seen from the side"
-        on.mount={await show(element)}
-      ></canvas>
-    }
-    <ul class="strata">
-      for layer in layer_list(cut) key layer.tier {
-        <li><span>{layer.tier.label}</span><span>{describe(layer)}</span></li>
-      }
-    </ul>
-    <p class="finding"><strong>{headline(cut)}</strong>" {story(cut)}"</p>
-    if cut.strength > 0 {
-      <p class="hint figures">{figures(cut)}</p>
-    }
+    <Columns shown={shown}>
+      view part(half, report) { <Cut half={half} cut={report.section}/> }
+    </Columns>
   </section>
 }
 
-fn show(canvas: HTMLCanvasElement) {
+view Cut(half: Half, cut: Section) {
+  if device.has_gpu == true {
+    <canvas
+      id={if half == :left { "section" } else { "other-section" }}
+      role="img"
+      aria-label="The layers of paint, seen from the side"
+      on.mount={await show(element, half)}
+    ></canvas>
+  }
+  <ul class="strata">
+    for layer in layer_list(cut) key layer.tier {
+      <li><span>{layer.tier.label}</span><span>{describe(layer)}</span></li>
+    }
+  </ul>
+  <p class="finding"><strong>{headline(cut)}</strong>" {story(cut)}"</p>
+  if cut.strength > 0 {
+    <p class="hint figures">{figures(cut)}</p>
+  }
+}
+
+fn show(canvas: HTMLCanvasElement, half: Half) {
   start = await Window.next_frame()
   loop {
     now = await Window.next_frame()
     if device.has_gpu != true { continue }
     graphics.resize_to_display(canvas)
-    if gallery.shown?.left.section is some(cut) {
-      microscope.draw(canvas, cut, F32((now - start) / 1000.0))
+    if gallery.shown is some(shown) and half.of(shown) is some(report) {
+      microscope.draw(canvas, report.section, F32((now - start) / 1000.0))
     }
   }
 }

@@ -13,7 +13,7 @@ pub view Timeline() {
       type="range"
       class="centuries"
       aria-label="Three centuries"
-      aria-valuetext={age_at(@thumb)}
+      aria-valuetext={calendar.describe_step(@thumb)}
       min="0"
       max={calendar.last_step}
       value={@thumb}
@@ -37,7 +37,7 @@ pub view Timeline() {
     >
       <Icon name={icons.rotate_ccw}/>
     </button>
-    <strong class="age">{age_at(gallery.step)}</strong>
+    <strong class="age">{calendar.describe_step(gallery.step)}</strong>
     <YearBox/>
     <div class="segmented" role="group" aria-label="Pace">
       for pace in Pace.all {
@@ -48,12 +48,10 @@ pub view Timeline() {
     </div>
     <Notebook/>
     <p class="progress" role="status">
-      if gallery.is_traveling { <span>"Getting to {age_at(@thumb)}…"</span> }
+      if gallery.is_traveling { <span>"Getting to {calendar.describe_step(@thumb)}…"</span> }
     </p>
   </div>
 }
-
-fn age_at(step: Step) -> Text { calendar.describe(calendar.day_of(step)) }
 
 view YearBox() {
   var typed = ""
