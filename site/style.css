@@ -96,6 +96,15 @@ section { display: grid; gap: 7px; }
 .finding strong { color: #ecd6a6; }
 
 /* Two painters */
+.seam { position: absolute; inset: 0; overflow: clip; pointer-events: none; }
+.seam .name { position: absolute; top: 8px; margin: 0 8px; padding: 2px 10px; border-radius: var(--radius); background: #000c; font-weight: 600; }
+.divider { position: absolute; top: 0; bottom: 0; width: 32px; translate: -50% 0; pointer-events: auto; cursor: col-resize; outline: 0; }
+.divider::before { content: ""; position: absolute; inset: 0 15px; background: #fff; box-shadow: 0 0 0 1px #0008; }
+.divider::after {
+  content: "‹ ›" / ""; position: absolute; top: 50%; left: 0; display: grid; place-items: center; width: 32px; height: 32px;
+  translate: 0 -50%; border-radius: 50%; color: #222; background: #fff; box-shadow: 0 0 0 1px #0008; font-size: 17px; line-height: 1;
+}
+.divider:focus-visible::after { outline: 3px solid var(--primary); outline-offset: 1px; }
 .rivals { display: flex; align-items: center; gap: 10px; white-space: nowrap; }
 .rivals select { flex: 1; min-width: 0; }
 .halves { display: grid; grid-auto-flow: column; grid-auto-columns: minmax(0, 1fr); gap: 12px; }

@@ -97,7 +97,8 @@ fn crack_counts(exhibit: Exhibit) -> (Int, Int) {
 
 test "the hasty and careful estuaries have the same cracks by a roundabout route" {
   set_time_limit(15m)
-  var exhibit = Exhibit.new(support.cells, Subject.estuary.paint(), Manner.hasty.habits(), first_probe)
+  var exhibit =
+    Exhibit.new(support.cells, Subject.estuary.paint(), Manner.hasty.habits(), first_probe)
   exhibit.compare_with(Manner.careful.habits())
   for year in [300, 1, 100, 0, 46] { go(edit exhibit, calendar.step_at(year)) }
   expect crack_counts(exhibit).1 == 2

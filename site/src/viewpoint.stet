@@ -13,7 +13,7 @@ pub const closest = 7.0
 // until the viewer has put the lamp somewhere.
 pub type Viewpoint {
   pub readonly zoom: Zoom = Zoom.new(),
-  window: Vec2 = vec2(1, 1),
+  pub readonly window: Vec2 = vec2(1, 1),
   lamp: Vec2? = none,
   seconds: F64 = 0.0,
 }

@@ -12,7 +12,7 @@ import ./network { Network }
 import ./patina
 import ./surface { Surface }
 
-// All that's kept on the GPU.
+// All that's kept on the GPU for one painting.
 pub type Scene {
   pub readonly brushwork: Brushwork,
   network: Network,
@@ -25,8 +25,15 @@ pub data Shot { camera: Camera2d, lamp: Vec2, lens: Lens }
 
 // The brushwork has twice the canvas's detail, for looking closely.
 pub fn Scene.new(canvas: HTMLCanvasElement) -> Scene {
+  Scene.with_detail((Int(canvas.width) * 2).clamp(512, 2560))
+}
+
+// An empty one with the same detail, though the window may have been resized since.
+pub fn Scene.companion(self) -> Scene { Scene.with_detail(@brushwork.colors.width) }
+
+fn Scene.with_detail(width: g.Extent) -> Scene {
   Scene {
-    brushwork: Brushwork.new((Int(canvas.width) * 2).clamp(512, 2560)),
+    brushwork: Brushwork.new(width),
     network: Network.new(),
     conditions: patina.new_cell_map(),
     undercoats: patina.new_cell_map(),
@@ -44,6 +51,36 @@ pub fn Scene.set_survey(edit self, survey: Survey) {
 
 pub fn Scene.draw(self, canvas: HTMLCanvasElement, shot: Shot, marker: Marker?) {
   var frame = g.Frame.new(canvas)
+  maps = @map_out(edit frame, shot)
+  frame.render_to_screen(shading.black, (edit pass) => maps.light(edit pass, shot, marker))
+}
+
+// Each is drawn just as it would be alone, and `other` is shown from the `divider` on. That goes
+// from 0.0 to 1.0 across the view.
+pub fn Scene.draw_beside(
+  self,
+  other: Scene,
+  divider: F64,
+  canvas: HTMLCanvasElement,
+  shot: Shot,
+  markers: (Marker?, Marker?),
+) {
+  var frame = g.Frame.new(canvas)
+  (left, right) = (@map_out(edit frame, shot), other.map_out(edit frame, shot))
+  (width, height) = (frame.width, frame.height)
+  split = (divider * F64(width)).round().to_int_clamped(0, width)
+  frame.render_to_screen(shading.black, (edit pass) => {
+    pass.set_scissor(0, 0, split, height)
+    left.light(edit pass, shot, markers.0)
+    pass.set_scissor(split, 0, width - split, height)
+    right.light(edit pass, shot, markers.1)
+  })
+}
+
+// The color and the height at each pixel, in that order.
+data Maps { textures: List<g.Texture>, pixel_size: F32 }
+
+fn Scene.map_out(self, edit frame: g.Frame, shot: Shot) -> Maps {
   pixel_size = shot.camera.size.x / F32(frame.width)
   cracks = frame.render_to_texture(frame.width, frame.height, shading.transparent, (edit pass) => {
     pass.camera = shot.camera
@@ -51,7 +88,7 @@ pub fn Scene.draw(self, canvas: HTMLCanvasElement, shot: Shot, marker: Marker?) 
   })
 
   formats: [g.Format; 2] = [:rgba16_float, :r16_float]
-  maps = frame.render_to_textures(frame.width, frame.height, formats, (edit pass) => {
+  textures = frame.render_to_textures(frame.width, frame.height, formats, (edit pass) => {
     pass.camera = shot.camera
     pass.fill_with_output(:replace, pixel => {
       here = @surface_at(pixel.position_2d(), shot, cracks, pixel_size)
@@ -59,12 +96,14 @@ pub fn Scene.draw(self, canvas: HTMLCanvasElement, shot: Shot, marker: Marker?) 
     })
   })
 
-  (colors, heights) = (maps[0], maps[1])
-  frame.render_to_screen(shading.black, (edit pass) => {
-    pass.fill(pixel => lighting.light(pixel, colors, heights, shot.camera, shot.lamp))
-    pass.camera = shot.camera
-    if marker is some(ring) { ring.draw(edit pass, pixel_size) }
-  })
+  Maps { textures, pixel_size }
+}
+
+fn Maps.light(self, edit pass: g.RenderPass, shot: Shot, marker: Marker?) {
+  (colors, heights) = (@textures[0], @textures[1])
+  pass.camera = shot.camera
+  pass.fill(pixel => lighting.light(pixel, colors, heights, shot.camera, shot.lamp))
+  if marker is some(ring) { ring.draw(edit pass, @pixel_size) }
 }
 
 fn Scene.surface_at(self, at: Vec2, shot: Shot, cracks: g.Texture, pixel_size: F32) -> Surface {

@@ -10,8 +10,11 @@ import ../draw/marker { Marker }
 import ../draw/scene { Scene, Shot }
 import ../easel
 import ../gallery
+import ../halves { Half }
+import ../picture { Habit }
 import ../support
 import ../viewpoint { Viewpoint, closest }
+import ./divider { Divider }
 
 var screen: HTMLCanvasElement? = none
 var viewpoint = Viewpoint.new()
@@ -28,15 +31,21 @@ task show {
   run while device.has_gpu == true and @screen is some(canvas)
 
   graphics.resize_to_display(canvas)
-  var scene = Scene.new(canvas), seen = Seen {}
+  var scene = Scene.new(canvas), seen = Seen {}, rival: Rival? = none
   start = await Window.next_frame()
   loop {
     now = await Window.next_frame()
     catch_up(edit scene, edit seen)
+    follow_rival(edit rival, scene)
     graphics.resize_to_display(canvas)
     window_size = vec2(F32(canvas.client_width), F32(canvas.client_height))
     @viewpoint.update(window_size, (now - start) / 1000.0)
-    scene.draw(canvas, shot(), current_marker())
+    if rival is some(other) {
+      markers = (marker_on(:left), marker_on(:right))
+      scene.draw_beside(other.scene, divider.share, canvas, shot(), markers)
+    } else {
+      scene.draw(canvas, shot(), marker_on(:left))
+    }
   }
 }
 
@@ -75,6 +84,29 @@ fn catch_up(edit scene: Scene, edit seen: Seen) {
   }
 }
 
+// The right side's scene, and what it was last told about. It has brushwork of its own, since
+// deeper paint stands higher.
+data Rival { scene: Scene, habits: [Habit; 3], painting: Int, report: Int? = none }
+
+fn follow_rival(edit rival: Rival?, hers: Scene) {
+  right = (if easel.mode == :age { gallery.shown?.right } else { none }) else {
+    rival = none
+    return
+  }
+
+  if rival?.habits != right.habits or rival?.painting != gallery.painting_count {
+    scene = hers.companion()
+    scene.brushwork.repaint(picture.layers(easel.picture.dabs, right.habits))
+    scene.set_undercoats(gallery.undercoats)
+    rival = Rival { scene, habits: right.habits, painting: gallery.painting_count }
+  }
+
+  if edit rival is some(other) and other.report != gallery.report_count {
+    other.scene.set_survey(right.survey)
+    other.report = gallery.report_count
+  }
+}
+
 fn shot() -> Shot {
   Shot {
     camera: @viewpoint.camera(),
@@ -87,12 +119,12 @@ fn shot() -> Shot {
   }
 }
 
-fn current_marker() -> Marker? {
+fn marker_on(half: Half) -> Marker? {
   if easel.mode == :paint {
     return Marker { center: try @hand, radius: easel.brush.radius() }
   }
 
-  cut = try gallery.shown?.left.section
+  cut = try half.of(try gallery.shown)?.section
   Marker { center: cut.center, radius: @viewpoint.fingertip() * 0.8, cut: cut.direction }
 }
 
@@ -132,13 +164,18 @@ fn move(event: PointerEvent) {
 }
 
 fn lift(event: PointerEvent) {
-  (is_tap, place) = (@pointers.lift(event), @viewpoint.place_under(event.x, event.y))
+  is_tap = @pointers.lift(event)
   if is_tap { paint_with_finger() }
   stop_painting()
-  if is_tap and easel.mode == :age and support.is_showing(place) {
-    gallery.inspect(place, @viewpoint.reach())
-  }
+  if is_tap { cut_under(event) }
 }
+
+fn cut_under(event: PointerEvent) {
+  place = @viewpoint.place_under(event.x, event.y)
+  if easel.mode == :age and support.is_showing(place) { gallery.inspect(place, @viewpoint.reach()) }
+}
+
+fn turn_wheel(event: PointerEvent) { @viewpoint.follow(gestures.wheel(event, always_zooms: true)) }
 
 fn cancel(event: PointerEvent) {
   stop_painting()
@@ -192,7 +229,7 @@ pub view Stage() {
       on.pointerleave={@hand = none}
       on.pointerup={lift(event)}
       on.pointercancel={cancel(event)}
-      on.wheel.prevent={@viewpoint.follow(gestures.wheel(event, always_zooms: true))}
+      on.wheel.prevent={turn_wheel(event)}
       on.keydown={steer(event)}
       on.blur={easel.lift_brush()}
     ></canvas>
@@ -205,6 +242,15 @@ pub view Stage() {
     if device.has_gpu == false {
       <p class="notice">"This page needs WebGPU to show the painting."</p>
     } else {
+      if easel.mode == :age and gallery.shown is some(shown) and shown.right is some(right) {
+        <Divider
+          left={Half.left.painter(shown.left.habits)}
+          right={Half.right.painter(right.habits)}
+          width={@viewpoint.window.x.to_int_clamped(1, 1_000_000)}
+          on.tap={cut_under(value)}
+          on.turn={turn_wheel(value)}
+        />
+      }
       <Lamp/>
       <Buttons
         can_zoom_in={@scale < closest}
