@@ -15,6 +15,16 @@ export fn begin(take dabs: List<List<Dab>>, habits: [Habit; 3], probe: Probe) ->
   Specimen { exhibit: Exhibit.new(support.cells, dabs, habits, probe) }
 }
 
+// The page keeps one Specimen for good. Its memory grew with each one that was dropped for another.
+export fn begin_again(
+  edit specimen: Specimen,
+  take dabs: List<List<Dab>>,
+  habits: [Habit; 3],
+  probe: Probe,
+) {
+  specimen.exhibit = Exhibit.new(support.cells, dabs, habits, probe)
+}
+
 export fn compare_with(edit specimen: Specimen, rival: [Habit; 3]?) {
   specimen.exhibit.compare_with(rival)
 }

@@ -35,6 +35,9 @@ pub var wanted: Step? = none
 pub var shown: Reports? = none
 pub var undercoats: List<u32> = []
 
+// Whether the picture or her habits have changed since those were begun.
+var is_outdated = false
+
 // These go up with each new painting and each report, so that the stage can tell when to look
 // again.
 pub var painting_count = 0
@@ -49,7 +52,10 @@ pub var notes = Notes()
 pub live step: Step = @shown?.left.survey.step else 0
 pub live is_over = @step == calendar.last_step
 pub live is_traveling = @wanted is not none or @shown?.right?.habits != @rival
-live is_running = easel.mode == :age and not @is_paused and not @is_over and not @is_traveling
+
+live is_running =
+  easel.mode == :age and not @is_paused and not @is_over and not @is_traveling and not @is_outdated
+
 live is_stale = @is_probe_new or @shown?.left.survey.lens != @lens
 
 pub fn set_pace(chosen: Pace) { @pace = chosen }
@@ -70,21 +76,22 @@ pub fn inspect(place: Vec2, reach: F32) {
   @is_probe_new = true
 }
 
-task age {
+task follow_easel {
   restart on easel.revision
 
-  // Time stands still at the easel, and a picture that's changed there starts from its first day.
-  (@wanted, @is_paused) = (none, false)
-  await until easel.mode == :age
-  var specimen = engine.begin(easel.picture.dabs, easel.habits, @probe)
-  engine.compare_with(edit specimen, @rival)
-  @undercoats = engine.undercoats(specimen)
-  @painting_count += 1
-  publish(edit specimen)
+  (@is_outdated, @wanted, @is_paused) = (true, none, false)
+}
 
+task age {
+  var specimen = engine.begin(easel.picture.dabs, easel.habits, @probe)
+  hang(edit specimen)
   loop {
-    await until easel.mode == :age and (@is_traveling or @is_running or @is_stale)
-    if @is_traveling {
+    // Time stands still at the easel, and a picture that's changed there starts from its first day.
+    await until easel.mode == :age and (@is_outdated or @is_traveling or @is_running or @is_stale)
+    if @is_outdated {
+      engine.begin_again(edit specimen, easel.picture.dabs, easel.habits, @probe)
+      hang(edit specimen)
+    } else if @is_traveling {
       await travel(edit specimen)
     } else if @is_running {
       await play(edit specimen)
@@ -94,11 +101,21 @@ task age {
   }
 }
 
+// Shows a new painting, beside any rival.
+fn hang(edit specimen: Specimen) {
+  engine.compare_with(edit specimen, @rival)
+  @undercoats = engine.undercoats(specimen)
+  @painting_count += 1
+  @is_outdated = false
+  publish(edit specimen)
+}
+
 fn play(edit specimen: Specimen) {
-  var last_frame = await Window.next_frame(), steps_due = 0.0
-  while @is_running {
-    now = await Window.next_frame()
-    seconds = if @is_running { (now - last_frame) / 1000.0 } else { 0.0 }
+  var last_frame = await next_running_frame() else return
+  var steps_due = 0.0
+  loop {
+    now = await next_running_frame() else return
+    seconds = (now - last_frame) / 1000.0
     last_frame = now
     steps_due = min(steps_due + seconds * @pace.steps_a_second, most_steps_a_frame)
     steps = steps_due.to_int_clamped(0, calendar.last_step)
@@ -106,6 +123,19 @@ fn play(edit specimen: Specimen) {
     for _ in 0..steps { engine.advance(edit specimen) }
     if steps > 0 or @is_stale { publish(edit specimen) }
   }
+}
+
+// The next frame's time, or none as soon as time stops running.
+fn next_running_frame() -> F64? {
+  now = await race(
+    () => some(await Window.next_frame()),
+    () => {
+      await until not @is_running
+      none
+    },
+  )
+
+  if @is_running { now } else { none }
 }
 
 // Goes a little of the way to the age that she wants, or brings a new rival toward the one that's

@@ -140,6 +140,7 @@ test "a comparison comes and goes at the same age, and a new picture starts both
 
   tab.type("Compare with", "Reckless")
   tab.click("Lemons")
+  wait(10ms)  // Reckless is still catching up, and hears of it at its next turn.
   expect age_shown(tab) == "0 days" and names(tab) == ["Hasty", "Reckless"]
   go_to_year(tab, 10)
   expect (figures(tab, :left)[1], figures(tab, :right)[1]) == ("3.0 m", "7.1 m")
