@@ -14,16 +14,22 @@ pub type History {
   milestones: List<Painting>,
 }
   // Each of them is just what ageing the new painting straight to that step would give.
-  claim @milestones.size > 0
+  claim are_milestones(@milestones)
   claim is_aged_from(@present, @milestones[0])
   claim if @traveler is some(traveler) { is_aged_from(traveler, @milestones[0]) }
-  claim every number, milestone in @milestones {
-    milestone.step == number * spacing and is_aged_from(milestone, @milestones[0])
+
+spec fn are_milestones(paintings: [Painting]) -> Bool {
+  paintings.size > 0 and every number, painting in paintings {
+    painting.step == number * spacing and is_aged_from(painting, paintings[0])
   }
+}
 
 pub spec fn aged_alone(fresh: Painting, steps: Size) -> Painting {
   if steps == 0 { return fresh }
-  var painting = aged_alone(fresh, steps - 1)
+  a_step_older(aged_alone(fresh, steps - 1))
+}
+
+fn a_step_older(take painting: Painting) -> Painting {
   painting.advance()
   painting
 }
@@ -59,7 +65,13 @@ pub fn History.approach(edit self, step: Step, most_steps: Size) {
 
   if @is_ready_for(step) { return }
   var traveler = @set_out_for(step)
-  for _ in 0..min(step - traveler.step, most_steps) { take_step(edit traveler, edit @milestones) }
+  for _ in 0..min(step - traveler.step, most_steps) {
+    invariant are_milestones(@milestones) and identical(@milestones[0], old @milestones[0])
+    invariant is_aged_from(traveler, @milestones[0])
+
+    take_step(edit traveler, edit @milestones)
+  }
+
   @traveler = traveler
 }
 
@@ -83,6 +95,13 @@ pub fn History.arrive(edit self, step: Step) {
 }
 
 fn take_step(edit painting: Painting, edit milestones: List<Painting>) {
+  proved require are_milestones(milestones) and is_aged_from(painting, milestones[0])
+  claim are_milestones(milestones) and identical(milestones[0], old milestones[0])
+  claim is_aged_from(painting, milestones[0])
+  claim painting.step == min(old painting.step + 1, calendar.last_step)
+
+  if painting.step == calendar.last_step { return }
   painting.advance()
+  prove identical(painting, a_step_older(old painting))
   if painting.step == milestones.size * spacing { milestones.push(painting) }
 }

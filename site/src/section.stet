@@ -62,6 +62,9 @@ pub data Probe { place: Vec2, reach: F32, found: Site? = none }
 
 // Once it has found a crack it keeps to that one, at any age, though others may be nearer.
 pub fn Probe.cut(edit self, painting: Painting) -> Section {
+  require @fits(painting)
+  claim never panics
+  claim @fits(painting)
   claim if old @found is none { identical(result, cut(painting, @place, @reach)) }
   claim if result.crack is some(crack) and old @found is none {
     @found == Site { seam: result.seam, cell: crack.cell }
@@ -98,6 +101,13 @@ pub fn Probe.cut(edit self, painting: Painting) -> Section {
   section = cut(painting, @place, @reach)
   @found = section.crack.map(crack => Site { seam: section.seam, cell: crack.cell })
   section
+}
+
+// Whether any crack that it has found is among this painting's cells.
+pub fn Probe.fits(self, painting: Painting) -> Bool {
+  site = @found else return true
+  size = painting.film.lattice.size()
+  site.cell < size and site.seam.cell < size - painting.film.lattice.stride(site.seam.axis)
 }
 
 pub spec fn clicked_cell(painting: Painting, place: Vec2) -> Size {
