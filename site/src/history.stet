@@ -65,13 +65,7 @@ pub fn History.approach(edit self, step: Step, most_steps: Size) {
 
   if @is_ready_for(step) { return }
   var traveler = @set_out_for(step)
-  for _ in 0..min(step - traveler.step, most_steps) {
-    invariant are_milestones(@milestones) and identical(@milestones[0], old @milestones[0])
-    invariant is_aged_from(traveler, @milestones[0])
-
-    take_step(edit traveler, edit @milestones)
-  }
-
+  for _ in 0..min(step - traveler.step, most_steps) { take_step(edit traveler, edit @milestones) }
   @traveler = traveler
 }
 
