@@ -128,6 +128,6 @@ section { display: grid; gap: 7px; }
 .strain-scale { background: linear-gradient(90deg, #141a4a, #b8356b 68%, #ffe27a); }
 
 /* The notebook */
-.notebook { display: grid; gap: 14px; grid-template-columns: minmax(0, 1fr); width: min(860px, 94vw); max-width: none; }
+.notebook { display: grid; gap: 14px; grid-template-columns: minmax(0, 1fr); width: min(940px, 94vw); max-width: none; }
 .notebook > button { justify-self: end; }
-.own-habits { display: block; min-width: 11em; white-space: normal; color: var(--muted-foreground); }
+.own-habits { display: block; min-width: 13.5em; white-space: normal; color: var(--muted-foreground); }

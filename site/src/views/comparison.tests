@@ -129,7 +129,7 @@ test "a comparison comes and goes at the same age, and a new picture starts both
   go_to_year(tab, 100)
   tab.type("Compare with", "Reckless")
   wait(20ms)
-  expect progress(tab) == "Getting to 100 years…" and age_shown(tab) == "100 years"
+  expect progress(tab) == "Bringing Reckless to 100 years…" and age_shown(tab) == "100 years"
   let_it_arrive(tab)
   expect age_shown(tab) == "100 years" and is_paused(tab)
   expect figures(tab, :right)[1..3] == ["14.5 m", "119 µm"]

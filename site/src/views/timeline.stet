@@ -2,6 +2,7 @@
 import icons { Icon }
 import ../calendar { Step }
 import ../gallery { Pace }
+import ../halves { Half }
 import ./notebook { Notebook }
 
 pub view Timeline() {
@@ -48,7 +49,11 @@ pub view Timeline() {
     </div>
     <Notebook/>
     <p class="progress" role="status">
-      if gallery.is_traveling { <span>"Getting to {calendar.describe_step(@thumb)}…"</span> }
+      if gallery.wanted is some(step) {
+        <span>"Getting to {calendar.describe_step(step)}…"</span>
+      } else if gallery.is_traveling and gallery.rival is some(rival) {
+        <span>"Bringing {Half.right.painter(rival)} to {calendar.describe_step(gallery.step)}…"</span>
+      }
     </p>
   </div>
 }
