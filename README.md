@@ -3,11 +3,13 @@
 A small oil painting hangs under a slanting lamp, and three hundred years pass in about a minute. Oil seeps between its layers and into the canvas, and the air hardens it from the top down. The paint wrinkles, yellows and shrinks, and each cell pulls on its neighbors until it splits.
 
 - **Choose a picture and a painter.** A careful, a hasty, a reckless, an oily and a stingy painter each age differently. The notebook compares them.
+- **Go to any age,** forward or back, by the slider or by typing a year.
+- **Put two painters side by side.** "Compare with" ages the same picture twice, on either side of a divider. Pin your habits, change one, and see what it does.
 - **Paint your own,** in three layers with ten pigments. Set each layer's oil and depth, and how long it dries before it's covered. For a quick disaster, put lean white over rich, wet vermilion.
 - **Drag the lamp** to rake the surface with light, and scroll or pinch to look closely.
 - **Click any crack** for a cross-section, which says when it opened and why.
 - **Look at the oil or the strain** in false color, or at the picture when it was new.
-- **Without a mouse,** Tab to the picture. The arrow keys move the cross-section, or the brush, which paints while Shift is held.
+- **Without a mouse,** Tab to the picture. The arrow keys move the cross-section, or the brush, which paints while Shift is held. They move the slider and the divider too, and Home and End take those to either end.
 
 It's written in Stet, and needs a browser that has WebGPU. Nothing is saved, so a reload or a crash loses her work. The page asks before it's left with work in it.
 
@@ -17,8 +19,10 @@ It's written in Stet, and needs a browser that has WebGPU. Nothing is saved, so 
 
 ## The rules that it keeps
 
-The picture is about 29,000 six-sided cells. A crack runs along the side that two of them share, so each side has its own strain, and its strength is that of the weaker cell. These rules are proved, for calls that return. Each says where its proof stops. The prover also assumes that the claims' own readings of a cell's layers return.
+The picture is about 29,000 six-sided cells. A crack runs along the side that two of them share, so each side has its own strain, and its strength is that of the weaker cell. These rules are proved, for calls that return. Each says where its proof stops. The prover also assumes that the claims' own calls return, such as their readings of a cell's layers.
 
+- **A painting is the same at an age, by any route and beside any other.** The one that's shown is, in every part, what painting the picture with its habits and ageing it alone from 0 days gives. That a journey ever ends, how soon, and that the page passes on the right picture and habits, are only tested. (history.stet, exhibit.stet)
+- **All that the page is handed is of one age.** Each side's cracks and colors, cross-section, oil and figures are worked out from its own painting at that age, and the right side is left out until it has caught up. That the page draws and prints each on its own side is only tested. (exhibit.stet)
 - **Oil is counted exactly.** The picoliters in the paint, in the canvas and lost to the air always add up to what was brushed on, and that's just what the layers hold in the cells that they cover. Ageing adds no oil, the air gives none back, and none gets into a layer where it wasn't painted. What the cells have each lost adds up to what's in the air. The four figures that are handed to the page are these. Which cells a dab covers, and that the page prints each figure by its name, are only tested. (oil.stet, strata.stet, painting.stet, survey.stet)
 - **A cell cracks only when its strain exceeds its strength.** That holds for each whole step of ageing, and a crack keeps the true strain and strength from that moment. A crack never closes, and each is listed once. If a step leaves any side overstrained, some side cracked in that step. The formulas for strain and strength, and which overstrained sides go first, are only tested. (film.stet, splitting.stet, painting.stet)
 - **Strain is never passed across an open crack.** An open side has no strain. However the paint beyond a cell's cracks is changed, that cell's strains and its next move stay exactly the same. That's proved of one cell and one move, and tested of a whole island as it slides and splits. Strain can still go round a crack's tip. (film.stet)
@@ -27,9 +31,13 @@ The picture is about 29,000 six-sided cells. A crack runs along the side that tw
 - **No crack is put down to "Covered too soon" or "Lean over fat" if its soft layer was under 10% wet at 0 days,** and none to "Softened by wet oil" otherwise. Whether a crack came from sliding at all, and that the heading gives its cause, are only tested. (painting.stet, diagnosis.stet)
 - **No crack in the first ten years is put down to "Old age" or "Too much oil".** (painting.stet)
 - **A crack from sliding always has a soft layer to name,** and no explanation panics. The type of a diagnosis also checks the first of those at run time. (diagnosis.stet)
-- **A cross-section describes the clicked cell, or else the cell that its crack is blamed on.** It's headed "Bare canvas." just when it shows no crack and the clicked cell has no paint, and only then does it list no layer. A crack's words and figures are from the same crack, and cutting a section never panics. Finding the cell under a click, and the nearest crack, are only tested. (section.stet, views/inspector.stet)
+- **A cross-section describes the clicked cell, or else the cell that its crack is blamed on.** It's headed "Bare canvas." just when it shows no crack and the clicked cell has no paint, and only then does it list no layer. A crack's words and figures are from the same crack, and cutting a new section never panics. Finding the cell under a click, and the nearest crack, are only tested. (section.stet, views/inspector.stet)
+- **A cross-section keeps to the side that it found cracked.** It shows a crack just when that side has one, and until then gives that side's strain and strength. It doesn't panic if the side is in the painting, which is checked on every call. The heading that it has before the crack opens is only tested. (section.stet)
 - **The cross-section takes a crack's depth from its diagnosis.** One from sliding goes down through the blamed cell's top layer and no farther, and any other through every layer. That the shader draws that depth is only tested. (draw/microscope.stet)
 - **No cause is commoner than the one that's found for the notebook.** (findings.stet)
+- **"Width" is within half a µm of the mean of all the cracks' gaps,** and there's none just when there's no crack. The formula for one gap is only tested. (findings.stet)
+- **The same picture with the same habits is never noted twice,** and a new one goes at the end. When the page notes one is only tested. (notes.stet)
+- **No habit is listed as differing just when the habits are the same.** Which ones are listed otherwise is only tested. (halves.stet)
 
 These are only tested:
 
@@ -41,7 +49,7 @@ These are only tested:
 - What the lenses measure, wrinkles, yellowing and the notebook's other figures.
 - The rest of how a crack's cause is chosen, and its words.
 - That a click anywhere on a drawn crack finds one, at any zoom.
-- All that's under "At the easel" below, and the keys.
+- All that's under "At the easel" below, the rest of "At any age" and "Two painters", and the keys.
 - All that the page shows, and how it passes clicks and time to the painting. Tests look in the picture for the paint, the frame, the lamp's light, cracks, wrinkles, yellowing, the false colors, a brushstroke and the cross-section, and read the text back.
 
 The rates are made up to behave as conservators say that paint does, and aren't measurements. The layers crack as one film, from the day that the last is laid, so how deep a crack is drawn follows from its cause. Cracks are drawn wider than they are. It has only been run on Chromium's software GPU.
@@ -62,15 +70,29 @@ The rates are made up to behave as conservators say that paint does, and aren't 
 
 ## At any age
 
-- **A painting is the same at an age, however she got there,** and whatever is beside it. So is the drawing of its cracks.
-- **All that the page shows is of one age.** On the way to another, it goes on showing the one it had, says where it's going, and answers clicks and lenses at that age. Her latest request wins.
+- **An age's cracks are drawn in the same places, however she got there.**
+- **On the way to another age, the page goes on showing the one it had.** It says where it's going, and answers clicks and lenses at the old age. Her latest request wins. The journey waits while she's at the easel.
 - **The slider and "Go to year" pause there.** A year is written in digits alone, from 0 to 300, and means the first step that's at least that old.
+
+A copy of each painting is kept at every 60th step, until the picture or its habits change, and going back ages it again from the nearest. These were measured in Chromium on a 4-core machine, with nothing being drawn. While its software GPU draws, an age that was reached takes up to 0.7 s alone, and 1.6 s for two. Neither time nor memory has been measured on a real phone.
+
+| | One painting | Two |
+|-|-|-|
+| Back to an age that was reached, from the farthest copy | 0.5 s | 0.85 s |
+| From 0 days to 300 years, the first time | 7 s | 14 s |
+| Playing to 300 years at "Fast" | 10 s, as it was without the copies | |
+| WebAssembly's memory, once 300 years is reached | 180 MB, where it was 30 to 40 | 380 MB |
+
+Two paintings that crumble, with 34 m of cracks each, take 1.0 s and 450 MB.
 
 ## Two painters
 
 - **Her habits are left of the divider, and the others are right of it.** A side is named for its painter, or else is "You" on the left and "Pinned" on the right.
 - **Starting, changing or ending a comparison keeps the age,** and whether it's paused, and isn't a step for Undo. Time waits while the newcomer catches up.
 - **"Start again", or a change to the picture or her habits, starts both from 0 days.** The right side keeps its habits.
+- **Once she has pinned her habits, the list shows their painter, or "Pinned".** She can pin again at any time. Choosing anyone else lets the pinned habits go.
+- **The divider goes back to the middle when a comparison ends,** and stays where it is when the other painter changes. A click on it cuts the picture under it.
+- **A newcomer finds its own nearest crack to her last click,** but one with her very habits shows the crack that hers does. Each side of the divider has the ring of its own cross-section.
 
 ## In the notebook
 
@@ -99,10 +121,11 @@ It's all in site/src.
 | strata, wear, splitting, painting | move the oil, turn its loss into shrinking, and choose where to try a crack |
 | picture, paints, brush, habits, subjects/ | describe what was painted, as dabs of pigment |
 | survey, section, diagnosis, findings | report on a painting |
+| history, exhibit | take one painting, and two together, to any age |
 | engine | runs all of that as WebAssembly |
-| easel, gallery, viewpoint, views/ | hold the page's state and its controls |
+| easel, gallery, notes, halves, viewpoint, views/ | hold the page's state and its controls |
 | draw/ | has the shaders |
 
-The brushstrokes are drawn once into a texture. So in a test, let a frame pass after the picture changes, before you turn `set_gpu_drawing` off.
+The brushstrokes are drawn once into a texture. So in a test, let a frame pass after the picture or the other painter changes, before you turn `set_gpu_drawing` off.
 
-The page uses Stet's look, icons, tabs, dialog, data table, gestures and undo, and the rules and buttons of extra/zoomable. It leaves the `Zoomable` view, which enlarges what's already drawn and takes every drag, where this canvas has to redraw its cracks sharply and be painted on. It leaves tooltips and shortcuts too: a pigment's name is always shown once it's chosen, and the only keys are arrows, which belong to the picture or the lamp while it has the focus.
+The page uses Stet's look, icons, tabs, dialog, data table, gestures and undo, the divider of extra/panes, and the rules and buttons of extra/zoomable. It leaves the `Zoomable` view, which enlarges what's already drawn and takes every drag, where this canvas has to redraw its cracks sharply and be painted on. It leaves `Panes` itself, which would give each painting a canvas of its own, where here they share one frame. It leaves tooltips and shortcuts too: a pigment's name is always shown once it's chosen, and the only keys are arrows, Home and End, which belong to whatever has the focus.
