@@ -52,7 +52,9 @@ pub view Timeline() {
       if gallery.wanted is some(step) {
         <span>"Getting to {calendar.describe_step(step)}…"</span>
       } else if gallery.is_traveling and gallery.rival is some(rival) {
-        <span>"Bringing {Half.right.painter(rival)} to {calendar.describe_step(gallery.step)}…"</span>
+        <span>
+          "Bringing {Half.right.painter(rival)} to {calendar.describe_step(gallery.step)}…"
+        </span>
       }
     </p>
   </div>
