@@ -94,6 +94,14 @@ Two paintings that crumble, with 34 m of cracks each, take 1.0 s and 450 MB.
 - **The divider goes back to the middle when a comparison ends,** and stays where it is when the other painter changes. A click on it cuts the picture under it.
 - **A newcomer finds its own nearest crack to her last click,** but one with her very habits shows the crack that hers does. Each side of the divider has the ring of its own cross-section.
 
+## Where the oil is
+
+- **The four lines are in percent at first,** as whole shares of that painting's own "Brushed on". They can also be in microliters, to one decimal place, or in picoliters, which are exact. With nothing brushed on, all four are 0%, 0.0 or 0.
+- **The first three lines add up to the fourth, in every unit.** Each is rounded to the nearest figure, unless they then wouldn't add up. In that case the paint or the canvas, whichever was nearer to halfway, is rounded the other way. So at 2 years Hasty's Estuary has 83%, 6% and 11%, though its canvas holds 6.55%, since 7% would make 101%.
+- **No figure is as much as one percentage point, or 0.1 microliters, from the true one.**
+- **In percent, "Lost to the air" is the "Oil lost" of the table and the notebook.** A share that's exactly halfway goes whichever way it does there.
+- **One choice serves both painters, takes effect at once, and stays until she chooses again or reloads.** It changes nothing about a painting, its age or its cross-section. It isn't a step for Undo, and doesn't count as work when she leaves.
+
 ## In the notebook
 
 - **A painting is noted when it's shown at 300 years,** left before right, unless the same strokes with the same habits have been noted before.
