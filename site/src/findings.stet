@@ -1,6 +1,7 @@
 // The figures that a student writes down, to compare one painter with another.
 import ./diagnosis { Cause }
 import ./film { Film }
+import ./oil { share }
 import ./painting { Painting }
 
 // The side of a cell, in millimeters.
@@ -43,7 +44,7 @@ pub fn Findings.of(painting: Painting) -> Findings {
     crack_meters: F64(diagnoses.size) * crack_length / 1000.0,
     width: mean_width(painting.film),
     wrinkled: F64(painting.wear.count(cell => cell.wrinkles > 0.2)) / F64(max(painted_cells, 1)),
-    oil_lost: F64(oil.air) / F64(max(oil.poured, 1)),
+    oil_lost: share(oil.air, oil.poured),
   }
 }
 

@@ -76,6 +76,9 @@ spec fn only_changed(before: [Pool], after: [Pool], one: Int, other: Int) -> Boo
 // The figures that the page shows.
 pub data Tally { paint: Int = 0, canvas: Int = 0, air: Int = 0, poured: Int = 0 }
 
+// With nothing poured, every share is 0.
+pub fn share(amount: Int, poured: Int) -> F64 { F64(amount) / F64(max(poured, 1)) }
+
 // Counts the pools afresh.
 pub fn Ledger.tally(self) -> Tally {
   claim result.paint + result.canvas + result.air == result.poured

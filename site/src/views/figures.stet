@@ -2,6 +2,7 @@
 import ../calendar
 import ../diagnosis { percent }
 import ../findings { Findings }
+import ../units { whole_percent }
 
 pub table Figure | label: Str    | is_number: Bool {
   first_crack    | "First crack" | true
@@ -19,6 +20,6 @@ pub fn Figure.of(self, found: Findings) -> Text {
     :width => found.width.map(microns => "{microns} µm") else "None"
     :cause => "{found.commonest_cause?.title else "Nothing"}"
     :wrinkled => percent(found.wrinkled)
-    :oil_lost => percent(found.oil_lost)
+    :oil_lost => "{whole_percent(found.oil_lost)}%"
   }
 }
