@@ -8,6 +8,7 @@ A small oil painting hangs under a slanting lamp, and three hundred years pass i
 - **Paint your own,** in three layers with ten pigments. Set each layer's oil and depth, and how long it dries before it's covered. For a quick disaster, put lean white over rich, wet vermilion.
 - **Drag the lamp** to rake the surface with light, and scroll or pinch to look closely.
 - **Click any crack** for a cross-section, which says when it opened and why.
+- **Read where the oil is,** in percent, microliters or picoliters.
 - **Look at the oil or the strain** in false color, or at the picture when it was new.
 - **Without a mouse,** Tab to the picture. The arrow keys move the cross-section, or the brush, which paints while Shift is held. They move the slider and the divider too, and Home and End take those to either end.
 

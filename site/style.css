@@ -62,7 +62,10 @@ section { display: grid; gap: 7px; }
   .year p { position: static; margin: 0; padding: 0; background: none; }
 }
 
-/* The oil */
+/* The oil. The units are no taller than the heading, since a window 800 high has no room to spare. */
+.account header { display: flex; justify-content: space-between; align-items: center; gap: 7px 4px; white-space: nowrap; }
+.account .segmented { margin-block: -4px; padding: 2px; }
+.account .segmented button { height: 24px; min-height: 0; padding: 0 6px; font-size: 12px; }
 .shares { display: flex; height: 8px; overflow: hidden; border-radius: 4px; background: var(--muted); }
 .in-paint { background: #e0a83e; }
 .in-canvas { background: #9a6a44; }
@@ -72,6 +75,12 @@ section { display: grid; gap: 7px; }
 .account dd { text-align: right; font-variant-numeric: tabular-nums; }
 .account i { display: inline-block; width: 8px; height: 8px; margin-right: 8px; border-radius: 2px; }
 .account .total { margin-top: 3px; padding-top: 3px; border-top: 1px solid var(--border); }
+
+@media (max-width: 760px) {
+  .account header { flex-wrap: wrap; }
+  .account .segmented { margin-block: 0; }
+  .account .segmented button { height: 34px; }
+}
 
 /* The layers */
 .layer { display: grid; gap: 2px; padding: 8px 10px; border: 1px solid var(--border); border-radius: var(--radius); }

@@ -35,9 +35,9 @@ test "the picture hangs in a gilt frame, and then yellows and cracks" {
     tab.texts(css(".notebook td")) else never
   expect (picture, painter, cause) == ("Estuary", "Hasty", "Too much oil")
   expect (first_crack, cracks, width) == ("4 days", "16.7 m", "51 µm") and wrinkled.ends_with("%")
+  tab.click("Close")
   [_, _, air, poured] = oil_shown(tab) else never
   expect oil_lost == "{(air * 100 + poured / 2) / poured}%"
-  tab.click("Close")
 
   tab.click("When new")
   let_pass(tab, 0s)

@@ -75,8 +75,13 @@ pub fn compare_with(tab: BrowserTab, choice: Str) {
 
 pub fn is_paused(tab: BrowserTab) -> Bool { tab.is_visible("Play") }
 
+// Paint, canvas, air and brushed on, for each painting.
+pub fn oil_lines(tab: BrowserTab) -> List<Text> { tab.texts(css(".account dd")) }
+
+// The same in picoliters, which stay chosen.
 pub fn oil_shown(tab: BrowserTab) -> List<Int> {
-  tab.texts(css(".account dd")).filter_map(text => text.replace(",", "").to_int())
+  if tab.attribute("Picoliters", "aria-pressed") != "true" { tab.click("Picoliters") }
+  oil_lines(tab).map(text => text.replace(",", "").to_int() else panic("{text} isn't picoliters"))
 }
 
 // From the easel, and back to it.

@@ -1,11 +1,22 @@
 // Where the oil has gone.
 import ../exhibit { Reports }
 import ../oil { Tally }
+import ../units { Unit }
 import ./columns { Columns }
+
+// It's outside the view, so that it lasts through a visit to the easel.
+var unit = Unit.percent
 
 pub view Account(shown: Reports) {
   <section class="account">
-    <h2>"Where the oil is" <small>"in picoliters"</small></h2>
+    <header>
+      <h2>"Where the oil is"</h2>
+      <div class="segmented" role="group" aria-label="Unit">
+        for choice in Unit.all {
+          <button aria-pressed={@unit == choice} on.click={@unit = choice}>{choice.label}</button>
+        }
+      </div>
+    </header>
     <Columns shown={shown}>
       view part(_, report) { <Shares tally={report.survey.tally}/> }
     </Columns>
@@ -13,6 +24,8 @@ pub view Account(shown: Reports) {
 }
 
 view Shares(tally: Tally) {
+  live figures = @unit.round(tally)
+
   <div class="shares">
     <span class="in-paint" style.flex-grow={tally.paint}></span>
     <span class="in-canvas" style.flex-grow={tally.canvas}></span>
@@ -20,12 +33,12 @@ view Shares(tally: Tally) {
   </div>
   <dl>
     <dt><i class="in-paint"></i>"In the paint"</dt>
-    <dd>{tally.paint.with_commas()}</dd>
+    <dd>{@unit.write(@figures.paint)}</dd>
     <dt><i class="in-canvas"></i>"Soaked into the canvas"</dt>
-    <dd>{tally.canvas.with_commas()}</dd>
+    <dd>{@unit.write(@figures.canvas)}</dd>
     <dt><i class="in-air"></i>"Lost to the air"</dt>
-    <dd>{tally.air.with_commas()}</dd>
+    <dd>{@unit.write(@figures.air)}</dd>
     <dt class="total">"Brushed on"</dt>
-    <dd class="total">{tally.poured.with_commas()}</dd>
+    <dd class="total">{@unit.write(@figures.poured)}</dd>
   </dl>
 }

@@ -63,6 +63,7 @@ test "a roundabout route gives the same figures, and each painting one note" {
   tab = open_plainly()
   compare_with(tab, "Careful")
   go_to_year(tab, 300)
+  tab.click("Picoliters")
   ancient = tab.texts(css(".comparison td, .account dd"))
   go_to_year(tab, 1)
   expect age_shown(tab) == "12 months" and figures(tab, :left)[1..3] == ["1.3 m", "83 µm"]

@@ -1,0 +1,150 @@
+import test_tabs { BrowserTab, css, open_blank_tab, wait }
+import ../visitor {
+  age_shown, ask_for_year, compare_with, go_to_year, is_paused, let_it_arrive, oil_lines,
+  open_plainly, open_undrawn, progress,
+}
+
+with test_tabs
+
+fn chosen(tab: BrowserTab) -> Text { tab.texts(css(".account [aria-pressed=true]")).join(", ") }
+
+fn lines_in(tab: BrowserTab, label: Str) -> List<Text> {
+  tab.click(label)
+  oil_lines(tab)
+}
+
+// All the words and figures that a unit mustn't change, and the colored bar.
+fn all_else(tab: BrowserTab) -> List<Text> {
+  bar = ["paint", "canvas", "air"].map(
+    part => tab.attribute(css(".left .shares .in-{part}"), "style") else never
+  )
+  tab.texts(css(".age, .inspector, .comparison")) + bar + [tab.value("Three centuries")]
+}
+
+test "the oil is in percent at first, and can be read in each unit at 0 days and 300 years" {
+  set_time_limit(15m)
+  tab = open_plainly()
+  go_to_year(tab, 0)
+  expect tab.texts(css(".account button")) == ["Percent", "Microliters", "Picoliters"]
+  expect chosen(tab) == "Percent" and oil_lines(tab) == ["92%", "2%", "6%", "100%"]
+  expect lines_in(tab, "Microliters") == ["1,482.9", "34.9", "100.3", "1,618.1"]
+  expect lines_in(tab, "Picoliters")
+    == ["1,482,904,711", "34,888,322", "100,264,051", "1,618,057,084"]
+  wait(1s)
+  expect age_shown(tab) == "0 days" and is_paused(tab)
+
+  go_to_year(tab, 300)
+  expect lines_in(tab, "Percent") == ["63%", "5%", "32%", "100%"]
+  expect lines_in(tab, "Microliters") == ["1,025.0", "81.1", "512.0", "1,618.1"]
+  tab.click("Notebook")
+  expect tab.texts(css(".notebook td:last-child")) == ["32%"]
+}
+
+test "one choice serves both painters, and changes nothing else" {
+  set_time_limit(15m)
+  tab = open_plainly()
+  compare_with(tab, "Careful")
+  go_to_year(tab, 30)
+  expect oil_lines(tab) == ["76%", "6%", "18%", "100%", "78%", "4%", "18%", "100%"]
+  expect tab.texts(css(".comparison tbody tr"))[5] == "Oil lost 18% 18%"
+
+  before = all_else(tab)
+  expect lines_in(tab, "Microliters")
+    == ["1,234.7", "97.6", "285.8", "1,618.1", "649.9", "36.4", "147.4", "833.7"]
+  wait(1s)
+  expect all_else(tab) == before and is_paused(tab)
+}
+
+test "the unit outlasts another picture and the easel, and is no step for Undo" {
+  set_time_limit(15m)
+  tab = open_plainly()
+  tab.click("Lemons")
+  tab.click("Microliters")
+  go_to_year(tab, 100)
+  expect oil_lines(tab) == ["1,235.1", "114.5", "438.9", "1,788.5"]
+
+  tab.click("Paint")
+  tab.click("Undo")
+  expect tab.attribute("Estuary", "aria-pressed") == "true" and tab.is_disabled("Undo")
+  tab.click("Age it 300 years")
+  go_to_year(tab, 1)
+  expect chosen(tab) == "Microliters" and oil_lines(tab) == ["1,347.9", "106.5", "163.7", "1,618.1"]
+}
+
+test "the unit changes while time plays, outlasts new starts and rivals, and isn't work" {
+  set_time_limit(15m)
+  tab = open_plainly()
+  wait(1s)
+  expect lines_in(tab, "Microliters")[3] == "1,618.1"
+  age = age_shown(tab)
+  wait(1s)
+  expect age_shown(tab) != age and not is_paused(tab)
+
+  tab.click("Start again")
+  for rival in ["Oily", "Nobody"] { compare_with(tab, rival) }
+  tab.click("Careful")
+  expect chosen(tab) == "Microliters" and oil_lines(tab)[3] == "833.7"
+  tab.reload()
+  expect tab.browser_messages().is_empty() and chosen(tab) == "Percent"
+}
+
+test "keys change the unit on the way to another age, at the age that's shown" {
+  set_time_limit(15m)
+  tab = open_plainly()
+  go_to_year(tab, 1)
+  expect oil_lines(tab) == ["83%", "7%", "10%", "100%"]
+  ask_for_year(tab, "300")
+  wait(100ms)
+  tab.focus("Percent")
+  for key in ["tab", "tab", "enter"] { tab.press(key) }
+  expect progress(tab) == "Getting to 300 years…" and age_shown(tab) == "12 months"
+  expect oil_lines(tab)[0] == "1,347,910,017"
+
+  let_it_arrive(tab)
+  expect age_shown(tab) == "300 years" and oil_lines(tab)[0] == "1,024,967,749"
+  expect tab.is_focused("Picoliters")
+}
+
+test "a blank canvas has no oil in any unit" {
+  set_time_limit(15m)
+  tab = open_plainly()
+  tab.click("Blank")
+  tab.click("Age it 300 years")
+  wait(250ms)
+  for (label, nought) in [("Percent", "0%"), ("Microliters", "0.0"), ("Picoliters", "0")] {
+    expect lines_in(tab, label) == [nought, nought, nought, nought]
+  }
+}
+
+test "the lines add up at 2 years, where the nearest figures would come to 101%" {
+  set_time_limit(15m)
+  tab = open_plainly()
+  go_to_year(tab, 2)
+  expect oil_lines(tab) == ["83%", "6%", "11%", "100%"]
+  expect lines_in(tab, "Picoliters")[..3] == ["1,340,505,302", "105,942,542", "171,609,240"]
+}
+
+test "the page opens with all four lines in view in a window of 1280 by 800" {
+  set_time_limit(15m)
+  tab = open_undrawn()
+  tab.resize(1280, 800)
+  expect tab.is_visible(css("#section"))
+  lines = tab.bounding_boxes(css(".account dd"))
+  expect lines.size == 4 and lines.all(line => line.y + line.height <= 800.0)
+  expect tab.bounding_box(css("h1")).y > 0.0
+}
+
+test "a finger chooses the unit on a phone, where it all fits" {
+  set_time_limit(15m)
+  tab = open_blank_tab()
+  tab.add_touch_screen()
+  tab.resize(each(320, 360), 740)
+  tab.set_frame_rate(8)
+  tab.visit("/")
+  compare_with(tab, "Careful")
+  for choice in Unit.all.reversed() {
+    tab.tap(choice.label)
+    expect chosen(tab) == choice.label
+    expect not tab.overflows_horizontally(css("html, .account, .account *"))
+  }
+}
