@@ -25,6 +25,8 @@ The picture is about 29,000 six-sided cells. A crack runs along the side that tw
 - **A painting is the same at an age, by any route and beside any other.** The one that's shown is, in every part, what painting the picture with its habits and ageing it alone from 0 days gives. That a journey ever ends, how soon, and that the page passes on the right picture and habits, are only tested. (history.stet, exhibit.stet)
 - **All that the page is handed is of one age.** Each side's cracks and colors, cross-section, oil and figures are worked out from its own painting at that age, and the right side is left out until it has caught up. That the page draws and prints each on its own side is only tested. (exhibit.stet)
 - **Oil is counted exactly.** The picoliters in the paint, in the canvas and lost to the air always add up to what was brushed on, and that's just what the layers hold in the cells that they cover. Ageing adds no oil, the air gives none back, and none gets into a layer where it wasn't painted. What the cells have each lost adds up to what's in the air. The four figures that are handed to the page are these. Which cells a dab covers, and that the page prints each figure by its name, are only tested. (oil.stet, strata.stet, painting.stet, survey.stet)
+- **Rounding makes no oil and loses none.** In every unit, the first three figures add up to the fourth, and none is negative. None is as much as one percentage point, or 0.1 microliters, from the true one. Picoliters are left as they are, and so is an account with nothing brushed on. That the account adds up before it's rounded is checked on every call. That each figure is the nearest that it can be, and how it's written and put on the page, are only tested. (units.stet)
+- **In percent, "Lost to the air" is that painting's "Oil lost",** letter for letter. That the page prints those words in the table and the notebook is only tested. (views/figures.stet)
 - **A cell cracks only when its strain exceeds its strength.** That holds for each whole step of ageing, and a crack keeps the true strain and strength from that moment. A crack never closes, and each is listed once. If a step leaves any side overstrained, some side cracked in that step. The formulas for strain and strength, and which overstrained sides go first, are only tested. (film.stet, splitting.stet, painting.stet)
 - **Strain is never passed across an open crack.** An open side has no strain. However the paint beyond a cell's cracks is changed, that cell's strains and its next move stay exactly the same. That's proved of one cell and one move, and tested of a whole island as it slides and splits. Strain can still go round a crack's tip. (film.stet)
 - **A cell's shrinking, grip and strength come from that cell alone.** At 0 days, and at every third step after, they're worked out from its own layers and its own wear, whatever its neighbors' are. They stay the same in the steps between. That's proved of the whole step that the page runs. The formulas themselves are only tested. (painting.stet)
@@ -50,7 +52,7 @@ These are only tested:
 - What the lenses measure, wrinkles, yellowing and the notebook's other figures.
 - The rest of how a crack's cause is chosen, and its words.
 - That a click anywhere on a drawn crack finds one, at any zoom.
-- All that's under "At the easel" below, the rest of "At any age" and "Two painters", and the keys.
+- All that's under "At the easel" below, the rest of "At any age", "Two painters" and "Where the oil is", and the keys. That includes that a choice of unit changes nothing else, though no code outside views/account.stet can read it.
 - All that the page shows, and how it passes clicks and time to the painting. Tests look in the picture for the paint, the frame, the lamp's light, cracks, wrinkles, yellowing, the false colors, a brushstroke and the cross-section, and read the text back.
 
 The rates are made up to behave as conservators say that paint does, and aren't measurements. The layers crack as one film, from the day that the last is laid, so how deep a crack is drawn follows from its cause. Cracks are drawn wider than they are. It has only been run on Chromium's software GPU.
@@ -129,7 +131,7 @@ It's all in site/src.
 | oil, film | keep the proved rules, in whole numbers |
 | strata, wear, splitting, painting | move the oil, turn its loss into shrinking, and choose where to try a crack |
 | picture, paints, brush, habits, subjects/ | describe what was painted, as dabs of pigment |
-| survey, section, diagnosis, findings | report on a painting |
+| survey, section, diagnosis, findings, units | report on a painting |
 | history, exhibit | take one painting, and two together, to any age |
 | engine | runs all of that as WebAssembly |
 | easel, gallery, notes, halves, viewpoint, views/ | hold the page's state and its controls |

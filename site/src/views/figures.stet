@@ -2,7 +2,9 @@
 import ../calendar
 import ../diagnosis { percent }
 import ../findings { Findings }
-import ../units { whole_percent }
+import ../painting { Painting }
+import ../survey { Lens, Survey }
+import ../units { Unit, whole_percent }
 
 pub table Figure | label: Str    | is_number: Bool {
   first_crack    | "First crack" | true
@@ -21,5 +23,15 @@ pub fn Figure.of(self, found: Findings) -> Text {
     :cause => "{found.commonest_cause?.title else "Nothing"}"
     :wrinkled => percent(found.wrinkled)
     :oil_lost => "{whole_percent(found.oil_lost)}%"
+  }
+}
+
+// In percent, the account's "Lost to the air" reads just as "Oil lost" does.
+pub proof fn air_is_oil_lost(painting: Painting, lens: Lens) {
+  claim if Survey.of(painting, lens) returns seen
+      and Unit.percent.round(seen.tally) returns figures
+      and Findings.of(painting) returns found
+      and Figure.oil_lost.of(found) returns words {
+    Unit.percent.write(figures.air) == words
   }
 }
