@@ -20,30 +20,57 @@ It's written in Stet, and needs a browser that has WebGPU. Nothing is saved, so 
 
 ## The rules that it keeps
 
-The picture is about 29,000 six-sided cells. A crack runs along the side that two of them share, so each side has its own strain, and its strength is that of the weaker cell. These rules are proved, for calls that return. Each says where its proof stops. The prover also assumes that the claims' own calls return, such as their readings of a cell's layers.
+The picture is about 29,000 six-sided cells, and some of them lie under the frame. A crack runs along the side that two cells share, so each side has its own strain, and its strength is that of the weaker cell. Time goes in 1,200 steps from "0 days", which is when the last layer is laid, anywhere on the picture.
 
-- **A painting is the same at an age, by any route and beside any other.** The one that's shown is, in every part, what painting the picture with its habits and ageing it alone from 0 days gives. That a journey ever ends, how soon, and that the page passes on the right picture and habits, are only tested. (history.stet, exhibit.stet)
-- **All that the page is handed is of one age.** Each side's cracks and colors, cross-section, oil and figures are worked out from its own painting at that age, and the right side is left out until it has caught up. That the page draws and prints each on its own side is only tested. (exhibit.stet)
-- **Oil is counted exactly.** The picoliters in the paint, in the canvas and lost to the air always add up to what was brushed on, and that's just what the layers hold in the cells that they cover. Ageing adds no oil, the air gives none back, and none gets into a layer where it wasn't painted. What the cells have each lost adds up to what's in the air. The four figures that are handed to the page are these. Which cells a dab covers, and that the page prints each figure by its name, are only tested. (oil.stet, strata.stet, painting.stet, survey.stet)
-- **Rounding makes no oil and loses none.** In every unit, the first three figures add up to the fourth, and none is negative. None is as much as one percentage point, or 0.1 microliters, from the true one. Picoliters are left as they are, and so is an account with nothing brushed on. That the account adds up before it's rounded is checked on every call. That each figure is the nearest that it can be, and how it's written and put on the page, are only tested. (units.stet)
-- **In percent, "Lost to the air" is that painting's "Oil lost",** letter for letter. That the page prints those words in the table and the notebook is only tested. (views/figures.stet)
-- **A cell cracks only when its strain exceeds its strength.** That holds for each whole step of ageing, and a crack keeps the true strain and strength from that moment. A crack never closes, and each is listed once. If a step leaves any side overstrained, some side cracked in that step. The formulas for strain and strength, and which overstrained sides go first, are only tested. (film.stet, splitting.stet, painting.stet)
-- **Strain is never passed across an open crack.** An open side has no strain. However the paint beyond a cell's cracks is changed, that cell's strains and its next move stay exactly the same. That's proved of one cell and one move, and tested of a whole island as it slides and splits. Strain can still go round a crack's tip. (film.stet)
-- **A cell's shrinking, grip and strength come from that cell alone.** At 0 days, and at every third step after, they're worked out from its own layers and its own wear, whatever its neighbors' are. They stay the same in the steps between. That's proved of the whole step that the page runs. The formulas themselves are only tested. (painting.stet)
-- **Each crack has one diagnosis, which never changes.** It's dated the day that the crack opened, and blames whichever cell beside it had shrunk more. Its top layer and soft layer are that cell's, as they were at 0 days. Working out a layer's percentages, and the words that give them, are only tested. (painting.stet, diagnosis.stet, strata.stet)
-- **No crack is put down to "Covered too soon" or "Lean over fat" if its soft layer was under 10% wet at 0 days,** and none to "Softened by wet oil" otherwise. Whether a crack came from sliding at all, and that the heading gives its cause, are only tested. (painting.stet, diagnosis.stet)
+The rules below are proved, but for the parts that each calls tested. Two gaps apply to them all:
+
+- The proofs stop short of the screen. That the page passes on her picture, habits and clicks, and shows each answer in the right place and words, is only tested.
+- They say that an answer is right, and not that one comes. That the work finishes without a panic is only tested, unless a rule says otherwise.
+
+### Time
+
+- **A painting is the same at an age, by any route and beside any other.** It's just what ageing it alone, straight from 0 days, would give. (history.stet, exhibit.stet)
+- **Two paintings are always compared at one age.** Each one's cracks, yellowing, cross-section, oil and figures come from that painting at that age. The right one is left out until it has caught up. (exhibit.stet)
+
+### Oil
+
+- **Oil is counted exactly.** The picoliters in the paint, in the canvas and lost to the air always add up to "Brushed on". Ageing adds no oil, the air gives none back, and none gets into a layer where that has no paint. What the cells have each lost adds up to what's in the air. (oil.stet, strata.stet, painting.stet, survey.stet)
+- **"Brushed on" is the oil that the finished layers were laid with.** Where strokes overlap in one layer only the last counts, so another stroke can lower it. Which stroke covers which cell, and that its paint goes in the right layer, are only tested. (painting.stet, picture.stet)
+- **Rounding makes no oil and loses none.** In every unit, the first three figures add up to the fourth, and none is negative. None is as much as one percentage point, or 0.1 microliters, from the true one. Picoliters aren't rounded, and with nothing brushed on all four are 0. That the oil adds up before it's rounded is checked on every call, and that each figure is the nearest possible is only tested. (units.stet)
+- **In percent, "Lost to the air" reads just as that painting's "Oil lost" does.** (views/figures.stet)
+
+### Cracks
+
+- **A cell cracks only when its strain exceeds its strength,** and the crack keeps those two figures from that moment. A crack never closes, and is counted once. A side may stay overstrained for a step, but only if another cracked in that step. The formulas for strain and strength, and which overstrained side goes first, are only tested. (film.stet, splitting.stet, painting.stet)
+- **Strain is never passed across an open crack,** though it can go round the tip. An open side has no strain, and nothing beyond a cell's cracks changes that cell's strains or its next move. That's proved of one cell and one move, and tested of a whole island of paint as it slides and splits. (film.stet)
+- **A cell's shrinking, grip and strength come from its own layers and wear,** and never its neighbors'. They're worked out at 0 days and at every third step, and don't change in between. Their formulas are only tested. (painting.stet)
+
+### Why it cracked
+
+A crack "from sliding" is one where the top layer slid on wet paint. Its "soft layer" is the one below that held the most wet oil at 0 days. Whether a crack came from sliding, and how a layer's percentages are worked out, are only tested.
+
+- **Each crack has one diagnosis, which never changes.** It's dated the day that the crack opened, and blames whichever cell beside it had shrunk more. It gives that cell's top layer and soft layer as they were at 0 days. (painting.stet, diagnosis.stet, strata.stet)
+- **No crack is put down to "Covered too soon" or "Lean over fat" if its soft layer was under 10% wet at 0 days,** and no other is put down to "Softened by wet oil". A layer that had dried can soak up enough oil by 0 days to pass 10%, so "Covered too soon" doesn't always mean that a longer wait would help. (painting.stet, diagnosis.stet)
 - **No crack in the first ten years is put down to "Old age" or "Too much oil".** (painting.stet)
-- **A crack from sliding always has a soft layer to name,** and no explanation panics. The type of a diagnosis also checks the first of those at run time. (diagnosis.stet)
-- **A cross-section describes the clicked cell, or else the cell that its crack is blamed on.** It's headed "Bare canvas." just when it shows no crack and the clicked cell has no paint, and only then does it list no layer. A crack's words and figures are from the same crack, and cutting a new section never panics. Finding the cell under a click, and the nearest crack, are only tested. (section.stet, views/inspector.stet)
-- **A cross-section keeps to the side that it found cracked.** It shows a crack just when that side has one, and until then gives that side's strain and strength. It doesn't panic if the side is in the painting, which is checked on every call. The heading that it has before the crack opens is only tested. (section.stet)
-- **The cross-section takes a crack's depth from its diagnosis.** One from sliding goes down through the blamed cell's top layer and no farther, and any other through every layer. That the shader draws that depth is only tested. (draw/microscope.stet)
-- **No cause is commoner than the one that's found for the notebook.** (findings.stet)
-- **"Width" is within half a µm of the mean of all the cracks' gaps,** and there's none just when there's no crack. The formula for one gap is only tested. (findings.stet)
-- **The same picture with the same habits is never noted twice,** and a new one goes at the end. When the page notes one is only tested. (notes.stet)
-- **No habit is listed as differing just when the habits are the same.** Which ones are listed otherwise is only tested. (halves.stet)
+- **A crack from sliding always has a soft layer to name,** which is also checked as each crack opens. Putting a diagnosis into words never panics. (diagnosis.stet)
 
-These are only tested:
+### The cross-section
 
+- **Its layer list is of the cell that its crack is blamed on, or else of the clicked cell.** A crack's diagnosis, strain and strength are all from the same crack. Finding the cell under a click and the nearest crack, and which two cells are drawn, are only tested. (section.stet, views/inspector.stet)
+- **A click gives "Bare canvas." just when it finds no crack and the cell has no paint.** Only then does it list no layer. Cutting a new section never panics. (section.stet, views/inspector.stet)
+- **It keeps to the side that it found cracked.** Given that side, it shows a crack at just the ages when the side has one, and before then gives the side's strain and strength. That never panics if the side is in the painting, which is checked on every call. That it remembers the right side from one age to the next, and its heading before the crack opens, are only tested. (section.stet)
+- **A crack from sliding goes down through the blamed cell's top layer and no farther,** and any other through every layer. That it's then drawn to that depth is only tested. (draw/microscope.stet)
+
+### The notebook and the table
+
+- **"Mostly from" is the commonest cause,** or one that ties for it. (findings.stet)
+- **"Width" is within half a µm of the mean of all the cracks' gaps,** and is "None" just when there's no crack. The formula for one gap is only tested. (findings.stet)
+- **The same picture with the same habits is never noted twice,** and a new one goes at the end. That's proved only of pictures that began as the same ready picture: the same strokes on a scraped Estuary and on Blank get a row each. When a painting is noted is only tested. (notes.stet)
+- **The table says "The habits are the same." just when they are.** Which habits it lists otherwise is only tested. (halves.stet)
+
+### Only tested
+
+- That a journey to another age ends, and how soon.
 - How fast oil seeps and hardens, and so that any of it does.
 - That each layer dries for just the time that was chosen, before the next covers it. Every choice of three waits is tried, with each layer painted or left out.
 - That air hardens the top first. Of wet coats of one pigment, of any depth and richness, the top one leads until it's half hard. Whatever the pigments, each coat keeps air from those below.
