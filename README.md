@@ -50,7 +50,7 @@ The rules below are proved, but for the parts that each calls tested. Two gaps a
 A crack "from sliding" is one where the top layer slid on wet paint. Its "soft layer" is the one below that held the most wet oil at 0 days. Whether a crack came from sliding, and how a layer's percentages are worked out, are only tested.
 
 - **Each crack has one diagnosis, which never changes.** It's dated the day that the crack opened, and blames whichever cell beside it had shrunk more. It gives that cell's top layer and soft layer as they were at 0 days. (painting.stet, diagnosis.stet, strata.stet)
-- **No crack is put down to "Covered too soon" or "Lean over fat" if its soft layer was under 10% wet at 0 days,** and no other is put down to "Softened by wet oil". A layer that had dried can soak up enough oil by 0 days to pass 10%, so "Covered too soon" doesn't always mean that a longer wait would help. (painting.stet, diagnosis.stet)
+- **No crack is put down to "Covered too soon" or "Lean over fat" if its soft layer was under 10% wet at 0 days,** and none is put down to "Softened by wet oil" if that layer was any wetter. A layer that had dried can soak up enough oil by 0 days to pass 10%, so "Covered too soon" doesn't always mean that a longer wait would help. (painting.stet, diagnosis.stet)
 - **No crack in the first ten years is put down to "Old age" or "Too much oil".** (painting.stet)
 - **A crack from sliding always has a soft layer to name,** which is also checked as each crack opens. Putting a diagnosis into words never panics. (diagnosis.stet)
 
@@ -58,7 +58,7 @@ A crack "from sliding" is one where the top layer slid on wet paint. Its "soft l
 
 - **Its layer list is of the cell that its crack is blamed on, or else of the clicked cell.** A crack's diagnosis, strain and strength are all from the same crack. Finding the cell under a click and the nearest crack, and which two cells are drawn, are only tested. (section.stet, views/inspector.stet)
 - **A click gives "Bare canvas." just when it finds no crack and the cell has no paint.** Only then does it list no layer. Cutting a new section never panics. (section.stet, views/inspector.stet)
-- **It keeps to the side that it found cracked.** Given that side, it shows a crack at just the ages when the side has one, and before then gives the side's strain and strength. That never panics if the side is in the painting, which is checked on every call. That it remembers the right side from one age to the next, and its heading before the crack opens, are only tested. (section.stet)
+- **It keeps to the side that it found cracked.** Given that side, it shows a crack at just the ages when the side has one, and before then gives the side's strain and strength. That never panics if the side is in the painting, which is checked on every call. That it remembers the side from one age to the next, and its heading before the crack opens, are only tested. (section.stet)
 - **A crack from sliding goes down through the blamed cell's top layer and no farther,** and any other through every layer. That it's then drawn to that depth is only tested. (draw/microscope.stet)
 
 ### The notebook and the table
