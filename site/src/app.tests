@@ -1,7 +1,8 @@
 import test_tabs { BrowserTab, TestColor, css, wait }
 import ./swatches
 import ./visitor {
-  age_shown, finding, let_pass, oil_shown, open_gallery, open_plainly, open_undrawn, point, tap,
+  age_shown, finding, go_to_year, let_pass, oil_shown, open_gallery, open_plainly, open_undrawn,
+  point, tap,
 }
 
 with test_tabs
@@ -219,6 +220,87 @@ test "madder on lead white that had two years to dry is softened by wet oil" {
 
   tab.click("Notebook")
   expect tab.texts(css(".notebook td"))[5] == "Softened by wet oil"
+}
+
+fn set_layer(tab: BrowserTab, tier: Str, oil: Int, depth: Int) {
+  tab.type("{tier} oil", "{oil}")
+  tab.type("{tier} depth", "{depth}")
+}
+
+fn paint_spot(tab: BrowserTab, tier: Str, pigment: Str, width: Int, x: F64, y: F64) {
+  for choice in ["Paint", tier, pigment] { tab.click(choice) }
+  tab.type("Width", "{width}")
+  tap(tab, x, y)
+}
+
+// Lean white in this layer, on rich vermilion that has had a day. The body's wait is two years.
+fn open_disaster(white: Str) -> BrowserTab {
+  tab = open_undrawn()
+  tab.click("Blank")
+  set_layer(tab, "Underpainting", 62, 120)
+  set_layer(tab, white, 25, 40)
+  tab.type("Underpainting dries for", "A day")
+  tab.type("Body dries for", "Two years")
+  paint_spot(tab, "Underpainting", "Vermilion", 40, 88.0, 66.0)
+  paint_spot(tab, white, "Lead white", 40, 88.0, 66.0)
+  tab
+}
+
+// Ages the painting, and gives its first crack, cracks, width and cause from the notebook.
+fn noted_at_300(tab: BrowserTab) -> [Text; 4] {
+  tab.click("Age it 300 years")
+  go_to_year(tab, 300)
+  tab.click("Notebook")
+  [first_crack, cracks, width, cause] =
+    tab.texts(css(".notebook tr:last-child td"))[2..6] else never
+  tab.click("Close")
+  [first_crack, cracks, width, cause]
+}
+
+// The number in some words such as "4 days", if that's their unit.
+fn amount(words: Str, unit: Str) -> F64? {
+  (number, noun) = words.cut(' ')
+  if (try noun) == unit or noun == "{unit}s" { number.to_float() } else { none }
+}
+
+test "a faraway dot of finish doesn't save lean white on wet vermilion" {
+  set_time_limit(15m)
+  tab = open_disaster("Body")
+  alone = noted_at_300(tab)
+  paint_spot(tab, "Finish", "Lead white", 2, 10.0, 10.0)
+  dotted = noted_at_300(tab)
+  expect tab.texts(css(".badge")) == ["2"]
+  for row in [alone, dotted] {
+    expect (row[0], row[1], row[3]) == ("1 day", "1.1 m", "Lean over fat")
+  }
+
+  [one, other] = [alone, dotted].map(row => amount(row[2], "µm") else never) else never
+  expect min(one, other) > 300.0 and (one - other).abs() < min(one, other) / 10.0
+}
+
+test "a faraway dot of body gives the underpainting no more time, but its own wait does" {
+  set_time_limit(15m)
+  tab = open_disaster("Finish")
+  paint_spot(tab, "Body", "Lead white", 2, 10.0, 10.0)
+  hurried = noted_at_300(tab)
+  expect amount(hurried[0], "day") is some(days) and days <= 7.0
+  expect hurried[3] == "Lean over fat"
+
+  tab.click("Paint")
+  tab.type("Underpainting dries for", "Two years")
+  patient = noted_at_300(tab)
+  expect amount(patient[0], "year") is some(years) and years >= 10.0
+  expect patient[3] == "Old age"
+}
+
+test "the estuary's finish doesn't save a lean body on a wet underpainting" {
+  set_time_limit(15m)
+  tab = open_plainly()
+  for choice in ["Paint", "Careful"] { tab.click(choice) }
+  set_layer(tab, "Underpainting", 62, 120)
+  set_layer(tab, "Body", 25, 40)
+  tab.type("Underpainting dries for", "A day")
+  expect amount(noted_at_300(tab)[0], "day") is some(days) and days <= 7.0
 }
 
 test "a thin stroke is paint all the way down, and the canvas beside it is bare" {
