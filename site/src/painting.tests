@@ -1,5 +1,6 @@
 import shading { direction, vec2 }
 import ./diagnosis { Cause }
+import ./oil { Pool }
 import ./picture { Dab, Habit, Wait }
 import ./support
 import ./swatches { Patches, aged, lean, medium, middle_cell, patchy, rich, swatch }
@@ -168,6 +169,55 @@ test "each layer dries for just the time that was chosen, before the next covers
   strata = Painting.new(tiny, layers).strata
   expect strata.days_old == days
   expect strata.oil.pools == by_hand.oil.pools
+}
+
+test "at every place the top layer is just as the brush left it at 0 days" (layers: [Patches; 3]) {
+  strata = patchy(layers).strata
+  for cell in 0..strata.lattice.size() {
+    top = Core.of(strata, cell).top
+    if top == 0 { continue }
+    habit = layers[top - 1].habit
+    expect strata.pool(top, cell) == Pool { wet: habit.thickness * habit.oil * 10 }
+  }
+}
+
+// There's room for a spot at each end, too far apart for oil to wick between them.
+const strip = Lattice { columns: 60, rows: 10 }
+
+// A spot at each of the places that a layer has.
+fn spotted(layers: [(Habit, List<F32>)]) -> Painting {
+  Painting.new(strip, layers.map(((habit, places)) => Layer {
+    habit,
+    dabs: places.map(x => Dab { ..swatches.wash, from: vec2(x, 0), to: vec2(x, 0), radius: 2.5 }),
+  }))
+}
+
+// The oil in each level of the strip's left third, whether it's painted or not.
+fn oil_at_left(painting: Painting) -> List<Pool> {
+  cells = List.filled_by(strip.size(), cell => cell).filter(cell => strip.center(cell).x < 20)
+  cells.flat_map(cell => [0, 1, 2, 3].map(level => painting.strata.pool(level, cell)))
+}
+
+test "neither faraway paint nor a wait that it doesn't use makes any difference to a spot" (
+  habits: [Habit; 3],
+  unused: Wait,
+) {
+  set_time_limit(4m)
+  is_here = [each(true, false), each(true, false), each(true, false)]
+  is_far = [each(true, false), each(true, false), each(true, false)]
+  var alone = List<(Habit, List<F32>)>(), beside = List<(Habit, List<F32>)>()
+  for k, habit in habits {
+    here: List<F32> = if is_here[k] { [2] } else { [] }
+    is_covered = is_here[k] and is_here[k + 1..].has(true)
+    alone.push((if is_covered { habit } else { Habit { ..habit, wait: unused } }, here))
+    beside.push((habit, if is_far[k] { here + [50] } else { here }))
+  }
+
+  // By then the oil has seeped and been aired twice.
+  years = calendar.day_of(6) / calendar.days_a_year
+  for age in [0.0, years] {
+    expect oil_at_left(aged(spotted(beside), age)) == oil_at_left(aged(spotted(alone), age))
+  }
 }
 
 // ## What the film is given
