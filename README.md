@@ -20,7 +20,7 @@ It's written in Stet, and needs a browser that has WebGPU. Nothing is saved, so 
 
 ## The rules that it keeps
 
-The picture is about 29,000 six-sided cells, and some of them lie under the frame. A crack runs along the side that two cells share, so each side has its own strain, and its strength is that of the weaker cell. Time goes in 1,200 steps from "0 days", which is when the last layer is laid, anywhere on the picture.
+The picture is about 29,000 six-sided cells, and some of them lie under the frame. A crack runs along the side that two cells share, so each side has its own strain, and its strength is that of the weaker cell. Time goes in 1,200 steps from "0 days", which is when the top layer goes on, at each place.
 
 The rules below are proved, but for the parts that each calls tested. Two gaps apply to them all:
 
@@ -72,7 +72,7 @@ A crack "from sliding" is one where the top layer slid on wet paint. Its "soft l
 
 - That a journey to another age ends, and how soon.
 - How fast oil seeps and hardens, and so that any of it does.
-- That each layer dries for just the time that was chosen, before the next covers it. Every choice of three waits is tried, with each layer painted or left out.
+- That at each place, each layer dries for just its own wait before it's covered, whatever is painted elsewhere. Every choice of three waits is tried, with each layer painted or left out, and so is patchy paint. A spot's oil is compared to the picoliter with and without faraway paint.
 - That air hardens the top first. Of wet coats of one pigment, of any depth and richness, the top one leads until it's half hard. Whatever the pigments, each coat keeps air from those below.
 - How much paint shrinks, and how strong it is. So it's only tested that cracks do appear, and that lean over fat cracks early.
 - That a crack is drawn along each open side and no other, and joins those that it meets. That's checked side by side with the shaders' code on the CPU, and only by a few pixels on the GPU.
@@ -82,17 +82,19 @@ A crack "from sliding" is one where the top layer slid on wet paint. Its "soft l
 - All that's under "At the easel" below, the rest of "At any age", "Two painters" and "Where the oil is", and the keys. That includes that a choice of unit changes nothing else, though no code outside views/account.stet can read it.
 - All that the page shows, and how it passes clicks and time to the painting. Tests look in the picture for the paint, the frame, the lamp's light, cracks, wrinkles, yellowing, the false colors, a brushstroke and the cross-section, and read the text back.
 
-The rates are made up to behave as conservators say that paint does, and aren't measurements. The layers crack as one film, from the day that the last is laid, so how deep a crack is drawn follows from its cause. Cracks are drawn wider than they are. It has only been run on Chromium's software GPU.
+The rates are made up to behave as conservators say that paint does, and aren't measurements. The layers crack as one film, from 0 days, so how deep a crack is drawn follows from its cause. Cracks are drawn wider than they are. It has only been run on Chromium's software GPU.
 
 ## How the paint behaves
 
+- **At each place, the top layer goes on at 0 days.** Each layer under it has dried for just its own wait when the next layer at that place covers it. So a wait counts only where that paint gets covered. This is a simplification: a real painter lays a whole layer at once, and the part that she leaves uncovered goes on drying, and may crack, while she works elsewhere.
+- **During a wait, oil seeps sideways only among the places that are waiting,** and into the bare canvas that's nearest them. From 0 days it seeps everywhere.
 - **A quick pigment may harden under a slow one,** such as lead white under bitumen, as it does in real paint.
 - **Wet oil may seep across a crack,** in every layer, since oil isn't strain. That can change how much the far side shrinks later.
 - **Shearing and squeezing count as strain,** just as pulling does. So a few cracks open with no gap.
 
 ## At the easel
 
-- **Paint that misses the picture changes nothing.** A stroke may begin on the wall or the frame, and counts from where it touches the picture. A layer that covers nothing takes no time to dry.
+- **Paint that misses the picture changes nothing.** A stroke may begin on the wall or the frame, and counts from where it touches the picture.
 - **A finger paints once it slides or lifts by itself,** so a pinch leaves no mark.
 - **Undo and Redo go through the last 1,000 changes** to the picture and the habits, including a choice of another picture or painter. Changes in a row to one layer's settings are one step, until she leaves the easel. A new change drops what could have been redone.
 - **Leaving the page asks first** once she has painted, scraped or set a layer herself, or has two paintings in the notebook.
@@ -127,7 +129,7 @@ Two paintings that crumble, with 34 m of cracks each, take 1.0 s and 450 MB.
 ## Where the oil is
 
 - **The four lines are in percent at first,** as whole shares of that painting's own "Brushed on". They can also be in microliters, to one decimal place, or in picoliters, which are exact. With nothing brushed on, all four are 0%, 0.0 or 0.
-- **The first three lines add up to the fourth, in every unit.** Each is rounded to the nearest figure, unless they then wouldn't add up. In that case the paint or the canvas, whichever was nearer to halfway, is rounded the other way. So at 2 years Hasty's Estuary has 83%, 6% and 11%, though its canvas holds 6.55%, since 7% would make 101%.
+- **The first three lines add up to the fourth, in every unit.** Each is rounded to the nearest figure, unless they then wouldn't add up. In that case the paint or the canvas, whichever was nearer to halfway, is rounded the other way. So at 2 years Hasty's Estuary has 83%, 6% and 11%, though its canvas holds 6.63%, since 7% would make 101%.
 - **No figure is as much as one percentage point, or 0.1 microliters, from the true one.**
 - **In percent, "Lost to the air" is the "Oil lost" of the table and the notebook.** A share that's exactly halfway goes whichever way it does there.
 - **One choice serves both painters, takes effect at once, and stays until she chooses again or reloads.** It changes nothing about a painting, its age or its cross-section. It isn't a step for Undo, and doesn't count as work when she leaves.

@@ -35,7 +35,7 @@ test "the picture hangs in a gilt frame, and then yellows and cracks" {
   [picture, painter, first_crack, cracks, width, cause, wrinkled, oil_lost] =
     tab.texts(css(".notebook td")) else never
   expect (picture, painter, cause) == ("Estuary", "Hasty", "Too much oil")
-  expect (first_crack, cracks, width) == ("4 days", "16.7 m", "51 µm") and wrinkled.ends_with("%")
+  expect (first_crack, cracks, width) == ("4 days", "17.5 m", "51 µm") and wrinkled.ends_with("%")
   tab.click("Close")
   [_, _, air, poured] = oil_shown(tab) else never
   expect oil_lost == "{(air * 100 + poured / 2) / poured}%"
@@ -169,7 +169,7 @@ test "a crack in young paint is put down to its neighbors, and goes down into th
   tab.click("Pause")
   inspect_at(tab, 28.6, 24.5)
   expect finding(tab) == "Pulled by its neighbors, after 9 days."
-  expect tab.has_text(css(".figures"), "0.9926% exceeded its strength of 0.9838%")
+  expect tab.has_text(css(".figures"), "0.9937% exceeded its strength of 0.9838%")
   expect tab.texts(css(".strata li > :first-child")) == ["Finish", "Body", "Underpainting"]
   expect is_resin(section_color(tab, 2.0, 80.0)) and not is_resin(section_color(tab, 60.0, 80.0))
 }
@@ -559,14 +559,17 @@ test "the notebook has one row for each picture and habits, and spells out her o
   ]
 }
 
-test "a careful painter's estuary lasts 46 years, and then cracks from old age" {
+test "a careful painter's estuary lasts 35 years, and then cracks from old age" {
   set_time_limit(15m)
   tab = open_plainly()
   tab.click("Careful")
   wait(52s)
   tab.click("Notebook")
   expect tab.texts(css(".notebook td"))[..6]
-    == ["Estuary", "Careful", "46 years", "15.5 m", "28 µm", "Old age"]
+    == ["Estuary", "Careful", "35 years", "16.7 m", "29 µm", "Old age"]
+  tab.click("Close")
+  [paint, canvas, air, poured] = oil_shown(tab) else never
+  expect paint + canvas + air == poured == 833_693_488
 }
 
 test "no jumble of clicks breaks the page" {

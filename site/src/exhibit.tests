@@ -100,12 +100,13 @@ test "the hasty and careful estuaries have the same cracks by a roundabout route
   var exhibit =
     Exhibit.new(support.cells, Subject.estuary.paint(), Manner.hasty.habits(), first_probe)
   exhibit.compare_with(Manner.careful.habits())
-  for year in [300, 1, 100, 0, 46] { go(edit exhibit, calendar.step_at(year)) }
-  expect crack_counts(exhibit).1 == 2
+  for year in [300, 1, 100, 0, 36] { go(edit exhibit, calendar.step_at(year)) }
+  go(edit exhibit, exhibit.step() - 1)
+  expect crack_counts(exhibit).1 == 3
   go(edit exhibit, exhibit.step() - 1)
   expect crack_counts(exhibit).1 == 0
 
   go(edit exhibit, calendar.step_at(30))
   while exhibit.step() < calendar.last_step { exhibit.advance() }
-  expect crack_counts(exhibit) == (29_011, 26_820)
+  expect crack_counts(exhibit) == (30_415, 29_001)
 }

@@ -53,3 +53,24 @@ pub fn Lattice.cell_in_row(self, row: Size, x: F32) -> Size {
   column = (x + 0.5 - F32(row % 2) / 2).to_int_clamped(0, @columns - row % 2)
   min((row * (2 * @columns + 1) + 1) / 2 + column, @size() - 1)
 }
+
+// For each cell, the one that `is_wanted` and is the fewest steps away across the inner cells. A
+// cell that can reach none is given itself.
+pub fn Lattice.nearest(self, is_wanted: fn(Size) -> Bool) -> List<Size> {
+  var nearest = List<Size>.filled_by(@size(), cell => cell)
+  var is_reached = nearest.map(is_wanted)
+  var queue = nearest.filter(is_wanted), done = 0
+  while done < queue.size {
+    cell = queue[done]
+    done += 1
+    for axis in Axis.all {
+      for neighbor in [cell - @stride(axis), cell + @stride(axis)] {
+        if not @is_inside(neighbor) or is_reached[neighbor] { continue }
+        (nearest[neighbor], is_reached[neighbor]) = (nearest[cell], true)
+        queue.push(neighbor)
+      }
+    }
+  }
+
+  nearest
+}

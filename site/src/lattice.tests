@@ -22,3 +22,20 @@ test "a point far outside is in a cell on the edge" {
   cell = small.cell_at(vec2(each(-90.0, 90.0), each(-90.0, 90.0)))
   expect cell < small.size() and not small.is_inside(cell)
 }
+
+type Cell = Int where 0 <= it < 45
+
+// Each step to a neighbor goes two half cells along a row, or one along and one row up or down.
+fn steps_between(one: Size, other: Size) -> Int {
+  rows = (small.row_of(one) - small.row_of(other)).abs()
+  rows + max((small.indent_of(one) - small.indent_of(other)).abs() - rows, 0) / 2
+}
+
+test "each inner cell finds the nearest wanted one, or itself if there's none" (cells: List<Cell>) {
+  wanted = cells.filter(cell => small.is_inside(cell))
+  for cell, found in small.nearest(cell => wanted.has(cell)) {
+    if not small.is_inside(cell) { continue }
+    expect if wanted.is_empty() { found == cell } else { wanted.has(found) }
+    expect wanted.all(other => steps_between(cell, found) <= steps_between(cell, other))
+  }
+}

@@ -4,9 +4,9 @@ import ./calendar { Step }
 import ./diagnosis { Diagnosis }
 import ./film { Film, Paint, Seam, cracks_only_if_overstrained, keeps_cracks }
 import ./lattice { Lattice }
-import ./picture { Layer }
+import ./picture { Dab, Layer }
 import ./splitting
-import ./strata { Strata }
+import ./strata { Strata, everywhere }
 import ./wear { Core, Wear }
 
 // `painted` has the strata as they were on the first day. Copies of a painting share it.
@@ -38,7 +38,8 @@ pub type Painting {
     if crack.day < 3650.0 { crack.cause is not :old_age | :too_rich }
   }
 
-// Lays the layers in order, and lets each dry for its time before the next one covers it.
+// Lays the layers in order. Each dries for its time just where a later one will cover it, and time
+// stands still elsewhere, so at every place the top layer is fresh at 0 days.
 pub fn Painting.new(lattice: Lattice, layers: [Layer]) -> Painting {
   claim result.strata.oil.poured == layers.sum(layer => layer.oil_held(lattice))
   claim result.step == 0 and result.film.cracks.is_empty()
@@ -53,16 +54,21 @@ pub fn Painting.new(lattice: Lattice, layers: [Layer]) -> Painting {
     )
   }
 
-  var strata = Strata.new(lattice), days_owed = 0.0
+  covers = layers.map(layer => layer.cover(lattice))
+
+  // Bare canvas keeps time with the nearest paint, whose oil wicks into it.
+  nearest_paint = lattice.nearest(cell => is_painted(covers, cell))
+  var strata = Strata.new(lattice)
   for index, layer in layers {
-    cover = layer.cover(lattice)
-    if cover.all(found => found is none) { continue }
-    dry(edit strata, days_owed)
-    for cell, found in cover {
+    for cell, found in covers[index] {
       if found is some(dab) { layer.habit.lay(edit strata, index + 1, cell, dab) }
     }
 
-    days_owed = layer.habit.wait.days
+    is_drying = nearest_paint.map(cell => {
+      covers[index][cell] is not none and is_painted(covers[index + 1..], cell)
+    })
+
+    dry(edit strata, layer.habit.wait.days, cell => is_drying[cell])
   }
 
   cores = List.filled_by(lattice.size(), cell => Core.of(strata, cell))
@@ -77,12 +83,16 @@ pub fn Painting.new(lattice: Lattice, layers: [Layer]) -> Painting {
   painting
 }
 
+fn is_painted(covers: [List<Dab?>], cell: Size) -> Bool {
+  covers.any(cover => cover[cell] is not none)
+}
+
 // Each wait is twice as long as the one before, since fresh paint changes fastest.
-pub fn dry(edit strata: Strata, days: F64) {
+pub fn dry(edit strata: Strata, days: F64, is_drying: fn(Size) -> Bool = everywhere) {
   var passed = 0.0
   while passed < days {
     wait = min(max(passed, 0.5), days - passed)
-    strata.wait(wait)
+    strata.wait(wait, is_drying)
     passed += wait
   }
 }

@@ -84,6 +84,14 @@ test "oil from a rich stroke stains the bare canvas round it" {
   expect beside > 0.1 and far < 0.02
 }
 
+test "oil wicks into bare canvas while a layer waits to be covered" {
+  spot = Dab { ..swatches.wash, radius: 3 }
+  layers = [medium, lean].map(habit => Layer { habit, dabs: [spot] })
+  beside = swatches.swatch_cells.cell_at(support.to_lattice(vec2(12.5, 8)))
+  strata = Painting.new(swatches.swatch_cells, layers).strata
+  expect Core.of(strata, beside).top == 0 and strata.pool(0, beside).hard > 0
+}
+
 test "whatever the habits, the oil adds up and only overstrained paint cracks" (
   habits: [Habit; 3],
 ) {
@@ -125,15 +133,16 @@ test "each layer has paint just where its blots fell, and all their oil is poure
 // ## Drying between layers
 
 const tiny = Lattice { columns: 4, rows: 4 }
+const tiny_cell = 6
 
 test "paint is dried for just as long as was asked, however old it is already" (
   quarter_days: [u16; 2],
 ) {
   var strata = Painting.new(tiny, [Layer { habit: rich, dabs: [swatches.wash] }]).strata
   for quarters in quarter_days {
-    (before, days) = (strata.days_old, F64(quarters) / 4.0)
+    (before, days) = (strata.days_old[tiny_cell], F64(quarters) / 4.0)
     dry(edit strata, days)
-    expect strata.days_old == before + days
+    expect strata.days_old[tiny_cell] == before + days
   }
 }
 
@@ -143,8 +152,8 @@ const days_promised = [
   ("Two years", 730.0),
 ]
 
-fn days_chosen(layer: Layer) -> F64 {
-  (days_promised.first_where(((label, _)) => label == layer.habit.wait.label) else never).1
+fn days_chosen(habit: Habit) -> F64 {
+  (days_promised.first_where(((label, _)) => label == habit.wait.label) else never).1
 }
 
 // It tries every choice of three waits, with each layer painted or left out.
@@ -162,22 +171,27 @@ test "each layer dries for just the time that was chosen, before the next covers
     }
 
     if layers[k + 1..].all(later => later.dabs.is_empty()) { break }
-    dry(edit by_hand, days_chosen(layer))
-    days += days_chosen(layer)
+    dry(edit by_hand, days_chosen(layer.habit))
+    days += days_chosen(layer.habit)
   }
 
   strata = Painting.new(tiny, layers).strata
-  expect strata.days_old == days
+  expect strata.days_old[tiny_cell] == days
   expect strata.oil.pools == by_hand.oil.pools
 }
 
-test "at every place the top layer is just as the brush left it at 0 days" (layers: [Patches; 3]) {
+test "at 0 days each place has a fresh top layer, and has had the waits of those under it" (
+  layers: [Patches; 3],
+) {
   strata = patchy(layers).strata
   for cell in 0..strata.lattice.size() {
     top = Core.of(strata, cell).top
     if top == 0 { continue }
     habit = layers[top - 1].habit
     expect strata.pool(top, cell) == Pool { wet: habit.thickness * habit.oil * 10 }
+
+    covered = [1, 2].filter(level => level < top and strata.coat(level, cell).pigment > 0)
+    expect strata.days_old[cell] == covered.sum(level => days_chosen(layers[level - 1].habit))
   }
 }
 
@@ -200,11 +214,11 @@ fn oil_at_left(painting: Painting) -> List<Pool> {
 
 test "neither faraway paint nor a wait that it doesn't use makes any difference to a spot" (
   habits: [Habit; 3],
+  is_far: [Bool; 3],
   unused: Wait,
 ) {
   set_time_limit(4m)
   is_here = [each(true, false), each(true, false), each(true, false)]
-  is_far = [each(true, false), each(true, false), each(true, false)]
   var alone = List<(Habit, List<F32>)>(), beside = List<(Habit, List<F32>)>()
   for k, habit in habits {
     here: List<F32> = if is_here[k] { [2] } else { [] }
@@ -245,5 +259,5 @@ test "at every step of the hasty estuary, the film has just what each cell's own
     painting.diagnoses.count(crack => crack.cause == cause)
   })
 
-  expect painting.film.cracks.size == 29_011 and counts == [4_047, 2, 0]
+  expect painting.film.cracks.size == 30_415 and counts == [4_092, 0, 1]
 }

@@ -42,14 +42,14 @@ const days_to_harden = 2.5
 const fumes_ratio = 10
 const days_to_waste = 200.0 * 365.0
 
-// `lost` is how much oil each cell has given to the air, from all of its levels. `days_old` is how
-// long the air has been at them. Ageing never changes the `coats`, so copies share them.
+// `lost` is how much oil each cell has given to the air, from all of its levels, and `days_old` is
+// how long the air has been at it. Ageing never changes the `coats`, so copies share them.
 pub type Strata {
   pub readonly lattice: Lattice,
   pub readonly oil: Ledger,
   pub readonly lost: List<Size>,
   coats: Frozen<List<Coat>>,
-  pub readonly days_old: F64 = 0.0,
+  pub readonly days_old: List<F64>,
 }
   // Each level of each cell has a coat and a pool, and the ledger's canvas is level 0.
   claim @lost.size == @lattice.size() and @oil.canvas_size == @lattice.size()
@@ -76,6 +76,7 @@ pub fn Strata.new(lattice: Lattice) -> Strata {
     oil: Ledger.new(size, top_level * size),
     lost: List.filled(size, 0),
     coats: Frozen.of(coats),
+    days_old: List.filled(size, 0.0),
   }
 }
 
@@ -149,27 +150,35 @@ pub fn Strata.lay(edit self, level: Level, cell: Size, coat: Coat, oil: Size) {
   @oil.pour(at, oil)
 }
 
-pub fn Strata.wait(edit self, days: F64) {
-  @seep(days)
-  @breathe(days)
+// The days pass only in the cells that `is_aging`. The rest stay just as they are.
+pub fn Strata.wait(edit self, days: F64, is_aging: fn(Size) -> Bool = everywhere) {
+  @seep(days, is_aging)
+  @breathe(days, is_aging)
 }
+
+pub fn everywhere(_: Size) -> Bool { true }
 
 // ## Seeping
 
-pub fn Strata.seep(edit self, days: F64) {
+pub fn Strata.seep(edit self, days: F64, is_aging: fn(Size) -> Bool = everywhere) {
   claim @oil.poured == old @oil.poured and @oil.air == old @oil.air
 
-  for level in 0..=top_level { @spread(level, days) }
-  for cell in 0..@lost.size { @sink(cell, progress(days, days_to_sink)) }
+  for level in 0..=top_level { @spread(level, days, is_aging) }
+  for cell in 0..@lost.size {
+    if is_aging(cell) { @sink(cell, progress(days, days_to_sink)) }
+  }
 }
 
 // Oil creeps sideways through one level.
-fn Strata.spread(edit self, level: Level, days: F64) {
+fn Strata.spread(edit self, level: Level, days: F64, is_aging: fn(Size) -> Bool) {
   share = progress(days, if level == 0 { days_to_wick } else { days_to_spread })
   strides = Axis.all.map(axis => @lattice.stride(axis))
-  for at in @index(level, 0)..@index(level, @lost.size) {
-    if @coats[at].pigment == 0 { continue }
-    for stride in strides { @even_out(at, at + stride, share) }
+  for cell in 0..@lost.size {
+    at = @index(level, cell)
+    if @coats[at].pigment == 0 or not is_aging(cell) { continue }
+    for stride in strides {
+      if is_aging(cell + stride) { @even_out(at, at + stride, share) }
+    }
   }
 }
 
@@ -201,20 +210,21 @@ inline fn Strata.even_out(edit self, one: Size, other: Size, share: F64) {
 
 // ## Air
 
-pub fn Strata.breathe(edit self, days: F64) {
+pub fn Strata.breathe(edit self, days: F64, is_aging: fn(Size) -> Bool = everywhere) {
   claim @oil.poured == old @oil.poured and @oil.air >= old @oil.air
 
-  wasting = progress(days, days_to_waste + 10.0 * @days_old)
   for cell in 0..@lost.size {
+    if not is_aging(cell) { continue }
+    wasting = progress(days, days_to_waste + 10.0 * @days_old[cell])
     var depth = 0.0
     for level in reverse 0..=top_level {
       if @coat(level, cell).pigment == 0 { continue }
       @expose(level, cell, days, depth, wasting)
       depth += @thickness(level, cell)
     }
-  }
 
-  @days_old += days
+    @days_old[cell] += days
+  }
 }
 
 // Air has to get through `depth` microns of paint to reach a coat, and then through that coat's

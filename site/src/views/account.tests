@@ -26,16 +26,16 @@ test "the oil is in percent at first, and can be read in each unit at 0 days and
   tab = open_plainly()
   go_to_year(tab, 0)
   expect tab.texts(css(".account button")) == ["Percent", "Microliters", "Picoliters"]
-  expect chosen(tab) == "Percent" and oil_lines(tab) == ["92%", "2%", "6%", "100%"]
-  expect lines_in(tab, "Microliters") == ["1,482.9", "34.9", "100.3", "1,618.1"]
+  expect chosen(tab) == "Percent" and oil_lines(tab) == ["95%", "2%", "3%", "100%"]
+  expect lines_in(tab, "Microliters") == ["1,542.8", "32.2", "43.1", "1,618.1"]
   expect lines_in(tab, "Picoliters")
-    == ["1,482,904,711", "34,888,322", "100,264,051", "1,618,057,084"]
+    == ["1,542,772,663", "32,220,115", "43,064,306", "1,618,057,084"]
   wait(1s)
   expect age_shown(tab) == "0 days" and is_paused(tab)
 
   go_to_year(tab, 300)
   expect lines_in(tab, "Percent") == ["63%", "5%", "32%", "100%"]
-  expect lines_in(tab, "Microliters") == ["1,025.0", "81.1", "512.0", "1,618.1"]
+  expect lines_in(tab, "Microliters") == ["1,023.8", "82.2", "512.1", "1,618.1"]
   tab.click("Notebook")
   expect tab.texts(css(".notebook td:last-child")) == ["32%"]
 }
@@ -45,12 +45,12 @@ test "one choice serves both painters, and changes nothing else" {
   tab = open_plainly()
   compare_with(tab, "Careful")
   go_to_year(tab, 30)
-  expect oil_lines(tab) == ["76%", "6%", "18%", "100%", "78%", "4%", "18%", "100%"]
+  expect oil_lines(tab) == ["76%", "6%", "18%", "100%", "77%", "5%", "18%", "100%"]
   expect tab.texts(css(".comparison tbody tr"))[5] == "Oil lost 18% 18%"
 
   before = all_else(tab)
   expect lines_in(tab, "Microliters")
-    == ["1,234.7", "97.6", "285.8", "1,618.1", "649.9", "36.4", "147.4", "833.7"]
+    == ["1,233.3", "98.9", "285.9", "1,618.1", "647.3", "40.0", "146.4", "833.7"]
   wait(1s)
   expect all_else(tab) == before and is_paused(tab)
 }
@@ -61,14 +61,14 @@ test "the unit outlasts another picture and the easel, and is no step for Undo" 
   tab.click("Lemons")
   tab.click("Microliters")
   go_to_year(tab, 100)
-  expect oil_lines(tab) == ["1,235.1", "114.5", "438.9", "1,788.5"]
+  expect oil_lines(tab) == ["1,234.0", "115.4", "439.1", "1,788.5"]
 
   tab.click("Paint")
   tab.click("Undo")
   expect tab.attribute("Estuary", "aria-pressed") == "true" and tab.is_disabled("Undo")
   tab.click("Age it 300 years")
   go_to_year(tab, 1)
-  expect chosen(tab) == "Microliters" and oil_lines(tab) == ["1,347.9", "106.5", "163.7", "1,618.1"]
+  expect chosen(tab) == "Microliters" and oil_lines(tab) == ["1,346.4", "107.9", "163.8", "1,618.1"]
 }
 
 test "the unit changes while time plays, outlasts new starts and rivals, and isn't work" {
@@ -98,10 +98,10 @@ test "keys change the unit on the way to another age, at the age that's shown" {
   tab.focus("Percent")
   for key in ["tab", "tab", "enter"] { tab.press(key) }
   expect progress(tab) == "Getting to 300 years…" and age_shown(tab) == "12 months"
-  expect oil_lines(tab)[0] == "1,347,910,017"
+  expect oil_lines(tab)[0] == "1,346,403,930"
 
   let_it_arrive(tab)
-  expect age_shown(tab) == "300 years" and oil_lines(tab)[0] == "1,024,967,749"
+  expect age_shown(tab) == "300 years" and oil_lines(tab)[0] == "1,023,771,457"
   expect tab.is_focused("Picoliters")
 }
 
@@ -121,7 +121,7 @@ test "the lines add up at 2 years, where the nearest figures would come to 101%"
   tab = open_plainly()
   go_to_year(tab, 2)
   expect oil_lines(tab) == ["83%", "6%", "11%", "100%"]
-  expect lines_in(tab, "Picoliters")[..3] == ["1,340,505,302", "105,942,542", "171,609,240"]
+  expect lines_in(tab, "Picoliters")[..3] == ["1,339,000,192", "107,345,913", "171,710,979"]
 }
 
 test "the page opens with all four lines in view in a window of 1280 by 800" {

@@ -36,13 +36,13 @@ fn expect_hasty_and_careful_at_30(tab: BrowserTab) {
   expect names(tab) == ["Hasty", "Careful"]
   expect column(tab, 1)[..6]
     == ["First crack", "Cracks", "Width", "Mostly from", "Wrinkled", "Oil lost"]
-  expect figures(tab, :left) == ["4 days", "2.5 m", "72 µm", "Lean over fat", "5%", "18%"]
+  expect figures(tab, :left) == ["4 days", "3.0 m", "67 µm", "Lean over fat", "4%", "18%"]
   expect figures(tab, :right) == ["None", "0.0 m", "None", "Nothing", "0%", "18%"]
-  expect oil_shown(tab)[..3] == [1_234_695_599, 97_561_148, 285_800_337]
-  expect oil_shown(tab)[4..7] == [649_903_312, 36_360_953, 147_429_223]
+  expect oil_shown(tab)[..3] == [1_233_275_886, 98_862_134, 285_919_064]
+  expect oil_shown(tab)[4..7] == [647_288_544, 40_010_804, 146_394_140]
 }
 
-test "at 30 years Hasty has cracked and Careful hasn't, until 46" {
+test "at 30 years Hasty has cracked and Careful hasn't, until 35" {
   set_time_limit(15m)
   tab = open_plainly()
   expect tab.value("Compare with") == "nobody" and tab.count(css(".comparison")) == 0
@@ -51,11 +51,12 @@ test "at 30 years Hasty has cracked and Careful hasn't, until 46" {
   expect_hasty_and_careful_at_30(tab)
   expect not tab.is_visible("The habits are the same.")
 
-  go_to_year(tab, 46)
-  expect figures(tab, :right)[0] == "46 years"
-  tab.press_in("Three centuries", "left")
-  let_it_arrive(tab)
-  expect age_shown(tab) == "45 years" and figures(tab, :right)[0] == "None"
+  go_to_year(tab, 36)
+  for first_crack in ["35 years", "None"] {
+    tab.press_in("Three centuries", "left")
+    let_it_arrive(tab)
+    expect age_shown(tab) == "35 years" and figures(tab, :right)[0] == first_crack
+  }
 }
 
 test "a roundabout route gives the same figures, and each painting one note" {
@@ -68,15 +69,15 @@ test "a roundabout route gives the same figures, and each painting one note" {
   go_to_year(tab, 1)
   expect age_shown(tab) == "12 months" and figures(tab, :left)[1..3] == ["1.3 m", "83 µm"]
   go_to_year(tab, 100)
-  expect figures(tab, :left)[1..3] == ["10.6 m", "52 µm"]
-  expect figures(tab, :right)[1..3] == ["7.6 m", "26 µm"]
+  expect figures(tab, :left)[1..3] == ["11.3 m", "53 µm"]
+  expect figures(tab, :right)[1..3] == ["9.5 m", "28 µm"]
   for year in [0, 30] { go_to_year(tab, year) }
   expect_hasty_and_careful_at_30(tab)
 
   tab.click("Play")
   wait(25s)
   expect age_shown(tab) == "300 years" and tab.texts(css(".comparison td, .account dd")) == ancient
-  expect notebook(tab).map(row => (row[1], row[4])) == [("Hasty", "51 µm"), ("Careful", "28 µm")]
+  expect notebook(tab).map(row => (row[1], row[4])) == [("Hasty", "51 µm"), ("Careful", "29 µm")]
 }
 
 test "pinned habits stay as they were while she changes one, and undoes that" {
@@ -95,7 +96,7 @@ test "pinned habits stay as they were while she changes one, and undoes that" {
   go_to_year(tab, 300)
   [own, hasty] = notebook(tab) else never
   expect own[1] == "You 25%, 25 µm and a month; 55%, 90 µm and half a year; 28% and 50 µm"
-  expect own[2..6] == ["26 years", "16.3 m", "39 µm", "Old age"] and hasty[1] == "Hasty"
+  expect own[2..6] == ["15 years", "17.9 m", "42 µm", "Too much oil"] and hasty[1] == "Hasty"
 
   tab.click("Paint")
   tab.click("Undo")
@@ -133,18 +134,18 @@ test "a comparison comes and goes at the same age, and a new picture starts both
   expect progress(tab) == "Bringing Reckless to 100 years…" and age_shown(tab) == "100 years"
   let_it_arrive(tab)
   expect age_shown(tab) == "100 years" and is_paused(tab)
-  expect figures(tab, :right)[1..3] == ["14.5 m", "119 µm"]
+  expect figures(tab, :right)[1..3] == ["14.9 m", "118 µm"]
 
   compare_with(tab, "Nobody")
   expect age_shown(tab) == "100 years" and is_paused(tab) and names(tab).is_empty()
-  expect oil_shown(tab).size == 4 and oil_shown(tab)[0] == 1_131_125_943
+  expect oil_shown(tab).size == 4 and oil_shown(tab)[0] == 1_129_813_335
 
   tab.type("Compare with", "Reckless")
   tab.click("Lemons")
   wait(10ms)  // Reckless is still catching up, and hears of it at its next turn.
   expect age_shown(tab) == "0 days" and names(tab) == ["Hasty", "Reckless"]
   go_to_year(tab, 10)
-  expect (figures(tab, :left)[1], figures(tab, :right)[1]) == ("3.0 m", "7.1 m")
+  expect (figures(tab, :left)[1], figures(tab, :right)[1]) == ("3.0 m", "7.4 m")
 
   tab.click("Start again")
   expect age_shown(tab) == "0 days" and names(tab) == ["Hasty", "Reckless"]

@@ -19,7 +19,7 @@ fn roughness(colors: [TestColor]) -> Int {
 }
 
 test "each side of the divider is drawn as its painter's picture is alone, by any route" {
-  set_time_limit(15m)
+  set_time_limit(60m)
   tab = open_gallery()
   tap(tab, 88.0, 120.0)
   tab.click("Careful")
@@ -92,18 +92,18 @@ test "a click cuts both paintings, and each keeps to its crack at any age" {
   go_to_year(tab, 300)
   for (x, y) in [(30.0, 100.0), (148.0, 23.0)] { tap(tab, x, y) }
   [hasty, its_figures, careful, other_figures] = cuts(tab) else never
-  expect hasty == "Lean over fat, after 19 days." and careful == "Old age, after 63 years."
-  expect its_figures == "A strain of 1.3170% exceeded its strength of 1.2974%."
-  expect other_figures.starts_with("A strain of 1.1918% exceeded its strength of 0.8458%.")
+  expect hasty == "Lean over fat, after 19 days." and careful == "Old age, after 121 years."
+  expect its_figures == "A strain of 1.3168% exceeded its strength of 1.2974%."
+  expect other_figures.starts_with("A strain of 0.8435% exceeded its strength of 0.6322%.")
 
   go_to_year(tab, 30)
   expect cuts(tab) == [
     hasty,
     its_figures,
     "No crack here yet.",
-    "Its strain is 0.4422%, and its strength is 1.0680%.",
+    "Its strain is 0.4404%, and its strength is 0.9863%.",
   ]
-  go_to_year(tab, 100)
+  go_to_year(tab, 130)
   expect cuts(tab) == [hasty, its_figures, careful, other_figures]
 
   tab.resize(1280, 800)

@@ -387,10 +387,10 @@ test "the hasty estuary's early cracks aren't put down to age" {
   cut = section.cut(painting, vec2(28.6, 24.5), 3)
   expect headline(cut) == "Pulled by its neighbors, after 9 days."
   expect story(cut) == "This paint hadn't had time to age. Shrinking paint nearby tore it."
-  expect figures(cut).starts_with("A strain of 0.9926% exceeded its strength of 0.9838%.")
+  expect figures(cut).starts_with("A strain of 0.9937% exceeded its strength of 0.9838%.")
   expect cut.crack?.cause.is_shallow == false
 
   titles = painting.diagnoses.filter(crack => crack.day < 3650.0).map(crack => crack.cause.title)
-  expect titles.count(title => title == "Pulled by its neighbors") == 48
+  expect titles.count(title => title == "Pulled by its neighbors") == 68
   expect not titles.has("Old age") and not titles.has("Too much oil")
 }

@@ -18,7 +18,7 @@ test "a year pauses at its first step, forward or back, and Play goes on from th
   }
 
   expect tab.value(slider) == "621" and tab.attribute(slider, "aria-valuetext") == "30 years"
-  expect oil_shown(tab)[..3] == [1_234_695_599, 97_561_148, 285_800_337]
+  expect oil_shown(tab)[..3] == [1_233_275_886, 98_862_134, 285_919_064]
   tab.click("Play")
   wait(1s)
   expect 630 < (tab.value(slider).to_int() else never) <= 645
@@ -53,7 +53,7 @@ test "the latest request wins, and the page answers at its old age meanwhile" {
 
   go_to_year(tab, 10)
   wait(2s)
-  expect age_shown(tab) == "10 years" and is_paused(tab) and oil_shown(tab)[0] == 1_299_522_640
+  expect age_shown(tab) == "10 years" and is_paused(tab) and oil_shown(tab)[0] == 1_298_045_865
   tab.click("Notebook")
   expect tab.is_visible("Each painting is noted here when it's 300 years old.")
 }
