@@ -1,3 +1,4 @@
+import shading { Vec2, direction, vec2 }
 import test_tabs { BrowserTab, TestColor, css, wait }
 import ./swatches
 import ./visitor {
@@ -93,6 +94,49 @@ test "a stroke lands under the pointer, lies under the layers above, and can be 
   tab.click("Undo")
   let_pass(tab, 0s)
   expect not is_red(color(tab, 95.0, 30.0)) and tab.is_disabled("Undo")
+}
+
+fn is_red_at(tab: BrowserTab, place: Vec2) -> Bool { is_red(color(tab, place.x, place.y)) }
+
+fn lists_underpainting(tab: BrowserTab, place: Vec2) -> Bool {
+  tap(tab, place.x, place.y)
+  wait(125ms)
+  finding(tab) == "No crack here yet."
+    and tab.texts(css(".strata li > :first-child")) == ["Underpainting"]
+}
+
+test "a wide stroke is red just about as far out as a click finds its paint" {
+  set_time_limit(15m)
+  tab = open_undrawn()
+  for choice in ["Blank", "Vermilion"] { tab.click(choice) }
+  tab.type("Width", "40")
+  (from, to) = each((vec2(40, 66), vec2(136, 66)), (vec2(88, 66), vec2(88, 66)))
+  point(tab, from.x, from.y)
+  tab.pointer_down()
+  point(tab, to.x, to.y)
+  tab.pointer_up()
+  tab.set_gpu_drawing(true)
+  tab.click("Age")
+  go_to_year(tab, 0)
+  wait(250ms)
+  expect is_red_at(tab, vec2(79, 83)) and not is_red_at(tab, vec2(79, 88))
+
+  // Rays go out all round both ends, and from along each side.
+  var rays = List
+    .filled_by(16, k => direction(F32(k) * 0.3927))
+    .map(heading => (if heading.x > 0 { to } else { from }, heading))
+  for k in 1..4 {
+    rays.extend([1.0, -1.0].map(y => (from.mix(to, F32(k) / 4), vec2(0, F32(y)))))
+  }
+
+  rims = rays.map(((start, heading)) => {
+    places = List.filled_by(12, k => start + heading * (17.5 + F32(k) / 2))
+    expect is_red_at(tab, places[0])
+    (places.last_where(place => is_red_at(tab, place)) else never) - heading
+  })
+
+  tab.set_gpu_drawing(false)
+  for place in rims + [vec2(79, 83)] { expect lists_underpainting(tab, place) }
 }
 
 fn inspect_at(tab: BrowserTab, x: F64, y: F64) {
