@@ -76,6 +76,7 @@ A crack "from sliding" is one where the top layer slid on wet paint. Its "soft l
 - That air hardens the top first. Of wet coats of one pigment, of any depth and richness, the top one leads until it's half hard. Whatever the pigments, each coat keeps air from those below.
 - How much paint shrinks, and how strong it is. So it's only tested that cracks do appear, and that lean over fat cracks early.
 - That a crack is drawn along each open side and no other, and joins those that it meets. That's checked side by side with the shaders' code on the CPU, and only by a few pixels on the GPU.
+- That paint is drawn within 1 mm of its cells. That's checked with the shaders' code on the CPU, for brushes of any width and for the ready pictures, and round two wide strokes on the GPU.
 - What the lenses measure, wrinkles, yellowing and the notebook's other figures.
 - The rest of how a crack's cause is chosen, and its words.
 - That a click anywhere on a drawn crack finds one, at any zoom.
@@ -95,6 +96,8 @@ The rates are made up to behave as conservators say that paint does, and aren't 
 ## At the easel
 
 - **Paint that misses the picture changes nothing.** A stroke may begin on the wall or the frame, and counts from where it touches the picture.
+- **No paint is drawn more than 1 mm from a place where a click lists its layer,** whatever the brush, unless a crack in reach takes the click. So the Estuary's rigging, which is finer than a cell, has some breaks in it.
+- **A stroke is drawn at least nine tenths as wide as its brush,** and its edge is ragged beyond that.
 - **A finger paints once it slides or lifts by itself,** so a pinch leaves no mark.
 - **Undo and Redo go through the last 1,000 changes** to the picture and the habits, including a choice of another picture or painter. Changes in a row to one layer's settings are one step, until she leaves the easel. A new change drops what could have been redone.
 - **Leaving the page asks first** once she has painted, scraped or set a layer herself, or has two paintings in the notebook.

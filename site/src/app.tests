@@ -96,7 +96,11 @@ test "a stroke lands under the pointer, lies under the layers above, and can be 
   expect not is_red(color(tab, 95.0, 30.0)) and tab.is_disabled("Undo")
 }
 
-fn is_red_at(tab: BrowserTab, place: Vec2) -> Bool { is_red(color(tab, place.x, place.y)) }
+// On bare canvas, where the pale streaks that the bristles leave count too.
+fn is_red_at(tab: BrowserTab, place: Vec2) -> Bool {
+  seen = color(tab, place.x, place.y)
+  seen.r > seen.g + 50
+}
 
 fn lists_underpainting(tab: BrowserTab, place: Vec2) -> Bool {
   tap(tab, place.x, place.y)

@@ -33,11 +33,16 @@ pub data Dab {
   seed: F32 = 0.0,
 }
 
-pub fn Dab.distance_to(self, place: Vec2) -> F32 {
+// The nearest place on the line that the brush followed.
+pub fn Dab.nearest_to(self, place: Vec2) -> Vec2 {
   span = @to - @from
-  along = saturate((place - @from).dot(span) / max(span.length_squared(), 0.0001))
-  (place - @from.mix(@to, along)).length()
+  @from.mix(@to, saturate((place - @from).dot(span) / max(span.length_squared(), 0.0001)))
 }
+
+pub fn Dab.distance_to(self, place: Vec2) -> F32 { (place - @nearest_to(place)).length() }
+
+// Whether it paints the cell that has this center.
+pub fn Dab.covers(self, center: Vec2) -> Bool { @distance_to(center) <= @radius }
 
 // Whether any of it is on the part of the canvas that the frame leaves showing.
 pub fn Dab.is_showing(self) -> Bool {
@@ -70,7 +75,7 @@ pub fn Layer.cover(self, lattice: Lattice) -> List<Dab?> {
   var cover = List<Dab?>.filled(lattice.size(), none)
   for dab in @dabs {
     for cell in dab.cells_near(lattice) {
-      if lattice.is_inside(cell) and dab.distance_to(places[cell]) <= dab.radius {
+      if lattice.is_inside(cell) and dab.covers(places[cell]) {
         cover[cell] = dab
       }
     }

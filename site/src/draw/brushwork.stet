@@ -1,7 +1,8 @@
 // The picture as it was painted, in far finer detail than its cells have.
 import gpu
 import graphics as g
-import shading { Camera2d, Quad, Rgba, Vec2, clamp, noise, smoothstep, vec2 }
+import math { pi }
+import shading { Camera2d, Quad, Rgba, Vec2, direction, noise, smoothstep, vec2 }
 import ../picture { Dab, Layer }
 import ../strata { ground_color }
 import ../support
@@ -62,7 +63,7 @@ pub fn Brushwork.add(self, dabs: [Dab], layers_below: Int, microns: Int) {
 fn heading(dab: Dab) -> Vec2 { (dab.to - dab.from + vec2(0.001, 0)).normalize_or_zero() }
 
 fn outline(dab: Dab) -> Quad {
-  (forward, reach) = (heading(dab), dab.radius * 1.2 + 0.2)
+  (forward, reach) = (heading(dab), dab.radius + fringe(dab))
   Quad {
     center: dab.from.mix(dab.to, 0.5),
     across: forward * ((dab.to - dab.from).length() / 2 + reach),
@@ -81,12 +82,33 @@ fn mark(dab: Dab, at: Vec2) -> Mark {
     forward.cross(at - dab.from) + (noise(vec2(along * 0.2, 0.5)) - 0.5) * min(dab.radius, 3) * 0.22
   bristles = noise(vec2(across * 1.3 + dab.seed * 90, along * 0.07)) * 0.6
     + noise(vec2(across * 3.6 + dab.seed * 70, along * 0.14)) * 0.4
-  edge = dab.radius * (0.9 + bristles * 0.3) - dab.distance_to(at)
+  solid = dab.radius * (0.9 + smoothstep(0.3, 0.7, bristles) * 0.1)
+  coverage = smoothstep(solid + fringe(dab), solid, dab.distance_to(at))
   Mark {
     bristles,
     off_center: across.abs() / dab.radius,
-    coverage: smoothstep(0, clamp(dab.radius * 0.2, 0.15, 0.5), edge),
+    coverage: if coverage > 0 and is_near_its_cells(dab, at) { coverage } else { 0 },
   }
+}
+
+// How many millimeters its edge takes to fade.
+fn fringe(dab: Dab) -> F32 { min(dab.radius, 1) * 0.2 }
+
+// Paint is never drawn more than 1 mm from its cells, and the pixels blur it by the rest of that.
+const farthest_from_cells: F32 = 0.75
+
+// Whether a click close by would land on a cell that this dab covers. That can fail even inside
+// it, if it's fine enough to pass between the cells, or if they're all under the frame.
+fn is_near_its_cells(dab: Dab, at: Vec2) -> Bool {
+  // The first place that's tried is toward its middle, and nearly always does.
+  inward = (dab.nearest_to(at) - at + vec2(0.001, 0)).normalize_or_zero() * farthest_from_cells
+  for k in 0..16 {
+    click = at + inward.rotate(direction(F32(k) * pi / 4)) * (if k < 8 { 1 } else { 0.5 })
+    cell = support.cells.cell_at(support.to_lattice(support.nearest_showing(click)))
+    if dab.covers(support.from_lattice(support.cells.center(cell))) { return true }
+  }
+
+  false
 }
 
 fn color(dab: Dab, at: Vec2) -> Rgba {

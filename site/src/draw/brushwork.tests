@@ -1,4 +1,3 @@
-import shading { direction }
 import ../brush { Brush, Stroke }
 import ../subjects/catalog { Subject }
 import ../swatches { lean }
