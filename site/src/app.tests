@@ -1,9 +1,9 @@
 import shading { Vec2, direction, vec2 }
-import test_tabs { BrowserTab, TestColor, css, wait }
+import test_tabs { BoundingBox, BrowserTab, TestColor, css, wait }
 import ./swatches
 import ./visitor {
-  age_shown, finding, go_to_year, let_pass, oil_shown, open_gallery, open_plainly, open_undrawn,
-  point, tap,
+  age_shown, compare_with, finding, go_to_year, let_pass, oil_shown, open_gallery, open_phone,
+  open_plainly, open_undrawn, point, tap,
 }
 
 with test_tabs
@@ -633,4 +633,60 @@ test "the page fits a phone, and says so if it has no GPU" {
   tab.resize(360, 740)
   expect tab.is_visible("This page needs WebGPU to show the painting.")
   expect not tab.overflows_horizontally(css("html"))
+}
+
+// ## Small screens
+
+data Screen { width: Int, height: Int }
+
+fn Screen.shows(self, box: BoundingBox) -> Bool {
+  -0.5 < box.x
+    and box.x + box.width < F64(@width) + 0.5
+    and -0.5 < box.y
+    and box.y + box.height < F64(@height) + 0.5
+}
+
+// Scrolls by a finger at the right edge, clear of the picture if there's any room. Returns whether
+// the page moved.
+fn swipe(tab: BrowserTab, screen: Screen, is_onward: Bool) -> Bool {
+  (page, picture) = (tab.bounding_box(css("main")), tab.bounding_box(css("#painting")))
+  (x, bottom) = (F64(screen.width - 8), F64(screen.height - 4))
+  top = if picture.width < x { 4.0 } else { (picture.y + picture.height + 4.0).clamp(4.0, bottom) }
+  (from, to) = if is_onward { (bottom, bottom - 200.0) } else { (top, min(top + 200.0, bottom)) }
+  before = tab.bounding_box(css("h1"))
+  tab.finger_down(css("main"), x, from - page.y)
+  tab.finger_move(css("main"), x, to - page.y)
+  tab.finger_up()
+  tab.bounding_box(css("h1")) != before
+}
+
+fn swipe_to(tab: BrowserTab, screen: Screen, target: Str) {
+  while not screen.shows(tab.bounding_box(target)) {
+    expect swipe(tab, screen, tab.bounding_box(target).y > 0.0)
+  }
+}
+
+test "on a phone held sideways, a finger can pause, compare, read the oil and paint" {
+  set_time_limit(15m)
+  (width, height) = each((667, 375), (740, 360), (568, 320))
+  (tab, screen, canvas) = (open_phone(width, height), Screen { width, height }, css("#painting"))
+  expect screen.shows(tab.bounding_box(canvas))
+  swipe_to(tab, screen, "Pause")
+  tab.tap("Pause")
+  swipe_to(tab, screen, "Compare with")
+  compare_with(tab, "Careful")
+  swipe_to(tab, screen, css(".account .left dd.total"))
+  expect tab.is_visible("Play") and tab.texts(css(".account dd.total")) == ["100%", "100%"]
+
+  for choice in ["Paint", "Vermilion"] {
+    swipe_to(tab, screen, choice)
+    tab.tap(choice)
+  }
+
+  swipe_to(tab, screen, canvas)
+  expect tab.is_disabled("Undo") and tab.has_text(css(".pigment"), "Vermilion")
+  tab.finger_down(canvas, F64(width) / 2.0, 100.0)
+  tab.finger_move(canvas, F64(width) / 2.0 + 60.0, 120.0)
+  tab.finger_up()
+  expect tab.is_enabled("Undo")
 }

@@ -26,6 +26,19 @@ pub fn open_undrawn() -> BrowserTab {
   tab
 }
 
+// A touch screen, with nothing drawn.
+pub fn open_phone(width: Int, height: Int) -> BrowserTab {
+  tab = open_blank_tab()
+  tab.add_gpu()
+  tab.add_touch_screen()
+  tab.set_gpu_drawing(false)
+  tab.resize(width, height)
+  tab.set_frame_rate(8)
+  tab.visit("/")
+  wait(250ms)
+  tab
+}
+
 pub fn open_plainly() -> BrowserTab {
   tab = open_tab("/")
   tab.set_frame_rate(8)
