@@ -646,13 +646,13 @@ fn Screen.shows(self, box: BoundingBox) -> Bool {
     and box.y + box.height < F64(@height) + 0.5
 }
 
-// Scrolls by a finger at the right edge, clear of the picture if there's any room. Returns whether
+// Scrolls by a finger at the right edge, well clear of the picture if there's room. Returns whether
 // the page moved.
 fn swipe(tab: BrowserTab, screen: Screen, is_onward: Bool) -> Bool {
   (page, picture) = (tab.bounding_box(css("main")), tab.bounding_box(css("#painting")))
-  (x, bottom) = (F64(screen.width - 8), F64(screen.height - 4))
-  top = if picture.width < x { 4.0 } else { (picture.y + picture.height + 4.0).clamp(4.0, bottom) }
-  (from, to) = if is_onward { (bottom, bottom - 200.0) } else { (top, min(top + 200.0, bottom)) }
+  (x, bottom) = (F64(screen.width - 2), F64(screen.height - 4))
+  top = if picture.width < x { 4.0 } else { (picture.y + picture.height + 30.0).clamp(4.0, bottom) }
+  (from, to) = if is_onward { (bottom, 100.0) } else { (top, bottom) }
   before = tab.bounding_box(css("h1"))
   tab.finger_down(css("main"), x, from - page.y)
   tab.finger_move(css("main"), x, to - page.y)
@@ -685,8 +685,40 @@ test "on a phone held sideways, a finger can pause, compare, read the oil and pa
 
   swipe_to(tab, screen, canvas)
   expect tab.is_disabled("Undo") and tab.has_text(css(".pigment"), "Vermilion")
-  tab.finger_down(canvas, F64(width) / 2.0, 100.0)
-  tab.finger_move(canvas, F64(width) / 2.0 + 60.0, 120.0)
+  tab.finger_down(canvas, 100.0, 150.0)
+  tab.finger_move(canvas, 160.0, 170.0)
   tab.finger_up()
   expect tab.is_enabled("Undo")
+}
+
+// The sizes are on both sides of each place where the layout changes. The phone is turned from one
+// to the next.
+test "on any screen the whole picture fits, and swipes go to every control and back" {
+  set_time_limit(15m)
+  tab = open_phone(375, 667)
+  tab.tap("Pause")
+  if each(true, false) { compare_with(tab, "Careful") } else { tab.tap("Paint") }
+  controls = css("button:not(.lamp), input, select, .account dd")
+  for (width, height) in [
+    (320, 320), (400, 320), (559, 375), (560, 320), (760, 600), (600, 620), (761, 320), (360, 740),
+  ] {
+    screen = Screen { width, height }
+    tab.resize(width, height)
+    while swipe(tab, screen, false) {}
+    picture = tab.bounding_box(css("#painting"))
+    expect screen.shows(picture) and picture.height > 120.0
+
+    var is_seen = tab.bounding_boxes(controls).map(box => screen.shows(box))
+    while is_seen.has(false) {
+      expect swipe(tab, screen, true)
+      for k, box in tab.bounding_boxes(controls) { is_seen[k] = is_seen[k] or screen.shows(box) }
+    }
+  }
+}
+
+test "an upright phone's picture is as wide as the screen" {
+  set_time_limit(15m)
+  (width, height) = each((320, 480), (375, 667))
+  picture = open_phone(width, height).bounding_box(css("#painting"))
+  expect picture.width == F64(width) and (picture.height - F64(width) * 162.0 / 206.0).abs() < 0.1
 }
