@@ -80,7 +80,7 @@ A crack "from sliding" is one where the top layer slid on wet paint. Its "soft l
 - What the lenses measure, wrinkles, yellowing and the notebook's other figures.
 - The rest of how a crack's cause is chosen, and its words.
 - That a click anywhere on a drawn crack finds one, at any zoom.
-- All that's under "At the easel" below, the rest of "At any age", "Two painters" and "Where the oil is", and the keys. That includes that a choice of unit changes nothing else, though no code outside views/account.stet can read it.
+- All that's under "At the easel" below, the rest of "At any age", "Two painters", "Where the oil is" and "On the screen", and the keys. That includes that a choice of unit changes nothing else, though no code outside views/account.stet can read it.
 - All that the page shows, and how it passes clicks and time to the painting. Tests look in the picture for the paint, the frame, the lamp's light, cracks, wrinkles, yellowing, the false colors, a brushstroke and the cross-section, and read the text back.
 
 The rates are made up to behave as conservators say that paint does, and aren't measurements. The layers crack as one film, from 0 days, so how deep a crack is drawn follows from its cause. Cracks are drawn wider than they are. It has only been run on Chromium's software GPU.
@@ -136,6 +136,10 @@ Two paintings that crumble, with 34 m of cracks each, take 1.0 s and 450 MB.
 - **No figure is as much as one percentage point, or 0.1 microliters, from the true one.**
 - **In percent, "Lost to the air" is the "Oil lost" of the table and the notebook.** A share that's exactly halfway goes whichever way it does there.
 - **One choice serves both painters, takes effect at once, and stays until she chooses again or reloads.** It changes nothing about a painting, its age or its cross-section. It isn't a step for Undo, and doesn't count as work when she leaves.
+
+## On the screen
+
+- **On any screen of at least 320 pixels each way, the whole picture fits at once,** and a finger can get to every control and back. On a small phone the controls are under the picture, or beside it if the phone is held sideways and is at least 560 pixels wide. A swipe on them scrolls the page.
 
 ## In the notebook
 

@@ -21,9 +21,19 @@ section { display: grid; gap: 7px; }
 .spread button { flex: auto; padding-inline: 4px; }
 .hint { font-size: 13px; color: var(--muted-foreground); }
 
+/* The picture takes every swipe that begins on it, so it always leaves room to scroll by. */
 @media (max-width: 760px) {
-  main { grid-template: 78.64vw auto auto / minmax(0, 1fr); height: auto; }
+  main { grid-template: min(78.64vw, 70svh) auto auto / minmax(0, 1fr); height: auto; }
   aside { grid-area: 3 / 1; border-left: 0; border-top: 1px solid var(--border); }
+}
+
+/* On a phone that's held sideways, the controls scroll past beside it. */
+@media (min-width: 560px) and (max-width: 760px) and (orientation: landscape) {
+  main { grid-template: auto 1fr / minmax(0, 1fr) 320px; }
+  main > .stage { position: sticky; top: 0; grid-area: 1 / 1 / 3; height: 100dvh; }
+  main > footer { grid-area: 1 / 2; border-top: 0; }
+  aside { grid-area: 2 / 2; }
+  main .progress { position: fixed; bottom: 32px; left: calc(50% - 160px); }
 }
 
 /* The painting and its lamp */
