@@ -1,5 +1,7 @@
 import test_tabs { BrowserTab, css, wait }
-import ../visitor { finding, oil_brushed_on, oil_shown, open_plainly, open_undrawn, point, tap }
+import ../visitor {
+  finding, oil_brushed_on, oil_shown, open_phone, open_plainly, open_undrawn, point, tap,
+}
 
 with test_tabs
 
@@ -95,4 +97,55 @@ test "a stroke by keys ends when the mouse moves, or the canvas loses the focus"
   press_keys(tab, "shift+down")
   for _ in 0..2 { tab.click("Undo") }
   expect oil_brushed_on(tab) == one_step
+}
+
+// ## The lamp
+
+const zoom_buttons = ["Zoom in", "Zoom out", "Show all"]
+
+// In pixels from the view's top left corner.
+fn middle_of(tab: BrowserTab, target: Str) -> (F64, F64) {
+  (box, view) = (tab.bounding_box(target), tab.bounding_box(css("#painting")))
+  (box.x + box.width / 2.0 - view.x, box.y + box.height / 2.0 - view.y)
+}
+
+// It's held by its middle, and the step fails if something else is there.
+fn drag_lamp(tab: BrowserTab, to: (F64, F64), by_finger: Bool) {
+  if by_finger {
+    tab.finger_down("Lamp", 19.0, 19.0)
+    tab.finger_move(css("#painting"), to.0, to.1)
+    tab.finger_up()
+  } else {
+    tab.point_at("Lamp", 19.0, 19.0)
+    tab.pointer_down()
+    tab.point_at(css("#painting"), to.0, to.1)
+    tab.pointer_up()
+  }
+}
+
+fn expect_lamp_follows(tab: BrowserTab, by_finger: Bool) {
+  drag_lamp(tab, (90.0, 60.0), by_finger)
+  (x, y) = middle_of(tab, "Lamp")
+  expect (x - 90.0).abs() < 1.5 and (y - 60.0).abs() < 1.5
+}
+
+test "a lamp that's dropped on a zoom button or in a corner comes back, and the buttons work" {
+  set_time_limit(15m)
+  by_finger = each(false, true)
+  tab = if by_finger { open_phone(375, 667) } else { open_undrawn() }
+  if not by_finger { tab.resize(1280, 800) }
+  tab.click("Pause")
+  wait(125ms)
+  view = tab.bounding_box(css("#painting"))
+  (right, bottom) = (view.width - 1.0, view.height - 1.0)
+  corners = [(0.0, 0.0), (right, 0.0), (0.0, bottom), (right, bottom)]
+  for place in zoom_buttons.map(button => middle_of(tab, button)) + corners {
+    drag_lamp(tab, place, by_finger)
+    for button in zoom_buttons[..2] {
+      if by_finger { tab.tap(button) } else { tab.click(button) }
+      expect tab.is_enabled("Zoom out") == (button == "Zoom in")
+    }
+
+    expect_lamp_follows(tab, by_finger)
+  }
 }
