@@ -149,3 +149,26 @@ test "a lamp that's dropped on a zoom button or in a corner comes back, and the 
     expect_lamp_follows(tab, by_finger)
   }
 }
+
+test "wherever the lamp is left, and however the phone is turned, it's clear of every control" {
+  set_time_limit(15m)
+  (width, height) = each((844, 390), (375, 667), (320, 568))
+  tab = open_phone(width, height)
+  tab.tap("Pause")
+  for across in [0.0, 0.6, 0.75, 0.9, 1.0] {
+    for down in [0.0, 0.8, 0.9, 1.0] {
+      view = tab.bounding_box(css("#painting"))
+      drag_lamp(tab, ((view.width - 1.0) * across, (view.height - 1.0) * down), false)
+      for (turned_width, turned_height) in [(height, width), (width, height)] {
+        tab.resize(turned_width, turned_height)
+        wait(125ms)
+        lamp = tab.bounding_box("Lamp")
+        controls = tab.bounding_boxes(css(".stage button:not(.lamp), .centuries"))
+        expect controls.size == 4 and not controls.any(control => control.overlaps(lamp))
+        tab.point_at("Lamp", 19.0, 19.0)
+      }
+
+      expect_lamp_follows(tab, false)
+    }
+  }
+}
