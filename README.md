@@ -140,6 +140,7 @@ Two paintings that crumble, with 34 m of cracks each, take 1.0 s and 450 MB.
 ## On the screen
 
 - **On any screen of at least 320 pixels each way, the whole picture fits at once,** and a finger can get to every control and back. On a small phone the controls are under the picture, or beside it if the phone is held sideways and is at least 560 pixels wide. A swipe on them scrolls the page.
+- **The lamp keeps clear of the zoom buttons and the slider,** so they stay usable and a drag from its middle always picks it up. If a drag or a turn of the phone would leave it on one, it moves to the nearest clear place.
 
 ## In the notebook
 

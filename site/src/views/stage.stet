@@ -2,6 +2,7 @@
 import browser
 import graphics
 import icons { Icon }
+import page
 import shading { Vec2, vec2 }
 import extra/gestures
 import extra/zoomable/buttons { Buttons }
@@ -40,6 +41,11 @@ task show {
     graphics.resize_to_display(canvas)
     window_size = vec2(F32(canvas.client_width), F32(canvas.client_height))
     @viewpoint.update(window_size, (now - start) / 1000.0)
+    if page.rect(".stage") is some(stage) and page.rect(".zoomable-buttons") is some(buttons) {
+      (right, bottom) = (stage.x + stage.width, stage.y + stage.height)
+      @viewpoint.set_buttons(vec2(F32(right - buttons.x), F32(bottom - buttons.y)))
+    }
+
     if rival is some(other) {
       markers = (marker_on(:left), marker_on(:right))
       scene.draw_beside(other.scene, divider.share, canvas, shot(), markers)
