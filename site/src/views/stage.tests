@@ -1,6 +1,7 @@
 import test_tabs { BrowserTab, css, wait }
 import ../visitor {
-  finding, oil_brushed_on, oil_shown, open_phone, open_plainly, open_undrawn, point, tap,
+  finding, go_to_year, oil_brushed_on, oil_shown, open_phone, open_plainly, open_undrawn, point,
+  tap,
 }
 
 with test_tabs
@@ -97,6 +98,44 @@ test "a stroke by keys ends when the mouse moves, or the canvas loses the focus"
   press_keys(tab, "shift+down")
   for _ in 0..2 { tab.click("Undo") }
   expect oil_brushed_on(tab) == one_step
+}
+
+fn section_said(tab: BrowserTab) -> List<Text> {
+  wait(125ms)
+  tab.texts(css(".strata li, .finding, .figures"))
+}
+
+// In a window of 1280 by 800.
+fn point_widely(tab: BrowserTab, x: F64, y: F64) {
+  scale = tab.bounding_box(css("#painting")).width / 206.0
+  middle = tab.bounding_box(css("#painting")).height / 2.0
+  tab.point_at(css("#painting"), (x + 15.0) * scale, middle + (y - 66.0) * scale)
+}
+
+fn click_widely(tab: BrowserTab, x: F64, y: F64) {
+  point_widely(tab, x, y)
+  tab.pointer_down()
+  tab.pointer_up()
+}
+
+test "an arrow steps from where the cross-section began or was clicked, and not from the mouse" {
+  set_time_limit(15m)
+  tab = open_undrawn()
+  tab.resize(1280, 800)
+  go_to_year(tab, 100)
+  wait(125ms)
+  press_keys(tab, "right")
+  at_first = section_said(tab)
+  click_widely(tab, 152.0, 23.0)
+  expect section_said(tab) == at_first
+
+  for is_on_picture in [false, true] {
+    click_widely(tab, 148.0, 23.0)
+    expect section_said(tab) != at_first
+    if is_on_picture { point_widely(tab, 20.0, 100.0) } else { tab.hover(css("h1")) }
+    tab.press("right")
+    expect section_said(tab) == at_first
+  }
 }
 
 // ## The lamp
