@@ -138,6 +138,51 @@ test "an arrow steps from where the cross-section began or was clicked, and not 
   }
 }
 
+type Choice = click | finger | arrow
+type Detour = stay | hover | leave | click_frame | move_brush
+
+test "however a place was chosen and whatever came between, an arrow is one step from it" {
+  set_time_limit(15m)
+  tab = open_undrawn()
+  go_to_year(tab, 1)
+  arrows = [("left", -4.0, 0.0), ("right", 4.0, 0.0), ("up", 0.0, -4.0), ("down", 0.0, 4.0)]
+  for choice in Choice.all {
+    for k, detour in Detour.all {
+      (x, y) = (130.0 + 5.0 * F64(k), 20.0 + 5.0 * F64(Int(choice)))
+      match choice {
+        :click => tap(tab, x, y)
+        :finger => {
+          tab.finger_down(css("#painting"), 30.0 + 2.0 * x, 30.0 + 2.0 * y)
+          tab.finger_up()
+        }
+        :arrow => {
+          tap(tab, x - 4.0, y)
+          press_keys(tab, "right")
+        }
+      }
+
+      chosen = section_said(tab)
+      match detour {
+        :stay => {}
+        :hover => point(tab, 20.0, 100.0)
+        :leave => tab.hover(css("h1"))
+        :click_frame => tap(tab, -5.0, 60.0)
+        :move_brush => {
+          tab.click("Paint")
+          press_keys(tab, "down")
+          tab.click("Age")
+        }
+      }
+
+      (key, dx, dy) = arrows[(k + Int(choice)) % 4]
+      press_keys(tab, key)
+      stepped = section_said(tab)
+      tap(tab, x + dx, y + dy)
+      expect section_said(tab) == stepped and stepped != chosen
+    }
+  }
+}
+
 // ## The lamp
 
 const zoom_buttons = ["Zoom in", "Zoom out", "Show all"]
