@@ -151,6 +151,7 @@ Two paintings that crumble, with 34 m of cracks each, take 1.0 s and 450 MB.
 ## What the cross-section says
 
 - **A click finds the nearest crack** within 14 pixels, or within 1.25 mm if that's farther.
+- **An arrow key steps from the place last chosen by a click, a tap or an arrow,** wherever the mouse has gone since. Before any, it steps from where the cross-section begins. The brush's keys at the easel don't move that place.
 - **It keeps to the crack that it found,** until she clicks again or starts again. At an age before that opened it says "No crack here yet.", with the strain and strength of that same side, even if other cracks are in reach.
 - **The words and the layer list describe the same cell.** At a crack, that's whichever of the two beside it had shrunk more when it opened. Elsewhere it's the cell that was clicked.
 - **"Bare canvas" means that the clicked cell has no paint.** Paint with no crack in reach says "No crack here yet." Its strain and strength are those of a side that it shares with other paint, an uncracked one if it has any, and are left out if it shares none.

@@ -50,6 +50,7 @@ var is_probe_new = false
 pub var notes = Notes()
 
 pub live step: Step = @shown?.left.survey.step else 0
+pub live inspected = @probe.place
 pub live is_over = @step == calendar.last_step
 pub live is_traveling = @wanted is not none or @shown?.right?.habits != @rival
 

@@ -205,7 +205,7 @@ fn steer(event: KeyEvent) {
   }
 
   event.prevent_default()
-  from = @hand else @viewpoint.middle()
+  from = if easel.mode == :age { gallery.inspected } else { @hand else @viewpoint.middle() }
   place = support.nearest_showing(from + heading * (key_step / F32(@viewpoint.zoom.scale)))
   @hand = place
   @viewpoint.keep_in_sight(place)

@@ -24,7 +24,8 @@ test "the keyboard alone can paint a stroke, and cut a section through it" {
   wait(125ms)
   expect oil_shown(tab)[3] > 0
 
-  press_keys(tab, "left")
+  // From (148, 23), where the cross-section begins, to (104, 67).
+  for key in ["left", "down"] { press_keys(tab, key, times: 11) }
   expect layers_listed(tab) == ["Underpainting"]
   press_keys(tab, "up", times: 3)
   expect layers_listed(tab).is_empty() and finding(tab) == "Bare canvas."
