@@ -75,9 +75,7 @@ pub fn Layer.cover(self, lattice: Lattice) -> List<Dab?> {
   var cover = List<Dab?>.filled(lattice.size(), none)
   for dab in @dabs {
     for cell in dab.cells_near(lattice) {
-      if lattice.is_inside(cell) and dab.covers(places[cell]) {
-        cover[cell] = dab
-      }
+      if lattice.is_inside(cell) and dab.covers(places[cell]) { cover[cell] = dab }
     }
   }
 
