@@ -2,35 +2,29 @@ import shading { Vec2, direction, vec2 }
 import test_tabs { BoundingBox, BrowserTab, TestColor, css, wait }
 import ./swatches
 import ./visitor {
-  age_shown, compare_with, finding, go_to_year, let_pass, oil_shown, open_gallery, open_phone,
-  open_plainly, open_undrawn, point, tap,
+  Screen, age_shown, color_at, colors_from, compare_with, finding, go_to_year, laptop, let_pass,
+  oil_shown, open_gallery, open_phone, open_plainly, open_undrawn, pixels_a_millimeter, point,
+  roughness, tap,
 }
 
 with test_tabs
 
-fn color(tab: BrowserTab, x: F64, y: F64) -> TestColor {
-  tab.color_at(css("#painting"), 30.0 + 2.0 * x, 30.0 + 2.0 * y)
-}
-
-// The greatest change of brightness between neighboring pixels, along a line through the sky.
-fn roughness(tab: BrowserTab) -> Int {
-  greens = List.filled_by(20, k => Int(color(tab, 80.0 + F64(k) / 2.0, 44.0).g))
-  List.filled_by(19, k => (greens[k + 1] - greens[k]).abs()).max() else 0
-}
+fn sky_roughness(tab: BrowserTab) -> Int { roughness(colors_from(tab, 80.0, 44.0, 10)) }
 
 test "the picture hangs in a gilt frame, and then yellows and cracks" {
   set_time_limit(15m)
   tab = open_gallery()
-  (sail, sky, gilt) = (color(tab, 40.0, 75.0), color(tab, 85.0, 7.0), color(tab, 85.0, -5.0))
+  (sail, sky, gilt) =
+    (color_at(tab, 40.0, 75.0), color_at(tab, 85.0, 7.0), color_at(tab, 85.0, -5.0))
   expect sail.r > 100 and sail.r / 2 > sail.g
   expect sky.b > sky.g > sky.r
   expect gilt.r > gilt.g > gilt.b
-  expect color(tab, 189.0, 85.0).g < 60
-  expect roughness(tab) < 12
+  expect color_at(tab, 189.0, 85.0).g < 60
+  expect sky_roughness(tab) < 12
 
   let_pass(tab, 51s)
-  expect color(tab, 85.0, 7.0).b < sky.b - 25
-  expect roughness(tab) > 20
+  expect color_at(tab, 85.0, 7.0).b < sky.b - 25
+  expect sky_roughness(tab) > 20
 
   tab.click("Notebook")
   [picture, painter, first_crack, cracks, width, cause, wrinkled, oil_lost] =
@@ -43,28 +37,28 @@ test "the picture hangs in a gilt frame, and then yellows and cracks" {
 
   tab.click("When new")
   let_pass(tab, 0s)
-  expect color(tab, 85.0, 7.0) == sky
+  expect color_at(tab, 85.0, 7.0) == sky
 }
 
 test "the side of the picture that's nearer the lamp is brighter" {
   set_time_limit(15m)
   tab = open_gallery()
-  (left, right) = (color(tab, 10.0, 6.0), color(tab, 166.0, 6.0))
+  (left, right) = (color_at(tab, 10.0, 6.0), color_at(tab, 166.0, 6.0))
   tab.point_at("Lamp", 19.0, 19.0)
   tab.pointer_down()
   tab.point_at(css("#painting"), 400.0, 20.0)
   tab.pointer_up()
   let_pass(tab, 0s)
-  expect color(tab, 10.0, 6.0).b < left.b - 15 and color(tab, 166.0, 6.0).b > right.b + 15
+  expect color_at(tab, 10.0, 6.0).b < left.b - 15 and color_at(tab, 166.0, 6.0).b > right.b + 15
 }
 
 test "zooming in leaves the frame out of sight" {
   set_time_limit(15m)
   tab = open_gallery()
-  expect color(tab, 85.0, -5.0).b < 90
+  expect color_at(tab, 85.0, -5.0).b < 90
   tab.click("Zoom in")
   let_pass(tab, 0s)
-  expect color(tab, 85.0, -5.0).b > 130
+  expect color_at(tab, 85.0, -5.0).b > 130
 }
 
 fn is_red(seen: TestColor) -> Bool { seen.r > 120 and seen.r / 2 > seen.g }
@@ -76,29 +70,29 @@ test "a stroke lands under the pointer, lies under the layers above, and can be 
   tab.click("Body")
   tab.click("Vermilion")
   let_pass(tab, 0s)
-  expect not is_red(color(tab, 40.0, 75.0))  // The sail is part of the finish.
+  expect not is_red(color_at(tab, 40.0, 75.0))  // The sail is part of the finish.
 
   point(tab, 150.0, 28.0)
   tab.pointer_down()
   point(tab, 90.0, 28.0)
   tab.pointer_up()
   let_pass(tab, 0s)
-  expect is_red(color(tab, 145.0, 28.0)) and is_red(color(tab, 95.0, 30.0))
-  expect not is_red(color(tab, 95.0, 35.0))
-  expect color(tab, 94.0, 28.0).g > 230  // The brush's ring is round the pointer.
+  expect is_red(color_at(tab, 145.0, 28.0)) and is_red(color_at(tab, 95.0, 30.0))
+  expect not is_red(color_at(tab, 95.0, 35.0))
+  expect color_at(tab, 94.0, 28.0).g > 230  // The brush's ring is round the pointer.
 
   tab.click("Finish")
   let_pass(tab, 0s)
-  expect is_red(color(tab, 95.0, 30.0)) and not is_red(color(tab, 145.0, 28.0))
+  expect is_red(color_at(tab, 95.0, 30.0)) and not is_red(color_at(tab, 145.0, 28.0))
 
   tab.click("Undo")
   let_pass(tab, 0s)
-  expect not is_red(color(tab, 95.0, 30.0)) and tab.is_disabled("Undo")
+  expect not is_red(color_at(tab, 95.0, 30.0)) and tab.is_disabled("Undo")
 }
 
 // On bare canvas, where the pale streaks that the bristles leave count too.
 fn is_red_at(tab: BrowserTab, place: Vec2) -> Bool {
-  seen = color(tab, place.x, place.y)
+  seen = color_at(tab, place.x, place.y)
   seen.r > seen.g + 50
 }
 
@@ -194,7 +188,7 @@ test "a click on a crack finds it, however closely it's seen on a large screen" 
 
   // A crack in the right cloud is drawn through (135.24, 27.67), so that's dragged to the middle.
   view = tab.bounding_box(canvas)
-  (x, y, pixels_a_mm) = (view.width / 2.0, view.height / 2.0, 7.0 * view.height / 162.0)
+  (x, y, pixels_a_mm) = (view.width / 2.0, view.height / 2.0, 7.0 * pixels_a_millimeter(view))
   (dx, dy) = ((88.0 - 135.24) * pixels_a_mm, (66.0 - 27.67) * pixels_a_mm)
   for _ in 0..4 {
     tab.point_at(canvas, x, y)
@@ -222,17 +216,12 @@ test "a crack in young paint is put down to its neighbors, and goes down into th
   expect is_resin(section_color(tab, 2.0, 80.0)) and not is_resin(section_color(tab, 60.0, 80.0))
 }
 
-// The same pixel each time, since the cracks in a spot depend on just where it falls.
-fn tap_spot(tab: BrowserTab) {
-  tab.point_at(css("#painting"), 450.0, 350.0)
-  tab.pointer_down()
-  tab.pointer_up()
-}
-
 test "madder on lead white that had two years to dry is softened by wet oil" {
   set_time_limit(15m)
-  tab = open_undrawn()
-  tab.resize(1280, 800)
+  tab = open_undrawn(screen: laptop)
+
+  // The cracks in a spot depend on just where it falls.
+  (x, y) = (85.761, 60.738)
   tab.click("Blank")
   tab.type("Width", "40")
   tab.type("Underpainting dries for", "Two years")
@@ -245,12 +234,12 @@ test "madder on lead white that had two years to dry is softened by wet oil" {
     tab.type("{tier} oil", oil)
     tab.type("{tier} depth", depth)
     wait(125ms)
-    tap_spot(tab)
+    tap(tab, x, y)
   }
 
   tab.click("Age it 300 years")
   wait(52s)
-  tap_spot(tab)
+  tap(tab, x, y)
   wait(125ms)
   expect age_shown(tab) == "300 years"
   expect tab.has_text(css(".figures"), "0.7805% exceeded its strength of 0.7724%")
@@ -264,7 +253,7 @@ test "madder on lead white that had two years to dry is softened by wet oil" {
   tab.resize(412, 1400)
   let_pass(tab, 0s)
   expect is_resin(section_color(tab, 0.0, 45.0)) and not is_resin(section_color(tab, 60.0, 45.0))
-  for x in -20..=20 { expect section_color(tab, F64(x), 95.0).g > 100 }
+  for across in -20..=20 { expect section_color(tab, F64(across), 95.0).g > 100 }
 
   tab.click("Notebook")
   expect tab.texts(css(".notebook td"))[5] == "Softened by wet oil"
@@ -386,23 +375,23 @@ test "the lenses show where the oil is wet, and where the paint is strained" {
   tab.click("Pause")
   tab.click("Oil")
   let_pass(tab, 0s)
-  wet_bank = color(tab, 130.0, 128.0)
+  wet_bank = color_at(tab, 130.0, 128.0)
   expect wet_bank.r > wet_bank.b + 40
 
   tab.click("Strain")
   let_pass(tab, 0s)
-  slack_sky = color(tab, 100.0, 40.0)
+  slack_sky = color_at(tab, 100.0, 40.0)
   expect slack_sky.b > slack_sky.r + 20 and slack_sky.g < 60
 
   tab.click("Play")
   let_pass(tab, 22s)
   tab.click("Pause")
-  taut_sky = color(tab, 100.0, 40.0)
+  taut_sky = color_at(tab, 100.0, 40.0)
   expect taut_sky.r > taut_sky.b
 
   tab.click("Oil")
   let_pass(tab, 0s)
-  hard_sky = color(tab, 100.0, 40.0)
+  hard_sky = color_at(tab, 100.0, 40.0)
   expect hard_sky.b > hard_sky.r + 40 and hard_sky.g > 80
 }
 
@@ -412,16 +401,11 @@ test "an oily painter's sky wrinkles before it cracks" {
   tab.click("Oily")
   tab.click("Zoom in")
   let_pass(tab, 0s)
-  smooth = roughness(tab)
+  smooth = sky_roughness(tab)
   let_pass(tab, 10s)
-  expect roughness(tab) > smooth + 12
+  expect sky_roughness(tab) > smooth + 12
   inspect_at(tab, 85.0, 44.0)
   expect finding(tab) == "No crack here yet."
-}
-
-// The colors along eight millimeters of the picture, from this place to the right.
-fn colors_from(tab: BrowserTab, x: F64, y: F64) -> List<TestColor> {
-  List.filled_by(16, k => color(tab, x + F64(k) / 2.0, y))
 }
 
 test "white paint slides apart on wet vermilion and shows it, even after the GPU is lost" {
@@ -430,20 +414,20 @@ test "white paint slides apart on wet vermilion and shows it, even after the GPU
   tab.click("Test strips")
   tab.click("Reckless")
   let_pass(tab, 0s)
-  expect colors_from(tab, 60.0, 33.0).all(seen => seen.g > 170)
+  expect colors_from(tab, 60.0, 33.0, 8).all(seen => seen.g > 170)
 
   let_pass(tab, 8s)
   tab.click("Pause")
   let_pass(tab, 0s)
-  cracked = colors_from(tab, 60.0, 33.0)
+  cracked = colors_from(tab, 60.0, 33.0, 8)
   expect cracked.any(seen => seen.g < 150 and seen.r - 40 > seen.g)
   expect cracked.any(seen => seen.g > 170)
 
   age = age_shown(tab)
   tab.lose_gpu(missing_for: 1s)
   wait(2500ms)
-  expect age_shown(tab) == age and is_red(color(tab, 63.0, 66.0))
-  expect colors_from(tab, 60.0, 33.0).any(seen => seen.g < 150 and seen.r - 40 > seen.g)
+  expect age_shown(tab) == age and is_red(color_at(tab, 63.0, 66.0))
+  expect colors_from(tab, 60.0, 33.0, 8).any(seen => seen.g < 150 and seen.r - 40 > seen.g)
 }
 
 // ## The controls and figures, which need no GPU
@@ -637,13 +621,11 @@ test "the page fits a phone, and says so if it has no GPU" {
 
 // ## Small screens
 
-data Screen { width: Int, height: Int }
-
-fn Screen.shows(self, box: BoundingBox) -> Bool {
+fn is_on(screen: Screen, box: BoundingBox) -> Bool {
   -0.5 < box.x
-    and box.x + box.width < F64(@width) + 0.5
+    and box.x + box.width < F64(screen.width) + 0.5
     and -0.5 < box.y
-    and box.y + box.height < F64(@height) + 0.5
+    and box.y + box.height < F64(screen.height) + 0.5
 }
 
 // Scrolls by a finger at the right edge, well clear of the picture if there's room. Returns whether
@@ -661,7 +643,7 @@ fn swipe(tab: BrowserTab, screen: Screen, is_onward: Bool) -> Bool {
 }
 
 fn swipe_to(tab: BrowserTab, screen: Screen, target: Str) {
-  while not screen.shows(tab.bounding_box(target)) {
+  while not is_on(screen, tab.bounding_box(target)) {
     expect swipe(tab, screen, tab.bounding_box(target).y > 0.0)
   }
 }
@@ -670,7 +652,7 @@ test "on a phone held sideways, a finger can pause, compare, read the oil and pa
   set_time_limit(15m)
   (width, height) = each((667, 375), (740, 360), (568, 320))
   (tab, screen, canvas) = (open_phone(width, height), Screen { width, height }, css("#painting"))
-  expect screen.shows(tab.bounding_box(canvas))
+  expect is_on(screen, tab.bounding_box(canvas))
   swipe_to(tab, screen, "Pause")
   tab.tap("Pause")
   swipe_to(tab, screen, "Compare with")
@@ -706,12 +688,12 @@ test "on any screen the whole picture fits, and swipes go to every control and b
     tab.resize(width, height)
     while swipe(tab, screen, false) {}
     picture = tab.bounding_box(css("#painting"))
-    expect screen.shows(picture) and picture.height > 120.0
+    expect is_on(screen, picture) and picture.height > 120.0
 
-    var is_seen = tab.bounding_boxes(controls).map(box => screen.shows(box))
+    var is_seen = tab.bounding_boxes(controls).map(box => is_on(screen, box))
     while is_seen.has(false) {
       expect swipe(tab, screen, true)
-      for k, box in tab.bounding_boxes(controls) { is_seen[k] = is_seen[k] or screen.shows(box) }
+      for k, box in tab.bounding_boxes(controls) { is_seen[k] = is_seen[k] or is_on(screen, box) }
     }
   }
 }

@@ -1,47 +1,55 @@
 // Steps and questions for the tests that open the page.
-import test_tabs { BrowserTab, becomes_true, css, open_blank_tab, open_tab, wait }
+import test_tabs { BoundingBox, BrowserTab, TestColor, becomes_true, css, open_blank_tab, wait }
 
-// The canvas is two pixels to the millimeter, and the picture begins 30 pixels in.
+// ## Opening the page
+
+pub data Screen { width: Int, height: Int }
+
+// The picture has just two pixels to the millimeter here, and few enough to draw quickly.
+const narrow = Screen { width: 412, height: 1400 }
+pub const laptop = Screen { width: 1280, height: 800 }
+
+// The brushstrokes are drawn into a texture once, in the first frame after they change. So a test
+// that looks at them has to have the GPU drawing in that frame.
+pub type Gpu = missing | idle | drawing
+
+// Each frame has to be run, so there are few of them.
+fn open(screen: Screen?, gpu: Gpu, has_touch: Bool = false) -> BrowserTab {
+  tab = open_blank_tab()
+  if has_touch { tab.add_touch_screen() }
+  if gpu != :missing { tab.add_gpu() }
+  if gpu == :idle { tab.set_gpu_drawing(false) }
+  if screen is some(size) { tab.resize(size.width, size.height) }
+  tab.set_frame_rate(8)
+  tab.visit("/")
+  tab
+}
+
+// The lamp swings until it's moved, which would change the colors and could block a click.
+fn stop_lamp(tab: BrowserTab) { tab.press_in("Lamp", "up") }
+
+// For a test of the controls and figures, which need no GPU.
+pub fn open_plainly() -> BrowserTab { open(none, :missing) }
+
+// For a test that needs the pointer, but looks at no pixel.
+pub fn open_undrawn(screen: Screen = narrow) -> BrowserTab {
+  tab = open(screen, :idle)
+  wait(250ms)
+  stop_lamp(tab)
+  tab
+}
+
+// For a test that looks at pixels, which is far slower.
 pub fn open_gallery() -> BrowserTab {
-  tab = open_blank_tab()
-  tab.add_gpu()
-  tab.resize(412, 1400)
-  tab.set_frame_rate(8)
-  tab.visit("/")
+  tab = open(narrow, :drawing)
   let_pass(tab, 125ms)
-  tab.press_in("Lamp", "up")
+  stop_lamp(tab)
   tab
 }
 
-// The same, for a test that needs the pointer but looks at no pixel. It's far quicker.
-pub fn open_undrawn() -> BrowserTab {
-  tab = open_blank_tab()
-  tab.add_gpu()
-  tab.set_gpu_drawing(false)
-  tab.resize(412, 1400)
-  tab.set_frame_rate(8)
-  tab.visit("/")
+pub fn open_phone(width: Int, height: Int, gpu: Gpu = :idle) -> BrowserTab {
+  tab = open(Screen { width, height }, gpu, has_touch: true)
   wait(250ms)
-  tab.press_in("Lamp", "up")
-  tab
-}
-
-// A touch screen, with nothing drawn.
-pub fn open_phone(width: Int, height: Int) -> BrowserTab {
-  tab = open_blank_tab()
-  tab.add_gpu()
-  tab.add_touch_screen()
-  tab.set_gpu_drawing(false)
-  tab.resize(width, height)
-  tab.set_frame_rate(8)
-  tab.visit("/")
-  wait(250ms)
-  tab
-}
-
-pub fn open_plainly() -> BrowserTab {
-  tab = open_tab("/")
-  tab.set_frame_rate(8)
   tab
 }
 
@@ -53,8 +61,23 @@ pub fn let_pass(tab: BrowserTab, time: Duration) {
   wait(250ms)
 }
 
+// ## Places on the picture, in millimeters from its top left corner
+
+// The whole view is the picture's 176 by 132 mm, and 15 mm all round it.
+pub fn pixels_a_millimeter(view: BoundingBox) -> F64 {
+  min(view.width.round() / 206.0, view.height.round() / 162.0)
+}
+
+// The canvas's pixel for a place, in a window of any size that isn't zoomed in.
+pub fn pixel_at(tab: BrowserTab, x: F64, y: F64) -> (F64, F64) {
+  view = tab.bounding_box(css("#painting"))
+  scale = pixels_a_millimeter(view)
+  (view.width.round() / 2.0 + (x - 88.0) * scale, view.height.round() / 2.0 + (y - 66.0) * scale)
+}
+
 pub fn point(tab: BrowserTab, x: F64, y: F64) {
-  tab.point_at(css("#painting"), 30.0 + 2.0 * x, 30.0 + 2.0 * y)
+  (across, down) = pixel_at(tab, x, y)
+  tab.point_at(css("#painting"), across, down)
 }
 
 pub fn tap(tab: BrowserTab, x: F64, y: F64) {
@@ -62,6 +85,23 @@ pub fn tap(tab: BrowserTab, x: F64, y: F64) {
   tab.pointer_down()
   tab.pointer_up()
 }
+
+pub fn color_at(tab: BrowserTab, x: F64, y: F64) -> TestColor {
+  (across, down) = pixel_at(tab, x, y)
+  tab.color_at(css("#painting"), across, down)
+}
+
+// The colors at every half millimeter along a line, from this place to the right.
+pub fn colors_from(tab: BrowserTab, x: F64, y: F64, millimeters: Size) -> List<TestColor> {
+  List.filled_by(2 * millimeters, k => color_at(tab, x + F64(k) / 2.0, y))
+}
+
+// The greatest change of brightness from one color to the next.
+pub fn roughness(colors: [TestColor]) -> Int {
+  List.filled_by(colors.size - 1, k => (colors[k + 1].g - colors[k].g).abs()).max() else 0
+}
+
+// ## Time and figures
 
 pub fn finding(tab: BrowserTab) -> Text { tab.texts(css(".finding strong")).join("") }
 

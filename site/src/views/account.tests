@@ -1,7 +1,7 @@
-import test_tabs { BrowserTab, css, open_blank_tab, wait }
+import test_tabs { BrowserTab, css, wait }
 import ../visitor {
-  age_shown, ask_for_year, compare_with, go_to_year, is_paused, let_it_arrive, oil_lines,
-  open_plainly, open_undrawn, progress,
+  age_shown, ask_for_year, compare_with, go_to_year, is_paused, laptop, let_it_arrive, oil_lines,
+  open_phone, open_plainly, open_undrawn, progress,
 }
 
 with test_tabs
@@ -126,8 +126,7 @@ test "the lines add up at 2 years, where the nearest figures would come to 101%"
 
 test "the page opens with all four lines in view in a window of 1280 by 800" {
   set_time_limit(15m)
-  tab = open_undrawn()
-  tab.resize(1280, 800)
+  tab = open_undrawn(screen: laptop)
   expect tab.is_visible(css("#section"))
   lines = tab.bounding_boxes(css(".account dd"))
   expect lines.size == 4 and lines.all(line => line.y + line.height <= 800.0)
@@ -136,11 +135,7 @@ test "the page opens with all four lines in view in a window of 1280 by 800" {
 
 test "a finger chooses the unit on a phone, where it all fits" {
   set_time_limit(15m)
-  tab = open_blank_tab()
-  tab.add_touch_screen()
-  tab.resize(each(320, 360), 740)
-  tab.set_frame_rate(8)
-  tab.visit("/")
+  tab = open_phone(each(320, 360), 740, gpu: :missing)
   compare_with(tab, "Careful")
   for choice in Unit.all.reversed() {
     tab.tap(choice.label)

@@ -1,21 +1,15 @@
 import test_tabs { BrowserTab, TestColor, css, wait }
-import ../visitor { compare_with, go_to_year, let_pass, open_gallery, open_undrawn, point, tap }
+import ../visitor {
+  colors_from, compare_with, go_to_year, let_pass, open_gallery, open_undrawn, point, roughness,
+  tap,
+}
 
 with test_tabs
-
-// The colors along six millimeters of the picture, from this place to the right.
-fn colors_from(tab: BrowserTab, x: F64, y: F64) -> List<TestColor> {
-  List.filled_by(12, k => tab.color_at(css("#painting"), 30.0 + 2.0 * x + F64(k), 30.0 + 2.0 * y))
-}
 
 // Hasty cracks both clouds within a year. The right one has the cross-section's ring.
 fn clouds(tab: BrowserTab) -> [List<TestColor>; 2] {
   wait(125ms)
-  [colors_from(tab, 20.0, 24.0), colors_from(tab, 140.0, 23.0)]
-}
-
-fn roughness(colors: [TestColor]) -> Int {
-  List.filled_by(colors.size - 1, k => (colors[k + 1].g - colors[k].g).abs()).max() else 0
+  [colors_from(tab, 20.0, 24.0, 6), colors_from(tab, 140.0, 23.0, 6)]
 }
 
 test "each side of the divider is drawn as its painter's picture is alone, by any route" {

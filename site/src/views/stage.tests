@@ -1,7 +1,7 @@
 import test_tabs { BrowserTab, css, wait }
 import ../visitor {
-  finding, go_to_year, oil_brushed_on, oil_shown, open_phone, open_plainly, open_undrawn, point,
-  tap,
+  finding, go_to_year, laptop, oil_brushed_on, oil_shown, open_phone, open_plainly, open_undrawn,
+  pixel_at, point, tap,
 }
 
 with test_tabs
@@ -106,34 +106,20 @@ fn section_said(tab: BrowserTab) -> List<Text> {
   tab.texts(css(".strata li, .finding, .figures"))
 }
 
-// In a window of 1280 by 800.
-fn point_widely(tab: BrowserTab, x: F64, y: F64) {
-  scale = tab.bounding_box(css("#painting")).width / 206.0
-  middle = tab.bounding_box(css("#painting")).height / 2.0
-  tab.point_at(css("#painting"), (x + 15.0) * scale, middle + (y - 66.0) * scale)
-}
-
-fn click_widely(tab: BrowserTab, x: F64, y: F64) {
-  point_widely(tab, x, y)
-  tab.pointer_down()
-  tab.pointer_up()
-}
-
 test "an arrow steps from where the cross-section began or was clicked, and not from the mouse" {
   set_time_limit(15m)
-  tab = open_undrawn()
-  tab.resize(1280, 800)
+  tab = open_undrawn(screen: laptop)
   go_to_year(tab, 100)
   wait(125ms)
   press_keys(tab, "right")
   at_first = section_said(tab)
-  click_widely(tab, 152.0, 23.0)
+  tap(tab, 152.0, 23.0)
   expect section_said(tab) == at_first
 
   for is_on_picture in [false, true] {
-    click_widely(tab, 148.0, 23.0)
+    tap(tab, 148.0, 23.0)
     expect section_said(tab) != at_first
-    if is_on_picture { point_widely(tab, 20.0, 100.0) } else { tab.hover(css("h1")) }
+    if is_on_picture { point(tab, 20.0, 100.0) } else { tab.hover(css("h1")) }
     tab.press("right")
     expect section_said(tab) == at_first
   }
@@ -153,7 +139,8 @@ test "however a place was chosen and whatever came between, an arrow is one step
       match choice {
         :click => tap(tab, x, y)
         :finger => {
-          tab.finger_down(css("#painting"), 30.0 + 2.0 * x, 30.0 + 2.0 * y)
+          (across, down) = pixel_at(tab, x, y)
+          tab.finger_down(css("#painting"), across, down)
           tab.finger_up()
         }
         :arrow => {
@@ -217,8 +204,7 @@ fn expect_lamp_follows(tab: BrowserTab, by_finger: Bool) {
 test "a lamp that's dropped on a zoom button or in a corner comes back, and the buttons work" {
   set_time_limit(15m)
   by_finger = each(false, true)
-  tab = if by_finger { open_phone(375, 667) } else { open_undrawn() }
-  if not by_finger { tab.resize(1280, 800) }
+  tab = if by_finger { open_phone(375, 667) } else { open_undrawn(screen: laptop) }
   tab.click("Pause")
   wait(125ms)
   view = tab.bounding_box(css("#painting"))
