@@ -2,9 +2,9 @@ import shading { Vec2, direction, vec2 }
 import test_tabs { BoundingBox, BrowserTab, TestColor, css, wait }
 import ./swatches
 import ./visitor {
-  Screen, age_shown, color_at, colors_from, compare_with, finding, go_to_year, laptop, let_pass,
-  oil_shown, open_gallery, open_phone, open_plainly, open_undrawn, pixels_a_millimeter, point,
-  roughness, tap,
+  Note, Screen, age_shown, color_at, colors_from, compare_with, fetch_notes, finding, go_to_year,
+  laptop, layers_listed, let_pass, open_gallery, open_phone, open_plainly, open_undrawn,
+  picoliters_shown, pixels_a_millimeter, point, roughness, section_said, tap,
 }
 
 with test_tabs
@@ -26,14 +26,13 @@ test "the picture hangs in a gilt frame, and then yellows and cracks" {
   expect color_at(tab, 85.0, 7.0).b < sky.b - 25
   expect sky_roughness(tab) > 20
 
-  tab.click("Notebook")
-  [picture, painter, first_crack, cracks, width, cause, wrinkled, oil_lost] =
-    tab.texts(css(".notebook td")) else never
-  expect (picture, painter, cause) == ("Estuary", "Hasty", "Too much oil")
-  expect (first_crack, cracks, width) == ("4 days", "17.5 m", "51 µm") and wrinkled.ends_with("%")
-  tab.click("Close")
-  [_, _, air, poured] = oil_shown(tab) else never
-  expect oil_lost == "{(air * 100 + poured / 2) / poured}%"
+  [note] = fetch_notes(tab) else never
+  expect (note.picture, note.painter, note.cause) == ("Estuary", "Hasty", "Too much oil")
+  expect (note.first_crack, note.cracks, note.width) == ("4 days", "17.5 m", "51 µm")
+  expect note.wrinkled.ends_with("%")
+  tab.click("Picoliters")
+  [_, _, air, poured] = picoliters_shown(tab) else never
+  expect note.oil_lost == "{(air * 100 + poured / 2) / poured}%"
 
   tab.click("When new")
   let_pass(tab, 0s)
@@ -99,8 +98,7 @@ fn is_red_at(tab: BrowserTab, place: Vec2) -> Bool {
 fn lists_underpainting(tab: BrowserTab, place: Vec2) -> Bool {
   tap(tab, place.x, place.y)
   wait(125ms)
-  finding(tab) == "No crack here yet."
-    and tab.texts(css(".strata li > :first-child")) == ["Underpainting"]
+  finding(tab) == "No crack here yet." and layers_listed(tab) == ["Underpainting"]
 }
 
 test "a wide stroke is red just about as far out as a click finds its paint" {
@@ -159,12 +157,12 @@ test "a click on a crack explains it, and a click on whole paint says so" {
 
   inspect_at(tab, 30.0, 50.0)
   expect finding(tab) == "No crack here yet."
-  expect tab.texts(css(".strata li > :first-child")) == ["Body", "Underpainting"]
+  expect layers_listed(tab) == ["Body", "Underpainting"]
   expect not is_resin(section_color(tab, 0.0, 42.0))
 
   inspect_at(tab, 158.0, 28.0)
   expect finding(tab).starts_with("Lean over fat, after")
-  expect tab.texts(css(".strata li > :first-child")) == ["Finish", "Body", "Underpainting"]
+  expect layers_listed(tab) == ["Finish", "Body", "Underpainting"]
 
   // The crack goes through the finish, and stops at the purple layer under it.
   expect is_resin(section_color(tab, 0.0, 40.0)) and not is_resin(section_color(tab, 60.0, 40.0))
@@ -212,7 +210,7 @@ test "a crack in young paint is put down to its neighbors, and goes down into th
   inspect_at(tab, 28.6, 24.5)
   expect finding(tab) == "Pulled by its neighbors, after 9 days."
   expect tab.has_text(css(".figures"), "0.9937% exceeded its strength of 0.9838%")
-  expect tab.texts(css(".strata li > :first-child")) == ["Finish", "Body", "Underpainting"]
+  expect layers_listed(tab) == ["Finish", "Body", "Underpainting"]
   expect is_resin(section_color(tab, 2.0, 80.0)) and not is_resin(section_color(tab, 60.0, 80.0))
 }
 
@@ -255,8 +253,7 @@ test "madder on lead white that had two years to dry is softened by wet oil" {
   expect is_resin(section_color(tab, 0.0, 45.0)) and not is_resin(section_color(tab, 60.0, 45.0))
   for across in -20..=20 { expect section_color(tab, F64(across), 95.0).g > 100 }
 
-  tab.click("Notebook")
-  expect tab.texts(css(".notebook td"))[5] == "Softened by wet oil"
+  expect fetch_notes(tab)[0].cause == "Softened by wet oil"
 }
 
 fn set_layer(tab: BrowserTab, tier: Str, oil: Int, depth: Int) {
@@ -283,15 +280,11 @@ fn open_disaster(white: Str) -> BrowserTab {
   tab
 }
 
-// Ages the painting, and gives its first crack, cracks, width and cause from the notebook.
-fn noted_at_300(tab: BrowserTab) -> [Text; 4] {
+// Gives the painting's row in the notebook.
+fn age_300_years(tab: BrowserTab) -> Note {
   tab.click("Age it 300 years")
   go_to_year(tab, 300)
-  tab.click("Notebook")
-  [first_crack, cracks, width, cause] =
-    tab.texts(css(".notebook tr:last-child td"))[2..6] else never
-  tab.click("Close")
-  [first_crack, cracks, width, cause]
+  fetch_notes(tab).last() else never
 }
 
 // The number in some words such as "4 days", if that's their unit.
@@ -303,15 +296,15 @@ fn amount(words: Str, unit: Str) -> F64? {
 test "a faraway dot of finish doesn't save lean white on wet vermilion" {
   set_time_limit(15m)
   tab = open_disaster("Body")
-  alone = noted_at_300(tab)
+  alone = age_300_years(tab)
   paint_spot(tab, "Finish", "Lead white", 2, 10.0, 10.0)
-  dotted = noted_at_300(tab)
+  dotted = age_300_years(tab)
   expect tab.texts(css(".badge")) == ["2"]
   for row in [alone, dotted] {
-    expect (row[0], row[1], row[3]) == ("1 day", "1.1 m", "Lean over fat")
+    expect (row.first_crack, row.cracks, row.cause) == ("1 day", "1.1 m", "Lean over fat")
   }
 
-  [one, other] = [alone, dotted].map(row => amount(row[2], "µm") else never) else never
+  [one, other] = [alone, dotted].map(row => amount(row.width, "µm") else never) else never
   expect min(one, other) > 300.0 and (one - other).abs() < min(one, other) / 10.0
 }
 
@@ -319,15 +312,15 @@ test "a faraway dot of body gives the underpainting no more time, but its own wa
   set_time_limit(15m)
   tab = open_disaster("Finish")
   paint_spot(tab, "Body", "Lead white", 2, 10.0, 10.0)
-  hurried = noted_at_300(tab)
-  expect amount(hurried[0], "day") is some(days) and days <= 7.0
-  expect hurried[3] == "Lean over fat"
+  hurried = age_300_years(tab)
+  expect amount(hurried.first_crack, "day") is some(days) and days <= 7.0
+  expect hurried.cause == "Lean over fat"
 
   tab.click("Paint")
   tab.type("Underpainting dries for", "Two years")
-  patient = noted_at_300(tab)
-  expect amount(patient[0], "year") is some(years) and years >= 10.0
-  expect patient[3] == "Old age"
+  patient = age_300_years(tab)
+  expect amount(patient.first_crack, "year") is some(years) and years >= 10.0
+  expect patient.cause == "Old age"
 }
 
 test "the estuary's finish doesn't save a lean body on a wet underpainting" {
@@ -337,7 +330,7 @@ test "the estuary's finish doesn't save a lean body on a wet underpainting" {
   set_layer(tab, "Underpainting", 62, 120)
   set_layer(tab, "Body", 25, 40)
   tab.type("Underpainting dries for", "A day")
-  expect amount(noted_at_300(tab)[0], "day") is some(days) and days <= 7.0
+  expect amount(age_300_years(tab).first_crack, "day") is some(days) and days <= 7.0
 }
 
 test "a thin stroke is paint all the way down, and the canvas beside it is bare" {
@@ -359,14 +352,14 @@ test "a thin stroke is paint all the way down, and the canvas beside it is bare"
   for k in 0..20 {
     tap(tab, 119.0, 25.0 + 4.0 * F64(k))
     wait(125ms)
-    expect tab.texts(css(".strata li > :first-child")) == ["Underpainting"]
+    expect layers_listed(tab) == ["Underpainting"]
     expect finding(tab) == "No crack here yet." and tab.count(css(".figures")) == 1
   }
 
   tap(tab, 60.0, 60.0)
   wait(125ms)
   expect tab.texts(css(".finding")) == ["Bare canvas. There's no paint here to crack."]
-  expect tab.count(css(".strata li")) == 0 and tab.count(css(".figures")) == 0
+  expect layers_listed(tab).is_empty() and tab.count(css(".figures")) == 0
 }
 
 test "the lenses show where the oil is wet, and where the paint is strained" {
@@ -435,11 +428,12 @@ test "white paint slides apart on wet vermilion and shows it, even after the GPU
 test "the oil on the page adds up, as it leaves the paint for the air" {
   set_time_limit(15m)
   tab = open_plainly()
-  [paint, canvas, air, poured] = oil_shown(tab) else never
+  tab.click("Picoliters")
+  [paint, canvas, air, poured] = picoliters_shown(tab) else never
   expect paint + canvas + air == poured and paint > air > canvas > 0
 
   wait(3s)
-  [later_paint, later_canvas, later_air, still_poured] = oil_shown(tab) else never
+  [later_paint, later_canvas, later_air, still_poured] = picoliters_shown(tab) else never
   expect later_paint + later_canvas + later_air == still_poured == poured
   expect later_paint < paint and later_air > air
 }
@@ -447,10 +441,11 @@ test "the oil on the page adds up, as it leaves the paint for the air" {
 test "each figure for oil is the ledger's, beside its own name" {
   set_time_limit(15m)
   tab = open_plainly()
+  tab.click("Picoliters")
   expect tab.texts(css(".account dt"))
     == ["In the paint", "Soaked into the canvas", "Lost to the air", "Brushed on"]
   tally = swatches.painted(:estuary, :hasty).strata.oil.tally()
-  expect oil_shown(tab) == [tally.paint, tally.canvas, tally.air, tally.poured]
+  expect picoliters_shown(tab) == [tally.paint, tally.canvas, tally.air, tally.poured]
 }
 
 test "the cross-section stays on the crack that it found, while others open round it" {
@@ -467,7 +462,8 @@ test "the page opens on lean over fat, with the figures that it listed at 0 days
   set_time_limit(15m)
   tab = open_plainly()
   expect age_shown(tab) == "0 days"
-  [finish, body, _] = tab.texts(css(".strata li > :last-child")) else never
+  [finish, body, ..] = section_said(tab) else never
+  expect layers_listed(tab) == ["Finish", "Body", "Underpainting"]
   expect finish.contains("28% oil") and body.contains("54% oil")
 
   wait(5s)
@@ -494,8 +490,9 @@ test "time can be paused, slowed and started again" {
 test "a change of habits shows in the layers, and starts the painting again" {
   set_time_limit(15m)
   tab = open_plainly()
+  tab.click("Picoliters")
   wait(2s)
-  hasty_oil = oil_shown(tab)[3]
+  hasty_oil = picoliters_shown(tab)[3]
   tab.click("Paint")
   tab.click("Stingy")
   tab.type("Body oil", "40")
@@ -508,7 +505,7 @@ test "a change of habits shows in the layers, and starts the painting again" {
 
   tab.click("Age it 300 years")
   wait(125ms)
-  expect age_shown(tab) == "0 days" and oil_shown(tab)[3] < hasty_oil / 3
+  expect age_shown(tab) == "0 days" and picoliters_shown(tab)[3] < hasty_oil / 3
 }
 
 test "a look at the easel stops time, but doesn't turn it back" {
@@ -525,18 +522,19 @@ test "a look at the easel stops time, but doesn't turn it back" {
 test "a blank canvas goes to the easel and has no oil, and Undo brings the picture back" {
   set_time_limit(15m)
   tab = open_plainly()
-  before = oil_shown(tab)[3]
+  tab.click("Picoliters")
+  before = picoliters_shown(tab)[3]
   tab.click("Blank")
   expect tab.is_checked("Underpainting") and tab.is_disabled("Scrape this layer")
   tab.click("Age")
   wait(250ms)
-  expect oil_shown(tab) == [0, 0, 0, 0] and finding(tab) == "Bare canvas."
+  expect picoliters_shown(tab) == [0, 0, 0, 0] and finding(tab) == "Bare canvas."
 
   tab.click("Paint")
   tab.click("Undo")
   tab.click("Age")
   wait(250ms)
-  expect oil_shown(tab)[3] == before and tab.attribute("Estuary", "aria-pressed") == "true"
+  expect picoliters_shown(tab)[3] == before and tab.attribute("Estuary", "aria-pressed") == "true"
 }
 
 test "the notebook is empty until a painting is old, and doesn't note a replay" {
@@ -554,9 +552,10 @@ test "the notebook is empty until a painting is old, and doesn't note a replay" 
     expect age_shown(tab) == "300 years"
   }
 
-  tab.click("Notebook")
-  expect tab.texts(css(".notebook td"))
-    == ["Blank", "Hasty", "None", "0.0 m", "None", "Nothing", "0%", "0%"]
+  [note] = fetch_notes(tab) else never
+  expect (note.picture, note.painter, note.cause) == ("Blank", "Hasty", "Nothing")
+  expect (note.first_crack, note.cracks, note.width) == ("None", "0.0 m", "None")
+  expect (note.wrinkled, note.oil_lost) == ("0%", "0%")
 }
 
 test "the notebook has one row for each picture and habits, and spells out her own" {
@@ -582,8 +581,7 @@ test "the notebook has one row for each picture and habits, and spells out her o
     wait(51s)
   }
 
-  tab.click("Notebook")
-  expect tab.texts(css(".notebook td:nth-child(2)")) == [
+  expect fetch_notes(tab).map(note => note.painter) == [
     "Hasty",
     "Careful",
     "Hasty",
@@ -594,13 +592,13 @@ test "the notebook has one row for each picture and habits, and spells out her o
 test "a careful painter's estuary lasts 35 years, and then cracks from old age" {
   set_time_limit(15m)
   tab = open_plainly()
+  tab.click("Picoliters")
   tab.click("Careful")
   wait(52s)
-  tab.click("Notebook")
-  expect tab.texts(css(".notebook td"))[..6]
-    == ["Estuary", "Careful", "35 years", "16.7 m", "29 µm", "Old age"]
-  tab.click("Close")
-  [paint, canvas, air, poured] = oil_shown(tab) else never
+  [note] = fetch_notes(tab) else never
+  expect (note.picture, note.painter, note.cause) == ("Estuary", "Careful", "Old age")
+  expect (note.first_crack, note.cracks, note.width) == ("35 years", "16.7 m", "29 µm")
+  [paint, canvas, air, poured] = picoliters_shown(tab) else never
   expect paint + canvas + air == poured == 833_693_488
 }
 

@@ -1,6 +1,6 @@
 import test_tabs { BrowserTab, css, wait }
 import ./picture { Richness }
-import ./visitor { age_shown, oil_brushed_on, open_plainly, open_undrawn, point, tap }
+import ./visitor { age_shown, fetch_oil_brushed_on, open_plainly, open_undrawn, point, tap }
 
 with test_tabs
 
@@ -195,7 +195,7 @@ fn work_shown(tab: BrowserTab) -> (List<Text>, List<Text>, Int) {
   (
     tab.texts(css("[aria-label=Picture] [aria-pressed=true]")),
     tab.texts(css(".layer output")),
-    oil_brushed_on(tab),
+    fetch_oil_brushed_on(tab),
   )
 }
 

@@ -101,13 +101,13 @@ pub fn roughness(colors: [TestColor]) -> Int {
   List.filled_by(colors.size - 1, k => (colors[k + 1].g - colors[k].g).abs()).max() else 0
 }
 
-// ## Time and figures
-
-pub fn finding(tab: BrowserTab) -> Text { tab.texts(css(".finding strong")).join("") }
+// ## Time
 
 pub fn age_shown(tab: BrowserTab) -> Text { tab.texts(css(".age")).join("") }
 
 pub fn progress(tab: BrowserTab) -> Text { tab.texts(css(".progress span")).join("") }
+
+pub fn is_paused(tab: BrowserTab) -> Bool { tab.is_visible("Play") }
 
 pub fn ask_for_year(tab: BrowserTab, typed: Str) {
   tab.type("Go to year", typed)
@@ -126,22 +126,65 @@ pub fn compare_with(tab: BrowserTab, choice: Str) {
   let_it_arrive(tab)
 }
 
-pub fn is_paused(tab: BrowserTab) -> Bool { tab.is_visible("Play") }
+// ## The cross-section
+
+pub fn finding(tab: BrowserTab) -> Text { tab.texts(css(".finding strong")).join("") }
+
+// The layers' names, from the top down.
+pub fn layers_listed(tab: BrowserTab) -> List<Text> { tab.texts(css(".strata li > :first-child")) }
+
+// The layer list, the words and the figures.
+pub fn section_said(tab: BrowserTab) -> List<Text> {
+  tab.texts(css(".strata li, .finding, .figures"))
+}
+
+// ## The oil
 
 // Paint, canvas, air and brushed on, for each painting.
 pub fn oil_lines(tab: BrowserTab) -> List<Text> { tab.texts(css(".account dd")) }
 
-// The same in picoliters, which stay chosen.
-pub fn oil_shown(tab: BrowserTab) -> List<Int> {
-  if tab.attribute("Picoliters", "aria-pressed") != "true" { tab.click("Picoliters") }
+// The same as numbers, once the test has chosen "Picoliters".
+pub fn picoliters_shown(tab: BrowserTab) -> List<Int> {
   oil_lines(tab).map(text => text.replace(",", "").to_int() else panic("{text} isn't picoliters"))
 }
 
-// From the easel, and back to it.
-pub fn oil_brushed_on(tab: BrowserTab) -> Int {
+// Goes from the easel to read "Brushed on" in picoliters, and comes back.
+pub fn fetch_oil_brushed_on(tab: BrowserTab) -> Int {
   tab.click("Age")
   wait(125ms)
-  oil = oil_shown(tab)[3]
+  if tab.attribute("Picoliters", "aria-pressed") != "true" { tab.click("Picoliters") }
+  oil = picoliters_shown(tab)[3]
   tab.click("Paint")
   oil
+}
+
+// ## The notebook
+
+pub data Note {
+  picture: Text,
+  painter: Text,
+  first_crack: Text,
+  cracks: Text,
+  width: Text,
+  cause: Text,
+  wrinkled: Text,
+  oil_lost: Text,
+}
+
+// The rows of the notebook, while it's open.
+pub fn notes_shown(tab: BrowserTab) -> List<Note> {
+  cells = tab.texts(css(".notebook td"))
+  List.filled_by(cells.size.ceil_div(8), row => {
+    [picture, painter, first_crack, cracks, width, cause, wrinkled, oil_lost] =
+      cells[8 * row..8 * row + 8] else never
+    Note { picture, painter, first_crack, cracks, width, cause, wrinkled, oil_lost }
+  })
+}
+
+// Opens the notebook to read its rows, and closes it again.
+pub fn fetch_notes(tab: BrowserTab) -> List<Note> {
+  tab.click("Notebook")
+  notes = notes_shown(tab)
+  tab.click("Close")
+  notes
 }

@@ -1,7 +1,7 @@
 import test_tabs { BrowserTab, css, wait }
 import ../visitor {
-  age_shown, ask_for_year, compare_with, go_to_year, is_paused, laptop, let_it_arrive, oil_lines,
-  open_phone, open_plainly, open_undrawn, progress,
+  age_shown, ask_for_year, compare_with, fetch_notes, go_to_year, is_paused, laptop, let_it_arrive,
+  oil_lines, open_phone, open_plainly, open_undrawn, progress,
 }
 
 with test_tabs
@@ -36,8 +36,7 @@ test "the oil is in percent at first, and can be read in each unit at 0 days and
   go_to_year(tab, 300)
   expect lines_in(tab, "Percent") == ["63%", "5%", "32%", "100%"]
   expect lines_in(tab, "Microliters") == ["1,023.8", "82.2", "512.1", "1,618.1"]
-  tab.click("Notebook")
-  expect tab.texts(css(".notebook td:last-child")) == ["32%"]
+  expect fetch_notes(tab).map(note => note.oil_lost) == ["32%"]
 }
 
 test "one choice serves both painters, and changes nothing else" {

@@ -1,6 +1,7 @@
 import test_tabs { BrowserTab, becomes_true, css, wait }
 import ../visitor {
-  age_shown, compare_with, go_to_year, is_paused, let_it_arrive, oil_shown, open_plainly, progress,
+  age_shown, compare_with, fetch_notes, go_to_year, is_paused, let_it_arrive, open_plainly,
+  picoliters_shown, progress,
 }
 
 with test_tabs
@@ -19,13 +20,6 @@ fn names(tab: BrowserTab) -> List<Text> {
   named
 }
 
-fn notebook(tab: BrowserTab) -> List<List<Text>> {
-  tab.click("Notebook")
-  cells = tab.texts(css(".notebook td"))
-  tab.click("Close")
-  List.filled_by(cells.size / 8, row => cells[8 * row..8 * row + 8].map(cell => cell))
-}
-
 // Her painter's buttons, as apart from the list of rivals.
 fn imitate(tab: BrowserTab, painter: Str) {
   tab.click(css("[aria-label=Habits] button", text: painter))
@@ -38,13 +32,14 @@ fn expect_hasty_and_careful_at_30(tab: BrowserTab) {
     == ["First crack", "Cracks", "Width", "Mostly from", "Wrinkled", "Oil lost"]
   expect figures(tab, :left) == ["4 days", "3.0 m", "67 µm", "Lean over fat", "4%", "18%"]
   expect figures(tab, :right) == ["None", "0.0 m", "None", "Nothing", "0%", "18%"]
-  expect oil_shown(tab)[..3] == [1_233_275_886, 98_862_134, 285_919_064]
-  expect oil_shown(tab)[4..7] == [647_288_544, 40_010_804, 146_394_140]
+  expect picoliters_shown(tab)[..3] == [1_233_275_886, 98_862_134, 285_919_064]
+  expect picoliters_shown(tab)[4..7] == [647_288_544, 40_010_804, 146_394_140]
 }
 
 test "at 30 years Hasty has cracked and Careful hasn't, until 35" {
   set_time_limit(15m)
   tab = open_plainly()
+  tab.click("Picoliters")
   expect tab.value("Compare with") == "nobody" and tab.count(css(".comparison")) == 0
   compare_with(tab, "Careful")
   go_to_year(tab, 30)
@@ -77,7 +72,8 @@ test "a roundabout route gives the same figures, and each painting one note" {
   tab.click("Play")
   wait(25s)
   expect age_shown(tab) == "300 years" and tab.texts(css(".comparison td, .account dd")) == ancient
-  expect notebook(tab).map(row => (row[1], row[4])) == [("Hasty", "51 µm"), ("Careful", "29 µm")]
+  expect fetch_notes(tab).map(note => (note.painter, note.width))
+    == [("Hasty", "51 µm"), ("Careful", "29 µm")]
 }
 
 test "pinned habits stay as they were while she changes one, and undoes that" {
@@ -94,9 +90,10 @@ test "pinned habits stay as they were while she changes one, and undoes that" {
   expect figures(tab, :left)[0] == "None" and figures(tab, :right)[1..3] == ["1.5 m", "86 µm"]
 
   go_to_year(tab, 300)
-  [own, hasty] = notebook(tab) else never
-  expect own[1] == "You 25%, 25 µm and a month; 55%, 90 µm and half a year; 28% and 50 µm"
-  expect own[2..6] == ["15 years", "17.9 m", "42 µm", "Too much oil"] and hasty[1] == "Hasty"
+  [own, hasty] = fetch_notes(tab) else never
+  expect own.painter == "You 25%, 25 µm and a month; 55%, 90 µm and half a year; 28% and 50 µm"
+  expect (own.first_crack, own.cracks, own.width) == ("15 years", "17.9 m", "42 µm")
+  expect own.cause == "Too much oil" and hasty.painter == "Hasty"
 
   tab.click("Paint")
   tab.click("Undo")
@@ -121,13 +118,14 @@ test "habits of her own are called Pinned on the right, but You in the notebook,
   go_to_year(tab, 300)
   expect names(tab) == ["Hasty", "Pinned"]
   expect tab.texts(css(".comparison tbody tr"))[6..] == ["Body oil 55% 41%"]
-  expect notebook(tab).map(row => row[1])
+  expect fetch_notes(tab).map(note => note.painter)
     == ["Hasty", "You 25%, 25 µm and a month; 41%, 90 µm and a week; 28% and 50 µm"]
 }
 
 test "a comparison comes and goes at the same age, and a new picture starts both again" {
   set_time_limit(15m)
   tab = open_plainly()
+  tab.click("Picoliters")
   go_to_year(tab, 100)
   tab.type("Compare with", "Reckless")
   wait(20ms)
@@ -138,7 +136,7 @@ test "a comparison comes and goes at the same age, and a new picture starts both
 
   compare_with(tab, "Nobody")
   expect age_shown(tab) == "100 years" and is_paused(tab) and names(tab).is_empty()
-  expect oil_shown(tab).size == 4 and oil_shown(tab)[0] == 1_129_813_335
+  expect picoliters_shown(tab).size == 4 and picoliters_shown(tab)[0] == 1_129_813_335
 
   tab.type("Compare with", "Reckless")
   tab.click("Lemons")
@@ -173,10 +171,10 @@ test "a painting and its twin are noted once, however often they're aged" {
   compare_with(tab, "Hasty")
   expect tab.is_visible("The habits are the same.") and column(tab, 1).size == 6
   go_to_year(tab, 300)
-  expect notebook(tab).size == 1
+  expect fetch_notes(tab).size == 1
 
   for painter in ["Careful", "Hasty"] { imitate(tab, painter) }
   expect age_shown(tab) == "0 days"
   go_to_year(tab, 300)
-  expect notebook(tab).size == 1
+  expect fetch_notes(tab).size == 1
 }

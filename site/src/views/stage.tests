@@ -1,18 +1,13 @@
 import test_tabs { BrowserTab, css, wait }
 import ../visitor {
-  finding, go_to_year, laptop, oil_brushed_on, oil_shown, open_phone, open_plainly, open_undrawn,
-  pixel_at, point, tap,
+  fetch_oil_brushed_on, finding, go_to_year, laptop, layers_listed, open_phone, open_plainly,
+  open_undrawn, picoliters_shown, pixel_at, point, section_said, tap,
 }
 
 with test_tabs
 
 fn press_keys(tab: BrowserTab, key: Str, times: Int = 1) {
   for _ in 0..times { tab.press_in(css("#painting"), key) }
-}
-
-fn layers_listed(tab: BrowserTab) -> List<Text> {
-  wait(125ms)
-  tab.texts(css(".strata li > :first-child"))
 }
 
 test "the keyboard alone can paint a stroke, and cut a section through it" {
@@ -22,12 +17,15 @@ test "the keyboard alone can paint a stroke, and cut a section through it" {
   press_keys(tab, "shift+right", times: 5)
   tab.press_in("Age it 300 years", "enter")
   wait(125ms)
-  expect oil_shown(tab)[3] > 0
+  tab.press_in("Picoliters", "enter")
+  expect picoliters_shown(tab)[3] > 0
 
   // From (148, 23), where the cross-section begins, to (104, 67).
   for key in ["left", "down"] { press_keys(tab, key, times: 11) }
+  wait(125ms)
   expect layers_listed(tab) == ["Underpainting"]
   press_keys(tab, "up", times: 3)
+  wait(125ms)
   expect layers_listed(tab).is_empty() and finding(tab) == "Bare canvas."
 }
 
@@ -42,13 +40,13 @@ test "keys paint what the mouse does along the same path, and nothing while Shif
     tab.pointer_down()
     point(tab, 88.0 + 5.0 * dx, 66.0 + 5.0 * dy)
     tab.pointer_up()
-    by_mouse = oil_brushed_on(tab)
+    by_mouse = fetch_oil_brushed_on(tab)
     tab.click("Undo")
 
     press_keys(tab, key, times: 2)
     press_keys(tab, "shift+{key}", times: 3)
     press_keys(tab, key, times: 2)
-    expect oil_brushed_on(tab) == by_mouse > 0
+    expect fetch_oil_brushed_on(tab) == by_mouse > 0
     tab.click("Undo")
     expect tab.is_disabled("Scrape this layer")
   }
@@ -70,12 +68,14 @@ test "keys reach the picture's corners in a close view, which follows them" {
     (["left", "down"], "Body", 60.0, 265.0),
   ] {
     for key in keys { press_keys(tab, key, times: 90) }
+    wait(125ms)
     expect layers_listed(tab) == [layer]
 
     // That corner of the view now shows that corner of the picture.
     tab.point_at(css("#painting"), x, y)
     tab.pointer_down()
     tab.pointer_up()
+    wait(125ms)
     expect layers_listed(tab) == [layer]
   }
 }
@@ -86,24 +86,19 @@ test "a stroke by keys ends when the mouse moves, or the canvas loses the focus"
   tab.click("Blank")
   point(tab, 60.0, 60.0)
   press_keys(tab, "shift+right")
-  one_step = oil_brushed_on(tab)
+  one_step = fetch_oil_brushed_on(tab)
   tab.click("Undo")
 
   point(tab, 60.0, 60.0)
   press_keys(tab, "shift+right")
   point(tab, 20.0, 20.0)
-  expect oil_brushed_on(tab) == one_step
+  expect fetch_oil_brushed_on(tab) == one_step
 
   press_keys(tab, "shift+down")
   tab.focus("Width")
   press_keys(tab, "shift+down")
   for _ in 0..2 { tab.click("Undo") }
-  expect oil_brushed_on(tab) == one_step
-}
-
-fn section_said(tab: BrowserTab) -> List<Text> {
-  wait(125ms)
-  tab.texts(css(".strata li, .finding, .figures"))
+  expect fetch_oil_brushed_on(tab) == one_step
 }
 
 test "an arrow steps from where the cross-section began or was clicked, and not from the mouse" {

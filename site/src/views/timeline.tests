@@ -1,7 +1,7 @@
 import test_tabs { BrowserTab, css, wait }
 import ../visitor {
-  age_shown, ask_for_year, finding, go_to_year, is_paused, let_it_arrive, oil_shown, open_plainly,
-  progress,
+  age_shown, ask_for_year, finding, go_to_year, is_paused, let_it_arrive, open_plainly,
+  picoliters_shown, progress,
 }
 
 with test_tabs
@@ -11,6 +11,7 @@ const slider = "Three centuries"
 test "a year pauses at its first step, forward or back, and Play goes on from there" {
   set_time_limit(15m)
   tab = open_plainly()
+  tab.click("Picoliters")
   for year in [30, 100, 30] {
     go_to_year(tab, year)
     wait(1s)
@@ -18,7 +19,7 @@ test "a year pauses at its first step, forward or back, and Play goes on from th
   }
 
   expect tab.value(slider) == "621" and tab.attribute(slider, "aria-valuetext") == "30 years"
-  expect oil_shown(tab)[..3] == [1_233_275_886, 98_862_134, 285_919_064]
+  expect picoliters_shown(tab)[..3] == [1_233_275_886, 98_862_134, 285_919_064]
   tab.click("Play")
   wait(1s)
   expect 630 < (tab.value(slider).to_int() else never) <= 645
@@ -42,18 +43,21 @@ test "anything but a year from 0 to 300 is refused, and time goes on as it was" 
 test "the latest request wins, and the page answers at its old age meanwhile" {
   set_time_limit(15m)
   tab = open_plainly()
+  tab.click("Picoliters")
   go_to_year(tab, 1)
-  (oil, words) = (oil_shown(tab), finding(tab))
+  (oil, words) = (picoliters_shown(tab), finding(tab))
   ask_for_year(tab, "300")
   wait(100ms)
   tab.press_in(css("#painting"), "down")
   wait(10ms)
   expect progress(tab) == "Getting to 300 years…" and finding(tab) != words
-  expect age_shown(tab) == "12 months" and oil_shown(tab) == oil
+  expect age_shown(tab) == "12 months" and picoliters_shown(tab) == oil
 
   go_to_year(tab, 10)
   wait(2s)
-  expect age_shown(tab) == "10 years" and is_paused(tab) and oil_shown(tab)[0] == 1_298_045_865
+  expect age_shown(tab) == "10 years"
+    and is_paused(tab)
+    and picoliters_shown(tab)[0] == 1_298_045_865
   tab.click("Notebook")
   expect tab.is_visible("Each painting is noted here when it's 300 years old.")
 }
@@ -71,14 +75,15 @@ test "a new start, or a new picture, overrules a year that's still on its way" {
 test "each arrow key moves one step, however quickly they come" {
   set_time_limit(15m)
   tab = open_plainly()
+  tab.click("Picoliters")
   tab.type(slider, "100")
   let_it_arrive(tab)
-  oil = oil_shown(tab)
+  oil = picoliters_shown(tab)
   for (key, step) in [("left", "97"), ("right", "100")] {
     for _ in 0..3 { tab.press_in(slider, key) }
     let_it_arrive(tab)
     expect tab.value(slider) == step and is_paused(tab)
-    expect (oil_shown(tab) == oil) == (step == "100")
+    expect (picoliters_shown(tab) == oil) == (step == "100")
   }
 }
 
