@@ -1,6 +1,9 @@
 import test_tabs { BrowserTab, css, wait }
 import ./picture { Richness }
-import ./visitor { age_shown, fetch_oil_brushed_on, open_plainly, open_undrawn, point, tap }
+import ./visitor {
+  age_shown, fetch_oil_brushed_on, finding, open_plainly, open_undrawn, picoliters_shown, point,
+  tap,
+}
 
 with test_tabs
 
@@ -21,6 +24,17 @@ fn is_untouched(tab: BrowserTab) -> Bool {
   is_aged = age_shown(tab) != "0 days"
   tab.click("Paint")
   has_no_steps and is_aged
+}
+
+test "a look at the easel stops time, but doesn't turn it back" {
+  set_time_limit(15m)
+  tab = open_plainly()
+  wait(3s)
+  before = age_shown(tab)
+  tab.click("Paint")
+  wait(3s)
+  tab.click("Age")
+  expect age_shown(tab) == before
 }
 
 test "a click on the wall leaves the picture as old as it was" {
@@ -114,6 +128,24 @@ test "fingers paint just when one of them taps or slides by itself" {
 fn paint_stroke(tab: BrowserTab) {
   tab.press_in(css("#painting"), "down")
   tab.press_in(css("#painting"), "shift+right")
+}
+
+test "a blank canvas goes to the easel and has no oil, and Undo brings the picture back" {
+  set_time_limit(15m)
+  tab = open_plainly()
+  tab.click("Picoliters")
+  before = picoliters_shown(tab)[3]
+  tab.click("Blank")
+  expect tab.is_checked("Underpainting") and tab.is_disabled("Scrape this layer")
+  tab.click("Age")
+  wait(250ms)
+  expect picoliters_shown(tab) == [0, 0, 0, 0] and finding(tab) == "Bare canvas."
+
+  tab.click("Paint")
+  tab.click("Undo")
+  tab.click("Age")
+  wait(250ms)
+  expect picoliters_shown(tab)[3] == before and tab.attribute("Estuary", "aria-pressed") == "true"
 }
 
 test "her own habits can be brought back after she tries a painter's" {

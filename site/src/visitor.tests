@@ -128,6 +128,12 @@ pub fn compare_with(tab: BrowserTab, choice: Str) {
 
 // ## The cross-section
 
+// Clicks a place, and lets its cross-section be drawn.
+pub fn inspect_at(tab: BrowserTab, x: F64, y: F64) {
+  tap(tab, x, y)
+  let_pass(tab, 0s)
+}
+
 pub fn finding(tab: BrowserTab) -> Text { tab.texts(css(".finding strong")).join("") }
 
 // The layers' names, from the top down.

@@ -1,7 +1,8 @@
 import test_tabs { BrowserTab, css, wait }
+import ../swatches
 import ../visitor {
   age_shown, ask_for_year, compare_with, fetch_notes, go_to_year, is_paused, laptop, let_it_arrive,
-  oil_lines, open_phone, open_plainly, open_undrawn, progress,
+  oil_lines, open_phone, open_plainly, open_undrawn, picoliters_shown, progress,
 }
 
 with test_tabs
@@ -141,4 +142,29 @@ test "a finger chooses the unit on a phone, where it all fits" {
     expect chosen(tab) == choice.label
     expect not tab.overflows_horizontally(css("html, .account, .account *"))
   }
+}
+
+// ## The ledger's figures
+
+test "the oil on the page adds up, as it leaves the paint for the air" {
+  set_time_limit(15m)
+  tab = open_plainly()
+  tab.click("Picoliters")
+  [paint, canvas, air, poured] = picoliters_shown(tab) else never
+  expect paint + canvas + air == poured and paint > air > canvas > 0
+
+  wait(3s)
+  [later_paint, later_canvas, later_air, still_poured] = picoliters_shown(tab) else never
+  expect later_paint + later_canvas + later_air == still_poured == poured
+  expect later_paint < paint and later_air > air
+}
+
+test "each figure for oil is the ledger's, beside its own name" {
+  set_time_limit(15m)
+  tab = open_plainly()
+  tab.click("Picoliters")
+  expect tab.texts(css(".account dt"))
+    == ["In the paint", "Soaked into the canvas", "Lost to the air", "Brushed on"]
+  tally = swatches.painted(:estuary, :hasty).strata.oil.tally()
+  expect picoliters_shown(tab) == [tally.paint, tally.canvas, tally.air, tally.poured]
 }

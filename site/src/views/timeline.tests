@@ -8,6 +8,22 @@ with test_tabs
 
 const slider = "Three centuries"
 
+test "time can be paused, slowed and started again" {
+  set_time_limit(15m)
+  tab = open_plainly()
+  wait(3s)
+  tab.click("Pause")
+  paused_at = age_shown(tab)
+  wait(2s)
+  expect age_shown(tab) == paused_at and paused_at != "0 days"
+
+  tab.click("Slow")
+  tab.click("Start again")
+  expect age_shown(tab) == "0 days"
+  wait(3s)
+  expect age_shown(tab) == "2 days"
+}
+
 test "a year pauses at its first step, forward or back, and Play goes on from there" {
   set_time_limit(15m)
   tab = open_plainly()
