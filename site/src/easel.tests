@@ -1,8 +1,8 @@
 import test_tabs { BrowserTab, css, wait }
 import ./picture { Richness }
 import ./visitor {
-  age_shown, fetch_oil_brushed_on, finding, open_plainly, open_undrawn, picoliters_shown, point,
-  tap,
+  age_shown, fetch_oil_brushed_on, finding, go_to_year, laptop, open_plainly, open_undrawn,
+  picoliters_shown, point, tap,
 }
 
 with test_tabs
@@ -44,6 +44,21 @@ test "a click on the wall leaves the picture as old as it was" {
   expect is_untouched(tab)
   tap(tab, 13.0, 80.0)
   expect not is_untouched(tab)
+}
+
+test "the right button doesn't paint, and leaves the picture as old as it was" {
+  set_time_limit(15m)
+  tab = open_undrawn(screen: laptop)
+  tab.click("Blank")
+  tap(tab, 88.0, 66.0)
+  tab.click("Age")
+  go_to_year(tab, 300)
+  tab.click("Paint")
+  point(tab, 40.0, 40.0)
+  tab.right_click(css("#painting"))
+  tab.click("Age")
+  wait(125ms)
+  expect age_shown(tab) == "300 years"
 }
 
 // The brush is 8 mm wide, and the picture is 176 by 132. The misses come first, while it has an

@@ -1,6 +1,7 @@
 import test_tabs { BrowserTab, css, wait }
 import ../visitor {
-  Note, age_shown, fetch_notes, go_to_year, open_plainly, open_undrawn, picoliters_shown, tap,
+  Note, age_shown, fetch_notes, go_to_year, is_paused, open_plainly, open_undrawn, picoliters_shown,
+  tap,
 }
 
 with test_tabs
@@ -24,6 +25,18 @@ test "a change of habits shows in the layers, and starts the painting again" {
   tab.click("Age it 300 years")
   wait(125ms)
   expect age_shown(tab) == "0 days" and picoliters_shown(tab)[3] < hasty_oil / 3
+}
+
+test "choosing the painter who's already chosen starts again, but is no step for Undo" {
+  set_time_limit(15m)
+  tab = open_plainly()
+  go_to_year(tab, 100)
+  tab.click("Hasty")
+  expect age_shown(tab) == "0 days" and not is_paused(tab)
+  wait(1s)
+  expect age_shown(tab) != "0 days"
+  tab.click("Paint")
+  expect tab.is_disabled("Undo")
 }
 
 // ## Waits

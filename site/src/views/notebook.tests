@@ -1,5 +1,7 @@
 import test_tabs { css, wait }
-import ../visitor { age_shown, fetch_notes, open_plainly, picoliters_shown }
+import ../visitor {
+  age_shown, fetch_notes, go_to_year, notes_shown, open_plainly, picoliters_shown,
+}
 
 with test_tabs
 
@@ -66,4 +68,22 @@ test "a careful painter's estuary lasts 35 years, and then cracks from old age" 
   expect (note.first_crack, note.cracks, note.width) == ("35 years", "16.7 m", "29 µm")
   [paint, canvas, air, poured] = picoliters_shown(tab) else never
   expect paint + canvas + air == poured == 833_693_488
+}
+
+test "a click on Width sorts the notebook by it, and another click reverses that" {
+  set_time_limit(15m)
+  tab = open_plainly()
+  for painter in ["Hasty", "Careful", "Reckless"] {
+    tab.click(painter)
+    go_to_year(tab, 300)
+  }
+
+  tab.click("Notebook")
+  [hasty, careful, reckless] = notes_shown(tab) else never
+  expect [hasty, careful, reckless].map(note => (note.painter, note.width))
+    == [("Hasty", "51 µm"), ("Careful", "29 µm"), ("Reckless", "109 µm")]
+  tab.click("Width")
+  expect notes_shown(tab) == [careful, hasty, reckless]
+  tab.click("Width")
+  expect notes_shown(tab) == [reckless, hasty, careful]
 }

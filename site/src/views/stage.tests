@@ -238,3 +238,42 @@ test "wherever the lamp is left, and however the phone is turned, it's clear of 
     }
   }
 }
+
+// ## What leaves the cross-section alone
+
+test "an arrow with Ctrl or Alt, the lamp's arrows and a drag of the view don't move it" {
+  set_time_limit(15m)
+  tab = open_undrawn(screen: laptop)
+  go_to_year(tab, 100)
+  tap(tab, 148.0, 23.0)
+  clicked = section_said(tab)
+  expect finding(tab) == "Lean over fat, after 19 days."
+  for key in ["ctrl+right", "alt+down"] {
+    press_keys(tab, key)
+    expect section_said(tab) == clicked
+  }
+
+  press_keys(tab, "right")
+  stepped = section_said(tab)
+  expect finding(tab) == "Lean over fat, after 18 days."
+
+  drag_lamp(tab, pixel_at(tab, 88.0, 66.0), false)
+  (x, y) = middle_of(tab, "Lamp")
+  for key in ["right", "right", "down"] { tab.press_in("Lamp", key) }
+  (new_x, new_y) = middle_of(tab, "Lamp")
+  expect ((new_x - x).round(), (new_y - y).round()) == (60.0, 30.0)
+  expect section_said(tab) == stepped
+
+  for _ in 0..2 { tab.click("Zoom in") }
+  point(tab, 40.0, 40.0)
+  tab.pointer_down()
+  point(tab, 70.0, 55.0)
+  tab.pointer_up()
+  expect section_said(tab) == stepped
+
+  tab.click("Show all")
+  expect tab.is_disabled("Zoom out")
+  tap(tab, 148.0, 23.0)
+  expect finding(tab) == "Lean over fat, after 19 days."
+  expect tab.texts(css(".figures")) == ["A strain of 1.3168% exceeded its strength of 1.2974%."]
+}
