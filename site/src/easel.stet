@@ -4,7 +4,7 @@ import extra/undo as versions
 import ./brush { Brush, Stroke }
 import ./engine
 import ./habits { Manner }
-import ./picture { Dab, Habit, Layer }
+import ./picture { Dab, Habit }
 import ./strata { Tier }
 import ./subjects/catalog { Subject }
 
@@ -20,8 +20,6 @@ fn Picture.of(subject: Subject) -> Picture { Picture { subject, dabs: engine.pai
 
 // All that a painting is made from, and all that Undo brings back.
 pub data Work { picture: Picture, habits: [Habit; 3] }
-
-pub fn Work.layers(self) -> List<Layer> { picture.layers(@picture.dabs, @habits) }
 
 pub var mode = Mode.age
 pub var tier = Tier.finish
@@ -60,7 +58,7 @@ pub live manner = Manner.of(@habits)
 // At the easel, the layers above the one in hand haven't been painted yet.
 pub live layers_showing = if @mode == :paint { Int(@tier) + 1 } else { Tier.all.size }
 
-pub fn current_work() -> Work { Work { picture: @picture, habits: @habits } }
+fn current_work() -> Work { Work { picture: @picture, habits: @habits } }
 
 pub fn set_mode(chosen: Mode) { (@mode, @tier_being_set) = (chosen, none) }
 

@@ -8,14 +8,14 @@ import extra/gestures
 import extra/zoomable/buttons { Buttons }
 import ../device
 import ../draw/marker { Marker }
-import ../draw/scene { Scene, Shot }
+import ../draw/scene { Shot }
 import ../easel
 import ../gallery
 import ../halves { Half }
-import ../picture { Habit }
 import ../support
 import ../viewpoint { Viewpoint, closest }
 import ./divider { Divider }
+import ./scenes { Scenes }
 
 var screen: HTMLCanvasElement? = none
 var viewpoint = Viewpoint.new()
@@ -32,12 +32,11 @@ task show {
   run while device.has_gpu == true and @screen is some(canvas)
 
   graphics.resize_to_display(canvas)
-  var scene = Scene.new(canvas), seen = Seen {}, rival: Rival? = none
+  var scenes = Scenes.new(canvas)
   start = await Window.next_frame()
   loop {
     now = await Window.next_frame()
-    catch_up(edit scene, edit seen)
-    follow_rival(edit rival, scene)
+    scenes.catch_up()
     graphics.resize_to_display(canvas)
     window_size = vec2(F32(canvas.client_width), F32(canvas.client_height))
     @viewpoint.update(window_size, (now - start) / 1000.0)
@@ -46,70 +45,7 @@ task show {
       @viewpoint.set_buttons(vec2(F32(right - buttons.x), F32(bottom - buttons.y)))
     }
 
-    if rival is some(other) {
-      markers = (marker_on(:left), marker_on(:right))
-      scene.draw_beside(other.scene, divider.share, canvas, shot(), markers)
-    } else {
-      scene.draw(canvas, shot(), marker_on(:left))
-    }
-  }
-}
-
-// What the scene was last told about.
-data Seen {
-  repaints: Int? = none,
-  layers: Int = 0,
-  dabs: Size = 0,
-  paintings: Int = 0,
-  reports: Int = 0,
-}
-
-fn catch_up(edit scene: Scene, edit seen: Seen) {
-  in_hand = Int(easel.tier)
-  if seen.repaints != easel.repaints or seen.layers != easel.layers_showing {
-    scene.brushwork.repaint(easel.current_work().layers()[..easel.layers_showing])
-  } else if seen.dabs < easel.dabs_in_hand {
-    scene.brushwork.add(
-      easel.picture.dabs[in_hand][seen.dabs..],
-      in_hand,
-      easel.habits[in_hand].thickness,
-    )
-  }
-
-  if seen.paintings != gallery.painting_count { scene.set_undercoats(gallery.undercoats) }
-  if seen.reports != gallery.report_count and gallery.shown is some(shown) {
-    scene.set_survey(shown.left.survey)
-  }
-
-  seen = Seen {
-    repaints: easel.repaints,
-    layers: easel.layers_showing,
-    dabs: easel.dabs_in_hand,
-    paintings: gallery.painting_count,
-    reports: gallery.report_count,
-  }
-}
-
-// The right side's scene, and what it was last told about. It has brushwork of its own, since
-// deeper paint stands higher.
-data Rival { scene: Scene, habits: [Habit; 3], painting: Int, report: Int? = none }
-
-fn follow_rival(edit rival: Rival?, hers: Scene) {
-  right = (if easel.mode == :age { gallery.shown?.right } else { none }) else {
-    rival = none
-    return
-  }
-
-  if rival?.habits != right.habits or rival?.painting != gallery.painting_count {
-    scene = hers.companion()
-    scene.brushwork.repaint(picture.layers(easel.picture.dabs, right.habits))
-    scene.set_undercoats(gallery.undercoats)
-    rival = Rival { scene, habits: right.habits, painting: gallery.painting_count }
-  }
-
-  if edit rival is some(other) and other.report != gallery.report_count {
-    other.scene.set_survey(right.survey)
-    other.report = gallery.report_count
+    scenes.draw(canvas, shot(), marker_on)
   }
 }
 
