@@ -1,5 +1,5 @@
-// Which part of the wall the viewer is looking at, and where her lamp is.
-import shading { Camera2d, Vec2, direction, sin, vec2 }
+// Which part of the wall the viewer is looking at.
+import shading { Camera2d, Vec2, vec2 }
 import extra/gestures { Motion }
 import extra/zoomable/zoom { Extent, Zoom }
 import ./support
@@ -9,28 +9,12 @@ const surround: F32 = 15
 const whole = support.size + 2 * surround
 pub const closest = 7.0
 
-// The lamp's middle keeps this many pixels from the zoom buttons, and from the bottom of the view,
-// which the slider overlaps.
-const lamp_room: F32 = 30
-
-// `window` is the view's size in pixels, and `buttons` is how much of its bottom right corner the
-// zoom buttons take. `lamp` runs from (0, 0) to (1, 1) across it, and is none until the viewer has
-// put the lamp somewhere.
-pub type Viewpoint {
-  pub readonly zoom: Zoom = Zoom.new(),
-  pub readonly window: Vec2 = vec2(1, 1),
-  buttons: Vec2 = Vec2.zero(),
-  lamp: Vec2? = none,
-  seconds: F64 = 0.0,
-}
+// `window` is the view's size in pixels.
+pub type Viewpoint { pub readonly zoom: Zoom = Zoom.new(), pub readonly window: Vec2 = vec2(1, 1) }
 
 pub fn Viewpoint.new() -> Viewpoint { Viewpoint {} }
 
-pub fn Viewpoint.update(edit self, window: Vec2, seconds: F64) {
-  (@window, @seconds) = (window.max(vec2(1, 1)), seconds)
-}
-
-pub fn Viewpoint.set_buttons(edit self, size: Vec2) { @buttons = size }
+pub fn Viewpoint.resize(edit self, window: Vec2) { @window = window.max(vec2(1, 1)) }
 
 fn Viewpoint.extents(self) -> (Extent, Extent) {
   fitted = whole * min(@window.x / whole.x, @window.y / whole.y)
@@ -76,23 +60,4 @@ pub fn Viewpoint.reach(self) -> F32 { max(@fingertip(), 1.25) }
 pub fn Viewpoint.camera(self) -> Camera2d {
   top_left = @place_under(0.0, 0.0)
   Camera2d { top_left, size: @place_under(@window.x, @window.y) - top_left }
-}
-
-// Left to itself, the lamp swings slowly between the left side and the top.
-pub fn Viewpoint.lamp_place(self) -> Vec2 {
-  if @lamp is some(place) { return @clear_of_controls(place) }
-  heading = direction(-2.45 + sin(F32(@seconds / 11.0)) * 0.75)
-  heading / heading.max_abs_component() * 0.46 + 0.5
-}
-
-// The nearest place where the lamp is clear of the controls. That changes with the window's size.
-fn Viewpoint.clear_of_controls(self, place: Vec2) -> Vec2 {
-  corner = (@window - @buttons - lamp_room) / @window
-  left = vec2(min(place.x, corner.x), min(place.y, 1 - lamp_room / @window.y))
-  above = vec2(place.x, min(place.y, corner.y))
-  [left, above].min_by(clear => ((clear - place) * @window).length()) else never
-}
-
-pub fn Viewpoint.move_lamp(edit self, pixels: Vec2) {
-  @lamp = (@lamp_place() + pixels / @window).max(vec2(0.02, 0.02)).min(vec2(0.98, 0.98))
 }

@@ -1,6 +1,6 @@
 fn wide_view() -> Viewpoint {
   var viewpoint = Viewpoint.new()
-  viewpoint.update(vec2(1000, 324), 0.0)
+  viewpoint.resize(vec2(1000, 324))
   viewpoint
 }
 
@@ -28,15 +28,4 @@ test "any place on the picture can be brought into sight, at any zoom" (x: Perce
   share = (place - viewpoint.camera().top_left) / size
   expect 0.04 < share.x < 0.96 and 0.04 < share.y < 0.96
   expect (viewpoint.camera().size - size).length() < 0.01
-}
-
-test "the lamp swings until it's moved, and can't be dragged out of sight" {
-  var viewpoint = wide_view()
-  start = viewpoint.lamp_place()
-  viewpoint.update(vec2(1000, 324), 10.0)
-  expect viewpoint.lamp_place().x > start.x + 0.1
-
-  viewpoint.move_lamp(vec2(5000, -5000))
-  viewpoint.update(vec2(1000, 324), 20.0)
-  expect viewpoint.lamp_place() == vec2(0.98, 0.02)
 }

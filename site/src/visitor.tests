@@ -101,6 +101,28 @@ pub fn roughness(colors: [TestColor]) -> Int {
   List.filled_by(colors.size - 1, k => (colors[k + 1].g - colors[k].g).abs()).max() else 0
 }
 
+// ## The lamp
+
+// In pixels from the view's top left corner.
+pub fn middle_of(tab: BrowserTab, target: Str) -> (F64, F64) {
+  (box, view) = (tab.bounding_box(target), tab.bounding_box(css("#painting")))
+  (box.x + box.width / 2.0 - view.x, box.y + box.height / 2.0 - view.y)
+}
+
+// It's held by its middle, and the step fails if something else is there.
+pub fn drag_lamp(tab: BrowserTab, to: (F64, F64), by_finger: Bool) {
+  if by_finger {
+    tab.finger_down("Lamp", 19.0, 19.0)
+    tab.finger_move(css("#painting"), to.0, to.1)
+    tab.finger_up()
+  } else {
+    tab.point_at("Lamp", 19.0, 19.0)
+    tab.pointer_down()
+    tab.point_at(css("#painting"), to.0, to.1)
+    tab.pointer_up()
+  }
+}
+
 // ## Time
 
 pub fn age_shown(tab: BrowserTab) -> Text { tab.texts(css(".age")).join("") }

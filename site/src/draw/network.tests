@@ -112,7 +112,7 @@ fn gaping_patch() -> Painting {
 test "a click on any part of a drawn crack finds one, in the closest view on the largest screen" {
   set_time_limit(4m)
   var view = Viewpoint.new()
-  view.update(vec2(7680, 4320), 0.0)
+  view.resize(vec2(7680, 4320))
   view.magnify(viewpoint.closest)
 
   painting = if each(true, false) { cracked_strips() } else { gaping_patch() }

@@ -1,8 +1,6 @@
 // The canvas that the painting is drawn on, with its lamp.
 import browser
 import graphics
-import icons { Icon }
-import page
 import shading { Vec2, vec2 }
 import extra/gestures
 import extra/zoomable/buttons { Buttons }
@@ -15,6 +13,7 @@ import ../halves { Half }
 import ../support
 import ../viewpoint { Viewpoint, closest }
 import ./divider { Divider }
+import ./lamp_handle { LampHandle }
 import ./scenes { Scenes }
 
 var screen: HTMLCanvasElement? = none
@@ -38,13 +37,8 @@ task show {
     now = await Window.next_frame()
     scenes.catch_up()
     graphics.resize_to_display(canvas)
-    window_size = vec2(F32(canvas.client_width), F32(canvas.client_height))
-    @viewpoint.update(window_size, (now - start) / 1000.0)
-    if page.rect(".stage") is some(stage) and page.rect(".zoomable-buttons") is some(buttons) {
-      (right, bottom) = (stage.x + stage.width, stage.y + stage.height)
-      @viewpoint.set_buttons(vec2(F32(right - buttons.x), F32(bottom - buttons.y)))
-    }
-
+    @viewpoint.resize(vec2(F32(canvas.client_width), F32(canvas.client_height)))
+    lamp_handle.update(@viewpoint.window, (now - start) / 1000.0)
     scenes.draw(canvas, shot(), marker_on)
   }
 }
@@ -52,7 +46,7 @@ task show {
 fn shot() -> Shot {
   Shot {
     camera: @viewpoint.camera(),
-    lamp: @viewpoint.lamp_place(),
+    lamp: lamp_handle.place,
     lens: if easel.mode == :paint {
       :when_new
     } else {
@@ -193,7 +187,7 @@ pub view Stage() {
           on.turn={turn_wheel(value)}
         />
       }
-      <Lamp/>
+      <LampHandle/>
       <Buttons
         can_zoom_in={@scale < closest}
         can_zoom_out={@scale > 1.0}
@@ -201,27 +195,4 @@ pub view Stage() {
       />
     }
   </div>
-}
-
-view Lamp() {
-  var is_held = false
-  live place = @viewpoint.lamp_place() * 100
-
-  <button
-    class="lamp plain"
-    aria-label="Lamp"
-    title="Drag the lamp, or move it with the arrow keys"
-    style.left="{@place.x}%"
-    style.top="{@place.y}%"
-    on.pointerdown={@is_held = true}
-    on.pointermove={if @is_held { @viewpoint.move_lamp(vec2(F32(event.dx), F32(event.dy))) }}
-    on.pointerup={@is_held = false}
-    on.pointercancel={@is_held = false}
-    on.keydown.left.prevent={@viewpoint.move_lamp(vec2(-30, 0))}
-    on.keydown.right.prevent={@viewpoint.move_lamp(vec2(30, 0))}
-    on.keydown.up.prevent={@viewpoint.move_lamp(vec2(0, -30))}
-    on.keydown.down.prevent={@viewpoint.move_lamp(vec2(0, 30))}
-  >
-    <Icon name={icons.lightbulb}/>
-  </button>
 }

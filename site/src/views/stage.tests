@@ -1,7 +1,7 @@
 import test_tabs { BrowserTab, css, wait }
 import ../visitor {
-  fetch_oil_brushed_on, finding, go_to_year, laptop, layers_listed, open_phone, open_plainly,
-  open_undrawn, picoliters_shown, pixel_at, point, section_said, tap,
+  drag_lamp, fetch_oil_brushed_on, finding, go_to_year, laptop, layers_listed, middle_of,
+  open_plainly, open_undrawn, picoliters_shown, pixel_at, point, section_said, tap,
 }
 
 with test_tabs
@@ -162,79 +162,6 @@ test "however a place was chosen and whatever came between, an arrow is one step
       stepped = section_said(tab)
       tap(tab, x + dx, y + dy)
       expect section_said(tab) == stepped and stepped != chosen
-    }
-  }
-}
-
-// ## The lamp
-
-const zoom_buttons = ["Zoom in", "Zoom out", "Show all"]
-
-// In pixels from the view's top left corner.
-fn middle_of(tab: BrowserTab, target: Str) -> (F64, F64) {
-  (box, view) = (tab.bounding_box(target), tab.bounding_box(css("#painting")))
-  (box.x + box.width / 2.0 - view.x, box.y + box.height / 2.0 - view.y)
-}
-
-// It's held by its middle, and the step fails if something else is there.
-fn drag_lamp(tab: BrowserTab, to: (F64, F64), by_finger: Bool) {
-  if by_finger {
-    tab.finger_down("Lamp", 19.0, 19.0)
-    tab.finger_move(css("#painting"), to.0, to.1)
-    tab.finger_up()
-  } else {
-    tab.point_at("Lamp", 19.0, 19.0)
-    tab.pointer_down()
-    tab.point_at(css("#painting"), to.0, to.1)
-    tab.pointer_up()
-  }
-}
-
-fn expect_lamp_follows(tab: BrowserTab, by_finger: Bool) {
-  drag_lamp(tab, (90.0, 60.0), by_finger)
-  (x, y) = middle_of(tab, "Lamp")
-  expect (x - 90.0).abs() < 1.5 and (y - 60.0).abs() < 1.5
-}
-
-test "a lamp that's dropped on a zoom button or in a corner comes back, and the buttons work" {
-  set_time_limit(15m)
-  by_finger = each(false, true)
-  tab = if by_finger { open_phone(375, 667) } else { open_undrawn(screen: laptop) }
-  tab.click("Pause")
-  wait(125ms)
-  view = tab.bounding_box(css("#painting"))
-  (right, bottom) = (view.width - 1.0, view.height - 1.0)
-  corners = [(0.0, 0.0), (right, 0.0), (0.0, bottom), (right, bottom)]
-  for place in zoom_buttons.map(button => middle_of(tab, button)) + corners {
-    drag_lamp(tab, place, by_finger)
-    for button in zoom_buttons[..2] {
-      if by_finger { tab.tap(button) } else { tab.click(button) }
-      expect tab.is_enabled("Zoom out") == (button == "Zoom in")
-    }
-
-    expect_lamp_follows(tab, by_finger)
-  }
-}
-
-test "wherever the lamp is left, and however the phone is turned, it's clear of every control" {
-  set_time_limit(15m)
-  (width, height) = each((844, 390), (375, 667), (320, 568))
-  tab = open_phone(width, height)
-  tab.tap("Pause")
-  for across in [0.0, 0.6, 0.75, 0.9, 1.0] {
-    for down in [0.0, 0.8, 0.9, 1.0] {
-      view = tab.bounding_box(css("#painting"))
-      drag_lamp(tab, ((view.width - 1.0) * across, (view.height - 1.0) * down), false)
-      for (turned_width, turned_height) in [(height, width), (width, height)] {
-        tab.resize(turned_width, turned_height)
-        wait(125ms)
-        lamp = tab.bounding_box("Lamp")
-        controls = tab.bounding_boxes(css(".stage button:not(.lamp), .centuries"))
-        expect controls.size == 4 and not controls.any(control => control.overlaps(lamp))
-        tab.point_at("Lamp", 19.0, 19.0)
-      }
-
-      expect_lamp_follows(tab, false)
     }
   }
 }
