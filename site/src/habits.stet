@@ -1,8 +1,8 @@
 // Some painters to imitate, and a forecast of what a habit will do.
+import ./drying
 import ./lattice { Lattice }
-import ./painting
 import ./picture { Habit, Microns, Richness, Wait }
-import ./strata { Coat, Strata, hardness, micron }
+import ./strata { Coat, Spell, Strata, hardness, micron }
 
 pub table Manner | label: Str | summary: Str {
   careful        | "Careful"  | "Fat over lean, with half a year between the layers."
@@ -60,6 +60,6 @@ pub fn wetness_when_covered(chosen: Habit) -> Int {
   var sample = Strata.new(lattice)
   oil = chosen.thickness * micron * chosen.oil / 100
   sample.lay(1, only_cell, Coat { pigment: chosen.thickness * micron - oil }, oil)
-  painting.dry(edit sample, chosen.wait.days)
+  drying.dry(edit sample, Spell { days: chosen.wait.days })
   ((1.0 - hardness(sample.pool(1, only_cell))) * 100.0).round().to_int_clamped(0, 100)
 }

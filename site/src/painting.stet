@@ -2,11 +2,12 @@
 // and lets the film slide and split.
 import ./calendar { Step }
 import ./diagnosis { Diagnosis }
+import ./drying
 import ./film { Film, Paint, Seam, cracks_only_if_overstrained, keeps_cracks }
 import ./lattice { Lattice }
-import ./picture { Dab, Layer }
+import ./picture { Layer }
 import ./splitting
-import ./strata { Strata, everywhere }
+import ./strata { Spell, Strata }
 import ./wear { Core, Wear }
 
 // `painted` has the strata as they were on the first day. Copies of a painting share it.
@@ -38,8 +39,7 @@ pub type Painting {
     if crack.day < 3650.0 { crack.cause is not :old_age | :too_rich }
   }
 
-// Lays the layers in order. Each dries for its time just where a later one will cover it, and time
-// stands still elsewhere, so at every place the top layer is fresh at 0 days.
+// The painting at 0 days.
 pub fn Painting.new(lattice: Lattice, layers: [Layer]) -> Painting {
   claim result.strata.oil.poured == layers.sum(layer => layer.oil_held(lattice))
   claim result.step == 0 and result.film.cracks.is_empty()
@@ -54,23 +54,7 @@ pub fn Painting.new(lattice: Lattice, layers: [Layer]) -> Painting {
     )
   }
 
-  covers = layers.map(layer => layer.cover(lattice))
-
-  // Bare canvas keeps time with the nearest paint, whose oil wicks into it.
-  nearest_paint = lattice.nearest(cell => is_painted(covers, cell))
-  var strata = Strata.new(lattice)
-  for index, layer in layers {
-    for cell, found in covers[index] {
-      if found is some(dab) { layer.habit.lay(edit strata, index + 1, cell, dab) }
-    }
-
-    is_drying = nearest_paint.map(cell => {
-      covers[index][cell] is not none and is_painted(covers[index + 1..], cell)
-    })
-
-    dry(edit strata, layer.habit.wait.days, cell => is_drying[cell])
-  }
-
+  strata = drying.lay_and_dry(lattice, layers)
   cores = List.filled_by(lattice.size(), cell => Core.of(strata, cell))
   var painting = Painting {
     strata,
@@ -81,20 +65,6 @@ pub fn Painting.new(lattice: Lattice, layers: [Layer]) -> Painting {
 
   painting.wear_cells()
   painting
-}
-
-fn is_painted(covers: [List<Dab?>], cell: Size) -> Bool {
-  covers.any(cover => cover[cell] is not none)
-}
-
-// Each wait is twice as long as the one before, since fresh paint changes fastest.
-pub fn dry(edit strata: Strata, days: F64, is_drying: fn(Size) -> Bool = everywhere) {
-  var passed = 0.0
-  while passed < days {
-    wait = min(max(passed, 0.5), days - passed)
-    strata.wait(wait, is_drying)
-    passed += wait
-  }
 }
 
 pub fn Painting.day(self) -> F64 { calendar.day_of(@step) }
@@ -138,10 +108,10 @@ pub fn Painting.advance(edit self) {
 
   if @step == calendar.last_step { return }
   round = @step / 3 * 3
-  days = calendar.day_of(round + 3) - calendar.day_of(round)
+  spell = Spell { days: calendar.day_of(round + 3) - calendar.day_of(round) }
   match @step % 3 {
-    0 => @strata.seep(days)
-    1 => @strata.breathe(days)
+    0 => @strata.seep(spell)
+    1 => @strata.breathe(spell)
     else => @wear_cells()
   }
 

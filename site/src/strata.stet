@@ -150,34 +150,41 @@ pub fn Strata.lay(edit self, level: Level, cell: Size, coat: Coat, oil: Size) {
   @oil.pour(at, oil)
 }
 
-// The days pass only in the cells that `is_aging`. The rest stay just as they are.
-pub fn Strata.wait(edit self, days: F64, is_aging: fn(Size) -> Bool = everywhere) {
-  @seep(days, is_aging)
-  @breathe(days, is_aging)
+// ## Time
+
+// Some days, which pass in every cell unless `only_in` marks some. The rest stay just as they are.
+pub data Spell { days: F64, only_in: [Bool]? = none }
+
+inline fn Spell.passes_in(self, cell: Size) -> Bool {
+  marks = @only_in else return true
+  marks[cell]
 }
 
-pub fn everywhere(_: Size) -> Bool { true }
+pub fn Strata.age(edit self, spell: Spell) {
+  @seep(spell)
+  @breathe(spell)
+}
 
 // ## Seeping
 
-pub fn Strata.seep(edit self, days: F64, is_aging: fn(Size) -> Bool = everywhere) {
+pub fn Strata.seep(edit self, spell: Spell) {
   claim @oil.poured == old @oil.poured and @oil.air == old @oil.air
 
-  for level in 0..=top_level { @spread(level, days, is_aging) }
+  for level in 0..=top_level { @spread(level, spell) }
   for cell in 0..@lost.size {
-    if is_aging(cell) { @sink(cell, progress(days, days_to_sink)) }
+    if spell.passes_in(cell) { @sink(cell, progress(spell.days, days_to_sink)) }
   }
 }
 
 // Oil creeps sideways through one level.
-fn Strata.spread(edit self, level: Level, days: F64, is_aging: fn(Size) -> Bool) {
-  share = progress(days, if level == 0 { days_to_wick } else { days_to_spread })
+fn Strata.spread(edit self, level: Level, spell: Spell) {
+  share = progress(spell.days, if level == 0 { days_to_wick } else { days_to_spread })
   strides = Axis.all.map(axis => @lattice.stride(axis))
   for cell in 0..@lost.size {
     at = @index(level, cell)
-    if @coats[at].pigment == 0 or not is_aging(cell) { continue }
+    if @coats[at].pigment == 0 or not spell.passes_in(cell) { continue }
     for stride in strides {
-      if is_aging(cell + stride) { @even_out(at, at + stride, share) }
+      if spell.passes_in(cell + stride) { @even_out(at, at + stride, share) }
     }
   }
 }
@@ -210,20 +217,20 @@ inline fn Strata.even_out(edit self, one: Size, other: Size, share: F64) {
 
 // ## Air
 
-pub fn Strata.breathe(edit self, days: F64, is_aging: fn(Size) -> Bool = everywhere) {
+pub fn Strata.breathe(edit self, spell: Spell) {
   claim @oil.poured == old @oil.poured and @oil.air >= old @oil.air
 
   for cell in 0..@lost.size {
-    if not is_aging(cell) { continue }
-    wasting = progress(days, days_to_waste + 10.0 * @days_old[cell])
+    if not spell.passes_in(cell) { continue }
+    wasting = progress(spell.days, days_to_waste + 10.0 * @days_old[cell])
     var depth = 0.0
     for level in reverse 0..=top_level {
       if @coat(level, cell).pigment == 0 { continue }
-      @expose(level, cell, days, depth, wasting)
+      @expose(level, cell, spell.days, depth, wasting)
       depth += @thickness(level, cell)
     }
 
-    @days_old[cell] += days
+    @days_old[cell] += spell.days
   }
 }
 

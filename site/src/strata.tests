@@ -16,7 +16,7 @@ fn stack(oil_microns: [Size]) -> Strata {
 }
 
 fn after(take strata: Strata, days: Size) -> Strata {
-  for _ in 0..days { strata.wait(1.0) }
+  for _ in 0..days { strata.age(Spell { days: 1.0 }) }
   strata
 }
 
@@ -34,7 +34,7 @@ test "a lean coat draws oil from a rich one, whether that's above or below it" {
 test "oil seeps sideways from rich paint into lean" {
   var strata = stack([60])
   lay_at(edit strata, 1, middle + 1, 0)
-  strata.wait(1.0)
+  strata.age(Spell { days: 1.0 })
   expect strata.pool(1, middle + 1).total() > 0 and strata.pool(1, middle - 1).total() == 0
 }
 
@@ -54,7 +54,7 @@ test "all the oil is accounted for, however it's laid and however long it waits"
   waits: List<u16>,
 ) {
   var strata = stack(oil.map(amount => Size(amount)))
-  for days in waits { strata.wait(F64(days)) }
+  for days in waits { strata.age(Spell { days: F64(days) }) }
   tally = strata.oil.tally()
   expect tally.paint + tally.canvas + tally.air == oil.sum(amount => Int(amount) * micron)
   expect tally.air == strata.lost.sum()
@@ -88,7 +88,7 @@ fn expect_top_leads(coats: [Sample?], until: F64, is_seeping: Bool) {
   var strata = wet_stack(coats)
   top = (coats.find_last_where(coat => coat is not none) else return) + 1
   while hardness_at(strata, top) < until {
-    if is_seeping { strata.wait(1.0) } else { strata.breathe(1.0) }
+    if is_seeping { strata.age(Spell { days: 1.0 }) } else { strata.breathe(Spell { days: 1.0 }) }
     for level in 1..top { expect hardness_at(strata, top) > hardness_at(strata, level) }
   }
 }
@@ -107,7 +107,7 @@ test "in wet coats of one pigment the top hardens first, however deep and rich e
 // It's one long breath, since a day's hardening in buried bitumen is only a few picoliters.
 fn hardness_after_a_month(coats: [Sample?], level: Level) -> F64 {
   var strata = wet_stack(coats)
-  strata.breathe(30.0)
+  strata.breathe(Spell { days: 30.0 })
   hardness_at(strata, level)
 }
 
