@@ -20,7 +20,7 @@ const days_to_age = 10.0 * calendar.days_a_year
 pub data Reading { tier: Tier, stratum: Stratum }
 
 fn Reading.of(painted: Strata, level: Level, cell: Size) -> Reading {
-  Reading { tier: Tier.all[level - 1], stratum: painted.stratum(level, cell) }
+  Reading { tier: Tier.at(level), stratum: painted.stratum(level, cell) }
 }
 
 fn Reading.name(self) -> Text { @tier.label.lower_ascii() }
@@ -39,21 +39,21 @@ pub fn Reading.wetness(self) -> Text {
 pub data Diagnosis { day: F64, cause: Cause, cell: Size, top: Reading, soft: Reading?, shrink: F64 }
   where soft is not none or not cause.is_shallow
 
-spec fn Reading.level(self) -> Level { Int(@tier) + 1 }
-
 // Whether `top` is the highest layer that was painted in its cell, `soft` is the wettest under
 // that, and each has the figures that these strata give it.
 pub spec fn Diagnosis.is_true_of(self, painted: Strata) -> Bool {
   opaque
 
   @cell < painted.lattice.size()
-    and painted.coat(@top.level(), @cell).pigment > 0
-    and (every level in @top.level() + 1..=top_level { painted.coat(level, @cell).pigment == 0 })
-    and identical(@top.stratum, painted.stratum(@top.level(), @cell))
+    and painted.coat(@top.tier.level, @cell).pigment > 0
+    and (every level in 0..=top_level {
+      level <= @top.tier.level or painted.coat(level, @cell).pigment == 0
+    })
+    and identical(@top.stratum, painted.stratum(@top.tier.level, @cell))
     and match @soft {
-      some(soft) => painted.wettest_under(@top.level(), @cell) == soft.level()
-        and identical(soft.stratum, painted.stratum(soft.level(), @cell))
-      none => painted.wettest_under(@top.level(), @cell) is none
+      some(soft) => painted.wettest_under(@top.tier.level, @cell) == soft.tier.level
+        and identical(soft.stratum, painted.stratum(soft.tier.level, @cell))
+      none => painted.wettest_under(@top.tier.level, @cell) is none
     }
 }
 
@@ -63,7 +63,7 @@ pub spec fn Diagnosis.suits_wetness_in(self, painted: Strata) -> Bool {
   opaque
 
   soft = @soft else return true
-  pool = painted.pool(soft.level(), @cell)
+  pool = painted.pool(soft.tier.level, @cell)
   is_under_ten_percent = 100 * pool.wet < 10 * (pool.wet + pool.hard)
   match @cause {
     :lean_over_fat | :covered_too_soon => not is_under_ten_percent

@@ -1,7 +1,7 @@
 // What happens before 0 days: each layer is laid, and has its wait before the next one covers it.
 import ./lattice { Lattice }
 import ./picture { Dab, Layer }
-import ./strata { Spell, Strata }
+import ./strata { Spell, Strata, Tier }
 
 // A layer's wait passes just where a later one will cover it, and time stands still elsewhere. So
 // at every place the top layer is fresh at 0 days.
@@ -15,7 +15,7 @@ pub fn lay_and_dry(lattice: Lattice, layers: [Layer]) -> Strata {
   var strata = Strata.new(lattice)
   for index, layer in layers {
     for cell, found in covers[index] {
-      if found is some(dab) { layer.habit.lay(edit strata, index + 1, cell, dab) }
+      if found is some(dab) { layer.habit.lay(edit strata, Tier.all[index], cell, dab) }
     }
 
     only_in = nearest_paint.map(cell => gets_covered(covers[index..], cell))

@@ -58,7 +58,9 @@ test "each layer dries for just the time that was chosen, before the next covers
   for k, layer in layers {
     if layer.dabs.is_empty() { continue }
     for cell in 0..tiny.size() {
-      if tiny.is_inside(cell) { layer.habit.lay(edit by_hand, k + 1, cell, swatches.wash) }
+      if tiny.is_inside(cell) {
+        layer.habit.lay(edit by_hand, Tier.all[k], cell, swatches.wash)
+      }
     }
 
     if layers[k + 1..].all(later => later.dabs.is_empty()) { break }

@@ -56,7 +56,7 @@ pub live dabs_in_hand = @picture.dabs[Int(@tier)].size
 pub live manner = Manner.of(@habits)
 
 // At the easel, the layers above the one in hand haven't been painted yet.
-pub live layers_showing = if @mode == :paint { Int(@tier) + 1 } else { Tier.all.size }
+pub live top_showing = if @mode == :paint { @tier } else { Tier.finish }
 
 fn current_work() -> Work { Work { picture: @picture, habits: @habits } }
 

@@ -2,7 +2,7 @@
 import ./drying
 import ./lattice { Lattice }
 import ./picture { Habit, Microns, Richness, Wait }
-import ./strata { Coat, Spell, Strata, hardness, micron }
+import ./strata { Coat, Spell, Strata, Tier, hardness, micron }
 
 pub table Manner | label: Str | summary: Str {
   careful        | "Careful"  | "Fat over lean, with half a year between the layers."
@@ -56,10 +56,10 @@ pub table richness_word(oil: Richness) -> Str {
 // ordinary pigment, so slower ones will be wetter.
 pub fn wetness_when_covered(chosen: Habit) -> Int {
   lattice = Lattice { columns: 3, rows: 3 }
-  only_cell = 5
+  (tier, only_cell) = (Tier.underpainting, 5)
   var sample = Strata.new(lattice)
   oil = chosen.thickness * micron * chosen.oil / 100
-  sample.lay(1, only_cell, Coat { pigment: chosen.thickness * micron - oil }, oil)
+  sample.lay(tier, only_cell, Coat { pigment: chosen.thickness * micron - oil }, oil)
   drying.dry(edit sample, Spell { days: chosen.wait.days })
-  ((1.0 - hardness(sample.pool(1, only_cell))) * 100.0).round().to_int_clamped(0, 100)
+  ((1.0 - hardness(sample.pool(tier.level, only_cell))) * 100.0).round().to_int_clamped(0, 100)
 }

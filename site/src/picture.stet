@@ -2,7 +2,7 @@
 import shading { Vec2, saturate, vec2 }
 import ./lattice { Lattice }
 import ./paints { Mixture }
-import ./strata { Coat, Level, Strata, micron }
+import ./strata { Coat, Strata, Tier, micron }
 import ./support
 
 pub table Wait | label: Str    | days: F64 {
@@ -106,13 +106,13 @@ pub spec fn Layer.oil_held(self, lattice: Lattice) -> Int {
 }
 
 // Puts one cell's worth of a dab on the canvas.
-pub fn Habit.lay(self, edit strata: Strata, level: Level, cell: Size, dab: Dab) {
+pub fn Habit.lay(self, edit strata: Strata, tier: Tier, cell: Size, dab: Dab) {
   claim strata.oil.poured == old strata.oil.poured + @oil_held(dab)
 
   volume = (F32(@thickness * micron) * dab.load).to_int_clamped(micron, 1000 * micron)
   oil = volume * @oil / 100
   strata.lay(
-    level,
+    tier,
     cell,
     Coat { pigment: volume - oil, drying: dab.mixture.drying, color: dab.mixture.color() },
     oil,

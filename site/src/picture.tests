@@ -51,7 +51,7 @@ test "a later dab covers an earlier one" {
 
 test "a habit says how much of the paint is oil" {
   var strata = Strata.new(Lattice { columns: 7, rows: 7 })
-  habit.lay(edit strata, 2, 26, Dab { ..dab(vec2(0, 0), vec2(0, 0), 1), load: 1.5 })
+  habit.lay(edit strata, :body, 26, Dab { ..dab(vec2(0, 0), vec2(0, 0), 1), load: 1.5 })
   expect strata.pool(2, 26).wet == 15_000 and strata.coat(2, 26).pigment == 45_000
 }
 

@@ -35,7 +35,7 @@ pub fn cut(painting: Painting, place: Vec2, reach: F32) -> Section {
 
   // That cell has paint, if there's a crack.
   claim if result.crack is some(diagnosis) {
-    result.described.strata[Int(diagnosis.top.tier) + 1].thickness > 0
+    result.described.strata[diagnosis.top.tier.level].thickness > 0
   }
 
   // A crack's words and its figures are from the same crack.

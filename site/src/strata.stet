@@ -4,15 +4,27 @@ import shading { Rgb, srgb }
 import ./lattice { Axis, Lattice }
 import ./oil { Ledger, Pool }
 
-// Level 0 is the canvas, and the layers of paint are above it.
+// A height in a cell. Level 0 is the canvas, and the layers of paint are above it.
 pub const top_level = 3
 pub type Level = Int where 0 <= it <= top_level
 
-// The layers of paint, which are levels 1 to 3.
-pub table Tier  | label: Str {
-  underpainting | "Underpainting"
-  body          | "Body"
-  finish        | "Finish"
+// A layer of paint. A list that has an item for each, such as a painter's habits, is in this order
+// and is indexed by `Int(tier)`. One that begins with the canvas is indexed by `tier.level`.
+pub table Tier  | label: Str      | level: Level {
+  underpainting | "Underpainting" | 1
+  body          | "Body"          | 2
+  finish        | "Finish"        | 3
+}
+
+// The layers lie on the canvas in that order, with none left out.
+claim every tier: Tier { tier.level == Int(tier) + 1 }
+
+// The layer at any level but the canvas's.
+pub fn Tier.at(level: Level) -> Tier {
+  require level > 0
+  claim result.level == level
+
+  Tier.all[level - 1]
 }
 
 // A cell is taken as a square millimeter, so this many picoliters make a micron's thickness.
@@ -140,12 +152,12 @@ pub fn Strata.color_under_top(self, cell: Size) -> Rgb {
   coats.get(1)?.color else ground_color
 }
 
-pub fn Strata.lay(edit self, level: Level, cell: Size, coat: Coat, oil: Size) {
-  require level > 0 and @lattice.is_inside(cell)
+pub fn Strata.lay(edit self, tier: Tier, cell: Size, coat: Coat, oil: Size) {
+  require @lattice.is_inside(cell)
   proved require coat.pigment > 0
   claim @oil.poured == old @oil.poured + oil
 
-  at = @index(level, cell)
+  at = @index(tier.level, cell)
   @coats.edit_value((edit coats) => { coats[at] = coat })
   @oil.pour(at, oil)
 }

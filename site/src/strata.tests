@@ -4,14 +4,14 @@ import ./picture { Microns, Richness }
 const small = Lattice { columns: 7, rows: 7 }
 const middle = 26
 
-fn lay_at(edit strata: Strata, level: Level, cell: Size, oil_microns: Size) {
-  strata.lay(level, cell, Coat { pigment: 30 * micron }, oil_microns * micron)
+fn lay_at(edit strata: Strata, tier: Tier, cell: Size, oil_microns: Size) {
+  strata.lay(tier, cell, Coat { pigment: 30 * micron }, oil_microns * micron)
 }
 
 // One cell that has a coat for each of these amounts of oil, from the bottom up.
 fn stack(oil_microns: [Size]) -> Strata {
   var strata = Strata.new(small)
-  for layer, amount in oil_microns { lay_at(edit strata, layer + 1, middle, amount) }
+  for layer, amount in oil_microns { lay_at(edit strata, Tier.all[layer], middle, amount) }
   strata
 }
 
@@ -33,7 +33,7 @@ test "a lean coat draws oil from a rich one, whether that's above or below it" {
 
 test "oil seeps sideways from rich paint into lean" {
   var strata = stack([60])
-  lay_at(edit strata, 1, middle + 1, 0)
+  lay_at(edit strata, :underpainting, middle + 1, 0)
   strata.age(Spell { days: 1.0 })
   expect strata.pool(1, middle + 1).total() > 0 and strata.pool(1, middle - 1).total() == 0
 }
@@ -45,7 +45,7 @@ test "the canvas drinks oil, and wicks it beyond the paint" {
 
 test "a slow pigment keeps its oil wet" {
   var slow = Strata.new(small)
-  slow.lay(1, middle, Coat { pigment: 30 * micron, drying: 0.1 }, 20 * micron)
+  slow.lay(:underpainting, middle, Coat { pigment: 30 * micron, drying: 0.1 }, 20 * micron)
   expect after(slow, 30).pool(1, middle).wet > 2 * after(stack([20]), 30).pool(1, middle).wet
 }
 
@@ -71,7 +71,7 @@ fn wet_stack(coats: [Sample?]) -> Strata {
     coat = found else continue
     oil = coat.thickness * coat.oil * 10
     strata.lay(
-      layer + 1,
+      Tier.all[layer],
       middle,
       Coat { pigment: coat.thickness * micron - oil, drying: coat.pigment.drying },
       oil,

@@ -4,7 +4,7 @@ import graphics as g
 import math { pi }
 import shading { Camera2d, Quad, Rgba, Vec2, direction, noise, smoothstep, vec2 }
 import ../picture { Dab, Layer }
-import ../strata { ground_color }
+import ../strata { Tier, ground_color }
 import ../support
 
 // `relief` has the paint's height in millimeters in red, and how much it hides the weave in green.
@@ -35,14 +35,15 @@ pub fn Brushwork.new(width: g.Extent) -> Brushwork {
 pub fn Brushwork.repaint(self, layers: [Layer]) {
   @colors.redraw(ground_color.opaque(), (edit _) => {})
   @relief.redraw(shading.transparent, (edit _) => {})
-  for index, layer in layers { @add(layer.dabs, index, layer.habit.thickness) }
+  for index, layer in layers { @add(layer.dabs, Tier.all[index], layer.habit.thickness) }
 }
 
 // Paints these dabs over whatever is there.
-pub fn Brushwork.add(self, dabs: [Dab], layers_below: Int, microns: Int) {
+pub fn Brushwork.add(self, dabs: [Dab], tier: Tier, microns: Int) {
   if dabs.is_empty() { return }
   items = gpu.Buffer.of(dabs)
   camera = Camera2d { top_left: Vec2.zero(), size: support.size }
+  layers_below = Int(tier)
   (base, thickness) = (F32(layers_below) * 0.012, F32(microns) / 1000)
   @colors.redraw(none, (edit pass) => {
     pass.camera = camera

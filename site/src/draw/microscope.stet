@@ -8,7 +8,7 @@ import shading {
 }
 import ../film { whole_cell }
 import ../section { Section }
-import ../strata { Stratum, top_level }
+import ../strata { Stratum, Tier, top_level }
 import ./patina
 
 const resin = srgb(0x27303d)
@@ -18,6 +18,9 @@ const hard_oil = srgb(0x6e4a1a)
 
 // How far up the view the top of the canvas is.
 const canvas_top: F32 = 0.24
+
+// Whole paint is drawn as if its crack began here, and so went through no layer.
+const above_the_paint = top_level + 1
 
 // A Section in the view's units. `scale` is the height of a micron. `crack_level` is the lowest
 // level that the crack goes through, and `load` is the strain over the strength.
@@ -44,7 +47,8 @@ pub fn draw(canvas: HTMLCanvasElement, section: Section, seconds: F32) {
 fn Slide.of(section: Section, seconds: F32) -> Slide {
   // The layer that the words call the top is drawn split, and after sliding none below it is.
   claim if section.crack is some(crack) {
-    result.crack_level == if crack.cause.is_shallow { Int(crack.top.tier) + 1 } else { 1 }
+    result.crack_level
+      == if crack.cause.is_shallow { crack.top.tier.level } else { Tier.underpainting.level }
   }
 
   claim if section.crack is none { result.crack_level > top_level }
@@ -59,9 +63,9 @@ fn Slide.of(section: Section, seconds: F32) -> Slide {
     right,
     scale: 0.54 / max(depth, 90),
     crack_level: match section.crack {
-      some(crack) if crack.cause.is_shallow => Int(crack.top.tier) + 1
-      some(_) => 1
-      none => top_level + 1
+      some(crack) if crack.cause.is_shallow => crack.top.tier.level
+      some(_) => Tier.underpainting.level
+      none => above_the_paint
     },
     gap: 0.03 + F32(section.gap) / F32(whole_cell) * 1.3,
     load: if is_cracked { 0 } else { F32(section.strain) / F32(max(section.strength, 1)) },

@@ -60,12 +60,11 @@ fn layer_list(cut: Section) -> List<Reading> {
   claim result.is_empty()
     == every level in 1..=top_level { not (cut.described.strata[level].thickness > 0) }
   claim every layer in result {
-    layer.stratum.thickness > 0
-      and identical(layer.stratum, cut.described.strata[Int(layer.tier) + 1])
+    layer.stratum.thickness > 0 and identical(layer.stratum, cut.described.strata[layer.tier.level])
   }
 
   layers =
-    Tier.all.reversed().map(tier => Reading { tier, stratum: cut.described.strata[Int(tier) + 1] })
+    Tier.all.reversed().map(tier => Reading { tier, stratum: cut.described.strata[tier.level] })
   layers.filter(layer => layer.stratum.thickness > 0)
 }
 

@@ -6,6 +6,7 @@ import ../easel
 import ../gallery
 import ../halves { Half }
 import ../picture { Habit }
+import ../strata { Tier }
 import ./divider
 
 // Each painting has a scene of its own, since deeper paint stands higher.
@@ -50,16 +51,16 @@ data Mirror {
 }
 
 // While these stay the same, the brushwork only needs any new dabs added to it.
-data Strokes { repaints: Int, layers_showing: Int, habits: [Habit; 3] }
+data Strokes { repaints: Int, top_showing: Tier, habits: [Habit; 3] }
 
 fn Mirror.catch_up(edit self, habits: [Habit; 3]) {
-  strokes = Strokes { repaints: easel.repaints, layers_showing: easel.layers_showing, habits }
+  strokes = Strokes { repaints: easel.repaints, top_showing: easel.top_showing, habits }
   if @strokes != strokes {
-    @scene.brushwork.repaint(picture.layers(easel.picture.dabs, habits)[..easel.layers_showing])
+    @scene.brushwork.repaint(picture.layers(easel.picture.dabs, habits)[..=Int(easel.top_showing)])
   } else if @dabs_in_hand < easel.dabs_in_hand {
     in_hand = Int(easel.tier)
     new_dabs = easel.picture.dabs[in_hand][@dabs_in_hand..]
-    @scene.brushwork.add(new_dabs, in_hand, habits[in_hand].thickness)
+    @scene.brushwork.add(new_dabs, easel.tier, habits[in_hand].thickness)
   }
 
   (@strokes, @dabs_in_hand) = (strokes, easel.dabs_in_hand)
