@@ -1,5 +1,6 @@
 // Why a crack opened, as a conservator would explain it.
 import ./calendar
+import ./percent
 import ./strata { Level, Strata, Stratum, Tier, top_level }
 import ./wear { Core, Wear }
 
@@ -25,12 +26,12 @@ fn Reading.of(painted: Strata, level: Level, cell: Size) -> Reading {
 
 fn Reading.name(self) -> Text { @tier.label.lower_ascii() }
 
-pub fn Reading.oil(self) -> Text { percent(@stratum.richness) }
+pub fn Reading.oil(self) -> Text { percent.write(@stratum.richness) }
 
 fn Reading.is_hard(self) -> Bool { @stratum.hardness > 0.995 }
 
 pub fn Reading.wetness(self) -> Text {
-  if @is_hard() { "hard" } else { "{percent(1.0 - F64(@stratum.hardness))} wet" }
+  if @is_hard() { "hard" } else { "{percent.write(1.0 - F64(@stratum.hardness))} wet" }
 }
 
 // What was noted when a crack opened. `top` and `soft` are the top layer and the soft layer of the
@@ -144,5 +145,3 @@ pub fn Diagnosis.explanation(self) -> Text {
 }
 
 fn Diagnosis.soft_layer(self) -> Reading { @soft else panic("paint only slides on a soft layer") }
-
-pub fn percent(share: F64) -> Text { "{(share * 100.0).to_fixed(0)}%" }

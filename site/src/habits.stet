@@ -1,6 +1,7 @@
 // Some painters to imitate, and a forecast of what a habit will do.
 import ./drying
 import ./lattice { Lattice }
+import ./percent
 import ./picture { Habit, Microns, Richness, Wait }
 import ./strata { Coat, Spell, Strata, Tier, hardness, micron }
 
@@ -61,5 +62,5 @@ pub fn wetness_when_covered(chosen: Habit) -> Int {
   oil = chosen.thickness * micron * chosen.oil / 100
   sample.lay(tier, only_cell, Coat { pigment: chosen.thickness * micron - oil }, oil)
   drying.dry(edit sample, Spell { days: chosen.wait.days })
-  ((1.0 - hardness(sample.pool(tier.level, only_cell))) * 100.0).round().to_int_clamped(0, 100)
+  percent.round(1.0 - hardness(sample.pool(tier.level, only_cell)))
 }

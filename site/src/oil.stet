@@ -73,7 +73,7 @@ spec fn only_changed(before: [Pool], after: [Pool], one: Int, other: Int) -> Boo
     and every at in 0..before.size { at == one or at == other or after[at] == before[at] }
 }
 
-// The figures that the page shows.
+// Where the oil is, in picoliters.
 pub data Tally { paint: Int = 0, canvas: Int = 0, air: Int = 0, poured: Int = 0 }
 
 // With nothing poured, every share is 0.

@@ -1,13 +1,16 @@
-import ./diagnosis
-
 fn tally_of(paint: Int, canvas: Int, air: Int) -> Tally {
   Tally { paint, canvas, air, poured: paint + canvas + air }
 }
 
-fn lines(tally: Tally) -> List<Int> { [tally.paint, tally.canvas, tally.air, tally.poured] }
+fn amounts(tally: Tally) -> List<Int> { [tally.paint, tally.canvas, tally.air, tally.poured] }
+
+fn lines(figures: Rounded) -> List<Int> {
+  [figures.paint, figures.canvas, figures.air, figures.poured]
+}
 
 fn written(unit: Unit, paint: Int, canvas: Int, air: Int) -> List<Text> {
-  lines(unit.round(tally_of(paint, canvas, air))).map(figure => unit.write(figure))
+  figures = unit.round(tally_of(paint, canvas, air))
+  lines(figures).map(figure => figures.write(figure))
 }
 
 test "an account is written in each unit" {
@@ -41,10 +44,10 @@ test "where the nearest figures wouldn't add up, the paint or the canvas gives w
 }
 
 // The figures are the true amounts times `scale / step`.
-fn expect_well_rounded(figures: Tally, tally: Tally, scale: Int, step: Int) {
+fn expect_well_rounded(figures: Rounded, tally: Tally, scale: Int, step: Int) {
   shown = lines(figures)
   expect shown[..3].sum() == shown[3]
-  errors = List.filled_by(4, k => (shown[k] * step - lines(tally)[k] * scale).abs())
+  errors = List.filled_by(4, k => (shown[k] * step - amounts(tally)[k] * scale).abs())
   expect errors.all(error => error < step) and errors[2..].all(error => 2 * error <= step)
 
   // No other way to divide the same oil between the paint and the canvas is nearer.
@@ -59,7 +62,7 @@ test "any account adds up, and is as near as it can be" (paint: u32, canvas: u32
   tally = tally_of(paint, canvas, air)
   expect_well_rounded(Unit.microliters.round(tally), tally, 1, 100_000)
   expect_well_rounded(Unit.percent.round(tally), tally, 100, max(tally.poured, 1))
-  expect Unit.picoliters.round(tally) == tally
+  expect lines(Unit.picoliters.round(tally)) == amounts(tally)
 }
 
 // In floats, 29 of 200 is just under 14.5%.
@@ -70,7 +73,7 @@ test "so does one full of halves, and its air is rounded as Oil lost always was"
       expect_well_rounded(Unit.microliters.round(tally), tally, 1, 100_000)
       figures = Unit.percent.round(tally)
       expect_well_rounded(figures, tally, 100, tally.poured)
-      expect Unit.percent.write(figures.air) == diagnosis.percent(F64(air) / 200.0)
+      expect figures.write(figures.air) == "{(F64(air) / 200.0 * 100.0).to_fixed(0)}%"
     }
   }
 }

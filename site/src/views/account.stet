@@ -33,12 +33,12 @@ view Shares(tally: Tally) {
   </div>
   <dl>
     <dt><i class="in-paint"></i>"In the paint"</dt>
-    <dd>{@unit.write(@figures.paint)}</dd>
+    <dd>{@figures.write(@figures.paint)}</dd>
     <dt><i class="in-canvas"></i>"Soaked into the canvas"</dt>
-    <dd>{@unit.write(@figures.canvas)}</dd>
+    <dd>{@figures.write(@figures.canvas)}</dd>
     <dt><i class="in-air"></i>"Lost to the air"</dt>
-    <dd>{@unit.write(@figures.air)}</dd>
+    <dd>{@figures.write(@figures.air)}</dd>
     <dt class="total">"Brushed on"</dt>
-    <dd class="total">{@unit.write(@figures.poured)}</dd>
+    <dd class="total">{@figures.write(@figures.poured)}</dd>
   </dl>
 }

@@ -1,10 +1,10 @@
 // A painting's findings in words.
 import ../calendar
-import ../diagnosis { percent }
 import ../findings { Findings }
 import ../painting { Painting }
+import ../percent
 import ../survey { Lens, Survey }
-import ../units { Unit, whole_percent }
+import ../units { Unit }
 
 pub table Figure | label: Str    | is_number: Bool {
   first_crack    | "First crack" | true
@@ -21,8 +21,8 @@ pub fn Figure.of(self, found: Findings) -> Text {
     :meters => "{found.crack_meters.to_fixed(1)} m"
     :width => found.width.map(microns => "{microns} µm") else "None"
     :cause => "{found.commonest_cause?.title else "Nothing"}"
-    :wrinkled => percent(found.wrinkled)
-    :oil_lost => "{whole_percent(found.oil_lost)}%"
+    :wrinkled => percent.write(found.wrinkled)
+    :oil_lost => percent.write(found.oil_lost)
   }
 }
 
@@ -32,6 +32,6 @@ pub proof fn air_is_oil_lost(painting: Painting, lens: Lens) {
       and Unit.percent.round(seen.tally) returns figures
       and Findings.of(painting) returns found
       and Figure.oil_lost.of(found) returns words {
-    Unit.percent.write(figures.air) == words
+    figures.write(figures.air) == words
   }
 }

@@ -4,12 +4,13 @@ import graphics
 import shading { Vec2 }
 import ../calendar
 import ../device
-import ../diagnosis { Reading, percent }
+import ../diagnosis { Reading }
 import ../draw/microscope
 import ../exhibit { Reports }
 import ../gallery
 import ../halves { Half }
 import ../painting { Painting }
+import ../percent
 import ../section { Section }
 import ../strata { Tier, top_level }
 import ./columns { Columns }
@@ -113,7 +114,7 @@ fn figures(cut: Section) -> Text {
   source = if passed_on < 0.02 {
     ""
   } else {
-    " Its neighbors passed it {percent(passed_on)} of that strain."
+    " Its neighbors passed it {percent.write(passed_on)} of that strain."
   }
 
   "A strain of {strain} exceeded its strength of {strength}.{source}"
