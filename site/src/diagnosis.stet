@@ -4,7 +4,8 @@ import ./percent
 import ./strata { Level, Strata, Stratum, Tier, top_level }
 import ./wear { Core, Wear }
 
-pub table Cause    | title: Str                | is_shallow: Bool {
+// A crack is from sliding if the top layer slid on wet paint, and then only that layer is split.
+pub table Cause    | title: Str                | is_from_sliding: Bool {
   lean_over_fat    | "Lean over fat"           | true
   covered_too_soon | "Covered too soon"        | true
   softened         | "Softened by wet oil"     | true
@@ -20,8 +21,8 @@ const days_to_age = 10.0 * calendar.days_a_year
 // One real layer of one cell. The layer list and the explanations both print it this way.
 pub data Reading { tier: Tier, stratum: Stratum }
 
-fn Reading.of(painted: Strata, level: Level, cell: Size) -> Reading {
-  Reading { tier: Tier.at(level), stratum: painted.stratum(level, cell) }
+fn Reading.of(when_new: Strata, level: Level, cell: Size) -> Reading {
+  Reading { tier: Tier.at(level), stratum: when_new.stratum(level, cell) }
 }
 
 fn Reading.name(self) -> Text { @tier.label.lower_ascii() }
@@ -38,33 +39,33 @@ pub fn Reading.wetness(self) -> Text {
 // `cell` to blame, as they were at 0 days. There's no soft layer if the top one is alone, and then
 // the paint can't have slid.
 pub data Diagnosis { day: F64, cause: Cause, cell: Size, top: Reading, soft: Reading?, shrink: F64 }
-  where soft is not none or not cause.is_shallow
+  where soft is not none or not cause.is_from_sliding
 
 // Whether `top` is the highest layer that was painted in its cell, `soft` is the wettest under
 // that, and each has the figures that these strata give it.
-pub spec fn Diagnosis.is_true_of(self, painted: Strata) -> Bool {
+pub spec fn Diagnosis.is_true_of(self, when_new: Strata) -> Bool {
   opaque
 
-  @cell < painted.lattice.size()
-    and painted.coat(@top.tier.level, @cell).pigment > 0
+  @cell < when_new.lattice.size()
+    and when_new.coat(@top.tier.level, @cell).pigment > 0
     and (every level in 0..=top_level {
-      level <= @top.tier.level or painted.coat(level, @cell).pigment == 0
+      level <= @top.tier.level or when_new.coat(level, @cell).pigment == 0
     })
-    and identical(@top.stratum, painted.stratum(@top.tier.level, @cell))
+    and identical(@top.stratum, when_new.stratum(@top.tier.level, @cell))
     and match @soft {
-      some(soft) => painted.wettest_under(@top.tier.level, @cell) == soft.tier.level
-        and identical(soft.stratum, painted.stratum(soft.tier.level, @cell))
-      none => painted.wettest_under(@top.tier.level, @cell) is none
+      some(soft) => when_new.wettest_under(@top.tier.level, @cell) == soft.tier.level
+        and identical(soft.stratum, when_new.stratum(soft.tier.level, @cell))
+      none => when_new.wettest_under(@top.tier.level, @cell) is none
     }
 }
 
 // Whether its cause suits how wet its soft layer is in these strata. The painter's haste or order
 // of layers is never blamed for one that was under 10% wet, and only such a one is called softened.
-pub spec fn Diagnosis.suits_wetness_in(self, painted: Strata) -> Bool {
+pub spec fn Diagnosis.suits_wetness_in(self, when_new: Strata) -> Bool {
   opaque
 
   soft = @soft else return true
-  pool = painted.pool(soft.tier.level, @cell)
+  pool = when_new.pool(soft.tier.level, @cell)
   is_under_ten_percent = 100 * pool.wet < 10 * (pool.wet + pool.hard)
   match @cause {
     :lean_over_fat | :covered_too_soon => not is_under_ten_percent
@@ -73,52 +74,52 @@ pub spec fn Diagnosis.suits_wetness_in(self, painted: Strata) -> Bool {
   }
 }
 
-// `painted` is the paint as it was at 0 days.
-pub fn Diagnosis.of(day: F64, painted: Strata, cell: Size, wear: Wear) -> Diagnosis {
+// `when_new` has the strata as they were at 0 days.
+pub fn Diagnosis.of(day: F64, when_new: Strata, cell: Size, wear: Wear) -> Diagnosis {
   claim result.cell == cell and identical(result.day, day) and identical(result.shrink, wear.shrink)
-  claim if cell < painted.lattice.size() { result.is_true_of(painted) }
-  claim if cell < painted.lattice.size() { result.suits_wetness_in(painted) }
+  claim if cell < when_new.lattice.size() { result.is_true_of(when_new) }
+  claim if cell < when_new.lattice.size() { result.suits_wetness_in(when_new) }
   claim if day < 3650.0 { result.cause is not :old_age | :too_rich }
 
-  core = Core.of(painted, cell)
-  soft = painted.wettest_under(core.top, cell)
+  core = Core.of(when_new, cell)
+  soft = when_new.wettest_under(core.top, cell)
   cause = if soft is some(level) and wear.early_shrink > wear.shrink * 0.35 {
-    cause_of_sliding(painted, cell, core.top, level)
+    cause_of_sliding(when_new, cell, core.top, level)
   } else {
     cause_in_firm_paint(day, core)
   }
 
   // This shows that the type's `where` never stops a step.
-  prove soft is not none or not cause.is_shallow
+  prove soft is not none or not cause.is_from_sliding
   Diagnosis {
     day,
     cause,
     cell,
-    top: Reading.of(painted, core.top, cell),
-    soft: soft.map(level => Reading.of(painted, level, cell)),
+    top: Reading.of(when_new, core.top, cell),
+    soft: soft.map(level => Reading.of(when_new, level, cell)),
     shrink: wear.shrink,
   }
 }
 
 // A layer that was under 10% wet had dried, so it's only soft from oil that reached it later.
-fn cause_of_sliding(painted: Strata, cell: Size, top: Level, soft: Level) -> Cause {
-  pool = painted.pool(soft, cell)
+fn cause_of_sliding(when_new: Strata, cell: Size, top: Level, soft: Level) -> Cause {
+  pool = when_new.pool(soft, cell)
   if 10 * pool.wet < pool.total() { return :softened }
-  if is_leaner(painted, cell, top, soft) { :lean_over_fat } else { :covered_too_soon }
+  if is_leaner(when_new, cell, top, soft) { :lean_over_fat } else { :covered_too_soon }
 }
 
 // Whether the top layer's oil is more than 3 points below the soft one's. A brush rounds its oil
 // down, so the top is allowed one more picoliter, or else 35% on 38% would go either way.
-fn is_leaner(painted: Strata, cell: Size, top: Level, soft: Level) -> Bool {
-  (top_oil, top_volume) = (painted.pool(top, cell).total() + 1, painted.volume(top, cell))
-  (soft_oil, soft_volume) = (painted.pool(soft, cell).total(), painted.volume(soft, cell))
+fn is_leaner(when_new: Strata, cell: Size, top: Level, soft: Level) -> Bool {
+  (top_oil, top_volume) = (when_new.pool(top, cell).total() + 1, when_new.volume(top, cell))
+  (soft_oil, soft_volume) = (when_new.pool(soft, cell).total(), when_new.volume(soft, cell))
   100 * (soft_oil * top_volume - top_oil * soft_volume) > 3 * top_volume * soft_volume
 }
 
-fn cause_in_firm_paint(day: F64, painted: Core) -> Cause {
-  if painted.richness < 0.215 { return :starved }
+fn cause_in_firm_paint(day: F64, core: Core) -> Cause {
+  if core.richness < 0.215 { return :starved }
   if day < days_to_age { return :pulled }
-  if painted.richness > 0.5 { :too_rich } else { :old_age }
+  if core.richness > 0.5 { :too_rich } else { :old_age }
 }
 
 pub fn Diagnosis.explanation(self) -> Text {

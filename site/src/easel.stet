@@ -44,10 +44,10 @@ var tier_being_set: Tier? = none
 // Each ready picture is painted once, so that the steps in the history can share its dabs.
 var ready_pictures = Map<Subject, Picture>()
 
-// The first goes up whenever the picture or the habits change. The second does too, unless the
-// change only adds dabs to the layer in hand.
-pub var revision = 0
-pub var repaints = 0
+// These count the changes to the picture and the habits. A new dab can be drawn over what's there,
+// but any other change means painting it all again.
+pub var all_changes = 0
+pub var changes_except_dabs = 0
 
 pub live is_painting = @stroke is not none
 pub live can_undo = @history.can_undo()
@@ -69,18 +69,18 @@ pub fn set_habit(of: Tier, habit: Habit) {
   if @tier_being_set != of { begin_step() }
   (@tier_being_set, @has_own_work) = (of, true)
   @habits[Int(of)] = habit
-  note_repaint()
+  count_change()
 }
 
 pub fn imitate(chosen: Manner) {
   if @manner != chosen { begin_step() }
   @habits = chosen.habits()
-  note_repaint()
+  count_change()
 }
 
-fn note_repaint() {
-  @revision += 1
-  @repaints += 1
+fn count_change() {
+  @all_changes += 1
+  @changes_except_dabs += 1
 }
 
 // ## Painting
@@ -92,7 +92,7 @@ pub fn begin(subject: Subject) {
   if @picture != ready { begin_step() }
   @picture = ready
   if subject == :blank { (@mode, @tier) = (:paint, :underpainting) }
-  note_repaint()
+  count_change()
 }
 
 pub fn set_brush(chosen: Brush) { @brush = chosen }
@@ -118,14 +118,14 @@ fn add(dab: Dab) {
   if not @has_stroke_landed { begin_step() }
   (@has_stroke_landed, @has_own_work) = (true, true)
   @picture.dabs[Int(@tier)].push(dab)
-  @revision += 1
+  @all_changes += 1
 }
 
 pub fn scrape() {
   begin_step()
   @picture.dabs[Int(@tier)].clear()
   @has_own_work = true
-  note_repaint()
+  count_change()
 }
 
 // ## Undo
@@ -149,5 +149,5 @@ pub fn redo() {
 fn restore(work: Work) {
   (@picture, @habits, @tier_being_set) = (work.picture, work.habits, none)
   lift_brush()
-  note_repaint()
+  count_change()
 }

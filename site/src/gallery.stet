@@ -78,7 +78,7 @@ pub fn inspect(place: Vec2, reach: F32) {
 }
 
 task follow_easel {
-  restart on easel.revision
+  restart on easel.all_changes
 
   (@is_outdated, @wanted, @is_paused) = (true, none, false)
 }

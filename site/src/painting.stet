@@ -10,20 +10,20 @@ import ./splitting
 import ./strata { Spell, Strata }
 import ./wear { Core, Wear }
 
-// `painted` has the strata as they were on the first day. Copies of a painting share it.
+// `when_new` has the strata as they were at 0 days. Copies of a painting share it.
 pub type Painting {
   pub readonly strata: Strata,
   pub readonly film: Film,
   pub readonly wear: List<Wear>,
-  painted: Frozen<Strata>,
+  when_new: Frozen<Strata>,
   pub readonly diagnoses: List<Diagnosis> = [],
   pub readonly step: Step = 0,
 }
   // All its parts are of the same cells.
-  claim @strata.lattice == @film.lattice and @painted.lattice == @film.lattice
+  claim @strata.lattice == @film.lattice and @when_new.lattice == @film.lattice
   claim @wear.size == @film.lattice.size() and @film.paint.size == @wear.size
   // Pigment never moves.
-  claim @strata.has_coats_of(@painted.value)
+  claim @strata.has_coats_of(@when_new.value)
   // There's one diagnosis for each crack, in the same order, and it blames a cell beside it.
   claim @diagnoses.size == @film.cracks.size
   claim every number, diagnosis in @diagnoses {
@@ -31,9 +31,9 @@ pub type Painting {
     diagnosis.cell == seam.cell or diagnosis.cell == seam.cell + @film.lattice.stride(seam.axis)
   }
   // Its layers are those that the cell had at 0 days.
-  claim every diagnosis in @diagnoses { diagnosis.is_true_of(@painted.value) }
+  claim every diagnosis in @diagnoses { diagnosis.is_true_of(@when_new.value) }
   // Its cause suits how wet its soft layer was then.
-  claim every diagnosis in @diagnoses { diagnosis.suits_wetness_in(@painted.value) }
+  claim every diagnosis in @diagnoses { diagnosis.suits_wetness_in(@when_new.value) }
   // No crack in a picture's first ten years is put down to years of wasting away.
   claim every crack in @diagnoses {
     if crack.day < 3650.0 { crack.cause is not :old_age | :too_rich }
@@ -43,7 +43,7 @@ pub type Painting {
 pub fn Painting.new(lattice: Lattice, layers: [Layer]) -> Painting {
   claim result.strata.oil.poured == layers.sum(layer => layer.oil_held(lattice))
   claim result.step == 0 and result.film.cracks.is_empty()
-  claim identical(result.painted.value, result.strata)
+  claim identical(result.when_new.value, result.strata)
 
   // What the film begins with for each cell comes from that cell alone.
   claim every cell in 0..result.wear.size {
@@ -60,7 +60,7 @@ pub fn Painting.new(lattice: Lattice, layers: [Layer]) -> Painting {
     strata,
     film: Film.new(lattice, cores.map(core => core.top > 0)),
     wear: cores.map(core => Wear { lost: core.lost }),
-    painted: Frozen.of(strata),
+    when_new: Frozen.of(strata),
   }
 
   painting.wear_cells()
@@ -71,7 +71,7 @@ pub fn Painting.day(self) -> F64 { calendar.day_of(@step) }
 
 // The oil changes far more slowly than strain travels, so its three jobs take turns.
 pub fn Painting.advance(edit self) {
-  claim @step == min(old @step + 1, calendar.last_step) and identical(@painted, old @painted)
+  claim @step == min(old @step + 1, calendar.last_step) and identical(@when_new, old @when_new)
 
   // Time adds no oil, and the air gives none back.
   claim @strata.oil.poured == old @strata.oil.poured and @strata.oil.air >= old @strata.oil.air
@@ -120,15 +120,15 @@ pub fn Painting.advance(edit self) {
   for _ in 0..2 { @film.settle() }
   splitting.split(edit @film)
   for number in @diagnoses.size..@film.cracks.size {
-    @diagnoses.push(diagnose(@film.cracks[number].seam, today, @painted.value, @wear))
+    @diagnoses.push(diagnose(@film.cracks[number].seam, today, @when_new.value, @wear))
   }
 }
 
 // Of the two cells beside a crack, the one that has shrunk more is to blame.
-fn diagnose(seam: Seam, day: F64, painted: Strata, cells: [Wear]) -> Diagnosis {
-  neighbor = seam.cell + painted.lattice.stride(seam.axis)
+fn diagnose(seam: Seam, day: F64, when_new: Strata, cells: [Wear]) -> Diagnosis {
+  neighbor = seam.cell + when_new.lattice.stride(seam.axis)
   cell = if cells[neighbor].shrink > cells[seam.cell].shrink { neighbor } else { seam.cell }
-  Diagnosis.of(day, painted, cell, cells[cell])
+  Diagnosis.of(day, when_new, cell, cells[cell])
 }
 
 fn Painting.wear_cells(edit self) {

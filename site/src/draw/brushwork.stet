@@ -98,13 +98,20 @@ fn fringe(dab: Dab) -> F32 { min(dab.radius, 1) * 0.2 }
 // Paint is never drawn more than 1 mm from its cells, and the pixels blur it by the rest of that.
 const farthest_from_cells: F32 = 0.75
 
+const clicks_a_ring = 8
+
 // Whether a click close by would land on a cell that this dab covers. That can fail even inside
 // it, if it's fine enough to pass between the cells, or if they're all under the frame.
+//
+// It tries a ring of clicks, evenly spaced round the place and as far off as is allowed. The first
+// is toward the dab's middle, and nearly always does. That ring can pass right round a lone cell
+// that's close by, so a second is tried at half the distance.
 fn is_near_its_cells(dab: Dab, at: Vec2) -> Bool {
-  // The first place that's tried is toward its middle, and nearly always does.
   inward = (dab.nearest_to(at) - at + vec2(0.001, 0)).normalize_or_zero() * farthest_from_cells
-  for k in 0..16 {
-    click = at + inward.rotate(direction(F32(k) * pi / 4)) * (if k < 8 { 1 } else { 0.5 })
+  for k in 0..2 * clicks_a_ring {
+    turn = direction(F32(k) * 2 * pi / F32(clicks_a_ring))
+    is_outer_ring = k < clicks_a_ring
+    click = at + inward.rotate(turn) * (if is_outer_ring { 1 } else { 0.5 })
     cell = support.cells.cell_at(support.to_lattice(support.nearest_showing(click)))
     if dab.covers(support.from_lattice(support.cells.center(cell))) { return true }
   }

@@ -48,7 +48,7 @@ fn Slide.of(section: Section, seconds: F32) -> Slide {
   // The layer that the words call the top is drawn split, and after sliding none below it is.
   claim if section.crack is some(crack) {
     result.crack_level
-      == if crack.cause.is_shallow { crack.top.tier.level } else { Tier.underpainting.level }
+      == if crack.cause.is_from_sliding { crack.top.tier.level } else { Tier.underpainting.level }
   }
 
   claim if section.crack is none { result.crack_level > top_level }
@@ -63,7 +63,7 @@ fn Slide.of(section: Section, seconds: F32) -> Slide {
     right,
     scale: 0.54 / max(depth, 90),
     crack_level: match section.crack {
-      some(crack) if crack.cause.is_shallow => crack.top.tier.level
+      some(crack) if crack.cause.is_from_sliding => crack.top.tier.level
       some(_) => Tier.underpainting.level
       none => above_the_paint
     },

@@ -228,7 +228,7 @@ test "what the words say a sliding top did, it had done when the crack opened" (
     Painting.new(Lattice { columns: 10, rows: 10 }, layers + [finish])
   ) {
     diagnosis = cut.crack else never
-    if not diagnosis.cause.is_shallow { continue }
+    if not diagnosis.cause.is_from_sliding { continue }
     (words, top) = (story(cut), cut.described.strata[3])
     soft = cut.described.strata[Int((diagnosis.soft else never).tier) + 1]
     expect words.contains("hardened") and top.hardness > diagnosis.top.stratum.hardness
@@ -335,7 +335,7 @@ test "a layer that was 8% wet was softened by wet oil" {
 test "a layer that was 12% wet was covered too soon" {
   painting = at_300_years([even(:lead_white, 24, 60, wait: :week), even(:madder, 50, 180)])
   too_soon = headed(painting, "Covered too soon")
-  expect too_soon.size == 326 == painting.diagnoses.count(crack => crack.cause.is_shallow)
+  expect too_soon.size == 326 == painting.diagnoses.count(crack => crack.cause.is_from_sliding)
   for cut in too_soon {
     expect story(cut)
       == "When the picture was new, the underpainting was 12% wet. The paint on top shrank as it hardened, and had nothing firm to hold on to."
@@ -374,7 +374,7 @@ test "a crack from sliding is softened by wet oil just if its soft layer was und
     pool = fresh.strata.pool(1, diagnosis.cell)
     had_dried = F64(pool.wet) / F64(pool.total()) < 0.1
     expect headline(cut).starts_with("Softened by wet oil")
-      == (diagnosis.cause.is_shallow and had_dried)
+      == (diagnosis.cause.is_from_sliding and had_dried)
   }
 }
 
@@ -388,7 +388,7 @@ test "the hasty estuary's early cracks aren't put down to age" {
   expect headline(cut) == "Pulled by its neighbors, after 9 days."
   expect story(cut) == "This paint hadn't had time to age. Shrinking paint nearby tore it."
   expect figures(cut).starts_with("A strain of 0.9937% exceeded its strength of 0.9838%.")
-  expect cut.crack?.cause.is_shallow == false
+  expect cut.crack?.cause.is_from_sliding == false
 
   titles = painting.diagnoses.filter(crack => crack.day < 3650.0).map(crack => crack.cause.title)
   expect titles.count(title => title == "Pulled by its neighbors") == 68

@@ -51,10 +51,10 @@ data Mirror {
 }
 
 // While these stay the same, the brushwork only needs any new dabs added to it.
-data Strokes { repaints: Int, top_showing: Tier, habits: [Habit; 3] }
+data Strokes { changes: Int, top_showing: Tier, habits: [Habit; 3] }
 
 fn Mirror.catch_up(edit self, habits: [Habit; 3]) {
-  strokes = Strokes { repaints: easel.repaints, top_showing: easel.top_showing, habits }
+  strokes = Strokes { changes: easel.changes_except_dabs, top_showing: easel.top_showing, habits }
   if @strokes != strokes {
     @scene.brushwork.repaint(picture.layers(easel.picture.dabs, habits)[..=Int(easel.top_showing)])
   } else if @dabs_in_hand < easel.dabs_in_hand {
