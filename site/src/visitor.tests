@@ -101,6 +101,13 @@ pub fn roughness(colors: [TestColor]) -> Int {
   List.filled_by(colors.size - 1, k => (colors[k + 1].g - colors[k].g).abs()).max() else 0
 }
 
+// ## The easel
+
+pub fn set_layer(tab: BrowserTab, tier: Str, oil: Int, depth: Int) {
+  tab.type("{tier} oil", "{oil}")
+  tab.type("{tier} depth", "{depth}")
+}
+
 // ## The lamp
 
 // In pixels from the view's top left corner.

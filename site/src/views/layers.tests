@@ -1,7 +1,7 @@
 import test_tabs { BrowserTab, css, wait }
 import ../visitor {
   Note, age_shown, fetch_notes, go_to_year, is_paused, open_plainly, open_undrawn, picoliters_shown,
-  tap,
+  set_layer, tap,
 }
 
 with test_tabs
@@ -40,11 +40,6 @@ test "choosing the painter who's already chosen starts again, but is no step for
 }
 
 // ## Waits
-
-fn set_layer(tab: BrowserTab, tier: Str, oil: Int, depth: Int) {
-  tab.type("{tier} oil", "{oil}")
-  tab.type("{tier} depth", "{depth}")
-}
 
 fn paint_spot(tab: BrowserTab, tier: Str, pigment: Str, width: Int, x: F64, y: F64) {
   for choice in ["Paint", tier, pigment] { tab.click(choice) }
