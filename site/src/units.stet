@@ -49,9 +49,10 @@ pub fn Unit.round(self, tally: Tally) -> Rounded {
     :percent => {
       air = percent.round(oil.share(tally.air, tally.poured))
       proof percent_is_near(tally.air, tally.poured)
-      @balance(100, air, 100 * (tally.paint - tally.canvas), tally.poured)
+      balance(self, 100, air, 100 * (tally.paint - tally.canvas), tally.poured)
     }
-    :microliters => @balance(
+    :microliters => balance(
+      self,
       (tally.poured + tenth / 2) / tenth,
       (tally.air + tenth / 2) / tenth,
       tally.paint - tally.canvas,
@@ -77,7 +78,7 @@ spec fn is_rounded(figures: Rounded, tally: Tally, scale: Int, step: Int) -> Boo
 
 // Divides what the air leaves between the paint and the canvas, so that the paint leads by as near
 // to `lead / step` as it can. That gives each its nearest figure whenever those would add up.
-fn Unit.balance(self, poured: Int, air: Int, lead: Int, step: Int) -> Rounded {
+fn balance(unit: Unit, poured: Int, air: Int, lead: Int, step: Int) -> Rounded {
   claim result.poured == poured
     and result.air == air
     and result.paint + result.canvas == poured - air
@@ -87,7 +88,7 @@ fn Unit.balance(self, poured: Int, air: Int, lead: Int, step: Int) -> Rounded {
 
   kept = poured - air
   paint = ((kept + 1) * step + lead) / (2 * step)
-  Rounded { unit: self, paint, canvas: kept - paint, air, poured }
+  Rounded { unit, paint, canvas: kept - paint, air, poured }
 }
 
 // Though it's worked out in floats, a share is less than a point from the true one.
