@@ -1,36 +1,100 @@
-import test_tabs { css }
+import test_tabs { BrowserTab, css }
+import ./calendar
 import ./visitor {
-  fetch_notes, go_to_year, laptop, oil_lines, open_plainly, open_undrawn, set_layer, tap,
+  fetch_notes, finding, go_to_year, laptop, oil_lines, open_plainly, open_undrawn, pixel_at,
+  set_layer, tap, tap_pixel,
 }
 
 with test_tabs
 
-test "README.md's example goes as it says, wherever the middle is taken to be" {
-  set_time_limit(15m)
-  (x, y) = each((88.0, 66.0), (83.0, 70.3))
-  tab = open_undrawn(screen: laptop)
+// ## README.md's example
+
+// The tests read its promises from README.md itself, so that the two can't drift apart.
+const readme: Str = embed "../../README.md"
+
+fn between(text: Str, start: Str, end: Str) -> Str? { (try text.cut_text(start).1).cut_text(end).0 }
+
+fn example() -> Str {
+  between(readme, "### An example", "\n#") else panic("there's no example")
+}
+
+// All that it lets the cross-section say. Its "[date]" stands for any in the range that it gives.
+fn words_promised() -> List<Text> {
+  quote = (between(example(), "\n> ", "\n") else panic("it quotes nothing")).replace("**", "")
+  if not quote.contains("[date]") { return [quote] }
+
+  range = between(example(), "anything from ", ",") else panic("it gives the date no range")
+  dates = List.filled_by(calendar.last_step + 1, step => calendar.describe_step(step))
+  ends = range.split_text(" to ").map(date => dates.find(date) else panic("{date} isn't a date"))
+  dates[ends[0]..=ends[1]].map(date => quote.replace("[date]", date))
+}
+
+// Its steps 2 to 5, with the pixels that the two pigments go on.
+fn paint_and_age_example(tab: BrowserTab, vermilion: (F64, F64), white: (F64, F64)) {
   tab.click("Blank")
   tab.type("Width", "40")
   set_layer(tab, "Underpainting", 62, 120)
   tab.type("Underpainting dries for", "A day")
   tab.click("Vermilion")
-  tap(tab, x, y)
+  tap_pixel(tab, vermilion)
 
   tab.click("Body")
   set_layer(tab, "Body", 25, 40)
   tab.click("Lead white")
-  tap(tab, x, y)
+  tap_pixel(tab, white)
 
   tab.click("Age it 300 years")
   go_to_year(tab, 300)
-  tap(tab, x, y)
-  expect tab.texts(css(".finding")) == [
-    "Lean over fat, after 2 days. When the picture was new, the body had 25% oil, and the underpainting under it had 61%. The top shrank as it hardened, and slid apart on the soft layer.",
-  ]
+}
+
+fn words_shown(tab: BrowserTab) -> Text { tab.texts(css(".finding")).join("") }
+
+fn expect_figures_promised(tab: BrowserTab) {
+  [paint, canvas, air, _] = oil_lines(tab) else panic("the oil has four lines")
+  [note] = fetch_notes(tab) else panic("one painting is noted")
+  expect example().contains(
+    "{paint} is in the paint, {canvas} has soaked into the canvas and {air} is lost to the air"
+  )
+  expect example().contains("first crack at \"{note.first_crack}\", mostly from \"{note.cause}\"")
+}
+
+// The page's answer is known to the letter, and README.md has to agree with it.
+fn expect_known_answer(tab: BrowserTab, date: Str) {
+  expect words_shown(tab)
+    == "Lean over fat, after {date}. When the picture was new, the body had 25% oil, and the underpainting under it had 61%. The top shrank as it hardened, and slid apart on the soft layer."
   expect oil_lines(tab) == ["59%", "9%", "32%", "100%"]
   expect fetch_notes(tab).map(note => (note.first_crack, note.cause))
     == [("1 day", "Lean over fat")]
+
+  expect words_promised().has(words_shown(tab))
+  expect_figures_promised(tab)
 }
+
+test "README.md's example goes as it says, with all three clicks at one place" {
+  set_time_limit(15m)
+  (x, y) = each((88.0, 66.0), (83.0, 70.3))
+  tab = open_undrawn(screen: laptop)
+  paint_and_age_example(tab, pixel_at(tab, x, y), pixel_at(tab, x, y))
+  tap(tab, x, y)
+  expect_known_answer(tab, "2 days")
+}
+
+test "README.md's example agrees with the dates that a reader got by hand" {
+  set_time_limit(15m)
+  (vermilion, white, date) = each(
+    ((460.0, 374.0), (460.0, 374.0), "142 years"),
+    ((461.0, 363.0), (461.0, 363.0), "2 days"),
+    ((467.0, 374.0), (467.0, 374.0), "54 years"),
+    ((471.0, 376.0), (471.0, 376.0), "1 day"),
+    ((466.0, 363.0), (470.0, 362.0), "37 days"),
+  )
+  tab = open_undrawn(screen: laptop)
+  paint_and_age_example(tab, vermilion, white)
+  tap_pixel(tab, vermilion)
+  expect_known_answer(tab, date)
+}
+
+// ## The whole page
 
 test "no jumble of clicks breaks the page" {
   set_time_limit(15m)

@@ -80,8 +80,10 @@ pub fn point(tab: BrowserTab, x: F64, y: F64) {
   tab.point_at(css("#painting"), across, down)
 }
 
-pub fn tap(tab: BrowserTab, x: F64, y: F64) {
-  point(tab, x, y)
+pub fn tap(tab: BrowserTab, x: F64, y: F64) { tap_pixel(tab, pixel_at(tab, x, y)) }
+
+pub fn tap_pixel(tab: BrowserTab, pixel: (F64, F64)) {
+  tab.point_at(css("#painting"), pixel.0, pixel.1)
   tab.pointer_down()
   tab.pointer_up()
 }
