@@ -1,3 +1,4 @@
+import random
 import test_tabs { BrowserTab, css }
 import ./calendar
 import ./visitor {
@@ -92,6 +93,35 @@ test "README.md's example agrees with the dates that a reader got by hand" {
   paint_and_age_example(tab, vermilion, white)
   tap_pixel(tab, vermilion)
   expect_known_answer(tab, date)
+}
+
+// The two pigments go on at random. With every other seed they're as far apart as they can be,
+// which is when the oil's figures are nearest to changing.
+test "README.md's example holds wherever each click falls, within 3 mm of the middle" {
+  set_time_limit(15m)
+  seed = each(0..8)
+  var rng = random.new(u64(seed))
+  tab = open_undrawn(screen: laptop)
+  (turn, other_turn) = (rng.float(), rng.float())
+  (vermilion, white) = if seed % 2 == 0 {
+    (off_middle(tab, 3.0, turn), off_middle(tab, 3.0, turn + 0.5))
+  } else {
+    (off_middle(tab, 3.0 * rng.float(), turn), off_middle(tab, 3.0 * rng.float(), other_turn))
+  }
+
+  paint_and_age_example(tab, vermilion, white)
+  expect_figures_promised(tab)
+  promised = words_promised()
+  for _ in 0..40 {
+    tap_pixel(tab, off_middle(tab, 3.0 * rng.float().sqrt(), rng.float()))
+    expect promised.has(words_shown(tab))
+  }
+}
+
+// The pixel that's so many millimeters from the picture's middle, and so many turns round it.
+fn off_middle(tab: BrowserTab, distance: F64, turns: F64) -> (F64, F64) {
+  angle = turns * 6.283185
+  pixel_at(tab, 88.0 + distance * angle.cos(), 66.0 + distance * angle.sin())
 }
 
 // ## The whole page
