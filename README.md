@@ -21,11 +21,11 @@ The program is written in Stet, and needs a browser that has WebGPU.
 5. Press "Age it 300 years", type 300 into "Go to year", and press Enter.
 6. When the page has got there, click the middle of the spot.
 
-The cross-section says:
+The cross-section says this, with a date that depends on just where you clicked. It's usually days, but can be anything from 1 day to 300 years, since the spot goes on cracking.
 
-> **Lean over fat, after 2 days.** When the picture was new, the body had 25% oil, and the underpainting under it had 61%. The top shrank as it hardened, and slid apart on the soft layer.
+> **Lean over fat, after [date].** When the picture was new, the body had 25% oil, and the underpainting under it had 61%. The top shrank as it hardened, and slid apart on the soft layer.
 
-Of the oil, 59% is in the paint, 9% has soaked into the canvas and 32% is lost to the air. The notebook has a first crack at "1 day", mostly from "Lean over fat". The other figures depend on just where you clicked. The test in site/src/app.tests follows these steps.
+Of the oil, 59% is in the paint, 9% has soaked into the canvas and 32% is lost to the air. The notebook has a first crack at "1 day", mostly from "Lean over fat". The page's other figures vary. site/src/app.tests checks this example, with clicks up to 3 mm from the middle.
 
 ### What else she can do
 

@@ -22,8 +22,6 @@ fn example() -> Str {
 // All that it lets the cross-section say. Its "[date]" stands for any in the range that it gives.
 fn words_promised() -> List<Text> {
   quote = (between(example(), "\n> ", "\n") else panic("it quotes nothing")).replace("**", "")
-  if not quote.contains("[date]") { return [quote] }
-
   range = between(example(), "anything from ", ",") else panic("it gives the date no range")
   dates = List.filled_by(calendar.last_step + 1, step => calendar.describe_step(step))
   ends = range.split_text(" to ").map(date => dates.find(date) else panic("{date} isn't a date"))
@@ -93,6 +91,14 @@ test "README.md's example agrees with the dates that a reader got by hand" {
   paint_and_age_example(tab, vermilion, white)
   tap_pixel(tab, vermilion)
   expect_known_answer(tab, date)
+}
+
+test "README.md's example allows for a crack that opens in the very last step" {
+  set_time_limit(15m)
+  tab = open_undrawn(screen: laptop)
+  paint_and_age_example(tab, pixel_at(tab, 90.3275, 67.4457), pixel_at(tab, 87.8666, 63.8937))
+  tap(tab, 87.665, 63.889)
+  expect_known_answer(tab, "300 years")
 }
 
 // The two pigments go on at random. With every other seed they're as far apart as they can be,
