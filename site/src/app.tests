@@ -2,7 +2,7 @@ import random
 import test_tabs { BrowserTab, css }
 import ./calendar
 import ./visitor {
-  fetch_notes, finding, go_to_year, laptop, oil_lines, open_plainly, open_undrawn, pixel_at,
+  Screen, fetch_notes, finding, go_to_year, laptop, oil_lines, open_plainly, open_undrawn, pixel_at,
   set_layer, tap, tap_pixel,
 }
 
@@ -99,6 +99,20 @@ test "README.md's example allows for a crack that opens in the very last step" {
   paint_and_age_example(tab, pixel_at(tab, 90.3275, 67.4457), pixel_at(tab, 87.8666, 63.8937))
   tap(tab, 87.665, 63.889)
   expect_known_answer(tab, "300 years")
+}
+
+// A click reaches only 1.25 mm here, which is less than some islands of paint are from a crack.
+const very_large = Screen { width: 3840, height: 2160 }
+
+test "README.md's example says what to do when a click finds no crack" {
+  set_time_limit(15m)
+  tab = open_undrawn(screen: very_large)
+  paint_and_age_example(tab, pixel_at(tab, 85.83, 67.29), pixel_at(tab, 85.83, 67.29))
+  tap(tab, 89.79, 64.1)
+  expect finding(tab) == "No crack here yet."
+  expect example().contains("\"{finding(tab)}\"")
+  tap(tab, 89.0, 64.1)
+  expect words_promised().has(words_shown(tab))
 }
 
 // The two pigments go on at random. With every other seed they're as far apart as they can be,
