@@ -119,9 +119,10 @@ test "README.md's example says what to do when a click finds no crack" {
 // which is when the oil's figures are nearest to changing.
 test "README.md's example holds wherever each click falls, within 3 mm of the middle" {
   set_time_limit(15m)
-  seed = each(0..8)
+  seed = each(0..12)
   var rng = random.new(u64(seed))
-  tab = open_undrawn(screen: laptop)
+  screen = if seed < 8 { laptop } else { very_large }
+  tab = open_undrawn(screen: screen)
   (turn, other_turn) = (rng.float(), rng.float())
   (vermilion, white) = if seed % 2 == 0 {
     (off_middle(tab, 3.0, turn), off_middle(tab, 3.0, turn + 0.5))
@@ -134,7 +135,11 @@ test "README.md's example holds wherever each click falls, within 3 mm of the mi
   promised = words_promised()
   for _ in 0..40 {
     tap_pixel(tab, off_middle(tab, 3.0 * rng.float().sqrt(), rng.float()))
-    expect promised.has(words_shown(tab))
+    if screen == very_large and finding(tab) == "No crack here yet." {
+      expect example().contains("\"{finding(tab)}\"")
+    } else {
+      expect promised.has(words_shown(tab))
+    }
   }
 }
 
