@@ -19,7 +19,7 @@ The program is written in Stet, and needs a browser that has WebGPU.
 3. Give the underpainting 62% oil and a depth of 120 µm, and let it dry for "A day". Choose vermilion, and click the middle of the picture.
 4. Choose "Body", and give it 25% oil and a depth of 40 µm. Choose lead white, and click the same place.
 5. Press "Age it 300 years", type 300 into "Go to year", and press Enter.
-6. When the page has got there, click the middle of the spot.
+6. When the page has got there, click the middle of the spot. If you get "No crack here yet.", as you can in a very large window, click a crack nearby.
 
 The cross-section says this, with a date that depends on just where you clicked. It's usually days, but can be anything from 1 day to 300 years, since the spot goes on cracking.
 

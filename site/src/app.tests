@@ -101,7 +101,7 @@ test "README.md's example allows for a crack that opens in the very last step" {
   expect_known_answer(tab, "300 years")
 }
 
-// A click reaches only 1.25 mm here, which is less than some islands of paint are from a crack.
+// A click reaches only 1.25 mm here, and some of the spot is farther than that from any crack.
 const very_large = Screen { width: 3840, height: 2160 }
 
 test "README.md's example says what to do when a click finds no crack" {
@@ -111,8 +111,10 @@ test "README.md's example says what to do when a click finds no crack" {
   tap(tab, 89.79, 64.1)
   expect finding(tab) == "No crack here yet."
   expect example().contains("\"{finding(tab)}\"")
-  tap(tab, 89.0, 64.1)
-  expect words_promised().has(words_shown(tab))
+
+  // This is the nearest crack.
+  tap(tab, 88.59, 65.16)
+  expect_known_answer(tab, "2 days")
 }
 
 // The two pigments go on at random. With every other seed they're as far apart as they can be,
