@@ -10,7 +10,7 @@ The program is written in Stet, and needs a browser that has WebGPU.
 
     stet run      # serves the page at http://127.0.0.1:8080
     stet prove    # proves the claims
-    stet test     # runs the tests, which take a quarter of an hour since the GPU is drawn in software
+    stet test     # runs the tests, which take 20 to 25 minutes since the GPU is drawn in software
 
 ### An example: lean white on wet vermilion
 
